@@ -1,0 +1,95 @@
+// The water in one lake and its creeks. All of it is measured in microns of the lake's depth.
+import ./atlas { Lake }
+import ./calendar { Hour, hours_per_day }
+import ./creeks { Reach, reaches_per_lake }
+
+pub const microns_per_mm = 1000
+
+// Below this, the lake is a crust of brine in which neither shrimp nor chicks can live.
+pub const too_shallow = 40 * microns_per_mm
+
+// Water that's shallower than this warms up, and goes faster than its waterline has led one to
+// expect.
+const warm_depth = 400 * microns_per_mm
+
+// Each hour, one part in this many of a reach's water moves downstream.
+const creek_slowness = 7
+
+pub type Basin {
+  pub readonly lake: Lake,
+  pub readonly depth: Size = 0,
+  pub readonly reaches: List<Size>,
+  pub readonly rained: Size = 0,
+  evaporated: Size = 0,
+  spilled: Size = 0,
+} where reaches.size == reaches_per_lake
+  // Every drop that has rained is in the lake, in a creek, in the air or over the brim.
+  claim @rained == @depth + @reaches.sum() + @evaporated + @spilled
+  claim @depth <= brim(@lake)
+
+pub fn Basin.new(lake: Lake) -> Basin {
+  claim result.lake == lake and result.rained == 0
+
+  Basin { lake, reaches: List.filled(reaches_per_lake, 0) }
+}
+
+pub fn brim(lake: Lake) -> Size { lake.brim * microns_per_mm }
+
+pub fn Basin.rain_on_lake(edit self, amount: Size) {
+  claim @rained == old @rained + amount
+  claim @depth == min(old @depth + amount, brim(@lake))
+
+  kept = min(amount, brim(@lake) - @depth)
+  @rained += amount
+  @depth += kept
+  @spilled += amount - kept
+}
+
+pub fn Basin.rain_on_creek(edit self, reach: Reach, amount: Size) {
+  claim @rained == old @rained + amount and @depth == old @depth
+
+  @rained += amount
+  @reaches[reach] += amount
+}
+
+pub fn Basin.pass_hour(edit self, now: Hour) {
+  claim @rained == old @rained
+
+  for reach in 0..reaches_per_lake { @run_downstream(reach) }
+
+  lost = min(@depth, evaporation(@depth, now))
+  @depth -= lost
+  @evaporated += lost
+}
+
+fn Basin.run_downstream(edit self, reach: Reach) {
+  claim @rained == old @rained and @lake == old @lake
+
+  moving = @reaches[reach].ceil_div(creek_slowness)
+  @reaches[reach] -= moving
+  if creeks.is_mouth(reach) {
+    kept = min(moving, brim(@lake) - @depth)
+    @depth += kept
+    @spilled += moving - kept
+  } else {
+    @reaches[reach - 1] += moving
+  }
+}
+
+// How far water of this depth falls in an hour.
+fn evaporation(depth: Size, now: Hour) -> Size {
+  usual = calendar.month_of(now).evaporation
+  usual + usual * max(warm_depth - depth, 0) / (2 * warm_depth)
+}
+
+// About how many more days the lake will be deep enough if no more rain falls. This is for the
+// viewer. It knows the creeks and the seasons, which no bird does.
+pub fn Basin.days_left(self, now: Hour) -> Size {
+  var depth = min(@depth + @reaches.sum(), brim(@lake)), days = 0
+  while depth >= too_shallow {
+    depth -= evaporation(depth, now + days * hours_per_day) * hours_per_day
+    days += 1
+  }
+
+  days
+}

@@ -1,0 +1,44 @@
+fn pass_days(edit basin: Basin, from: Hour, days: Int) {
+  for hour in from..from + days * hours_per_day { basin.pass_hour(hour) }
+}
+
+fn filled(mm: Size) -> Basin {
+  var basin = Basin(:kati_thanda)
+  basin.rain_on_lake(mm * microns_per_mm)
+  basin
+}
+
+test "a deep lake falls 7.2 mm a day in June, and twice as fast in January" {
+  var winter = filled(1000), summer = filled(1000)
+  pass_days(edit winter, 90 * hours_per_day, 1)
+  pass_days(edit summer, 300 * hours_per_day, 1)
+  expect (winter.depth, summer.depth) == (992_800, 985_120)
+}
+
+test "shallow water falls faster than deep water" {
+  var deep = filled(1000), shallow = filled(200)
+  deep.pass_hour(0)
+  shallow.pass_hour(0)
+  expect (deep.evaporated, shallow.evaporated) == (480, 600)
+}
+
+test "rain at a creek's source takes days to reach the lake, and all of it gets there" {
+  var basin = Basin(:frome)
+  basin.rain_on_creek(creeks.reaches_per_creek - 1, 500_000)
+  pass_days(edit basin, 0, 1)
+  expect basin.depth == 0
+  pass_days(edit basin, hours_per_day, 14)
+  expect basin.reaches.sum() == 0 and basin.depth > 300_000
+}
+
+test "the viewer's forecast is right to within two days" (mm: u8, start_day: u8) {
+  var basin = filled(Int(mm) * 5), hours = 0
+  start = Int(start_day) * hours_per_day
+  forecast = basin.days_left(start)
+  while basin.depth >= too_shallow {
+    basin.pass_hour(start + hours)
+    hours += 1
+  }
+
+  expect (hours - forecast * hours_per_day).abs() <= 2 * hours_per_day
+}
