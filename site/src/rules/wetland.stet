@@ -1,0 +1,69 @@
+// A lake as a place to live: its water, the shrimp that hatch in it, and the news of its floods.
+import ./atlas { Lake }
+import ./basin { Basin, microns_per_mm, too_shallow }
+import ./calendar { Hour }
+import ./news { News }
+import ./storm { Storm }
+
+// Each rise of this much sends out fresh news.
+const newsworthy_rise = 160 * microns_per_mm
+
+// The most that two birds can catch in an hour. Shrimp are measured by the milligrams of fat that
+// they make.
+pub const appetite = 330
+
+// Between them, the birds can find one in this many of the shrimp in an hour.
+const hiding_places = 150
+
+// `low_water` is the lowest that the lake has been since it last sent news.
+pub type Wetland {
+  pub readonly basin: Basin,
+  pub readonly shrimp: Size = 0,
+  pub readonly news: List<News> = [],
+  low_water: Size = 0,
+}
+  // There's only news of this lake, and only of water that has already rained into it.
+  claim every item in @news { item.lake == @basin.lake and 0 < item.depth <= @basin.rained }
+
+pub fn Wetland.new(lake: Lake) -> Wetland { Wetland { basin: Basin(lake) } }
+
+pub fn Wetland.pass_hour(edit self, now: Hour, storms: [Storm]) {
+  claim @basin.lake == old @basin.lake and @basin.rained >= old @basin.rained
+  claim if storms.is_empty() { @basin.rained == old @basin.rained }
+
+  for storm in storms { storm.rain_on(edit @basin) }
+  @basin.pass_hour(now)
+  @shrimp = shrimp_after_an_hour(@shrimp, @shrimp_capacity())
+
+  @news.retain(item => now - item.sent < news.shelf_life)
+  @low_water = min(@low_water, @basin.depth)
+  if @basin.depth >= @low_water + newsworthy_rise {
+    @news.push(News { lake: @basin.lake, sent: now, depth: @basin.depth })
+    @low_water = @basin.depth
+  }
+}
+
+// How many shrimp the lake could hold. Wider and deeper water holds more.
+pub fn Wetland.shrimp_capacity(self) -> Size {
+  max(@basin.depth - too_shallow, 0) * @basin.lake.radius / 19
+}
+
+// A few eggs hatch from the salt in any flood, and then the shrimp double every two days until the
+// lake is full of them. They die back as it shrinks.
+fn shrimp_after_an_hour(shrimp: Size, capacity: Size) -> Size {
+  if shrimp >= capacity { return shrimp - (shrimp - capacity).ceil_div(24) }
+  shrimp + (capacity - shrimp) / 5000 + shrimp * (capacity - shrimp) / (capacity * 65)
+}
+
+// Shares out an hour's catch, and returns the ration for each two birds.
+pub fn Wetland.feed(edit self, birds: Size) -> Size {
+  claim result <= appetite
+
+  // The birds never eat more than the lake loses.
+  claim result * birds <= 2 * (old @shrimp - @shrimp)
+  claim identical(self, Wetland { ..old self, shrimp: @shrimp })
+
+  ration = min(appetite, 2 * (@shrimp / hiding_places) / max(birds, 2))
+  @shrimp -= (ration * birds).ceil_div(2)
+  ration
+}

@@ -1,0 +1,46 @@
+import ./calendar { hours_per_day }
+
+// Amadeus, after two days under a storm.
+fn flooded() -> Wetland {
+  var wetland = Wetland(:amadeus)
+  storm = Storm { id: 0, at: Lake.amadeus.spot(), strength: 100 }
+  for hour in 0..48 { wetland.pass_hour(hour, [storm]) }
+  wetland
+}
+
+fn pass_days(edit wetland: Wetland, first_day: Int, last_day: Int) {
+  for hour in first_day * hours_per_day..last_day * hours_per_day { wetland.pass_hour(hour, []) }
+}
+
+test "a dry lake has no shrimp and makes no news" {
+  var wetland = Wetland(:amadeus)
+  pass_days(edit wetland, 0, 30)
+  expect wetland.shrimp == 0 and wetland.news.is_empty() and wetland.feed(2) == 0
+}
+
+test "shrimp take a fortnight or so to fill a flood, and die when it dries" {
+  var wetland = flooded()
+  expect wetland.shrimp < wetland.shrimp_capacity() / 20
+  pass_days(edit wetland, 2, 18)
+  expect wetland.shrimp > wetland.shrimp_capacity() * 3 / 4
+  pass_days(edit wetland, 18, 140)
+  expect wetland.shrimp == 0
+}
+
+test "a rising lake sends news, and a falling one lets it go stale" {
+  var wetland = flooded()
+
+  // The lake and its nearest reaches have caught enough for three rises of 160 mm.
+  expect wetland.basin.depth / 160_000 == 3 and wetland.news.size == 3
+  expect wetland.news.all(item => item.lake == :amadeus and item.depth <= wetland.basin.depth)
+  pass_days(edit wetland, 2, 40)
+  expect wetland.news.is_empty()
+}
+
+test "a crowd has to share the catch" {
+  var wetland = flooded()
+  wetland.shrimp = 1_500_000
+  expect wetland.feed(0) == appetite
+  expect wetland.feed(200) == 100
+  expect wetland.shrimp == 1_490_000
+}
