@@ -1,0 +1,62 @@
+// The things that a pair of stilts can be doing.
+import ./atlas { Coast, Lake, Place }
+import ./calendar { Hour }
+import ./fat { Reserve }
+import ./judgment { Clutch, Doubt, incubation, time_for_chicks }
+
+const flight_km_per_hour = 11
+
+pub type Activity = resting(Coast) | flying(Flight) | judging(Visit) | nesting(Nest)
+
+// Why a pair is in the air.
+pub type Errand = chasing_rain | moving_on | raised_young | walked_away | first_flight
+
+pub data Flight { from: Place, to: Place, left: Hour, errand: Errand }
+
+// `depth_seen` is the waterline at the pair's last look, and `estimate` is what it made of that.
+pub data Visit {
+  lake: Lake,
+  arrived: Hour,
+  looked: Hour,
+  depth_seen: Size,
+  estimate: Size? = none,
+  doubt: Doubt = :water_not_falling,
+}
+
+// `site` is the nest's number in its colony. `young_fat` is what each two chicks have put on.
+pub data Nest {
+  lake: Lake,
+  site: Size,
+  laid: Hour,
+  eggs: Clutch,
+  estimate: Size,
+  young_fat: Reserve = Reserve.of(0),
+} where estimate >= time_for_chicks
+
+pub fn Flight.lands(self) -> Hour {
+  @left + 1 + atlas.km_between(@from, @to) / flight_km_per_hour
+}
+
+pub fn Nest.has_hatched(self, now: Hour) -> Bool { now >= @laid + incubation }
+
+// Where a pair is, or is bound for.
+pub fn Activity.place(self) -> Place {
+  match self {
+    :resting(coast) => :coast(coast)
+    :flying(flight) => flight.to
+    :judging(visit) => :lake(visit.lake)
+    :nesting(nest) => :lake(nest.lake)
+  }
+}
+
+// How many birds of the family are feeding in a lake.
+pub fn Activity.mouths(self, now: Hour) -> Size {
+  match self {
+    :resting(_) | :flying(_) => 0
+    :judging(_) => 2
+    :nesting(nest) => if nest.has_hatched(now) { 2 + nest.eggs } else { 2 }
+  }
+}
+
+expect Flight { from: :coast(:coorong), to: :lake(:frome), left: 10, errand: :chasing_rain }.lands()
+  == 66
