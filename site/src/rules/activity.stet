@@ -39,6 +39,25 @@ pub fn Flight.lands(self) -> Hour {
 
 pub fn Nest.has_hatched(self, now: Hour) -> Bool { now >= @laid + incubation }
 
+// Stilt chicks catch their own food. Returns false if they can't catch enough to live on.
+pub fn Nest.feed_chicks(edit self, now: Hour, ration: Size) -> Bool {
+  claim identical(self, Nest { ..old self, young_fat: @young_fat })
+
+  if not @has_hatched(now) { return true }
+  @young_fat.eat(ration)
+  if @young_fat.left < fat.upkeep { return false }
+  @young_fat.pay_upkeep()
+  true
+}
+
+pub fn Activity.flight(self) -> Flight? {
+  if self is :flying(flight) { flight } else { none }
+}
+
+pub fn Activity.nest(self) -> Nest? {
+  if self is :nesting(nest) { nest } else { none }
+}
+
 // Where a pair is, or is bound for.
 pub fn Activity.place(self) -> Place {
   match self {

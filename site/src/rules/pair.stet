@@ -1,0 +1,196 @@
+// The life of a pair of stilts. A pair is told the hour, what it can see where it stands, and the
+// news of floods. It's told nothing of storms or creeks.
+import ./activity { Activity, Errand, Flight, Nest, Visit }
+import ./atlas { Coast, Lake, Place }
+import ./basin { too_shallow }
+import ./calendar { Hour, hours_per_day }
+import ./fat { Reserve, upkeep }
+import ./judgment { Doubt, Optimism, look_interval, time_for_chicks }
+import ./laws
+import ./news { News }
+import ./route { Traveler }
+
+// The coast is poorer than a lake in flood, so a pair fattens slowly there, and only this far.
+pub const coastal_fat = 112 * fat.mg_per_gram
+const coastal_ration = upkeep + 90
+
+// How long a pair waits for a lake's shrimp to multiply.
+const patience = 14 * hours_per_day
+
+// What a pair can see at a lake. `free_site` is the next place for a nest, if there's one left.
+pub data Sight { depth: Size = 0, ration: Size = 0, free_site: Size? = none }
+
+pub type Event = laid(Nest) | raised(Nest) | walked_away(Nest) | passed_over(Lake, Doubt)
+
+// `last_left` has the hour at which the pair last left each lake. Older news of it is no news.
+pub type Pair {
+  pub readonly id: Size,
+  pub readonly home: Coast,
+  pub readonly optimism: Optimism,
+  pub readonly fledged: Hour,
+  pub readonly reserve: Reserve,
+  pub readonly activity: Activity,
+  last_left: Map<Lake, Hour> = Map(),
+}
+  // No pair is ever stranded. At a lake, or on the way to one, it has the fat to reach the sea.
+  claim if @activity.place() is :lake(lake) { @reserve.left >= fat.fare_to_sea(lake) }
+
+pub fn Pair.on_coast(id: Size, home: Coast, optimism: Optimism, fledged: Hour) -> Pair {
+  Pair { id, home, optimism, fledged, reserve: Reserve.of(coastal_fat), activity: :resting(home) }
+}
+
+// Two young birds, which fly to the coast on the fat that they put on as chicks.
+pub fn Pair.fledge(id: Size, home: Coast, optimism: Optimism, nest: Nest, now: Hour) -> Pair {
+  require nest.young_fat.left >= fat.fare_to_sea(nest.lake)
+  claim result.activity is :flying(flight)
+    and flight.to is :coast(_)
+    and result.reserve.left == nest.young_fat.left - fat.fare(flight.from, flight.to)
+
+  var pair = Pair {
+    id,
+    home,
+    optimism,
+    fledged: now,
+    reserve: nest.young_fat,
+    activity: :resting(home),
+  }
+
+  pair.fly_to_sea(nest.lake, :first_flight, now)
+  pair
+}
+
+pub fn Pair.pass_hour(edit self, now: Hour, sight: Sight, news: [News]) -> Event? {
+  claim laws.nests_on_its_own_estimate(old self, self, now, sight)
+  claim laws.remembers_truly(old self, self, now, sight)
+  claim laws.never_nests_hopelessly(old self, self, sight)
+  claim laws.pays_its_way(old self, self)
+  claim laws.moves_only_by_flying(old self, self, now)
+  claim laws.eats_only_its_share(old self, self, sight)
+  claim laws.follows_only_past_rain(old self, self, now, news)
+  claim laws.raises_young_honestly(old self, result, now, sight)
+
+  match copy @activity {
+    :resting(coast) => @rest(coast, now, news)
+    :flying(flight) => if now >= flight.lands() { @land(flight, now, sight) }
+    :judging(visit) => return @judge(visit, now, sight, news)
+    :nesting(nest) => return @tend(nest, now, sight)
+  }
+
+  none
+}
+
+fn Pair.rest(edit self, coast: Coast, now: Hour, news: [News]) {
+  proved require @activity == :resting(coast)
+
+  @reserve.eat(if @reserve.left < coastal_fat { coastal_ration } else { upkeep })
+  @reserve.pay_upkeep()
+
+  // Stilts leave in flocks at dusk, and a third of them are restless on any one evening.
+  if now.floor_mod(3 * hours_per_day) == @id % 3 * hours_per_day + 17 + @id % 4 {
+    _ = @follow_news(:chasing_rain, now, news)
+  }
+}
+
+fn Pair.land(edit self, flight: Flight, now: Hour, sight: Sight) {
+  proved require @activity == :flying(flight)
+
+  @activity = match flight.to {
+    :coast(coast) => :resting(coast)
+    :lake(lake) => :judging(Visit { lake, arrived: now, looked: now, depth_seen: sight.depth })
+  }
+}
+
+fn Pair.judge(edit self, visit: Visit, now: Hour, sight: Sight, news: [News]) -> Event? {
+  proved require @activity == :judging(visit)
+
+  lake = visit.lake
+  if sight.depth < too_shallow { return @move_on(lake, :water_too_brief, now, news) }
+  if not @feed(lake, sight.ration) { return @move_on(lake, :food_scarce, now, news) }
+  if now - visit.looked != look_interval { return none }
+
+  prospect = judgment.Prospect {
+    estimate: judgment.estimate_life(visit.depth_seen, sight.depth, @optimism),
+    ration: sight.ration,
+    has_room: sight.free_site is not none,
+    spare_fat: @reserve.left - fat.fare_to_sea(lake),
+  }
+
+  match judgment.judge(prospect, now - visit.arrived >= patience) {
+    :nest(eggs, estimate) => {
+      site = sight.free_site else panic("a pair only nests where there's room")
+      nest = Nest { lake, site, laid: now, eggs, estimate }
+      @reserve.pay_for_eggs(eggs)
+      @activity = :nesting(nest)
+      :laid(nest)
+    }
+    :wait(doubt) => {
+      @activity = :judging(Visit {
+        ..visit,
+        looked: now,
+        depth_seen: sight.depth,
+        estimate: prospect.estimate,
+        doubt,
+      })
+
+      none
+    }
+    :move_on(doubt) => @move_on(lake, doubt, now, news)
+  }
+}
+
+fn Pair.tend(edit self, take nest: Nest, now: Hour, sight: Sight) -> Event? {
+  proved require @activity == :nesting(nest)
+
+  if sight.depth < too_shallow
+      or not @feed(nest.lake, sight.ration)
+      or not nest.feed_chicks(now, sight.ration) {
+    @fly_to_sea(nest.lake, :walked_away, now)
+    return :walked_away(nest)
+  }
+
+  if now - nest.laid >= time_for_chicks and nest.young_fat.left >= fat.fare_to_sea(nest.lake) {
+    @fly_to_sea(nest.lake, :raised_young, now)
+    return :raised(nest)
+  }
+
+  @activity = :nesting(nest)
+  none
+}
+
+// Returns false if the pair can't stay another hour without burning its fare to the sea.
+fn Pair.feed(edit self, lake: Lake, ration: Size) -> Bool {
+  proved require @activity.place() == :lake(lake)
+
+  @reserve.eat(ration)
+  if @reserve.left - upkeep < fat.fare_to_sea(lake) { return false }
+  @reserve.pay_upkeep()
+  true
+}
+
+fn Pair.move_on(edit self, lake: Lake, doubt: Doubt, now: Hour, news: [News]) -> Event {
+  proved require @activity.place() == :lake(lake)
+
+  @last_left[lake] = now
+  if not @follow_news(:moving_on, now, news) { @fly_to_sea(lake, :moving_on, now) }
+  :passed_over(lake, doubt)
+}
+
+// Sets out for a lake, and returns true, if the pair has heard of one that's worth the flight.
+fn Pair.follow_news(edit self, errand: Errand, now: Hour, news: [News]) -> Bool {
+  from = @activity.place()
+  fresh = news.filter(item => @last_left.get(item.lake) is not some(left) or left < item.sent)
+  traveler = Traveler { place: from, fat: @reserve.left, whim: @id *% 7919 +% now }
+  lake = route.choose_lake(traveler, fresh, now) else return false
+  @reserve.pay_for_flight(from, :lake(lake))
+  @activity = :flying(Flight { from, to: :lake(lake), left: now, errand })
+  true
+}
+
+fn Pair.fly_to_sea(edit self, lake: Lake, errand: Errand, now: Hour) {
+  proved require @reserve.left >= fat.fare_to_sea(lake)
+
+  to = Place.coast(route.choose_coast(lake, @home, @reserve.left))
+  @last_left[lake] = now
+  @activity = :flying(Flight { from: :lake(lake), to, left: now, errand })
+  @reserve.pay_for_flight(:lake(lake), to)
+}

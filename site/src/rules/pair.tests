@@ -1,0 +1,55 @@
+const frome_flooded = News { lake: :frome, sent: 0, depth: 900_000 }
+
+// Lives beside a lake that starts this deep and falls 10 mm a day, until the pair leaves it.
+fn visit_frome(edit pair: Pair, mm: Size, ration: Size = 300) -> List<(Hour, Event)> {
+  var events = List<(Hour, Event)>()
+  for now in 0..200 * hours_per_day {
+    depth = max(mm * 1000 - now * 10_000 / hours_per_day, 0)
+    sight = Sight { depth, ration, free_site: 0 }
+    if pair.pass_hour(now, sight, [frome_flooded]) is some(event) { events.push((now, event)) }
+  }
+
+  events
+}
+
+fn from_coorong(optimism: Optimism) -> Pair { Pair.on_coast(0, :coorong, optimism, 0) }
+
+test "a pair flies to a deep lake, raises its chicks in fifty days, and goes home" {
+  var pair = from_coorong(100)
+  [(laid_at, :laid(nest)), (raised_at, :raised(_))] =
+    visit_frome(edit pair, 900) else panic("no chicks")
+
+  // It leaves on its first evening after the news, flies for 56 hours, and watches for 72.
+  expect laid_at == 89 + 56 + 72 and raised_at - laid_at == 50 * 24
+  expect nest.eggs == 4 and pair.activity == :resting(:coorong)
+  expect (pair.reserve.on_flights, pair.reserve.on_eggs) == (30_500, 48_000)
+}
+
+test "at a doubtful lake, a wary pair moves on, while a bold one nests and has to walk away" {
+  var wary = from_coorong(100), bold = from_coorong(140)
+  expect visit_frome(edit wary, 560) is [(_, :passed_over(:frome, :water_too_brief))]
+  expect visit_frome(edit bold, 560) is [(_, :laid(_)), (1249, :walked_away(_))]
+  expect wary.reserve.on_eggs == 0 and bold.reserve.on_eggs == 48_000
+}
+
+test "a pair that finds the lake dry leaves at once, and doesn't heed the same news again" {
+  var pair = from_coorong(150)
+  expect visit_frome(edit pair, 0) is [(146, :passed_over(:frome, :water_too_brief))]
+}
+
+test "a pair gives up on a lake that has too few shrimp" {
+  var pair = from_coorong(100)
+  expect visit_frome(edit pair, 1100, ration: 100) is [(_, :passed_over(:frome, :food_scarce))]
+}
+
+test "chicks that can't find food are given up, though the water lasts" {
+  var pair = from_coorong(100)
+  pair.activity = :nesting(Nest { lake: :frome, site: 0, laid: 0, eggs: 3, estimate: 2000 })
+  expect visit_frome(edit pair, 1100, ration: 20) is [(480, :walked_away(_))]
+}
+
+test "without news, a pair stays on its coast" {
+  var pair = from_coorong(150)
+  for now in 0..2000 { expect pair.pass_hour(now, Sight {}, []) is none }
+  expect pair.activity == :resting(:coorong) and pair.reserve.left == coastal_fat
+}
