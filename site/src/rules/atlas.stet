@@ -12,16 +12,16 @@ pub fn Spot.km_to(self, other: Spot) -> Size {
 // `radius` is in kilometers, `brim` is the greatest depth in millimeters, and `room` is how many
 // nests the shore can take.
 pub table Lake | title: Str    | x: Int | y: Int | radius: Int | brim: Int | room: Int {
-  kati_thanda  | "Kati Thanda" | 2570   | 1800   | 205         | 1400      | 96
-  wilkinkarra  | "Wilkinkarra" | 1590   | 1080   | 160         | 1200      | 76
-  ballard      | "Ballard"     | 780    | 2070   | 150         | 1150      | 72
-  kumpupintil  | "Kumpupintil" | 960    | 1440   | 135         | 1100      | 64
-  amadeus      | "Amadeus"     | 1940   | 1530   | 130         | 1050      | 60
-  frome        | "Frome"       | 3030   | 2330   | 130         | 1100      | 60
-  yamma_yamma  | "Yamma Yamma" | 3200   | 1560   | 125         | 1050      | 58
-  carnegie     | "Carnegie"    | 1390   | 1880   | 120         | 1000      | 56
-  gairdner     | "Gairdner"    | 2040   | 2090   | 110         | 950       | 52
-  woods        | "Woods"       | 2290   | 950    | 110         | 950       | 52
+  kati_thanda  | "Kati Thanda" | 2570   | 1800   | 205         | 1500      | 96
+  wilkinkarra  | "Wilkinkarra" | 1590   | 1080   | 160         | 1350      | 76
+  ballard      | "Ballard"     | 780    | 2070   | 150         | 1300      | 72
+  kumpupintil  | "Kumpupintil" | 960    | 1440   | 135         | 1250      | 64
+  amadeus      | "Amadeus"     | 1940   | 1530   | 130         | 1200      | 60
+  frome        | "Frome"       | 3030   | 2330   | 130         | 1250      | 60
+  yamma_yamma  | "Yamma Yamma" | 3200   | 1560   | 125         | 1200      | 58
+  carnegie     | "Carnegie"    | 1390   | 1880   | 120         | 1150      | 56
+  gairdner     | "Gairdner"    | 2040   | 2090   | 110         | 1100      | 52
+  woods        | "Woods"       | 2290   | 950    | 110         | 1100      | 52
 }
 
 // The shores where stilts wait out the dry years.

@@ -21,7 +21,7 @@ const slowest_fall = 300 * look_interval
 pub const ration_for_nesting = 170
 
 // A pair's estimates, as a percentage of what the waterline really suggests.
-pub type Optimism = Int where 75 <= it <= 150
+pub type Optimism = Int where 70 <= it <= 135
 
 pub type Clutch = Int where 2 <= it <= 4
 

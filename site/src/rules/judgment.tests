@@ -2,8 +2,8 @@ const good = Prospect { estimate: 1200, ration: 170, has_room: true, spare_fat: 
 
 // With 600 mm to spare and a fall of 10 mm a day, the lake has 60 days.
 expect estimate_life(670_000, 640_000, 100) == 60 * 24
-expect estimate_life(670_000, 640_000, 75) == 45 * 24
-expect estimate_life(670_000, 640_000, 150) == 90 * 24
+expect estimate_life(670_000, 640_000, 70) == 42 * 24
+expect estimate_life(670_000, 640_000, 135) == 81 * 24
 
 test "a lake that a creek is holding up is judged as if it fell at the winter's rate" {
   expect estimate_life(340_001, 340_000, 100) == 1000

@@ -39,9 +39,9 @@ pub spec fn remembers_truly(before: Pair, after: Pair, now: Hour, sight: Sight) 
   }
 }
 
-// However bold a pair is, it never wastes eggs on less than 28 cm of water, or on a full shore.
+// However bold a pair is, it never wastes eggs on less than 30 cm of water, or on a full shore.
 pub spec fn never_nests_hopelessly(before: Pair, after: Pair, sight: Sight) -> Bool {
-  new_nest(before, after) is none or (sight.depth >= 280_000 and sight.free_site is not none)
+  new_nest(before, after) is none or (sight.depth >= 300_000 and sight.free_site is not none)
 }
 
 // Each kilometer costs 25 mg of fat and each egg 12 g, and both are paid for at the start.

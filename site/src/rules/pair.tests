@@ -26,14 +26,14 @@ test "a pair flies to a deep lake, raises its chicks in fifty days, and goes hom
 }
 
 test "at a doubtful lake, a wary pair moves on, while a bold one nests and has to walk away" {
-  var wary = from_coorong(100), bold = from_coorong(140)
+  var wary = from_coorong(100), bold = from_coorong(135)
   expect visit_frome(edit wary, 560) is [(_, :passed_over(:frome, :water_too_brief))]
   expect visit_frome(edit bold, 560) is [(_, :laid(_)), (1249, :walked_away(_))]
   expect wary.reserve.on_eggs == 0 and bold.reserve.on_eggs == 48_000
 }
 
 test "a pair that finds the lake dry leaves at once, and doesn't heed the same news again" {
-  var pair = from_coorong(150)
+  var pair = from_coorong(135)
   expect visit_frome(edit pair, 0) is [(146, :passed_over(:frome, :water_too_brief))]
 }
 
@@ -49,7 +49,7 @@ test "chicks that can't find food are given up, though the water lasts" {
 }
 
 test "without news, a pair stays on its coast" {
-  var pair = from_coorong(150)
+  var pair = from_coorong(135)
   for now in 0..2000 { expect pair.pass_hour(now, Sight {}, []) is none }
   expect pair.activity == :resting(:coorong) and pair.reserve.left == coastal_fat
 }

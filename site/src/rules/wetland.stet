@@ -45,14 +45,14 @@ pub fn Wetland.pass_hour(edit self, now: Hour, storms: [Storm]) {
 
 // How many shrimp the lake could hold. Wider and deeper water holds more.
 pub fn Wetland.shrimp_capacity(self) -> Size {
-  max(@basin.depth - too_shallow, 0) * @basin.lake.radius / 19
+  max(@basin.depth - too_shallow, 0) * @basin.lake.radius / 12
 }
 
 // A few eggs hatch from the salt in any flood, and then the shrimp double every two days until the
 // lake is full of them. They die back as it shrinks.
 fn shrimp_after_an_hour(shrimp: Size, capacity: Size) -> Size {
   if shrimp >= capacity { return shrimp - (shrimp - capacity).ceil_div(24) }
-  shrimp + (capacity - shrimp) / 5000 + shrimp * (capacity - shrimp) / (capacity * 65)
+  shrimp + (capacity - shrimp) / 2500 + shrimp * (capacity - shrimp) / (capacity * 65)
 }
 
 // Shares out an hour's catch, and returns the ration for each two birds.

@@ -1,0 +1,105 @@
+// All of the continent's stilts, and how their number rises and falls.
+import random
+import ./activity { Nest }
+import ./atlas { Coast, Lake }
+import ./calendar { Hour, hours_per_year }
+import ./colony { Shore }
+import ./judgment { Optimism }
+import ./news { News }
+import ./pair { Event, Pair, Sight }
+
+pub const founding_pairs = 240
+pub const fewest_pairs = 120
+
+// The coasts can't keep more pairs than this, so beyond it the oldest die sooner.
+pub const most_pairs = 540
+const lifespan = 6 * hours_per_year
+
+// What a lake offers in this hour.
+pub data Water { depth: Size, ration: Size }
+
+// `pairs` is in order of age, oldest first.
+pub type Flock { pub readonly pairs: List<Pair>, next_id: Size, rng: random.Rng }
+  // The stilts can't die out, however long the drought.
+  claim @pairs.size >= fewest_pairs
+
+pub fn Flock.new(seed: Int) -> Flock {
+  claim every pair in result.pairs { pair.activity is :resting(_) }
+
+  var rng = random.new(seed), pairs = List<Pair>()
+  for id in 0..founding_pairs {
+    home = Coast.all[rng.below(Coast.all.size)]
+    fledged = (id - founding_pairs) * (lifespan - hours_per_year) / founding_pairs
+    pairs.push(Pair.on_coast(id, home, 70 + rng.below(66), fledged))
+  }
+
+  Flock { pairs, next_id: founding_pairs, rng }
+}
+
+// `waters` and `shores` have an item for each lake.
+pub fn Flock.pass_hour(
+  edit self,
+  now: Hour,
+  waters: [Water],
+  news: [News],
+  edit shores: List<Shore>,
+) -> List<Event> {
+  // No stilt turns up at a lake, or heads for one, of which there has been no news.
+  claim every lake: Lake {
+    if has_visitor(@pairs, lake) {
+      has_visitor(old @pairs, lake) or news.any(item => item.lake == lake)
+    }
+  }
+
+  var events = List<Event>()
+  for index in 0..@pairs.size {
+    sight = sight_of(@pairs[index], waters, shores)
+    event = @pairs[index].pass_hour(now, sight, news) else continue
+    record(event, now, edit shores)
+    if event is :raised(nest) { @add_young(copy @pairs[index], nest, now) }
+    events.push(event)
+  }
+
+  @lose_oldest(now)
+  events
+}
+
+// Whether any pair is at this lake, or on its way there.
+pub fn has_visitor(pairs: [Pair], lake: Lake) -> Bool {
+  pairs.any(pair => pair.activity.place() == :lake(lake))
+}
+
+// A pair sees the lake that it's at or is about to land on, and no other.
+fn sight_of(pair: Pair, waters: [Water], shores: [Shore]) -> Sight {
+  :lake(lake) = pair.activity.place() else return Sight {}
+  water = waters[Int(lake)]
+  Sight { depth: water.depth, ration: water.ration, free_site: shores[Int(lake)].free_site() }
+}
+
+fn record(event: Event, now: Hour, edit shores: List<Shore>) {
+  match event {
+    :laid(nest) => shores[Int(nest.lake)].add_nest(nest)
+    :raised(nest) => shores[Int(nest.lake)].end_nest(nest, :raised(now))
+    :walked_away(nest) => shores[Int(nest.lake)].end_nest(nest, :abandoned(now))
+    :passed_over(_, _) => {}
+  }
+}
+
+// About a third of fledglings live to breed. They take after their parents, so rain that rewards
+// gamblers makes the whole flock bolder.
+fn Flock.add_young(edit self, parents: Pair, nest: Nest, now: Hour) {
+  if @rng.below(6) >= nest.eggs { return }
+  optimism = Optimism((parents.optimism + @rng.below(21) - 10).clamp(70, 135))
+  home = if @rng.below(3) == 0 { Coast.all[@rng.below(Coast.all.size)] } else { parents.home }
+  @pairs.push(Pair.fledge(@next_id, home, optimism, nest, now))
+  @next_id += 1
+}
+
+// A pair only dies on the coast, so that no nest is left without its owners.
+fn Flock.lose_oldest(edit self, now: Hour) {
+  oldest = @pairs.find_where(pair => pair.activity is :resting(_)) else return
+  is_old = now - @pairs[oldest].fledged >= lifespan
+  if @pairs.size > most_pairs or (is_old and @pairs.size > fewest_pairs) {
+    _ = @pairs.remove(oldest)
+  }
+}

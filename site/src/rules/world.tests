@@ -1,0 +1,96 @@
+import ./calendar { hours_per_day }
+import ./colony { Colony }
+import ./creeks
+import ./fat
+
+pub fn rain(edit world: World, lake: Lake, hours: Int) {
+  for _ in 0..hours {
+    world.pass_hour([Storm { id: 0, at: lake.spot(), strength: 100 }])
+  }
+}
+
+pub fn pass_days(edit world: World, days: Int) {
+  for _ in 0..days * hours_per_day { world.pass_hour([]) }
+}
+
+// Kati Thanda's colonies, once a storm of this many hours has come and gone.
+fn colonies_after_storm(hours: Int) -> List<Colony> {
+  var world = World(1)
+  rain(edit world, :kati_thanda, hours)
+  pass_days(edit world, 100)
+  world.shore(:kati_thanda).colonies()
+}
+
+test "a shower draws birds, which all move on" {
+  var world = World(1)
+  rain(edit world, :kati_thanda, 35)
+  pass_days(edit world, 10)
+  expect world.flock.pairs.count(pair => pair.activity is :judging(_)) > 30
+  pass_days(edit world, 40)
+  expect world.flock.pairs.all(pair => pair.activity is :resting(_) and pair.reserve.on_eggs == 0)
+}
+
+test "a half-filled lake tempts a few pairs, which have to walk away" {
+  [colony] = colonies_after_storm(55) else panic("there should be one colony")
+  expect 10 < colony.nests_abandoned() < 60 and colony.nests_raised() == 0
+}
+
+test "a deep flood fills the shore with nests, and they all raise young" {
+  [colony] = colonies_after_storm(100) else panic("there should be one colony")
+  expect colony.nests_raised() == 96 and colony.nests_abandoned() == 0
+}
+
+test "a second storm saves a colony that was going to fail" {
+  var world = World(1)
+  rain(edit world, :kati_thanda, 55)
+  pass_days(edit world, 30)
+  gamblers = world.shore(:kati_thanda).current?.nests_in_use() else 0
+  rain(edit world, :kati_thanda, 90)
+  pass_days(edit world, 45)
+  expect gamblers > 10 and world.tally.nests_abandoned == 0
+  expect world.tally.young_raised >= 2 * gamblers and world.flock.pairs.size > flock.founding_pairs
+}
+
+test "birds know nothing of water that's still in the creeks" {
+  var dry = World(1), wet = World(1)
+  for _ in 0..24 {
+    dry.pass_hour([])
+    wet.pass_hour([Storm { id: 0, at: creeks.spot_of(:frome, 11), strength: 100 }])
+  }
+
+  expect wet.wetland(:frome).basin.reaches.sum() >= 24 * 700
+  expect wet.flock.pairs == dry.flock.pairs
+}
+
+test "a long drought thins the flock" {
+  set_time_limit(2m)
+  var world = World(1)
+  pass_days(edit world, 4 * 360)
+  expect world.flock.pairs.size == flock.fewest_pairs
+}
+
+data Shower { lake: Lake, hours: u8, dry_days: Int where 0 <= it <= 40 }
+
+test "whatever the rain, the books agree with the birds" (showers: [Shower; 3]) {
+  set_time_limit(2m)
+  var world = World(2)
+  for shower in showers {
+    rain(edit world, shower.lake, shower.hours)
+    pass_days(edit world, shower.dry_days)
+    for shore in world.shores {
+      sites = world.flock.pairs
+        .filter_map(pair => pair.activity.nest())
+        .filter(nest => nest.lake == shore.lake)
+        .map(nest => nest.site)
+      scrapes = shore.current?.scrapes else []
+      expect sites.size == Set.of(sites).size == scrapes.count(scrape => scrape.fate is :in_use)
+      expect sites.all(site => scrapes[site].fate is :in_use)
+    }
+  }
+
+  colonies = world.shores.flat_map(shore => shore.colonies())
+  eggs = colonies.sum(colony => colony.scrapes.sum(scrape => scrape.eggs))
+  expect world.flock.pairs.sum(pair => pair.reserve.on_eggs) == eggs * fat.mg_per_egg
+  expect world.tally.young_raised == colonies.sum(colony => colony.young_raised())
+  expect world.tally.nests_abandoned == colonies.sum(colony => colony.nests_abandoned())
+}
