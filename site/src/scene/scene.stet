@@ -2,22 +2,39 @@
 import browser
 import graphics as g
 import shading { Rgb, Vec2, black }
+import ../rules/storm { Storm }
+import ../rules/world { World }
 import ./camera { Camera }
+import ./clouds { Cloud }
+import ./lakes
 import ./land { Land }
 import ./paint { Lens, cover }
+import ./pan
 import ./sea
+import ./soil { Soil }
+import ./streams { Streams }
 
-pub type Scene { land: Land }
+pub type Scene { land: Land, soil: Soil, streams: Streams, clouds: List<Cloud> = [] }
 
-pub fn Scene.new() -> Scene { Scene { land: Land() } }
+pub fn Scene.new() -> Scene { Scene { land: Land(), soil: Soil(), streams: Streams() } }
 
-pub fn Scene.draw(self, canvas: HTMLCanvasElement, camera: Camera, time: F32) {
+// `seconds` have passed for the viewer, and `hours` in the world.
+pub fn Scene.follow(edit self, storms: [Storm], seconds: F32, hours: F32) {
+  @clouds = clouds.follow(@clouds, storms, seconds)
+  @soil.pass_hours(hours, @clouds)
+}
+
+pub fn Scene.draw(self, canvas: HTMLCanvasElement, world: World, camera: Camera, time: F32) {
   frame = g.Frame.new(canvas)
   view = camera.view()
   lens = Lens { view, pixel: view.size.y / F32(frame.height), point: camera.km_per_point(), time }
+  pans = pan.pans_of(world)
   frame.render_to_screen(black, (edit pass) => {
     pass.camera = view
     pass.fill(pixel => @ground_at(pixel.position_2d(), lens))
+    lakes.draw(edit pass, pans, lens)
+    @streams.draw(edit pass, world, pans, lens)
+    clouds.draw(edit pass, @clouds, lens)
   })
 }
 
@@ -27,6 +44,7 @@ fn Scene.ground_at(self, at: Vec2, lens: Lens) -> Rgb {
   water = sea.color_at(at, max(km_offshore, 0), lens)
   if km_offshore > lens.pixel { return water }
 
-  ground = land.grained(@land.colors.sample(land.uv_of(at)).rgb(), shape, at, lens)
+  painted = @land.colors.sample(land.uv_of(at))
+  ground = land.grained(@soil.tint(painted.rgb(), at), painted.a, shape, at, lens)
   water.mix(ground, cover(km_offshore, lens.pixel))
 }

@@ -1,0 +1,50 @@
+// The running world, and the viewer's hand in it.
+import shading { Vec2 }
+import ./rules/atlas { Lake, Spot }
+import ./rules/weather { Weather }
+import ./rules/world { World }
+
+// At the usual pace a day takes a second.
+pub table Pace | label: Str | hours_per_second: F32 {
+  paused       | "Pause"    | 0
+  slow         | "Slow"     | 6
+  usual        | "Play"     | 24
+  fast         | "Fast"     | 96
+}
+
+const seed = 1
+
+pub var world = World(seed)
+pub var weather = opening_weather()
+pub var pace = Pace.usual
+
+// How far the present is into the world's next hour.
+var part_hour: F32 = 0
+
+// The first storm shows the viewer what rain does.
+fn opening_weather() -> Weather {
+  var opening = Weather(seed)
+  opening.pour(Spot { x: Lake.kati_thanda.x - 20, y: Lake.kati_thanda.y - 30 }, 56)
+  opening
+}
+
+// Returns how many of the world's hours that took.
+pub fn pass_seconds(seconds: F32) -> F32 {
+  hours = seconds * @pace.hours_per_second
+  @part_hour += hours
+  while @part_hour >= 1 {
+    @weather.pass_hour()
+    @world.pass_hour(@weather.storms())
+    @part_hour -= 1
+  }
+
+  hours
+}
+
+pub fn hold_storm(at: Vec2) {
+  @weather.hold(Spot { x: at.x.to_int_clamped(), y: at.y.to_int_clamped() })
+}
+
+pub fn let_go_of_storm() { @weather.let_go() }
+
+pub fn take_back_storm() { @weather.take_back() }

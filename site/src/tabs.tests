@@ -1,0 +1,53 @@
+// Helpers for the tests that open the page.
+import shading { Vec2, vec2 }
+import test_tabs { BrowserTab, TestColor, css, open_blank_tab, wait }
+import ./scene/camera { Camera }
+
+pub const whole_map = Camera { window: vec2(960, 600) }
+
+// The GPU is slow in a test, so nothing is drawn until `look_after` is called.
+pub fn open_world() -> BrowserTab {
+  tab = open_blank_tab()
+  tab.add_gpu()
+  tab.resize(960, 600)
+  tab.set_gpu_drawing(false)
+  tab.set_frame_rate(5)
+  tab.visit("/")
+  tab
+}
+
+pub fn look_after(tab: BrowserTab, time: Duration) {
+  tab.set_gpu_drawing(false)
+  wait(time)
+  tab.set_gpu_drawing(true)
+  wait(400ms)
+}
+
+pub fn color_at(tab: BrowserTab, at: Vec2, camera: Camera = whole_map) -> TestColor {
+  point = camera.to_window(at)
+  tab.color_at(css("canvas"), point.x, point.y)
+}
+
+// The colors at eight places on a circle, for things that clouds or birds may partly hide.
+pub fn colors_around(tab: BrowserTab, center: Vec2, km: F32) -> List<TestColor> {
+  List.filled_by(8, k => color_at(tab, center + shading.direction(F32(k) * 0.785) * km))
+}
+
+pub fn point_at(tab: BrowserTab, at: Vec2) {
+  point = whole_map.to_window(at)
+  tab.point_at(css("canvas"), point.x, point.y)
+}
+
+pub fn rain_at(tab: BrowserTab, at: Vec2, time: Duration) {
+  tab.set_gpu_drawing(false)
+  point_at(tab, at)
+  tab.pointer_down()
+  wait(time)
+  tab.pointer_up()
+}
+
+pub fn is_white(color: TestColor) -> Bool { min(color.r, min(color.g, color.b)) > 190 }
+
+pub fn is_blue(color: TestColor) -> Bool { color.b > color.r + 25 and color.b > 130 }
+
+pub fn is_ocher(color: TestColor) -> Bool { color.r > color.g + 30 and color.g > color.b + 20 }

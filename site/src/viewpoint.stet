@@ -1,0 +1,23 @@
+// Where the viewer is looking.
+import shading { vec2 }
+import extra/gestures { Motion }
+import ./scene/camera { Camera }
+
+pub var camera = Camera {}
+
+// The camera glides toward this.
+var goal = Camera {}
+
+pub fn pass_seconds(seconds: F32) {
+  (width, height) = Window.size()
+  @goal.window = vec2(F32(max(width, 1)), F32(max(height, 1)))
+  @camera.window = @goal.window
+  @camera.glide_toward(@goal, seconds)
+}
+
+// The map sticks to the fingers, so this doesn't glide.
+pub fn drag(motion: Motion) {
+  to = vec2(F32(motion.x), F32(motion.y))
+  @camera.drag(to - vec2(F32(motion.dx), F32(motion.dy)), to, F32(motion.scale))
+  @goal = @camera
+}
