@@ -3,7 +3,8 @@ import test_tabs { open_tab, wait }
 import ./rules/creeks
 import ./scene/pan { Pan }
 import ./tabs {
-  color_at, colors_around, is_blue, is_ocher, is_white, look_after, open_world, point_at, rain_at,
+  color_at, colors_around, colors_near, is_blue, is_ocher, is_white, look_after, open_world,
+  point_at, rain_at,
 }
 
 with test_tabs
@@ -28,7 +29,7 @@ test "rain turns a pan into a blue lake, which turns pink and then dries" {
   expect is_white(color_at(tab, Pan.dry(:carnegie).center))
 
   look_after(tab, 32s)
-  expect colors_around(tab, ballard, 15).all(brine => brine.r > brine.g + 30 and brine.b > brine.g)
+  expect colors_near(tab, ballard).count(brine => brine.r > brine.g + 30 and brine.b > brine.g) > 32
 
   look_after(tab, 20s)
   expect is_white(color_at(tab, ballard))
@@ -58,6 +59,17 @@ test "a storm's cloud hangs over the pointer, and leaves the desert green" {
   look_after(tab, 10s)
   expect colors_around(tab, desert, 60).count(grass => grass.g > grass.r) >= 5
   expect colors_around(tab, desert - vec2(420, 0), 30).all(is_ocher)
+}
+
+test "white stilts wade off the coast, until news of a flood empties it" {
+  set_time_limit(2m)
+  tab = open_world()
+  off_the_coorong = vec2(2675, 2905)
+  look_after(tab, 0s)
+  expect colors_near(tab, off_the_coorong).count(color => color.r > 170) >= 4
+
+  look_after(tab, 8s)
+  expect colors_near(tab, off_the_coorong).count(color => color.r > 170) == 0
 }
 
 test "a browser without a GPU is told so" {

@@ -3,6 +3,8 @@ import shading { Vec2 }
 import ./rules/atlas { Lake, Spot }
 import ./rules/weather { Weather }
 import ./rules/world { World }
+import ./scene/instant { Instant }
+import ./scene/troupe { Troupe }
 
 // At the usual pace a day takes a second.
 pub table Pace | label: Str | hours_per_second: F32 {
@@ -16,10 +18,12 @@ const seed = 1
 
 pub var world = World(seed)
 pub var weather = opening_weather()
+pub var troupe = Troupe()
 pub var pace = Pace.usual
 
 // How far the present is into the world's next hour.
 var part_hour: F32 = 0
+pub live now = Instant { hour: @world.now, part: @part_hour }
 
 // The first storm shows the viewer what rain does.
 fn opening_weather() -> Weather {
@@ -38,6 +42,7 @@ pub fn pass_seconds(seconds: F32) -> F32 {
     @part_hour -= 1
   }
 
+  @troupe.follow(@world, @now, hours)
   hours
 }
 

@@ -44,7 +44,7 @@ task play {
     hours = game.pass_seconds(seconds)
     scene.follow(game.weather.storms(), seconds, hours)
     graphics.resize_to_display(canvas)
-    scene.draw(canvas, game.world, viewpoint.camera, F32(now / 1000.0))
+    scene.draw(canvas, game.world, game.troupe, game.now, viewpoint.camera, F32(now / 1000.0))
   }
 }
 

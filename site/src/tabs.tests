@@ -33,6 +33,15 @@ pub fn colors_around(tab: BrowserTab, center: Vec2, km: F32) -> List<TestColor> 
   List.filled_by(8, k => color_at(tab, center + shading.direction(F32(k) * 0.785) * km))
 }
 
+// The colors of a patch of the picture, at every other pixel.
+pub fn colors_near(tab: BrowserTab, center: Vec2, camera: Camera = whole_map) -> List<TestColor> {
+  step = camera.km_per_point() * 2
+  List.filled_by(
+    64,
+    k => color_at(tab, center + (vec2(F32(k % 8), F32(k / 8)) - 3.5) * step, camera),
+  )
+}
+
 pub fn point_at(tab: BrowserTab, at: Vec2) {
   point = whole_map.to_window(at)
   tab.point_at(css("canvas"), point.x, point.y)

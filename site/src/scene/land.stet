@@ -79,7 +79,7 @@ fn color_at(at: Vec2, km_inland: F32, km_from_pan: F32) -> Rgba {
   plains = smoothstep(80, 240, km_inland) * smoothstep(0.7, 0, hills)
   clay = rough(swirled / vec2(52, 32)) + (tone - 0.58) * 0.6 - (1 - plains) * 0.4
   color = color.mix(chalk, smoothstep(0.62, 0.85, tone) * 0.55 * plains).mix(rust, hills * 0.3)
-    * shading.rgb(1, 1, 1 - hills * 0.45)
+    * shading.rgb(1, 1, 1 - hills * 0.2)
 
   // The east and the north get enough rain for scrub to grow.
   damp_km = 70 + 260 * smoothstep(2900, 4000, at.x) + 150 * smoothstep(900, 200, at.y)

@@ -4,8 +4,10 @@ import graphics as g
 import shading { Rgb, Vec2, black }
 import ../rules/storm { Storm }
 import ../rules/world { World }
+import ./birds
 import ./camera { Camera }
 import ./clouds { Cloud }
+import ./instant { Instant }
 import ./lakes
 import ./land { Land }
 import ./paint { Lens, cover }
@@ -13,6 +15,7 @@ import ./pan
 import ./sea
 import ./soil { Soil }
 import ./streams { Streams }
+import ./troupe { Troupe }
 
 pub type Scene { land: Land, soil: Soil, streams: Streams, clouds: List<Cloud> = [] }
 
@@ -24,7 +27,15 @@ pub fn Scene.follow(edit self, storms: [Storm], seconds: F32, hours: F32) {
   @soil.pass_hours(hours, @clouds)
 }
 
-pub fn Scene.draw(self, canvas: HTMLCanvasElement, world: World, camera: Camera, time: F32) {
+pub fn Scene.draw(
+  self,
+  canvas: HTMLCanvasElement,
+  world: World,
+  troupe: Troupe,
+  now: Instant,
+  camera: Camera,
+  time: F32,
+) {
   frame = g.Frame.new(canvas)
   view = camera.view()
   lens = Lens { view, pixel: view.size.y / F32(frame.height), point: camera.km_per_point(), time }
@@ -34,6 +45,7 @@ pub fn Scene.draw(self, canvas: HTMLCanvasElement, world: World, camera: Camera,
     pass.fill(pixel => @ground_at(pixel.position_2d(), lens))
     lakes.draw(edit pass, pans, lens)
     @streams.draw(edit pass, world, pans, lens)
+    birds.draw(edit pass, world.flock.pairs, troupe, pans, now, lens)
     clouds.draw(edit pass, @clouds, lens)
   })
 }

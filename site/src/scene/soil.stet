@@ -6,12 +6,13 @@ import shading { Rgb, Vec2, exp, noise, saturate, smoothstep, srgb, vec2 }
 import ../rules/storm
 import ./clouds { Cloud }
 import ./land
+import ./paint { rough }
 
 const cells = 220
 
-const grass = srgb(0x6f9440)
-const lush = srgb(0x3c7044)
-const daisies = srgb(0xf7e27a)
+const grass = srgb(0x93a446)
+const lush = srgb(0x4f8a4c)
+const daisies = srgb(0xf6ecd8)
 const parakeelya = srgb(0xd877b5)
 
 // Both go from 0.0 to 1.0.
@@ -28,13 +29,13 @@ pub fn Soil.pass_hours(edit self, hours: F32, sky: [Cloud]) {
   clouds = gpu.Buffer.of(sky)
   @patches.update((x, y, edit patch) => {
     at = land.corner + (vec2(F32(x), F32(y)) + 0.5) / cells * land.extent
+    ragged = at + (vec2(rough(at / 150), rough(at / 150 + 17)) - 0.5) * 300
     var rainfall: F32 = 0
     for cloud in clouds.items() {
-      rainfall += cloud.strength
-        * smoothstep(storm.radius * 1.75, storm.radius * 0.3, (at - cloud.at).length())
+      rainfall += cloud.strength * smoothstep(storm.radius * 1.9, 0, (ragged - cloud.at).length())
     }
 
-    patch.damp = saturate(patch.damp * exp(-hours / 170) + rainfall * hours / 9)
+    patch.damp = saturate(patch.damp * exp(-hours / 170) + rainfall * hours / 16)
     patch.growth = saturate(patch.growth * exp(-hours / 800) + patch.damp * hours / 140)
   })
 }
@@ -50,7 +51,7 @@ pub fn Soil.tint(self, ground: Rgb, at: Vec2) -> Rgb {
     * smoothstep(0, 0.15, patch.growth)
   leaves = grass.mix(lush, smoothstep(0.3, 0.8, hollows * patch.growth + patch.damp * 0.3))
   petals = daisies.mix(parakeelya, smoothstep(0.55, 0.62, noise(at / 70 + 5)))
-  bloom = smoothstep(0.66, 0.78, tufts) * smoothstep(0.5, 0.1, patch.damp)
+  bloom = smoothstep(0.7, 0.82, tufts) * smoothstep(0.5, 0.1, patch.damp)
     * smoothstep(0.35, 0.7, patch.growth)
-  ground.mix(leaves, cover * 0.82).mix(petals, bloom * 0.8) * (1 - patch.damp * 0.42)
+  ground.mix(leaves, cover * 0.82).mix(petals, bloom * cover * 0.75) * (1 - patch.damp * 0.3)
 }

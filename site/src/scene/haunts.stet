@@ -1,0 +1,69 @@
+// Where on the map each bird wants to be. The rules only say which lake or coast it's at.
+import math { tau }
+import shading { Vec2, direction, mix, noise, round, sqrt, vec2 }
+import ../rules/activity { Nest }
+import ../rules/atlas { Coast, Lake, Place }
+import ../rules/colony { ridges }
+import ./instant { Instant }
+import ./paint { chance }
+import ./pan { Pan }
+
+// The way out to sea, in radians clockwise from east.
+table seaward(coast: Coast) -> F32 {
+  :coorong           => 2.7
+  :port_phillip      => 1.6
+  :esperance         => 1.6
+  :peel_inlet        => 3.1
+  :shark_bay         => 2.9
+  :eighty_mile_beach => -2.1
+}
+
+// A slow wander from -1.0 to 1.0, which is different for each bird and each axis.
+fn wander(bird: Int, axis: Int, now: Instant) -> F32 {
+  noise(vec2(now.hours_since(0) / 190 + chance(bird, axis) * 50, F32(bird % 997 * 2 + axis))) * 2
+    - 1
+}
+
+// Birds are numbered so that pair n has birds 2n and 2n + 1, and mates keep near each other.
+pub fn on_coast(coast: Coast, bird: Int, now: Instant) -> Vec2 {
+  pair = bird / 2
+  along = (chance(pair, 10) + chance(pair, 11) - 1) * 210 + wander(bird, 0, now) * 22
+  out = 26 + chance(pair, 12) * 130 * (1 - along.abs() / 260) + wander(bird, 1, now) * 9
+  vec2(F32(coast.x), F32(coast.y)) + vec2(out, along).rotate(direction(seaward(coast)))
+}
+
+pub fn wading(pan: Pan, bird: Int, now: Instant) -> Vec2 {
+  pair = bird / 2
+  level = sqrt(chance(pair, 13)) * 0.75 + 0.08 + wander(bird, 1, now) * 0.08
+  pan.point(chance(pair, 14) * tau + wander(bird, 0, now) * 0.22, level * max(pan.waterline, 0.3))
+}
+
+pub fn landing(place: Place, pans: [Pan], bird: Int, now: Instant) -> Vec2 {
+  match place {
+    :coast(coast) => on_coast(coast, bird, now)
+    :lake(lake) => wading(pans[Int(lake)], bird, now)
+  }
+}
+
+// Each nest is 23 places on from the last, so that even a small colony makes a ring. No shore's
+// room is a multiple of 23, so no two nests share a place.
+pub fn nest_angle(lake: Lake, site: Size) -> F32 {
+  F32(site * 23 % lake.room) / F32(lake.room) * tau
+}
+
+pub fn nest_site(lake: Lake, colony_number: Size, site: Size) -> Vec2 {
+  Pan.dry(lake).on_ridge(nest_angle(lake, site), colony_number % ridges)
+}
+
+// Families gather into a few creches in the shallows, and follow the water as it shrinks.
+pub fn in_creche(pan: Pan, nest: Nest, bird: Int, now: Instant) -> Vec2 {
+  angle = nest_angle(nest.lake, nest.site)
+  creche = round(angle / tau * 6) / 6 * tau
+  level = 0.66 + (chance(bird / 2, 15) - 0.5) * 0.44 + wander(bird, 1, now) * 0.1
+  pan.point(mix(angle, creche, 0.2) + wander(bird, 0, now) * 0.14, level * pan.waterline)
+}
+
+test "no two nests of a colony are in one place" (lake: Lake) {
+  angles = List.filled_by(lake.room, site => nest_angle(lake, site).bits())
+  expect Set.of(angles).size == lake.room
+}
