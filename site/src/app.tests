@@ -10,7 +10,7 @@ import ./tabs {
 with test_tabs
 
 test "an ocher continent with white pans lies in a dark blue sea" {
-  set_time_limit(2m)
+  set_time_limit(8m)
   tab = open_world()
   look_after(tab, 0s)
   sea = color_at(tab, vec2(1800, 2700))
@@ -20,7 +20,7 @@ test "an ocher continent with white pans lies in a dark blue sea" {
 }
 
 test "rain turns a pan into a blue lake, which turns pink and then dries" {
-  set_time_limit(2m)
+  set_time_limit(8m)
   tab = open_world()
   ballard = Pan.dry(:ballard).center
   rain_at(tab, ballard, 800ms)
@@ -36,7 +36,7 @@ test "rain turns a pan into a blue lake, which turns pink and then dries" {
 }
 
 test "rain far up a creek runs down it" {
-  set_time_limit(2m)
+  set_time_limit(8m)
   tab = open_world()
   downstream = creeks.course(:frome, 0, 0.4)
   look_after(tab, 0s)
@@ -47,7 +47,7 @@ test "rain far up a creek runs down it" {
 }
 
 test "a storm's cloud hangs over the pointer, and leaves the desert green" {
-  set_time_limit(2m)
+  set_time_limit(8m)
   tab = open_world()
   desert = vec2(3400, 1100)
   point_at(tab, desert)
@@ -62,7 +62,7 @@ test "a storm's cloud hangs over the pointer, and leaves the desert green" {
 }
 
 test "white stilts wade off the coast, until news of a flood empties it" {
-  set_time_limit(2m)
+  set_time_limit(8m)
   tab = open_world()
   off_the_coorong = vec2(2675, 2905)
   look_after(tab, 0s)

@@ -59,4 +59,10 @@ pub fn is_white(color: TestColor) -> Bool { min(color.r, min(color.g, color.b)) 
 
 pub fn is_blue(color: TestColor) -> Bool { color.b > color.r + 25 and color.b > 130 }
 
+pub fn is_gold(color: TestColor) -> Bool {
+  color.r > 215 and color.g > 180 and color.b < color.g - 70
+}
+
+pub fn is_dark(color: TestColor) -> Bool { color.r + color.g + color.b < 300 }
+
 pub fn is_ocher(color: TestColor) -> Bool { color.r > color.g + 30 and color.g > color.b + 20 }

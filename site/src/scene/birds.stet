@@ -104,7 +104,7 @@ fn add_flier(
     ..figure,
     pose: :flying,
     heading: journey.path.heading(progress),
-    size: shading.mix(figure.size, 25 * lens.point.pow(0.4), height),
+    size: shading.mix(figure.size, 24 * lens.point.pow(0.35), height),
   }
 
   figures.push(Figure {

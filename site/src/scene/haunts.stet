@@ -52,7 +52,9 @@ pub fn nest_angle(lake: Lake, site: Size) -> F32 {
 }
 
 pub fn nest_site(lake: Lake, colony_number: Size, site: Size) -> Vec2 {
-  Pan.dry(lake).on_ridge(nest_angle(lake, site), colony_number % ridges)
+  nest = site + colony_number * 100
+  untidiness = (vec2(chance(nest, 16), chance(nest, 17)) - 0.5) * 5
+  Pan.dry(lake).on_ridge(nest_angle(lake, site), colony_number % ridges) + untidiness
 }
 
 // Families gather into a few creches in the shallows, and follow the water as it shrinks.

@@ -38,6 +38,8 @@ pub fn Land.new() -> Land {
 
 pub fn uv_of(at: Vec2) -> Vec2 { (at - corner) / extent }
 
+pub fn Land.km_inland(self, at: Vec2) -> F32 { @shape.sample(uv_of(at)).r * 100 }
+
 inline fn painted(size: g.Extent, color: pure fn(Vec2) -> Rgba) -> g.Texture {
   texture = g.create_writable_texture(size, size)
   texture.fill((x, y) => color(corner + (vec2(F32(x), F32(y)) + 0.5) / F32(size) * extent))

@@ -85,6 +85,6 @@ pub fn Look.flying(self, point: Vec2, beat: F32) -> Rgba {
     @line(transparent, pink, distance_to_line(at, vec2(-0.2, 0), vec2(-0.62, 0.012)), 0.013)
   color = @line(color, black_wing, distance_to_line(at, vec2(0.3, 0), vec2(0.58, 0)), 0.009)
   color =
-    @layer(@layer(color, @wing(), wing - @pixel * 0.25), feathers, trailing_edge + @pixel * 0.4)
+    @layer(@layer(color, @wing(), wing - @pixel * 0.1), feathers, trailing_edge + @pixel * 0.2)
   @layer(color, feathers, body)
 }

@@ -12,9 +12,12 @@ import ./lakes
 import ./land { Land }
 import ./paint { Lens, cover }
 import ./pan
+import ./rings
+import ./ripples
 import ./sea
 import ./soil { Soil }
 import ./streams { Streams }
+import ./threads
 import ./troupe { Troupe }
 
 pub type Scene { land: Land, soil: Soil, streams: Streams, clouds: List<Cloud> = [] }
@@ -45,6 +48,9 @@ pub fn Scene.draw(
     pass.fill(pixel => @ground_at(pixel.position_2d(), lens))
     lakes.draw(edit pass, pans, lens)
     @streams.draw(edit pass, world, pans, lens)
+    threads.draw(edit pass, troupe.journeys, now, lens)
+    rings.draw(edit pass, world.shores, now, lens)
+    ripples.draw(edit pass, world.wetlands, @land, now, lens)
     birds.draw(edit pass, world.flock.pairs, troupe, pans, now, lens)
     clouds.draw(edit pass, @clouds, lens)
   })

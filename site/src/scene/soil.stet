@@ -29,9 +29,9 @@ pub fn Soil.pass_hours(edit self, hours: F32, sky: [Cloud]) {
   clouds = gpu.Buffer.of(sky)
   @patches.update((x, y, edit patch) => {
     at = land.corner + (vec2(F32(x), F32(y)) + 0.5) / cells * land.extent
-    ragged = at + (vec2(rough(at / 150), rough(at / 150 + 17)) - 0.5) * 300
     var rainfall: F32 = 0
     for cloud in clouds.items() {
+      ragged = at + (vec2(rough(at / 150), rough(at / 150 + 17)) - 0.5) * 300
       rainfall += cloud.strength * smoothstep(storm.radius * 1.9, 0, (ragged - cloud.at).length())
     }
 

@@ -1,6 +1,5 @@
 // Moves each bird smoothly to wherever the rules have put it.
 import shading { Vec2, exp, vec2 }
-import ../rules/activity { Flight }
 import ../rules/pair { Pair }
 import ../rules/world { World }
 import ./flight_path { Journey }
@@ -13,8 +12,14 @@ pub data Bird { at: Vec2, faces_east: Bool = true }
 // `journey` is the pair's flight, if it's in the air.
 pub data Couple { birds: [Bird; 2], journey: Journey? = none }
 
-// `couples` is keyed by the pairs' ids.
-pub type Troupe { pub readonly couples: Map<Int, Couple> = Map() }
+// The oldest threads are dropped beyond this many.
+const most_journeys = 2400
+
+// `couples` is keyed by the pairs' ids. `journeys` are the latest flights, oldest first.
+pub type Troupe {
+  pub readonly couples: Map<Int, Couple> = Map(),
+  pub readonly journeys: List<Journey> = [],
+}
 
 pub fn Troupe.new() -> Troupe { Troupe {} }
 
@@ -25,7 +30,14 @@ pub fn Troupe.follow(edit self, world: World, now: Instant, hours: F32) {
   for pair in world.flock.pairs {
     var couple = @couples.get(pair.id) else Couple.new(pair, pans, now)
     if pair.activity is :flying(flight) {
-      couple.fly(flight, pair.id, pans, now)
+      if couple.journey?.left != flight.left {
+        landing = haunts.landing(flight.to, pans, 2 * pair.id, now)
+        journey = Journey(flight, pair.id, couple.birds[0].at, landing)
+        couple.journey = journey
+        @journeys.push(journey)
+      }
+
+      couple.fly(now)
     } else {
       couple.journey = none
       for mate, edit bird in couple.birds {
@@ -37,6 +49,7 @@ pub fn Troupe.follow(edit self, world: World, now: Instant, hours: F32) {
   }
 
   @couples = couples
+  if @journeys.size > most_journeys { @journeys.remove_range(0, @journeys.size - most_journeys) }
 }
 
 fn Couple.new(pair: Pair, pans: [Pan], now: Instant) -> Couple {
@@ -50,19 +63,13 @@ fn Couple.new(pair: Pair, pans: [Pan], now: Instant) -> Couple {
 }
 
 // The second bird falls in behind the first, from wherever it was standing.
-fn Couple.fly(edit self, flight: Flight, id: Int, pans: [Pan], now: Instant) {
-  journey = if @journey is some(begun) and begun.left == flight.left {
-    begun
-  } else {
-    Journey(flight, id, @birds[0].at, haunts.landing(flight.to, pans, 2 * id, now))
-  }
-
+fn Couple.fly(edit self, now: Instant) {
+  journey = @journey else return
   progress = journey.progress(now)
   behind = vec2(-13, 9).rotate(journey.path.heading(progress))
   gap = (@birds[1].at - @birds[0].at).mix(behind, shading.saturate(progress))
   @birds[0].at = journey.path.point(progress)
   @birds[1].at = @birds[0].at + gap
-  @journey = journey
 }
 
 // One bird sits on the eggs while its mate feeds, and then both take the chicks to the water.

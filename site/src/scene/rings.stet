@@ -1,0 +1,108 @@
+// The rings of nests. One that's in use has eggs in it, one that raised its young turns gold, and
+// one that was given up turns black, with footprints that lead away.
+import gpu
+import graphics as g
+import shading { Quad, Rgba, Vec2, direction, fract, saturate, sin, smoothstep, srgb, vec2 }
+import ../rules/colony { Colony, Scrape, Shore }
+import ../rules/judgment { incubation }
+import ./haunts
+import ./instant { Instant }
+import ./paint { Lens, cover, outside_ellipse }
+import ./threads { gold, ink }
+
+const sand = srgb(0xf6e7cb)
+const hollow = srgb(0x9c6a40)
+const eggshell = srgb(0xf4fbf6)
+
+type Kind = in_use | raised | abandoned
+
+// `eggs` are those that have yet to hatch, and `age` is the hours since it became this kind.
+data Mark { kind: Kind, at: Vec2, outward: Vec2, eggs: Int = 0, age: F32 }
+
+fn Mark.of(colony: Colony, site: Size, scrape: Scrape, now: Instant) -> Mark {
+  at = haunts.nest_site(colony.lake, colony.number, site)
+  outward = direction(haunts.nest_angle(colony.lake, site))
+  match scrape.fate {
+    :in_use => {
+      age = now.hours_since(scrape.laid)
+      Mark { kind: :in_use, at, outward, eggs: if age < incubation { scrape.eggs } else { 0 }, age }
+    }
+    :raised(hour) => Mark { kind: :raised, at, outward, age: now.hours_since(hour) }
+    :abandoned(hour) => Mark { kind: :abandoned, at, outward, age: now.hours_since(hour) }
+  }
+}
+
+pub fn draw(edit pass: g.RenderPass, shores: [Shore], now: Instant, lens: Lens) {
+  var marks = List<Mark>()
+  for shore in shores {
+    for colony in shore.colonies() {
+      for site, scrape in colony.scrapes { marks.push(Mark.of(colony, site, scrape, now)) }
+    }
+  }
+
+  if marks.is_empty() { return }
+  radius = 5 * lens.point.pow(0.28)
+  pass.draw_quads(
+    gpu.Buffer.of(marks),
+    :premultiplied,
+    mark => mark.quad(radius),
+    (pixel, mark) => mark.color_at((pixel.position_2d() - mark.at) / radius, lens.pixel / radius),
+  )
+}
+
+// The footprints are measured in the nest's radii, and blow away in two months.
+const trail_length: F32 = 13
+const trail_hours: F32 = 1400
+
+fn Mark.quad(self, radius: F32) -> Quad {
+  has_trail = @kind is :abandoned and @age < trail_hours
+  reach = if has_trail { trail_length } else { 0.01 }
+  Quad.stroke(@at, @at + @outward * (radius * reach), radius * 3)
+}
+
+// `at` is measured from the nest's center, in its radii.
+fn Mark.color_at(self, at: Vec2, pixel: F32) -> Rgba {
+  distance = at.length() / smoothstep(-4, 14, @age)
+  disk = cover(distance - 1, pixel)
+
+  // From far away a nest is a plain dot, since its details would only muddy its color.
+  detail = smoothstep(0.6, 0.2, pixel)
+  match @kind {
+    :in_use => sand
+        .mix(hollow, cover(distance - 0.7, pixel) * detail)
+        .mix(eggshell, @eggs_at(at, pixel))
+        .opaque()
+      * disk
+    :raised => {
+      glow = smoothstep(3, 0.5, distance) * smoothstep(160, 0, @age) * 0.6
+      rim = hollow.mix(ink, 0.5).opaque() * (cover(distance - 1.2, pixel) * 0.6 * detail)
+      rim.mix(gold.mix(sand, smoothstep(0.6, 0, distance) * 0.7 * detail).opaque(), max(disk, glow))
+    }
+    :abandoned => ink.mix(hollow, cover(distance - 0.45, pixel) * 0.3 * detail).opaque()
+      * max(disk, @footprints_at(at, pixel))
+  }
+}
+
+fn Mark.eggs_at(self, at: Vec2, pixel: F32) -> F32 {
+  var nearest: F32 = 9
+  for egg in 0..4 {
+    if egg < @eggs {
+      nearest =
+        min(nearest, outside_ellipse(at - direction(F32(egg) * 1.6) * 0.33, vec2(0.27, 0.21)))
+    }
+  }
+
+  cover(nearest, pixel)
+}
+
+fn Mark.footprints_at(self, at: Vec2, pixel: F32) -> F32 {
+  along = at.dot(@outward)
+  across = at.cross(@outward) + sin(along * 0.6 + @at.x) * min(along * 0.12, 1)
+  print = vec2(
+    (fract(along * 1.3) - 0.5) / 1.3,
+    across + if fract(along * 0.65) < 0.5 { 0.18 } else { -0.18 },
+  )
+  walked = smoothstep(1, 0.7, along / (trail_length * saturate(@age / 70 + 0.01)))
+  cover(print.length() - 0.2, pixel) * shading.step(1, along) * walked
+    * smoothstep(trail_hours, 200, @age) * 0.75
+}
