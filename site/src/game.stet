@@ -20,6 +20,7 @@ pub var world = World(seed)
 pub var weather = opening_weather()
 pub var troupe = Troupe()
 pub var pace = Pace.usual
+pub var has_made_rain = false
 
 // How far the present is into the world's next hour.
 var part_hour: F32 = 0
@@ -48,8 +49,13 @@ pub fn pass_seconds(seconds: F32) -> F32 {
 
 pub fn hold_storm(at: Vec2) {
   @weather.hold(Spot { x: at.x.to_int_clamped(), y: at.y.to_int_clamped() })
+  @has_made_rain = true
 }
 
 pub fn let_go_of_storm() { @weather.let_go() }
 
 pub fn take_back_storm() { @weather.take_back() }
+
+pub fn set_pace(chosen: Pace) { @pace = chosen }
+
+pub fn toggle_wild_storms() { @weather.is_wild = not @weather.is_wild }

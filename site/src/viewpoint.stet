@@ -21,3 +21,7 @@ pub fn drag(motion: Motion) {
   @camera.drag(to - vec2(F32(motion.dx), F32(motion.dy)), to, F32(motion.scale))
   @goal = @camera
 }
+
+pub fn zoom_by(scale: F32) { @goal.drag(@goal.window / 2, @goal.window / 2, scale) }
+
+pub fn show_whole_map() { zoom_by(0) }

@@ -1,0 +1,13 @@
+.toolbar { position: fixed; bottom: 1rem; left: 50%; translate: -50%; display: flex; align-items: center; gap: 2px; padding: 4px; border: 1px solid var(--edge); border-radius: 99px; background: var(--glass); }
+hr { width: 1px; height: 1.2rem; margin: 0 4px; border: 0; background: var(--edge); }
+button { border-radius: 99px; color: var(--salt); }
+button[aria-pressed="true"] { background: var(--salt); color: var(--sea); }
+
+.hint { position: fixed; bottom: 4.6rem; left: 50%; translate: -50%; width: 19rem; margin: 0; padding: .3rem .9rem; border-radius: 1rem; background: #0c2233b8; font: italic 1.05rem/1.4 var(--font-heading); text-align: center; pointer-events: none; }
+
+@media (max-width: 900px) and (min-height: 521px) { .hint { bottom: 11.5rem; } }
+@media (max-width: 700px) {
+  .toolbar { bottom: .5rem; gap: 0; }
+  button { width: 2.25rem; min-width: 0; height: 2.25rem; min-height: 0; }
+  hr { margin: 0 2px; }
+}

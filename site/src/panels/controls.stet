@@ -1,0 +1,76 @@
+// The toolbar, and the keys that do what its buttons do.
+import icons { Icon }
+import widgets/shortcuts { Command }
+import ../game { Pace }
+import ../viewpoint
+
+pub type Order = pause_or_play | pace(Pace) | wild_storms | zoom_in | zoom_out | whole_map
+
+pub const commands: List<Command<Order>> = [
+  Command { id: :pause_or_play, label: "Pause or play", keys: "p" },
+  Command { id: :pace(:slow), label: "Slow", keys: "1" },
+  Command { id: :pace(:usual), label: "A day each second", keys: "2" },
+  Command { id: :pace(:fast), label: "Fast", keys: "3" },
+  Command { id: :wild_storms, label: "Wild storms on or off", keys: "w" },
+  Command { id: :zoom_in, label: "Zoom in", keys: "plus" },
+  Command { id: :zoom_out, label: "Zoom out", keys: "-" },
+  Command { id: :whole_map, label: "Show the whole map", keys: "0" },
+]
+
+pub fn obey(order: Order) {
+  match order {
+    :pause_or_play => game.set_pace(if game.pace == :paused { :usual } else { :paused })
+    :pace(pace) => game.set_pace(pace)
+    :wild_storms => game.toggle_wild_storms()
+    :zoom_in => viewpoint.zoom_by(1.7)
+    :zoom_out => viewpoint.zoom_by(1 / 1.7)
+    :whole_map => viewpoint.show_whole_map()
+  }
+}
+
+table icon_of(pace: Pace) -> icons.Drawing {
+  :paused => icons.pause
+  :slow   => icons.snail
+  :usual  => icons.play
+  :fast   => icons.fast_forward
+}
+
+pub view Controls() {
+  live is_wild = game.weather.is_wild
+
+  <nav class="toolbar" aria-label="Controls">
+    for pace in Pace.all {
+      <Tool
+        label={pace.label}
+        icon={icon_of(pace)}
+        order={:pace(pace)}
+        aria-pressed={game.pace == pace}
+      />
+    }
+    <hr/>
+    <Tool
+      label="Wild storms"
+      icon={icons.cloud_lightning}
+      order={:wild_storms}
+      aria-pressed={@is_wild}
+    />
+    <hr/>
+    <Tool label="Zoom in" icon={icons.zoom_in} order={:zoom_in} class="wide-only"/>
+    <Tool label="Zoom out" icon={icons.zoom_out} order={:zoom_out} class="wide-only"/>
+    <Tool label="Whole map" icon={icons.map} order={:whole_map}/>
+  </nav>
+}
+
+view Tool(label: Str, icon: icons.Drawing, order: Order, ...button) {
+  <button class="ghost icon" aria-label={label} data-tip={label} on.click={obey(order)} ...>
+    <Icon name={icon}/>
+  </button>
+}
+
+pub view Hint() {
+  if not game.has_made_rain {
+    <p class="hint">
+      "Press and drag to make rain."<br/>"Hold a storm over a white pan to fill it."
+    </p>
+  }
+}

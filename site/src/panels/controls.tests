@@ -1,0 +1,32 @@
+import shading { vec2 }
+import test_tabs { css, wait }
+import ../tabs { open_world, rain_at }
+
+with test_tabs
+
+test "a day takes a second, and the pace can be changed" {
+  set_time_limit(4m)
+  tab = open_world()
+  wait(2700ms)
+  expect tab.texts(css(".date")) == ["3 March, year 1"]
+  expect tab.texts(css("header dd")) == ["240", "0", "0"]
+
+  tab.click("Pause")
+  wait(3s)
+  expect tab.texts(css(".date")) == ["3 March, year 1"]
+
+  tab.press("3")
+  wait(2s)
+  expect tab.texts(css(".date")) == ["11 March, year 1"]
+  expect tab.attribute("Fast", "aria-pressed") == "true"
+}
+
+test "making rain ends the hint and the wild storms, which can be switched back on" {
+  set_time_limit(4m)
+  tab = open_world()
+  expect tab.count(css(".hint")) == 1 and tab.attribute("Wild storms", "aria-pressed") == "true"
+  rain_at(tab, vec2(2000, 1200), 400ms)
+  expect tab.count(css(".hint")) == 0 and tab.attribute("Wild storms", "aria-pressed") == "false"
+  tab.click("Wild storms")
+  expect tab.attribute("Wild storms", "aria-pressed") == "true"
+}
