@@ -2,9 +2,12 @@
 import widgets/shortcuts
 import widgets/tooltips { Tooltips }
 import ./panels/controls { Controls, Hint }
+import ./panels/labels { Labels }
+import ./panels/lake_card { LakeCard }
 import ./panels/legend { Legend }
 import ./panels/masthead { Masthead }
 import ./stage { Stage }
+import ./viewpoint
 
 var keys = shortcuts.Listener()
 
@@ -14,9 +17,11 @@ view Page() {
     on.keydown={if @keys.press(event, controls.commands) is some(order) { controls.obey(order) }}
   >
     <Stage/>
+    <Labels/>
     <Masthead/>
     <Legend/>
     <Hint/>
+    if viewpoint.subject is some(:lake(lake)) { <LakeCard lake={lake}/> }
     <Controls/>
     <Tooltips/>
   </main>

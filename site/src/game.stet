@@ -52,6 +52,12 @@ pub fn hold_storm(at: Vec2) {
   @has_made_rain = true
 }
 
+pub fn rain_on(lake: Lake) {
+  @weather.pour(lake.spot(), 20)
+  @weather.is_wild = false
+  @has_made_rain = true
+}
+
 pub fn let_go_of_storm() { @weather.let_go() }
 
 pub fn take_back_storm() { @weather.take_back() }

@@ -1,7 +1,13 @@
 // Where the viewer is looking.
 import shading { vec2 }
 import extra/gestures { Motion }
+import ./rules/atlas { Lake }
 import ./scene/camera { Camera }
+
+pub type Subject = lake(Lake)
+
+// What the viewer has chosen to look at closely.
+pub var subject: Subject? = none
 
 pub var camera = Camera {}
 
@@ -24,4 +30,12 @@ pub fn drag(motion: Motion) {
 
 pub fn zoom_by(scale: F32) { @goal.drag(@goal.window / 2, @goal.window / 2, scale) }
 
-pub fn show_whole_map() { zoom_by(0) }
+pub fn show_whole_map() {
+  @subject = none
+  zoom_by(0)
+}
+
+pub fn visit(lake: Lake) {
+  @subject = :lake(lake)
+  @goal.close_in(vec2(F32(lake.x), F32(lake.y)), F32(lake.radius) * 2.6 + 230)
+}

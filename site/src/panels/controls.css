@@ -3,7 +3,7 @@ hr { width: 1px; height: 1.2rem; margin: 0 4px; border: 0; background: var(--edg
 button { border-radius: 99px; color: var(--salt); }
 button[aria-pressed="true"] { background: var(--salt); color: var(--sea); }
 
-.hint { position: fixed; bottom: 4.6rem; left: 50%; translate: -50%; width: 19rem; margin: 0; padding: .3rem .9rem; border-radius: 1rem; background: #0c2233b8; font: italic 1.05rem/1.4 var(--font-heading); text-align: center; pointer-events: none; }
+.hint { position: fixed; bottom: 4.6rem; left: 50%; translate: -50%; width: 19rem; margin: 0; padding: .3rem .9rem; border-radius: 1rem; background: #0c2233e6; font: italic 1.05rem/1.4 var(--font-heading); text-align: center; pointer-events: none; }
 
 @media (max-width: 900px) and (min-height: 521px) { .hint { bottom: 11.5rem; } }
 @media (max-width: 700px) {

@@ -1,4 +1,4 @@
-ul { position: fixed; left: 1rem; bottom: 1rem; display: grid; gap: .3rem; margin: 0; padding: .6rem .8rem; list-style: none; border-radius: var(--radius); background: #0c2233b8; font-size: .78rem; color: var(--faint); pointer-events: none; }
+ul { position: fixed; left: 1rem; bottom: 1rem; display: grid; gap: .3rem; margin: 0; padding: .6rem .8rem; list-style: none; border-radius: var(--radius); background: #0c2233e6; font-size: .78rem; color: var(--faint); pointer-events: none; }
 li { display: flex; align-items: center; gap: .55rem; margin: 0; }
 
 /* Each sample lies on a scrap of desert, since the black one would be lost against the sea. */

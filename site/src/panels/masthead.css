@@ -1,4 +1,4 @@
-header { position: fixed; top: 1rem; left: 1rem; padding: .6rem .9rem .7rem; border-radius: var(--radius); background: #0c2233b8; pointer-events: none; }
+header { position: fixed; top: 1rem; left: 1rem; padding: .6rem .9rem .7rem; border-radius: var(--radius); background: #0c2233e6; pointer-events: none; }
 h1 { margin: 0; font: italic 400 1.5rem/1.2 var(--font-heading); color: var(--salt); }
 .date { margin: .1rem 0 .5rem; color: var(--faint); font-variant-numeric: tabular-nums; }
 dl { display: flex; gap: 1.1rem; margin: 0; }

@@ -63,6 +63,8 @@ pub fn Shore.end_nest(edit self, nest: Nest, fate: Fate) {
   if colony.nests_in_use() == 0 { @past.push(colony) } else { @current = colony }
 }
 
+pub fn Shore.ridges_used(self) -> Size { min(@founded_count, ridges) }
+
 pub fn Shore.colonies(self) -> List<Colony> {
   if @current is some(colony) { @past + [colony] } else { @past }
 }

@@ -32,6 +32,12 @@ pub fn Camera.drag(edit self, from: Vec2, to: Vec2, scale: F32) {
   @look_at(@center + held - @to_map(to))
 }
 
+// Zooms until this many kilometers just fit in the window, and centers them.
+pub fn Camera.close_in(edit self, at: Vec2, km: F32) {
+  @zoom = clamp(@zoom * @km_per_point() * min(@window.x, @window.y) / km, 1, most_zoom)
+  @look_at(at)
+}
+
 // The further out the camera is, the nearer to the middle it has to stay, so the map can't be lost.
 pub fn Camera.look_at(edit self, at: Vec2) {
   slack = whole_map * (0.56 * (1 - 1 / @zoom))

@@ -1,0 +1,18 @@
+// The frame around whatever the viewer is looking at closely.
+import icons { Icon }
+import ../viewpoint
+
+pub view Card(title: Str, children: view()) {
+  <aside class="sheet" aria-label="Close look">
+    <h2>{title}</h2>
+    <button class="ghost icon small close" aria-label="Close" on.click={viewpoint.show_whole_map()}>
+      <Icon name={icons.x}/>
+    </button>
+    children()
+  </aside>
+}
+
+// A row of a `<dl>`.
+pub view Fact(name: Str, value: Str) {
+  <div class="fact"><dt>{name}</dt><dd>{value}</dd></div>
+}

@@ -1,0 +1,48 @@
+import shading
+import test_tabs { css, wait }
+import ../scene/pan { Pan }
+import ../tabs { color_at, is_blue, is_white, look_after, open_world, whole_map }
+
+with test_tabs
+
+test "a lake's label goes to it, and its card can fill it" {
+  set_time_limit(8m)
+  tab = open_world()
+  tab.click("Woods")
+  look_after(tab, 2s)
+  expect tab.texts(css("aside h2")) == ["Woods"]
+  expect tab.texts(css("aside dd"))
+    == ["0 cm of 110", "0% of what it could hold", "0", "0", "0 of 52", "0", "0"]
+
+  // The pan now fills the middle of the window, where there was desert.
+  beside_middle = whole_map.to_map(shading.vec2(480, 360))
+  expect is_white(color_at(tab, beside_middle))
+
+  tab.click("Rain here")
+  tab.click("Rain here")
+  look_after(tab, 5s)
+  expect is_blue(color_at(tab, beside_middle))
+  expect tab.has_text(css("aside svg[role=img]"), "Without rain, it lasts")
+
+  tab.click("Close")
+  look_after(tab, 2s)
+  expect tab.count(css("aside")) == 0 and is_blue(color_at(tab, Pan.dry(:woods).center))
+}
+
+test "a lake whose nests are in danger says so, until more rain saves them" {
+  set_time_limit(8m)
+  tab = open_world()
+  tabs.rain_at(tab, Pan.dry(:ballard).center, 1200ms)
+  wait(20s)
+  expect tab.has_text("Ballard", "nests at risk")
+  tab.click("Ballard")
+  expect tab.has_text(css(".advice"), "More rain could save them.") and tab.count(css(".late")) > 0
+
+  tab.click("Rain here")
+  wait(4s)
+  expect tab.texts(css(".advice")) == ["There's water enough for every nest."]
+  expect tab.count(css(".late")) == 0
+    and tab.count(css(".need")) > 0
+    and tab.count(css(".guess")) > 0
+  expect not tab.has_text("Ballard", "at risk")
+}

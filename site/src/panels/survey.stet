@@ -1,0 +1,99 @@
+// What the viewer is told about a lake. Unlike the birds, they get to see how long it will last.
+import ../rules/activity { Activity }
+import ../rules/atlas { Lake }
+import ../rules/basin { microns_per_mm }
+import ../rules/calendar { Hour, hours_per_day }
+import ../rules/judgment { time_for_chicks }
+import ../rules/world { World }
+
+// The shrimp give out a little before the water does, so a nest needs this many days to spare.
+const safety_days = 3
+
+// `needs` has the days until each nest's chicks can fly, and `guesses` the days that each pair
+// expects the water to last. Both are counted from now.
+pub data Survey {
+  depth_mm: Int,
+  days_left: Int,
+  shrimp_percent: Int = 0,
+  on_the_way: Int = 0,
+  judging: Int = 0,
+  eggs: Int = 0,
+  chicks: Int = 0,
+  needs: List<Int> = [],
+  guesses: List<Int> = [],
+}
+
+pub fn Survey.of(world: World, lake: Lake) -> Survey {
+  wetland = world.wetland(lake)
+  var survey = Survey {
+    depth_mm: wetland.basin.depth / microns_per_mm,
+    days_left: wetland.basin.days_left(world.now),
+    shrimp_percent: min(100 * wetland.shrimp / max(wetland.shrimp_capacity(), 1), 100),
+  }
+
+  for pair in world.flock.pairs {
+    if pair.activity.place() == :lake(lake) { survey.count(pair.activity, world.now) }
+  }
+
+  survey
+}
+
+fn Survey.count(edit self, activity: Activity, now: Hour) {
+  match activity {
+    :resting(_) => {}
+    :flying(_) => @on_the_way += 1
+    :judging(visit) => {
+      @judging += 1
+      if visit.estimate is some(hours) { @guesses.push(days_until(visit.looked + hours, now)) }
+    }
+    :nesting(nest) => {
+      if nest.has_hatched(now) { @chicks += nest.eggs } else { @eggs += nest.eggs }
+      @needs.push(days_until(nest.laid + time_for_chicks, now))
+      @guesses.push(days_until(nest.laid + nest.estimate, now))
+    }
+  }
+}
+
+pub fn days_until(hour: Hour, now: Hour) -> Int { max(hour - now, 0).ceil_div(hours_per_day) }
+
+pub fn Survey.is_too_late(self, days: Int) -> Bool { days + safety_days > @days_left }
+
+pub fn Survey.nests_at_risk(self) -> Int { @needs.count(days => @is_too_late(days)) }
+
+// A few words to go under the lake's name on the map.
+pub fn Survey.headline(self) -> Text {
+  if @nests_at_risk() > 0 {
+    return "{@nests_at_risk().with_noun("nest", "nests")} at risk"
+  }
+
+  if @chicks > 0 { return "{@chicks} chicks" }
+  if @eggs > 0 { return @needs.size.with_noun("nest", "nests") }
+  if @days_left > 0 { return "{@days_left.with_noun("day", "days")} of water" }
+  ""
+}
+
+// What the viewer might do about it.
+pub fn Survey.advice(self) -> Text {
+  if @nests_at_risk() > 0 {
+    return "The water won't outlast {@nests_at_risk().with_noun("nest", "nests")}. More rain could save them."
+  }
+
+  if not @needs.is_empty() { return "There's water enough for every nest." }
+  if @days_left == 0 {
+    return "Nothing but salt, and the eggs of shrimp that are waiting for rain."
+  }
+
+  if @is_too_late(time_for_chicks / hours_per_day) {
+    return "Chicks need 50 days, so only a gambler would nest here."
+  }
+
+  if @judging == 0 {
+    return "It could last long enough for chicks, if the stilts come soon."
+  }
+
+  if @guesses.is_empty() {
+    return "The stilts are waiting to see how fast the water falls."
+  }
+
+  "The stilts are fattening, and watching the waterline."
+}

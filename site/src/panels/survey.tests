@@ -1,0 +1,39 @@
+import ../rules/activity { Flight, Nest, Visit }
+
+const now = 1000
+
+fn lake_with(days_left: Int, activities: [Activity]) -> Survey {
+  var survey = Survey { depth_mm: 500, days_left }
+  for activity in activities { survey.count(activity, now) }
+  survey
+}
+
+fn nest(days_ago: Int, eggs: Int) -> Activity {
+  :nesting(Nest { lake: :frome, site: 0, laid: now - days_ago * 24, eggs, estimate: 60 * 24 })
+}
+
+test "a survey counts every pair once, and measures its days from now" {
+  flight = Flight { from: :coast(:coorong), to: :lake(:frome), left: 990, errand: :chasing_rain }
+  visit = Visit { lake: :frome, arrived: 900, looked: now - 48, depth_seen: 1, estimate: 55 * 24 }
+  survey = lake_with(40, [:flying(flight), :judging(visit), nest(5, 3), nest(20, 4)])
+  expect (survey.on_the_way, survey.judging, survey.eggs, survey.chicks) == (1, 1, 3, 4)
+  expect survey.needs == [45, 30] and survey.guesses == [53, 55, 40]
+}
+
+test "the headline gives the most pressing thing" {
+  expect lake_with(0, []).headline() == ""
+  expect lake_with(1, []).headline() == "1 day of water"
+  expect lake_with(48, [nest(5, 3), nest(6, 3)]).headline() == "2 nests"
+  expect lake_with(48, [nest(5, 3), nest(20, 4)]).headline() == "4 chicks"
+  expect lake_with(47, [nest(5, 3), nest(20, 4)]).headline() == "1 nest at risk"
+}
+
+test "the advice follows the lake's story" {
+  visit = Visit { lake: :frome, arrived: now, looked: now, depth_seen: 1 }
+  expect lake_with(0, []).advice().starts_with("Nothing but salt")
+  expect lake_with(52, []).advice().contains("only a gambler")
+  expect lake_with(53, []).advice().contains("if the stilts come soon")
+  expect lake_with(53, [:judging(visit)]).advice().contains("waiting to see")
+  expect lake_with(53, [nest(0, 2)]).advice().contains("water enough")
+  expect lake_with(52, [nest(0, 2)]).advice().contains("won't outlast 1 nest.")
+}
