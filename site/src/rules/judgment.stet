@@ -47,7 +47,7 @@ pub type Doubt = water_not_falling | water_too_brief | crowded | food_scarce | t
 pub type Verdict = nest(eggs: Clutch, estimate: Size) | wait(Doubt) | move_on(Doubt)
 
 // A pair keeps this much in hand after laying, for lean days on the nest.
-const fat_for_lean_days = 10 * hours_per_day * fat.upkeep
+const fat_for_lean_days = 20 * hours_per_day * fat.upkeep
 
 pub fn judge(prospect: Prospect, is_out_of_patience: Bool) -> Verdict {
   claim (result is :nest(_, _))

@@ -1,4 +1,4 @@
-const good = Prospect { estimate: 1200, ration: 170, has_room: true, spare_fat: 48_000 }
+const good = Prospect { estimate: 1200, ration: 170, has_room: true, spare_fat: 60_000 }
 
 // With 600 mm to spare and a fall of 10 mm a day, the lake has 60 days.
 expect estimate_life(670_000, 640_000, 100) == 60 * 24
@@ -29,7 +29,7 @@ test "a pair waits for the shrimp to multiply, but not for ever" {
 }
 
 test "a fatter pair lays more eggs" {
-  expect judge(Prospect { ..good, spare_fat: 35_999 }, false) == :wait(:too_thin)
-  expect judge(Prospect { ..good, spare_fat: 36_000 }, false) == :nest(2, 1200)
+  expect judge(Prospect { ..good, spare_fat: 47_999 }, false) == :wait(:too_thin)
+  expect judge(Prospect { ..good, spare_fat: 48_000 }, false) == :nest(2, 1200)
   expect judge(Prospect { ..good, spare_fat: 150_000 }, false) == :nest(4, 1200)
 }

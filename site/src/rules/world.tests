@@ -94,3 +94,17 @@ test "whatever the rain, the books agree with the birds" (showers: [Shower; 3]) 
   expect world.tally.young_raised == colonies.sum(colony => colony.young_raised())
   expect world.tally.nests_abandoned == colonies.sum(colony => colony.nests_abandoned())
 }
+
+test "pairs that have flown further lay fewer eggs" {
+  var world = World(1)
+  rain(edit world, :kati_thanda, 80)
+  pass_days(edit world, 25)
+  var from_near = List<Int>(), from_far = List<Int>()
+  for pair in world.flock.pairs {
+    nest = pair.activity.nest() else continue
+    if pair.home == :coorong { from_near.push(nest.eggs) }
+    if pair.home == :esperance { from_far.push(nest.eggs) }
+  }
+
+  expect from_near.sum() * from_far.size > from_far.sum() * from_near.size
+}
