@@ -6,6 +6,7 @@ import ./panels/labels { Labels }
 import ./panels/lake_card { LakeCard }
 import ./panels/legend { Legend }
 import ./panels/masthead { Masthead }
+import ./panels/pair_card { PairCard }
 import ./stage { Stage }
 import ./viewpoint
 
@@ -21,7 +22,11 @@ view Page() {
     <Masthead/>
     <Legend/>
     <Hint/>
-    if viewpoint.subject is some(:lake(lake)) { <LakeCard lake={lake}/> }
+    match viewpoint.subject {
+      some(:lake(lake)) => <LakeCard lake={lake}/>
+      some(:pair(id)) => <PairCard id={id}/>
+      none => {}
+    }
     <Controls/>
     <Tooltips/>
   </main>

@@ -1,10 +1,11 @@
 // Where the viewer is looking.
 import shading { vec2 }
 import extra/gestures { Motion }
+import ./game
 import ./rules/atlas { Lake }
 import ./scene/camera { Camera }
 
-pub type Subject = lake(Lake)
+pub type Subject = lake(Lake) | pair(id: Int)
 
 // What the viewer has chosen to look at closely.
 pub var subject: Subject? = none
@@ -18,6 +19,13 @@ pub fn pass_seconds(seconds: F32) {
   (width, height) = Window.size()
   @goal.window = vec2(F32(max(width, 1)), F32(max(height, 1)))
   @camera.window = @goal.window
+  if @subject is some(:pair(id)) and game.troupe.couples.get(id) is some(couple) {
+    // The camera moves along with the bird, or a glide would always lag behind it.
+    was = @goal.center
+    @goal.look_at(couple.birds[0].at)
+    @camera.center += @goal.center - was
+  }
+
   @camera.glide_toward(@goal, seconds)
 }
 
@@ -26,6 +34,7 @@ pub fn drag(motion: Motion) {
   to = vec2(F32(motion.x), F32(motion.y))
   @camera.drag(to - vec2(F32(motion.dx), F32(motion.dy)), to, F32(motion.scale))
   @goal = @camera
+  if motion.pointer_count > 0 and @subject is some(:pair(_)) { @subject = none }
 }
 
 pub fn zoom_by(scale: F32) { @goal.drag(@goal.window / 2, @goal.window / 2, scale) }
@@ -38,4 +47,20 @@ pub fn show_whole_map() {
 pub fn visit(lake: Lake) {
   @subject = :lake(lake)
   @goal.close_in(vec2(F32(lake.x), F32(lake.y)), F32(lake.radius) * 2.6 + 230)
+}
+
+// Picks a pair at random. It's one of those at this lake if there are any, and otherwise one that's
+// away from the coast if any is.
+pub fn follow_a_pair(near: Lake? = none) {
+  pairs = game.world.flock.pairs
+  var choices = pairs.filter(pair => pair.activity.place() is :lake(lake) and lake == near)
+  if choices.is_empty() {
+    choices = pairs.filter(pair => pair.activity is not :resting(_))
+  }
+
+  if choices.is_empty() { choices = pairs }
+  id = choices[Random.below(choices.size)].id
+  couple = game.troupe.couples.get(id) else return
+  @subject = :pair(id)
+  @goal.close_in(couple.birds[0].at, 520)
 }

@@ -4,7 +4,7 @@ import widgets/shortcuts { Command }
 import ../game { Pace }
 import ../viewpoint
 
-pub type Order = pause_or_play | pace(Pace) | wild_storms | zoom_in | zoom_out | whole_map
+pub type Order = pause_or_play | pace(Pace) | wild_storms | zoom_in | zoom_out | whole_map | follow
 
 pub const commands: List<Command<Order>> = [
   Command { id: :pause_or_play, label: "Pause or play", keys: "p" },
@@ -15,6 +15,7 @@ pub const commands: List<Command<Order>> = [
   Command { id: :zoom_in, label: "Zoom in", keys: "plus" },
   Command { id: :zoom_out, label: "Zoom out", keys: "-" },
   Command { id: :whole_map, label: "Show the whole map", keys: "0" },
+  Command { id: :follow, label: "Follow a pair", keys: "f" },
 ]
 
 pub fn obey(order: Order) {
@@ -25,6 +26,7 @@ pub fn obey(order: Order) {
     :zoom_in => viewpoint.zoom_by(1.7)
     :zoom_out => viewpoint.zoom_by(1 / 1.7)
     :whole_map => viewpoint.show_whole_map()
+    :follow => viewpoint.follow_a_pair()
   }
 }
 
@@ -58,6 +60,7 @@ pub view Controls() {
     <Tool label="Zoom in" icon={icons.zoom_in} order={:zoom_in} class="wide-only"/>
     <Tool label="Zoom out" icon={icons.zoom_out} order={:zoom_out} class="wide-only"/>
     <Tool label="Whole map" icon={icons.map} order={:whole_map}/>
+    <Tool label="Follow a pair" icon={icons.binoculars} order={:follow}/>
   </nav>
 }
 
@@ -68,7 +71,7 @@ view Tool(label: Str, icon: icons.Drawing, order: Order, ...button) {
 }
 
 pub view Hint() {
-  if not game.has_made_rain {
+  if not game.has_made_rain and viewpoint.subject is none {
     <p class="hint">
       "Press and drag to make rain."<br/>"Hold a storm over a white pan to fill it."
     </p>

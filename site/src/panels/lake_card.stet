@@ -2,6 +2,7 @@
 import icons { Icon }
 import ../game
 import ../rules/atlas { Lake }
+import ../viewpoint
 import ./card { Card, Fact }
 import ./survey { Survey }
 
@@ -23,6 +24,12 @@ pub view LakeCard(lake: Lake) {
     <div class="row">
       <button class="primary" on.click={game.rain_on(lake)}>
         <Icon name={icons.cloud_rain}/>"Rain here"
+      </button>
+      <button
+        disabled={@survey.on_the_way + @survey.judging + @survey.needs.size == 0}
+        on.click={viewpoint.follow_a_pair(near: lake)}
+      >
+        "Follow one pair"
       </button>
     </div>
   </Card>

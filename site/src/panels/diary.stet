@@ -1,0 +1,68 @@
+// A pair's situation, in words.
+import ../rules/activity { Activity, Flight, Nest, Visit }
+import ../rules/calendar { Hour, hours_per_day }
+import ../rules/judgment { Optimism, incubation, time_for_chicks }
+import ./survey { days_until }
+
+pub table temperament(optimism: Optimism) -> Str {
+  70..=89  => "A wary pair"
+  90..=112 => "A steady pair"
+  else     => "A bold pair"
+}
+
+pub fn situation(activity: Activity, now: Hour) -> Text {
+  match activity {
+    :resting(coast) => "Feeding at {coast.title}, and waiting for news of rain."
+    :flying(flight) => in_flight(flight)
+    :judging(visit) => on_visit(visit)
+    :nesting(nest) => on_nest(nest, now)
+  }
+}
+
+fn in_flight(flight: Flight) -> Text {
+  (from, to) = (flight.from.title(), flight.to.title())
+  match flight.errand {
+    :chasing_rain => "They've had news of a flood at {to}, and are flying there from {from}."
+    :moving_on => "{from} wouldn't do. They're flying on to {to}."
+    :raised_young => "Their chicks have flown. They're going from {from} to {to}."
+    :walked_away => "They had to give up their nest at {from}, and are making for {to}."
+    :first_flight => "They hatched at {from}, and are making their first flight, to {to}."
+  }
+}
+
+fn on_visit(visit: Visit) -> Text {
+  hours = visit.estimate else return "Watching {visit.lake.title} to see how fast it falls."
+  trouble = if visit.doubt is :too_thin {
+    "they're too thin to lay yet"
+  } else {
+    "there aren't enough shrimp yet"
+  }
+
+  "They give {visit.lake.title} {hours / hours_per_day} days, but {trouble}."
+}
+
+fn on_nest(nest: Nest, now: Hour) -> Text {
+  bet = "They bet that {nest.lake.title} would last {nest.estimate / hours_per_day} days."
+  if nest.has_hatched(now) {
+    "{bet} Their {nest.eggs} chicks can fly in {days_from_now(nest.laid + time_for_chicks, now)}."
+  } else {
+    "{bet} Their {nest.eggs} eggs hatch in {days_from_now(nest.laid + incubation, now)}."
+  }
+}
+
+fn days_from_now(hour: Hour, now: Hour) -> Text { days_until(hour, now).with_noun("day", "days") }
+
+test "a nesting pair's bet and its countdown are told in days" {
+  activity = Activity.nesting(Nest { lake: :frome, site: 0, laid: 24, eggs: 3, estimate: 1500 })
+  expect situation(activity, 24 * 20)
+    == "They bet that Frome would last 62 days. Their 3 eggs hatch in 1 day."
+  expect situation(activity, 24 * 21)
+    == "They bet that Frome would last 62 days. Their 3 chicks can fly in 30 days."
+}
+
+test "a pair that's waiting says why" {
+  visit = Visit { lake: :woods, arrived: 0, looked: 0, depth_seen: 9 }
+  expect situation(:judging(visit), 0) == "Watching Woods to see how fast it falls."
+  expect situation(:judging(Visit { ..visit, estimate: 1440, doubt: :too_thin }), 0)
+    == "They give Woods 60 days, but they're too thin to lay yet."
+}

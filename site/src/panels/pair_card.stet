@@ -1,0 +1,59 @@
+// A close look at one pair, with the account of its fat.
+import ../game
+import ../rules/fat
+import ../rules/pair { Pair }
+import ../viewpoint
+import ./card { Card, Fact }
+import ./diary
+
+pub view PairCard(id: Int) {
+  live followed = game.world.flock.pairs.first_where(pair => pair.id == id)
+
+  if @followed is some(pair) {
+    <Spotlight id={id}/>
+    <Card title={diary.temperament(pair.optimism)}>
+      <p class="situation">{diary.situation(pair.activity, game.world.now)}</p>
+      <FatGauge pair={pair}/>
+      <dl>
+        <Fact name="Fat eaten in their lives" value={grams(pair.reserve.eaten)}/>
+        <Fact name="Spent on flights" value={grams(pair.reserve.on_flights)}/>
+        <Fact name="Spent on eggs" value={grams(pair.reserve.on_eggs)}/>
+        <Fact name="Spent on living" value={grams(pair.reserve.on_living)}/>
+        <Fact name="Left" value={grams(pair.reserve.left)}/>
+      </dl>
+      <p class="note">
+        "They come from {pair.home.title}, and expect {pair.optimism}% of the days that a falling waterline suggests."
+      </p>
+      <div class="row"><button on.click={viewpoint.follow_a_pair()}>"Follow another"</button></div>
+    </Card>
+  } else {
+    <Card title="An old pair"><p>"They've come to the end of their days, by the sea."</p></Card>
+  }
+}
+
+fn grams(milligrams: Int) -> Text { "{(F64(milligrams) / 1000.0).to_fixed(1)} g" }
+
+view FatGauge(pair: Pair) {
+  live fare = if pair.activity.place() is :lake(lake) { fat.fare_to_sea(lake) } else { 0 }
+
+  <div>
+    <div class="gauge">
+      <div class="fat" style.width="{100 * pair.reserve.left / fat.most_fat}%"></div>
+      <div class="fare" style.width="{100 * @fare / fat.most_fat}%"></div>
+    </div>
+    <p class="note">
+      if @fare > 0 {
+        "{grams(@fare)} of their fat is kept for reaching the sea."
+      } else {
+        "Their fat, of the 160 g that they can carry."
+      }
+    </p>
+  </div>
+}
+
+view Spotlight(id: Int) {
+  if game.troupe.couples.get(id) is some(couple) {
+    at = viewpoint.camera.to_window(couple.birds[0].at)
+    <div class="spotlight" style.left="{at.x.round_to(1)}px" style.top="{at.y.round_to(1)}px"></div>
+  }
+}

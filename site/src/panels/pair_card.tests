@@ -1,0 +1,28 @@
+import test_tabs { BrowserTab, css, wait }
+import ../tabs { colors_near, is_dark, is_white, look_after, open_world, whole_map }
+
+with test_tabs
+
+// Eaten, flights, eggs, living and left.
+fn account(tab: BrowserTab) -> List<F64> {
+  tab.texts(css("aside dd")).filter_map(text => text.replace(" g", "").to_float())
+}
+
+test "the camera keeps up with a pair, whose flight and eggs come out of its fat" {
+  set_time_limit(8m)
+  tab = open_world()
+  wait(3s)
+  tab.click("Follow a pair")
+  look_after(tab, 1s)
+  expect tab.has_text(css(".situation"), "news of a flood at Kati Thanda")
+
+  // A white bird with black wings is in the middle of the window.
+  middle = colors_near(tab, whole_map.center)
+  expect middle.count(is_white) >= 5 and middle.count(is_dark) >= 5
+
+  look_after(tab, 15s)
+  expect tab.has_text(css(".situation"), "They bet that Kati Thanda would last")
+  [eaten, flights, eggs, living, left] = account(tab) else panic("there should be five figures")
+  expect flights > 20.0 and [24.0, 36.0, 48.0].has(eggs)
+  expect (flights + eggs + living + left).is_near(eaten, 0.25)
+}
