@@ -1,12 +1,15 @@
 // The page: the map fills the window, and the panels lie over its sea.
 import widgets/shortcuts
+import widgets/toasts { ToastList }
 import widgets/tooltips { Tooltips }
 import ./panels/controls { Controls, Hint }
+import ./panels/guide { Guide }
 import ./panels/labels { Labels }
 import ./panels/lake_card { LakeCard }
 import ./panels/legend { Legend }
 import ./panels/masthead { Masthead }
 import ./panels/pair_card { PairCard }
+import ./panels/record { Record }
 import ./stage { Stage }
 import ./viewpoint
 
@@ -28,6 +31,12 @@ view Page() {
       none => {}
     }
     <Controls/>
+    match controls.open_sheet {
+      some(:record) => <Record on.close={controls.close_sheet()}/>
+      some(:guide) => <Guide on.close={controls.close_sheet()}/>
+      none => {}
+    }
+    <ToastList/>
     <Tooltips/>
   </main>
 }

@@ -4,7 +4,19 @@ import widgets/shortcuts { Command }
 import ../game { Pace }
 import ../viewpoint
 
-pub type Order = pause_or_play | pace(Pace) | wild_storms | zoom_in | zoom_out | whole_map | follow
+pub type Order =
+  | pause_or_play
+  | pace(Pace)
+  | wild_storms
+  | zoom_in
+  | zoom_out
+  | whole_map
+  | follow
+  | open(Sheet)
+
+pub type Sheet = record | guide
+
+pub var open_sheet: Sheet? = none
 
 pub const commands: List<Command<Order>> = [
   Command { id: :pause_or_play, label: "Pause or play", keys: "p" },
@@ -16,6 +28,8 @@ pub const commands: List<Command<Order>> = [
   Command { id: :zoom_out, label: "Zoom out", keys: "-" },
   Command { id: :whole_map, label: "Show the whole map", keys: "0" },
   Command { id: :follow, label: "Follow a pair", keys: "f" },
+  Command { id: :open(:record), label: "The colonies", keys: "c" },
+  Command { id: :open(:guide), label: "Field guide", keys: "?" },
 ]
 
 pub fn obey(order: Order) {
@@ -27,8 +41,11 @@ pub fn obey(order: Order) {
     :zoom_out => viewpoint.zoom_by(1 / 1.7)
     :whole_map => viewpoint.show_whole_map()
     :follow => viewpoint.follow_a_pair()
+    :open(sheet) => @open_sheet = sheet
   }
 }
+
+pub fn close_sheet() { @open_sheet = none }
 
 table icon_of(pace: Pace) -> icons.Drawing {
   :paused => icons.pause
@@ -61,6 +78,9 @@ pub view Controls() {
     <Tool label="Zoom out" icon={icons.zoom_out} order={:zoom_out} class="wide-only"/>
     <Tool label="Whole map" icon={icons.map} order={:whole_map}/>
     <Tool label="Follow a pair" icon={icons.binoculars} order={:follow}/>
+    <hr/>
+    <Tool label="The colonies" icon={icons.notebook_text} order={:open(:record)}/>
+    <Tool label="Field guide" icon={icons.circle_question_mark} order={:open(:guide)}/>
   </nav>
 }
 

@@ -30,3 +30,12 @@ test "making rain ends the hint and the wild storms, which can be switched back 
   tab.click("Wild storms")
   expect tab.attribute("Wild storms", "aria-pressed") == "true"
 }
+
+test "the field guide opens by its key, and lists the others" {
+  tab = test_tabs.open_tab("/")
+  tab.press("?")
+  expect tab.has_text(css("dialog"), "Chicks need 50 days.")
+  expect tab.has_text(css("dl.shortcuts"), "Follow a pair")
+  tab.click("Close")
+  expect tab.count(css("dialog")) == 0
+}

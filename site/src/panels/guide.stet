@@ -1,0 +1,31 @@
+// A short guide to the birds and the controls.
+import widgets/dialog { Dialog }
+import widgets/shortcuts
+import ./controls
+
+pub view Guide(on.close) {
+  <Dialog class="guide" aria-label="Field guide" on.close={on.close()}>
+    <h2>"The banded stilt"</h2>
+    <p>
+      "It waits on the coast, sometimes for years, until rain fills a salt lake far inland. Shrimp hatch "
+      "there by the billion, and the stilts race to raise chicks on them before the water is gone."
+    </p>
+    <p>
+      "Chicks need 50 days. Each pair watches the waterline for three, makes its own guess, and nests "
+      "only if that's long enough and there's food and room. Some are bolder than others, and their "
+      "young take after them. None knows that summer is coming, or that you might send more rain."
+    </p>
+    <h3>"What you can do"</h3>
+    <ul>
+      <li>
+        "Hold a storm over a pan, or over a creek that leads to one. A lake turns pink as it runs out."
+      </li>
+      <li>"Press a lake's name to see what its pairs have bet, and save them if you like."</li>
+      <li>
+        "Scroll or pinch to zoom. Drag with two fingers, the right button or Shift to move the map."
+      </li>
+    </ul>
+    <shortcuts.Sheet class="wide-only" commands={controls.commands}/>
+    <footer><button on.click={on.close()}>"Close"</button></footer>
+  </Dialog>
+}

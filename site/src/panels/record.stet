@@ -1,0 +1,92 @@
+// The record of the colonies: a notice as each begins and ends, and a table of them all.
+import fields
+import extra/data_table { column }
+import widgets/dialog { Dialog }
+import widgets/toasts
+import ../game
+import ../rules/atlas { Lake }
+import ../rules/calendar { Hour, hours_per_day }
+import ../rules/colony { Colony }
+
+// The colonies that have been announced, and whether each had ended.
+var announced = Set<(Lake, Int, Bool)>()
+
+task announce_colonies {
+  loop {
+    await sleep(500ms)
+    for colony in colonies() {
+      is_over = colony.nests_in_use() == 0
+      if @announced.add((colony.lake, colony.number, is_over)) {
+        toasts.show(bulletin(colony), duration: 6s)
+      }
+    }
+  }
+}
+
+fn colonies() -> List<Colony> { game.world.shores.flat_map(shore => shore.colonies()) }
+
+fn bulletin(colony: Colony) -> Text {
+  (lake, young) = (colony.lake.title, colony.young_raised())
+  given_up = colony.nests_abandoned().with_noun("pair", "pairs")
+  if colony.nests_in_use() > 0 { return "The first eggs are laid at {lake}." }
+  if young == 0 { return "{lake} has failed. {given_up} had to walk away." }
+  if colony.nests_abandoned() == 0 { return "{young} young stilts have flown from {lake}." }
+  "{young} young have flown from {lake}, but {given_up} had to walk away."
+}
+
+// `bet` is the days that the colony's pairs expected the water to last, on average.
+data Entry { lake: Text, founded: Hour, bet: Int, nests: Int, given_up: Int, young: Int }
+Entry is fields.Fields
+
+fn Entry.of(colony: Colony) -> Entry {
+  nests = colony.scrapes.size
+  Entry {
+    lake: colony.lake.title,
+    founded: colony.founded,
+    bet: colony.scrapes.sum(scrape => scrape.estimate) / (nests * hours_per_day),
+    nests,
+    given_up: colony.nests_abandoned(),
+    young: colony.young_raised(),
+  }
+}
+
+pub view Record(on.close) {
+  live entries = colonies().map(colony => Entry.of(colony))
+  live columns = [
+    column("lake", "Lake"),
+    column("founded", "First eggs"),
+    column("bet", "Days they bet on", numeric: true),
+    column("nests", "Nests", numeric: true),
+    column("given_up", "Given up", numeric: true),
+    column("young", "Young raised", numeric: true),
+  ]
+  live table = data_table.table(
+    @entries,
+    entry => "{entry.lake} {entry.founded}",
+    @columns,
+    default_sort: "-founded",
+    is_paged: false,
+  )
+
+  <Dialog class="record" aria-label="The colonies" on.close={on.close()}>
+    <h2>"The colonies"</h2>
+    <p class="muted">
+      "These are the ones whose rings are on the map, which keeps five for each lake."
+    </p>
+    <data_table.Table
+      table={@table}
+      label="Colonies"
+      empty="No pair has nested yet."
+      style.max-height="55vh"
+    >
+      view cell(entry, field) {
+        if field == "founded" {
+          {calendar.date(entry.founded)}
+        } else {
+          {@table.cell_text(entry, field)}
+        }
+      }
+    </data_table.Table>
+    <footer><button on.click={on.close()}>"Close"</button></footer>
+  </Dialog>
+}
