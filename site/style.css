@@ -20,12 +20,17 @@ main { user-select: none; }
 canvas { position: fixed; inset: 0; width: 100%; height: 100%; touch-action: none; cursor: crosshair; }
 .no-gpu { position: fixed; top: 45%; width: 100%; text-align: center; font-size: 1.2rem; }
 
-dialog { border: 1px solid var(--edge); background: var(--sea); user-select: text; }
+dialog { --background: var(--sea); --card: var(--sea); --popover: var(--sea); border: 1px solid var(--edge); background: var(--sea); user-select: text; }
 dialog h2 { font: italic 400 1.5rem/1.2 var(--font-heading); }
-dialog.record { width: 48rem; max-width: 94vw; }
-dialog.guide { width: 38rem; max-width: 94vw; }
-dialog.guide dl.shortcuts { font-size: .85rem; }
+dialog.record { width: 52rem; max-width: 94vw; }
+dialog.guide { width: 42rem; max-width: 94vw; }
+dialog.guide p { color: inherit; }
+dialog.guide dl.shortcuts { display: block; columns: 2; column-gap: 2rem; font-size: .85rem; }
+dialog.guide dl.shortcuts > * { break-inside: avoid; }
 .toast { border-color: var(--edge); background: var(--glass); }
 
 @media (max-width: 1100px) { .toasts { --toasts-inset: auto .4rem 4.2rem auto; } }
-@media (max-width: 700px) { .toasts { --toasts-inset: 7.2rem .4rem auto .4rem; } }
+@media (max-width: 700px) {
+  .toasts { --toasts-inset: 7.2rem .4rem auto .4rem; }
+  dialog.guide dl.shortcuts { display: none; }
+}

@@ -1,5 +1,5 @@
 import shading { vec2 }
-import test_tabs { open_tab, wait }
+import test_tabs { css, open_tab, wait }
 import ./rules/creeks
 import ./scene/pan { Pan }
 import ./tabs {

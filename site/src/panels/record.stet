@@ -54,8 +54,8 @@ pub view Record(on.close) {
   live entries = colonies().map(colony => Entry.of(colony))
   live columns = [
     column("lake", "Lake"),
-    column("founded", "First eggs"),
-    column("bet", "Days they bet on", numeric: true),
+    column("founded", "First eggs", width: 170),
+    column("bet", "Days bet on", numeric: true),
     column("nests", "Nests", numeric: true),
     column("given_up", "Given up", numeric: true),
     column("young", "Young raised", numeric: true),

@@ -85,10 +85,10 @@ fn record(event: Event, now: Hour, edit shores: List<Shore>) {
   }
 }
 
-// About a third of fledglings live to breed. They take after their parents, so rain that rewards
+// About a fifth of fledglings live to breed. They take after their parents, so rain that rewards
 // gamblers makes the whole flock bolder.
 fn Flock.add_young(edit self, parents: Pair, nest: Nest, now: Hour) {
-  if @rng.below(6) >= nest.eggs { return }
+  if @rng.below(10) >= nest.eggs { return }
   optimism = Optimism((parents.optimism + @rng.below(21) - 10).clamp(70, 135))
   home = if @rng.below(3) == 0 { Coast.all[@rng.below(Coast.all.size)] } else { parents.home }
   @pairs.push(Pair.fledge(@next_id, home, optimism, nest, now))

@@ -68,6 +68,6 @@ fn Weather.brew_wild_storm(edit self) {
   @hours_until_wild -= 1
   if @hours_until_wild > 0 { return }
   lake = Lake.all[@rng.below(Lake.all.size)]
-  @pour(Spot { x: lake.x - @rng.below(90), y: lake.y - @rng.below(90) }, 15 + @rng.below(55))
-  @hours_until_wild = (8 + @rng.below(36)) * hours_per_day
+  @pour(Spot { x: lake.x - @rng.below(90), y: lake.y - @rng.below(90) }, 8 + @rng.below(42))
+  @hours_until_wild = (12 + @rng.below(40)) * hours_per_day
 }

@@ -2,6 +2,7 @@ import ./calendar { hours_per_day }
 import ./colony { Colony }
 import ./creeks
 import ./fat
+import ./weather { Weather }
 
 pub fn rain(edit world: World, lake: Lake, hours: Int) {
   for _ in 0..hours {
@@ -107,4 +108,17 @@ test "pairs that have flown further lay fewer eggs" {
   }
 
   expect from_near.sum() * from_far.size > from_far.sum() * from_near.size
+}
+
+test "left to wild storms for five years, some colonies thrive and some fail" {
+  set_time_limit(4m)
+  seed = each(1, 2, 3)
+  var world = World(seed), sky = Weather(seed)
+  for _ in 0..5 * 360 * hours_per_day {
+    sky.pass_hour()
+    world.pass_hour(sky.storms())
+  }
+
+  expect world.tally.young_raised > 1500 and world.tally.nests_abandoned > 300
+  expect flock.founding_pairs < world.flock.pairs.size <= flock.most_pairs + 100
 }

@@ -30,7 +30,7 @@ data Figure {
 }
 
 // The birds grow more slowly than the map as the camera comes down, so a crowd opens up.
-pub fn size_in_km(lens: Lens) -> F32 { 15.5 * lens.point.pow(0.17) }
+fn size_in_km(lens: Lens) -> F32 { 15.5 * lens.point.pow(0.17) }
 
 pub fn draw(
   edit pass: g.RenderPass,
@@ -64,11 +64,14 @@ fn add_family(
   now: Instant,
   lens: Lens,
 ) {
+  // There's no water to hide off the coast, so from far away the birds there can be larger.
+  is_inland = pair.activity is not :resting(_)
+  room_to_grow = if is_inland { 1 } else { 1 + 0.5 * smoothstep(1, 4, lens.point) }
   for mate, bird in couple.birds {
     figure = Figure {
       pose: :standing,
       at: bird.at,
-      size: size_in_km(lens),
+      size: size_in_km(lens) * room_to_grow,
       heading: vec2(if bird.faces_east { 1 } else { -1 }, 0),
       phase: chance(pair.id, 30 + mate) * 100,
       is_young: now.hour - pair.fledged < hours_per_year / 2,

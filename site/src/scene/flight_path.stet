@@ -35,6 +35,11 @@ pub fn Journey.new(flight: Flight, pair: Int, from: Vec2, to: Vec2) -> Journey {
 
 fn on_map(spot: Spot) -> Vec2 { vec2(F32(spot.x), F32(spot.y)) }
 
+// How long its thread stays on the map. Those that say how a colony ended last the longest.
+pub fn Journey.hours_remembered(self) -> Int {
+  if @errand is :chasing_rain | :moving_on { 30 * hours_per_day } else { 540 * hours_per_day }
+}
+
 // How far along its path the pair is, from 0.0 to 1.0.
 pub fn Journey.progress(self, now: Instant) -> F32 {
   even = saturate(now.hours_since(@left) / F32(@lands - @left))

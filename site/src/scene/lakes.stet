@@ -14,7 +14,7 @@ const shore = srgb(0xe8c695)
 
 const deep_sky = srgb(0x2468a8)
 const pale_sky = srgb(0x7cc0dc)
-const shallows = srgb(0x8fdccb)
+const shallows = srgb(0x8fd3c8)
 const brine = srgb(0xe2688a)
 const shrimp_red = srgb(0xff8a66)
 
@@ -79,5 +79,5 @@ fn swarms(at: Vec2, lens: Lens) -> F32 {
   drift = vec2(noise(at / 40 + lens.time * 0.05), noise(at / 40 + 9 - lens.time * 0.05)) * 44
   wisps = smoothstep(0.12, 0, abs(noise((at + drift) / 30) - 0.5)) * noise((at - drift) / 45)
   specks = smoothstep(0.62, 0.8, noise((at + drift * 0.3) * 1.1)) * 3
-  saturate(wisps * mix(0.8, specks, smoothstep(2, 0.8, lens.pixel)))
+  saturate(wisps * mix(0.4, specks, smoothstep(2, 0.8, lens.pixel)))
 }

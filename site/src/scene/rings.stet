@@ -11,7 +11,7 @@ import ./paint { Lens, cover, outside_ellipse }
 import ./threads { gold, ink }
 
 const sand = srgb(0xf6e7cb)
-const hollow = srgb(0x9c6a40)
+const hollow = srgb(0x7d4d2c)
 const eggshell = srgb(0xf4fbf6)
 
 type Kind = in_use | raised | abandoned
@@ -69,7 +69,7 @@ fn Mark.color_at(self, at: Vec2, pixel: F32) -> Rgba {
   detail = smoothstep(0.6, 0.2, pixel)
   match @kind {
     :in_use => sand
-        .mix(hollow, cover(distance - 0.7, pixel) * detail)
+        .mix(hollow, cover(distance - 0.8, pixel) * detail)
         .mix(eggshell, @eggs_at(at, pixel))
         .opaque()
       * disk

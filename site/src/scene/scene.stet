@@ -46,9 +46,11 @@ pub fn Scene.draw(
   frame.render_to_screen(black, (edit pass) => {
     pass.camera = view
     pass.fill(pixel => @ground_at(pixel.position_2d(), lens))
+
+    // The threads pass under the lakes, which would otherwise be lost in them.
+    threads.draw(edit pass, troupe.journeys, now, lens)
     lakes.draw(edit pass, pans, lens)
     @streams.draw(edit pass, world, pans, lens)
-    threads.draw(edit pass, troupe.journeys, now, lens)
     rings.draw(edit pass, world.shores, now, lens)
     ripples.draw(edit pass, world.wetlands, @land, now, lens)
     birds.draw(edit pass, world.flock.pairs, troupe, pans, now, lens)

@@ -56,7 +56,7 @@ pub fn Streams.draw(self, edit pass: g.RenderPass, world: World, pans: [Pan], le
     @bends,
     :alpha,
     bend => Quad.stroke(bend.from, bend.to, 7 + lens.pixel),
-    (pixel, bend) => bend.color_at(pixel.position_2d(), flows.items()[bend.reach], lens),
+    (pixel, bend) => bend.color_at(pixel.position_2d(), try flows.items().get(bend.reach), lens),
   )
 }
 

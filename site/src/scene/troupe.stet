@@ -12,10 +12,10 @@ pub data Bird { at: Vec2, faces_east: Bool = true }
 // `journey` is the pair's flight, if it's in the air.
 pub data Couple { birds: [Bird; 2], journey: Journey? = none }
 
-// The oldest threads are dropped beyond this many.
-const most_journeys = 2400
+// However busy the sky has been, only this many threads are kept.
+const most_journeys = 3000
 
-// `couples` is keyed by the pairs' ids. `journeys` are the latest flights, oldest first.
+// `couples` is keyed by the pairs' ids. `journeys` are the flights whose threads still show.
 pub type Troupe {
   pub readonly couples: Map<Int, Couple> = Map(),
   pub readonly journeys: List<Journey> = [],
@@ -26,6 +26,7 @@ pub fn Troupe.new() -> Troupe { Troupe {} }
 // `hours` have passed since the last call.
 pub fn Troupe.follow(edit self, world: World, now: Instant, hours: F32) {
   pans = pan.pans_of(world)
+  stride = 1 - exp(-hours / 16)
   var couples = Map<Int, Couple>()
   for pair in world.flock.pairs {
     var couple = @couples.get(pair.id) else Couple.new(pair, pans, now)
@@ -41,7 +42,7 @@ pub fn Troupe.follow(edit self, world: World, now: Instant, hours: F32) {
     } else {
       couple.journey = none
       for mate, edit bird in couple.birds {
-        bird.walk_to(goal(pair, mate, world, pans, now), hours)
+        bird.walk_to(goal(pair, mate, world, pans, now), stride)
       }
     }
 
@@ -49,6 +50,11 @@ pub fn Troupe.follow(edit self, world: World, now: Instant, hours: F32) {
   }
 
   @couples = couples
+  @forget_old_journeys(now)
+}
+
+fn Troupe.forget_old_journeys(edit self, now: Instant) {
+  @journeys.retain(journey => now.hour < journey.lands + journey.hours_remembered())
   if @journeys.size > most_journeys { @journeys.remove_range(0, @journeys.size - most_journeys) }
 }
 
@@ -83,8 +89,9 @@ fn goal(pair: Pair, mate: Int, world: World, pans: [Pan], now: Instant) -> Vec2 
   haunts.nest_site(nest.lake, colony.number, nest.site)
 }
 
-fn Bird.walk_to(edit self, goal: Vec2, hours: F32) {
+// `stride` is the share of the way that it covers.
+fn Bird.walk_to(edit self, goal: Vec2, stride: F32) {
   way = goal - @at
   if way.x.abs() > 0.3 { @faces_east = way.x > 0 }
-  @at += way * (1 - exp(-hours / 16))
+  @at += way * stride
 }
