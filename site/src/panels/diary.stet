@@ -1,8 +1,8 @@
 // A pair's situation, in words.
 import ../rules/activity { Activity, Flight, Nest, Visit }
 import ../rules/calendar { Hour, hours_per_day }
-import ../rules/judgment { Optimism, incubation, time_for_chicks }
-import ./survey { days_until }
+import ../rules/judgment { Optimism, incubation }
+import ./survey { days_until, days_until_flight }
 
 pub table temperament(optimism: Optimism) -> Str {
   70..=89  => "A wary pair"
@@ -44,20 +44,20 @@ fn on_visit(visit: Visit) -> Text {
 fn on_nest(nest: Nest, now: Hour) -> Text {
   bet = "They bet that {nest.lake.title} would last {nest.estimate / hours_per_day} days."
   if nest.has_hatched(now) {
-    "{bet} Their {nest.eggs} chicks can fly in {days_from_now(nest.laid + time_for_chicks, now)}."
+    "{bet} Their {nest.eggs} chicks should fly in {days(days_until_flight(nest, now))}."
   } else {
-    "{bet} Their {nest.eggs} eggs hatch in {days_from_now(nest.laid + incubation, now)}."
+    "{bet} Their {nest.eggs} eggs hatch in {days(days_until(nest.laid + incubation, now))}."
   }
 }
 
-fn days_from_now(hour: Hour, now: Hour) -> Text { days_until(hour, now).with_noun("day", "days") }
+fn days(count: Int) -> Text { count.with_noun("day", "days") }
 
 test "a nesting pair's bet and its countdown are told in days" {
   activity = Activity.nesting(Nest { lake: :frome, site: 0, laid: 24, eggs: 3, estimate: 1500 })
   expect situation(activity, 24 * 20)
     == "They bet that Frome would last 62 days. Their 3 eggs hatch in 1 day."
   expect situation(activity, 24 * 21)
-    == "They bet that Frome would last 62 days. Their 3 chicks can fly in 30 days."
+    == "They bet that Frome would last 62 days. Their 3 chicks should fly in 30 days."
 }
 
 test "a pair that's waiting says why" {

@@ -40,7 +40,7 @@ test "a lake whose nests are in danger says so, until more rain saves them" {
 
   tab.click("Rain here")
   wait(4s)
-  expect tab.texts(css(".advice")) == ["There's water enough for every nest."]
+  expect tab.texts(css(".advice")) == ["So far, the water looks enough for every nest."]
   expect tab.count(css(".late")) == 0
     and tab.count(css(".need")) > 0
     and tab.count(css(".guess")) > 0

@@ -1,9 +1,10 @@
 // What the viewer is told about a lake. Unlike the birds, they get to see how long it will last.
-import ../rules/activity { Activity }
+import ../rules/activity { Activity, Nest }
 import ../rules/atlas { Lake }
 import ../rules/basin { microns_per_mm }
 import ../rules/calendar { Hour, hours_per_day }
-import ../rules/judgment { time_for_chicks }
+import ../rules/fat
+import ../rules/judgment { incubation, time_for_chicks }
 import ../rules/world { World }
 
 // The shrimp give out a little before the water does, so a nest needs this many days to spare.
@@ -48,13 +49,22 @@ fn Survey.count(edit self, activity: Activity, now: Hour) {
     }
     :nesting(nest) => {
       if nest.has_hatched(now) { @chicks += nest.eggs } else { @eggs += nest.eggs }
-      @needs.push(days_until(nest.laid + time_for_chicks, now))
+      @needs.push(days_until_flight(nest, now))
       @guesses.push(days_until(nest.laid + nest.estimate, now))
     }
   }
 }
 
 pub fn days_until(hour: Hour, now: Hour) -> Int { max(hour - now, 0).ceil_div(hours_per_day) }
+
+// Chicks that have been short of shrimp take longer, since they can't leave until they have the fat
+// to reach the sea.
+pub fn days_until_flight(nest: Nest, now: Hour) -> Int {
+  hours_fed = max(now - nest.laid - incubation, 0)
+  fat_lacking = max(fat.fare_to_sea(nest.lake) - nest.young_fat.left, 0)
+  fat_enough = now + fat_lacking * hours_fed / max(nest.young_fat.left, 1)
+  min(days_until(max(nest.laid + time_for_chicks, fat_enough), now), 99)
+}
 
 pub fn Survey.is_too_late(self, days: Int) -> Bool { days + safety_days > @days_left }
 
@@ -78,7 +88,7 @@ pub fn Survey.advice(self) -> Text {
     return "The water won't outlast {@nests_at_risk().with_noun("nest", "nests")}. More rain could save them."
   }
 
-  if not @needs.is_empty() { return "There's water enough for every nest." }
+  if not @needs.is_empty() { return "So far, the water looks enough for every nest." }
   if @days_left == 0 {
     return "Nothing but salt, and the eggs of shrimp that are waiting for rain."
   }

@@ -1,4 +1,4 @@
-import ../rules/activity { Flight, Nest, Visit }
+import ../rules/activity { Flight, Visit }
 
 const now = 1000
 
@@ -20,6 +20,21 @@ test "a survey counts every pair once, and measures its days from now" {
   expect survey.needs == [45, 30] and survey.guesses == [53, 55, 40]
 }
 
+test "underfed chicks are expected to fly late" {
+  // After 20 days these have a third of the 15.25 g that they need, so they have 40 days to go.
+  thin = Nest {
+    lake: :frome,
+    site: 0,
+    laid: 0,
+    eggs: 2,
+    estimate: 1200,
+    young_fat: fat.Reserve.of(5084),
+  }
+
+  expect days_until_flight(thin, 40 * 24) == 40
+  expect days_until_flight(Nest { ..thin, young_fat: fat.Reserve.of(15_000) }, 40 * 24) == 10
+}
+
 test "the headline gives the most pressing thing" {
   expect lake_with(0, []).headline() == ""
   expect lake_with(1, []).headline() == "1 day of water"
@@ -34,6 +49,6 @@ test "the advice follows the lake's story" {
   expect lake_with(52, []).advice().contains("only a gambler")
   expect lake_with(53, []).advice().contains("if the stilts come soon")
   expect lake_with(53, [:judging(visit)]).advice().contains("waiting to see")
-  expect lake_with(53, [nest(0, 2)]).advice().contains("water enough")
+  expect lake_with(53, [nest(0, 2)]).advice().contains("enough for every nest")
   expect lake_with(52, [nest(0, 2)]).advice().contains("won't outlast 1 nest.")
 }
