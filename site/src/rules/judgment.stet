@@ -29,6 +29,11 @@ pub type Clutch = Int where 2 <= it <= 4
 pub fn estimate_life(depth_before: Size, depth_now: Size, optimism: Optimism) -> Size? {
   claim (result is none) == (depth_now >= depth_before)
 
+  // It's no more than the fall that the pair saw suggests, scaled by its optimism.
+  claim if result is some(hours) {
+    hours * (depth_before - depth_now) * 100 <= max(depth_now - too_shallow, 0) * 72 * optimism
+  }
+
   // Even the boldest pair expects no more than the water that's there could give without rain.
   claim if result is some(hours) {
     hours * 300 * 100 <= max(depth_now - too_shallow, 0) * optimism

@@ -86,6 +86,15 @@ pub spec fn follows_only_past_rain(before: Pair, after: Pair, now: Hour, news: [
   }
 }
 
+// A nest keeps the laying date, the eggs and the estimate that it began with.
+pub spec fn keeps_its_bet(before: Pair, after: Pair) -> Bool {
+  if before.activity is :nesting(was) and after.activity is :nesting(nest) {
+    (nest.laid, nest.eggs, nest.estimate) == (was.laid, was.eggs, was.estimate)
+  } else {
+    true
+  }
+}
+
 // Chicks are never raised in under fifty days, or on a lake that has dried.
 pub spec fn raises_young_honestly(before: Pair, event: Event?, now: Hour, sight: Sight) -> Bool {
   event is not some(:raised(_))

@@ -67,6 +67,7 @@ pub fn Pair.pass_hour(edit self, now: Hour, sight: Sight, news: [News]) -> Event
   claim laws.moves_only_by_flying(old self, self, now)
   claim laws.eats_only_its_share(old self, self, sight)
   claim laws.follows_only_past_rain(old self, self, now, news)
+  claim laws.keeps_its_bet(old self, self)
   claim laws.raises_young_honestly(old self, result, now, sight)
 
   match copy @activity {

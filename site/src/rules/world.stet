@@ -25,6 +25,8 @@ pub type World {
   }
 
 pub fn World.new(seed: Int) -> World {
+  claim every wetland in result.wetlands { wetland.basin.rained == 0 }
+
   World {
     wetlands: Lake.all.map(lake => Wetland(lake)),
     shores: Lake.all.map(lake => Shore(lake)),
@@ -39,6 +41,12 @@ pub fn World.shore(self, lake: Lake) -> read Shore { @shores[Int(lake)] }
 // `storms` are those that are raining in this hour. The world is never told of any that are to
 // come.
 pub fn World.pass_hour(edit self, storms: [Storm]) {
+  claim if storms.is_empty() {
+    every index, wetland in @wetlands {
+      wetland.basin.rained == (old @wetlands)[index].basin.rained
+    }
+  }
+
   @now += 1
   mouths = @mouths_at_each_lake()
   var waters = List<Water>()
