@@ -1,10 +1,13 @@
-import shading { vec2 }
-import test_tabs { css, open_tab, wait }
+// Looks in the picture for each kind of thing that the viewer watches.
+import shading { Vec2, vec2 }
+import test_tabs { BrowserTab, TestColor, wait }
+import ./rules/atlas { Lake }
 import ./rules/creeks
+import ./scene/haunts
 import ./scene/pan { Pan }
 import ./tabs {
-  color_at, colors_around, colors_near, is_blue, is_ocher, is_white, look_after, open_world,
-  point_at, rain_at,
+  color_at, colors_around, colors_near, is_blue, is_dark, is_gold, is_ocher, is_white, look_after,
+  open_world, point_at, rain_at, whole_map,
 }
 
 with test_tabs
@@ -72,8 +75,69 @@ test "white stilts wade off the coast, until news of a flood empties it" {
   expect colors_near(tab, off_the_coorong).count(color => color.r > 170) == 0
 }
 
-test "a browser without a GPU is told so" {
-  tab = open_tab("/")
-  wait(50ms)
-  expect tab.is_visible("This page needs WebGPU.")
+// The colors where the first eight pairs of a lake's first colony would nest.
+fn first_nests(tab: BrowserTab, lake: Lake) -> List<TestColor> {
+  List.filled_by(8, site => color_at(tab, haunts.nest_site(lake, 0, site)))
+}
+
+fn colors_along(tab: BrowserTab, from: Vec2, to: Vec2) -> List<TestColor> {
+  List.filled_by(40, k => color_at(tab, from.mix(to, F32(k) / 40)))
+}
+
+// How many of the colors have gained this much green, or lost it if that's negative.
+fn changed(before: [TestColor], after: [TestColor], amount: Int) -> Int {
+  List.filled_by(before.size, k => after[k].g - before[k].g).count(change => change / amount >= 1)
+}
+
+test "a colony that raises its young leaves gold, and one that walks away leaves black" {
+  set_time_limit(8m)
+  tab = open_world()
+  south_of_kati_thanda = (vec2(2350, 2250), vec2(2850, 2250))
+  west_of_ballard = (vec2(520, 1900), vec2(520, 2400))
+  look_after(tab, 0s)
+  expect not first_nests(tab, :kati_thanda).any(is_gold)
+    and first_nests(tab, :ballard).all(is_ocher)
+  south = colors_along(tab, south_of_kati_thanda.0, south_of_kati_thanda.1)
+  west = colors_along(tab, west_of_ballard.0, west_of_ballard.1)
+
+  // The opening storm fills Kati Thanda, and this leaves Ballard too low for chicks.
+  rain_at(tab, Pan.dry(:ballard).center, 800ms)
+  look_after(tab, 6s)
+  expect changed(south, colors_along(tab, south_of_kati_thanda.0, south_of_kati_thanda.1), 21) >= 3
+
+  look_after(tab, 26s)
+  expect first_nests(tab, :kati_thanda).count(sand => sand.b > 130) >= 6
+
+  look_after(tab, 45s)
+  expect first_nests(tab, :kati_thanda).all(is_gold)
+  expect first_nests(tab, :ballard).all(is_dark)
+  expect first_nests(tab, :frome).count(color => is_gold(color) or is_dark(color)) == 0
+  expect changed(south, colors_along(tab, south_of_kati_thanda.0, south_of_kati_thanda.1), 21) >= 5
+  expect changed(west, colors_along(tab, west_of_ballard.0, west_of_ballard.1), -21) >= 1
+}
+
+test "news of a flood crosses the desert as a pale ring, and then shrimp bloom in the lake" {
+  set_time_limit(8m)
+  tab = open_world()
+  (from, to) = (vec2(2950, 1880), vec2(3250, 1880))
+  look_after(tab, 0s)
+  quiet = colors_along(tab, from, to)
+  look_after(tab, 1800ms)
+  expect 1 <= changed(quiet, colors_along(tab, from, to), 8) < 20
+
+  tab.click("Woods")
+  tab.click("Rain here")
+  tab.click("Rain here")
+  tab.click("Zoom in")
+  look_after(tab, 3s)
+  expect shrimp_in_view(tab) == 0
+  look_after(tab, 30s)
+  expect shrimp_in_view(tab) > 0
+}
+
+// Shrimp are specks that are far redder than the blue water around them.
+fn shrimp_in_view(tab: BrowserTab) -> Int {
+  colors =
+    colors_near(tab, whole_map.center, apart: 5) + colors_near(tab, whole_map.center, apart: 9)
+  colors.count(color => color.r > color.g and color.r < 220 and color.b > 130)
 }

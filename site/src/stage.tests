@@ -1,50 +1,52 @@
-// Looks in the picture for the marks that flights and colonies leave.
-import shading { Vec2, vec2 }
-import test_tabs { BrowserTab, TestColor }
-import ./rules/atlas { Lake }
-import ./scene/haunts
+import test_tabs { css, open_blank_tab, open_tab, wait }
 import ./scene/pan { Pan }
-import ./tabs { color_at, is_dark, is_gold, is_ocher, look_after, open_world, rain_at }
+import ./tabs { colors_near, is_blue, is_white, look_after, open_world, whole_map }
 
 with test_tabs
 
-// The colors where the first eight pairs of a lake's first colony would nest.
-fn first_nests(tab: BrowserTab, lake: Lake) -> List<TestColor> {
-  List.filled_by(8, site => color_at(tab, haunts.nest_site(lake, 0, site)))
+test "two fingers zoom the map, and make no rain" {
+  set_time_limit(8m)
+  tab = open_blank_tab()
+  tab.add_touch_screen()
+  tabs.show_world_in(tab)
+  canvas = css("canvas")
+  at = whole_map.to_window(Pan.dry(:amadeus).center).to_f64()
+  tab.finger_down(canvas, at.x - 10.0, at.y, finger: 1)
+  tab.finger_down(canvas, at.x + 10.0, at.y, finger: 2)
+  tab.finger_move(canvas, at.x - 60.0, at.y, finger: 1)
+  tab.finger_move(canvas, at.x + 60.0, at.y, finger: 2)
+  look_after(tab, 1s)
+
+  // The pan has grown over what was desert, and is still dry.
+  expect is_white(tab.color_at(canvas, at.x - 70.0, at.y))
+    and is_white(tab.color_at(canvas, at.x, at.y))
+  expect not tab.has_text("Amadeus", "water")
 }
 
-fn colors_along(tab: BrowserTab, from: Vec2, to: Vec2) -> List<TestColor> {
-  List.filled_by(40, k => color_at(tab, from.mix(to, F32(k) / 40)))
-}
-
-// How many of the colors have changed in green by more than 20 in this direction.
-fn changed(before: [TestColor], after: [TestColor], sign: Int) -> Int {
-  List.filled_by(before.size, k => (after[k].g - before[k].g) * sign).count(change => change > 20)
-}
-
-test "a colony that raises its young leaves gold, and one that walks away leaves black" {
+test "the world outlives a lost GPU" {
   set_time_limit(8m)
   tab = open_world()
-  south_of_kati_thanda = (vec2(2350, 2250), vec2(2850, 2250))
-  west_of_ballard = (vec2(520, 1900), vec2(520, 2400))
-  look_after(tab, 0s)
-  expect not first_nests(tab, :kati_thanda).any(is_gold)
-    and first_nests(tab, :ballard).all(is_ocher)
-  south = colors_along(tab, south_of_kati_thanda.0, south_of_kati_thanda.1)
-  west = colors_along(tab, west_of_ballard.0, west_of_ballard.1)
+  wait(4s)
+  tab.lose_gpu(missing_for: 1s)
+  look_after(tab, 2s)
+  expect colors_near(tab, Pan.dry(:kati_thanda).center, apart: 3).count(is_blue) > 32
+}
 
-  // The opening storm fills Kati Thanda, and this leaves Ballard too low for chicks.
-  rain_at(tab, Pan.dry(:ballard).center, 800ms)
-  look_after(tab, 6s)
-  expect changed(south, colors_along(tab, south_of_kati_thanda.0, south_of_kati_thanda.1), 1) >= 3
+test "the panels fit a phone without overlapping" {
+  set_time_limit(8m)
+  tab = open_world()
+  tab.resize(360, 740)
+  wait(400ms)
+  tab.click("Frome")
+  boxes = ["header", "aside", "nav"].map(panel => tab.bounding_box(css(panel)))
+  expect boxes.all(
+    box => box.x >= 0.0 and box.x + box.width <= 360.0 and box.y + box.height <= 740.0
+  )
+  expect not boxes[0].overlaps(boxes[1]) and not boxes[1].overlaps(boxes[2])
+}
 
-  look_after(tab, 26s)
-  expect first_nests(tab, :kati_thanda).count(sand => sand.b > 130) >= 6
-
-  look_after(tab, 45s)
-  expect first_nests(tab, :kati_thanda).all(is_gold)
-  expect first_nests(tab, :ballard).all(is_dark)
-  expect first_nests(tab, :frome).count(color => is_gold(color) or is_dark(color)) == 0
-  expect changed(south, colors_along(tab, south_of_kati_thanda.0, south_of_kati_thanda.1), 1) >= 5
-  expect changed(west, colors_along(tab, west_of_ballard.0, west_of_ballard.1), -1) >= 1
+test "a browser without a GPU is told so" {
+  tab = open_tab("/")
+  wait(50ms)
+  expect tab.is_visible("This page needs WebGPU.")
 }

@@ -5,15 +5,19 @@ import ./scene/camera { Camera }
 
 pub const whole_map = Camera { window: vec2(960, 600) }
 
-// The GPU is slow in a test, so nothing is drawn until `look_after` is called.
 pub fn open_world() -> BrowserTab {
   tab = open_blank_tab()
+  show_world_in(tab)
+  tab
+}
+
+// The GPU is slow in a test, so nothing is drawn until `look_after` is called.
+pub fn show_world_in(tab: BrowserTab) {
   tab.add_gpu()
   tab.resize(960, 600)
   tab.set_gpu_drawing(false)
   tab.set_frame_rate(5)
   tab.visit("/")
-  tab
 }
 
 pub fn look_after(tab: BrowserTab, time: Duration) {
@@ -23,8 +27,8 @@ pub fn look_after(tab: BrowserTab, time: Duration) {
   wait(400ms)
 }
 
-pub fn color_at(tab: BrowserTab, at: Vec2, camera: Camera = whole_map) -> TestColor {
-  point = camera.to_window(at)
+pub fn color_at(tab: BrowserTab, at: Vec2) -> TestColor {
+  point = whole_map.to_window(at)
   tab.color_at(css("canvas"), point.x, point.y)
 }
 
@@ -33,13 +37,10 @@ pub fn colors_around(tab: BrowserTab, center: Vec2, km: F32) -> List<TestColor> 
   List.filled_by(8, k => color_at(tab, center + shading.direction(F32(k) * 0.785) * km))
 }
 
-// The colors of a patch of the picture, at every other pixel.
-pub fn colors_near(tab: BrowserTab, center: Vec2, camera: Camera = whole_map) -> List<TestColor> {
-  step = camera.km_per_point() * 2
-  List.filled_by(
-    64,
-    k => color_at(tab, center + (vec2(F32(k % 8), F32(k / 8)) - 3.5) * step, camera),
-  )
+// The colors of a patch of the picture, at 64 places that are this many pixels apart.
+pub fn colors_near(tab: BrowserTab, center: Vec2, apart: F32 = 2) -> List<TestColor> {
+  step = whole_map.km_per_point() * apart
+  List.filled_by(64, k => color_at(tab, center + (vec2(F32(k % 8), F32(k / 8)) - 3.5) * step))
 }
 
 pub fn point_at(tab: BrowserTab, at: Vec2) {

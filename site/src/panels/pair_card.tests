@@ -25,4 +25,11 @@ test "the camera keeps up with a pair, whose flight and eggs come out of its fat
   [eaten, flights, eggs, living, left] = account(tab) else panic("there should be five figures")
   expect flights > 20.0 and [24.0, 36.0, 48.0].has(eggs)
   expect (flights + eggs + living + left).is_near(eaten, 0.25)
+
+  // Once the eggs have hatched, there are cream-colored chicks at the bird's feet.
+  tab.click("Zoom in")
+  look_after(tab, 27s)
+  expect tab.has_text(css(".situation"), "chicks should fly in")
+  expect colors_near(tab, whole_map.center, apart: 4)
+    .any(color => color.r > 245 and color.g > 235 and 12 < color.g - color.b < 25)
 }

@@ -29,7 +29,7 @@ pub fn Survey.of(world: World, lake: Lake) -> Survey {
   var survey = Survey {
     depth_mm: wetland.basin.depth / microns_per_mm,
     days_left: wetland.basin.days_left(world.now),
-    shrimp_percent: min(100 * wetland.shrimp / max(wetland.shrimp_capacity(), 1), 100),
+    shrimp_percent: wetland.shrimp_percent(),
   }
 
   for pair in world.flock.pairs {

@@ -44,8 +44,13 @@ pub fn Wetland.pass_hour(edit self, now: Hour, storms: [Storm]) {
 }
 
 // How many shrimp the lake could hold. Wider and deeper water holds more.
-pub fn Wetland.shrimp_capacity(self) -> Size {
+fn Wetland.shrimp_capacity(self) -> Size {
   max(@basin.depth - too_shallow, 0) * @basin.lake.radius / 12
+}
+
+// How full of shrimp the lake is. One that can hold none counts as empty.
+pub fn Wetland.shrimp_percent(self) -> Int {
+  if @shrimp_capacity() == 0 { 0 } else { min(100 * @shrimp / @shrimp_capacity(), 100) }
 }
 
 // A few eggs hatch from the salt in any flood, and then the shrimp double every two days until the

@@ -44,3 +44,9 @@ test "a crowd has to share the catch" {
   expect wetland.feed(200) == 100
   expect wetland.shrimp == 1_490_000
 }
+
+test "a pan that has just dried isn't called full of shrimp" {
+  var wetland = Wetland(:amadeus)
+  wetland.shrimp = 500
+  expect wetland.shrimp_percent() == 0
+}

@@ -54,11 +54,11 @@ fn crust(bed: F32, pan: Pan, at: Vec2, lens: Lens) -> Rgb {
 }
 
 // As a lake shrinks, the algae in its brine turn it pink from the edges in. They take as long to
-// grow as the shrimp do, so a new flood is blue however shallow it is.
+// grow as the shrimp do, so a new flood is blue once it's more than a puddle.
 fn water(depth: F32, pan: Pan, at: Vec2, lens: Lens) -> Rgb {
   ripple = noise(at / vec2(9, 1.8) + vec2(lens.time * 0.3, lens.time * 0.8)) - 0.5
   saltiness = smoothstep(0.73, 0.63, pan.waterline + depth * 0.18 + (noise(at / 30) - 0.5) * 0.08)
-    * smoothstep(0.12, 0.3, pan.shrimp)
+    * max(smoothstep(0.12, 0.3, pan.shrimp), smoothstep(0.33, 0.3, pan.waterline))
   sky = deep_sky.mix(pale_sky, smoothstep(0.9, -1.5, (at.y - pan.center.y) / pan.radius))
   fresh = shallows.mix(sky, smoothstep(0, 0.22, depth))
   salty = brine.mix(white, smoothstep(0.25, 0, depth) * 0.3)

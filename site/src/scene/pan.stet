@@ -35,7 +35,7 @@ pub fn pans_of(world: World) -> List<Pan> {
     Pan {
       ..Pan.dry(lake),
       waterline: (F32(wetland.basin.depth) / F32(basin.brim(lake))).pow(0.38),
-      shrimp: shading.saturate(F32(wetland.shrimp) / F32(max(wetland.shrimp_capacity(), 1))),
+      shrimp: F32(wetland.shrimp_percent()) / 100,
     }
   })
 }

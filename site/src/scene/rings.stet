@@ -62,11 +62,12 @@ fn Mark.quad(self, radius: F32) -> Quad {
 
 // `at` is measured from the nest's center, in its radii.
 fn Mark.color_at(self, at: Vec2, pixel: F32) -> Rgba {
-  distance = at.length() / smoothstep(-4, 14, @age)
-  disk = cover(distance - 1, pixel)
-
-  // From far away a nest is a plain dot, since its details would only muddy its color.
+  // From far away a nest is a plain dot, since its details would only muddy its color. From close
+  // by it's a rough scrape with a rim of grit.
   detail = smoothstep(0.6, 0.2, pixel)
+  grit = (shading.noise(at * 3.2 + @at) - 0.5) * detail
+  distance = at.length() / smoothstep(-4, 14, @age) + grit * 0.42
+  disk = cover(distance - 1, pixel)
   match @kind {
     :in_use => sand
         .mix(hollow, cover(distance - 0.8, pixel) * detail)
@@ -76,9 +77,12 @@ fn Mark.color_at(self, at: Vec2, pixel: F32) -> Rgba {
     :raised => {
       glow = smoothstep(3, 0.5, distance) * smoothstep(160, 0, @age) * 0.6
       rim = hollow.mix(ink, 0.5).opaque() * (cover(distance - 1.2, pixel) * 0.6 * detail)
-      rim.mix(gold.mix(sand, smoothstep(0.6, 0, distance) * 0.7 * detail).opaque(), max(disk, glow))
+      rim.mix(
+        gold.mix(eggshell, smoothstep(0.1, 0.2, grit) * smoothstep(0.9, 0.6, distance)).opaque(),
+        max(disk, glow),
+      )
     }
-    :abandoned => ink.mix(hollow, cover(distance - 0.45, pixel) * 0.3 * detail).opaque()
+    :abandoned => ink.mix(hollow, cover(distance - 0.55, pixel) * 0.55 * detail).opaque()
       * max(disk, @footprints_at(at, pixel))
   }
 }
