@@ -26,15 +26,17 @@ pub fn Weather.storms(self) -> List<Storm> {
   all
 }
 
-// Starts the viewer's storm, or drags it here. Once they've made rain, the weather is theirs alone.
+// Starts the viewer's storm, or drags it here.
 pub fn Weather.hold(edit self, at: Spot) {
   storm = @in_hand.take() else @new_storm(at)
   @in_hand = Storm { ..storm, at }
-  @is_wild = false
 }
 
+// Once the viewer has made a storm, the weather is theirs alone.
 pub fn Weather.let_go(edit self) {
-  if @in_hand.take() is some(storm) { @fading.push(Storm { ..storm, is_held: false }) }
+  storm = @in_hand.take() else return
+  @fading.push(Storm { ..storm, is_held: false })
+  @is_wild = false
 }
 
 // Takes back a storm that was begun by mistake, as by the first finger of a pinch.
@@ -63,7 +65,7 @@ pub fn Weather.pass_hour(edit self) {
   if @is_wild { @brew_wild_storm() }
 }
 
-// Wild storms come a month or so apart, and about half are too small for chicks.
+// Wild storms come a month or so apart, and many are too small for chicks.
 fn Weather.brew_wild_storm(edit self) {
   @hours_until_wild -= 1
   if @hours_until_wild > 0 { return }

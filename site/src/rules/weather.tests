@@ -41,6 +41,9 @@ test "wild storms come only until the viewer makes rain" {
   expect stormy_hours(edit weather) > 500
   weather.hold(here)
   weather.take_back()
+  expect weather.is_wild
+  weather.hold(here)
+  weather.let_go()
   pass_hours(edit weather, 130)
   expect stormy_hours(edit weather) == 0
 }
