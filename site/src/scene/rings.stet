@@ -69,18 +69,16 @@ fn Mark.color_at(self, at: Vec2, pixel: F32) -> Rgba {
   distance = at.length() / smoothstep(-4, 14, @age) + grit * 0.42
   disk = cover(distance - 1, pixel)
   match @kind {
-    :in_use => sand
-        .mix(hollow, cover(distance - 0.8, pixel) * detail)
-        .mix(eggshell, @eggs_at(at, pixel))
-        .opaque()
-      * disk
+    :in_use => {
+      // An empty hollow is kept pale, or it could be taken for a nest that was given up.
+      depth = cover(distance - 0.8, pixel) * detail * (if @eggs > 0 { 1 } else { 0.45 })
+      sand.mix(hollow, depth).mix(eggshell, @eggs_at(at, pixel)).opaque() * disk
+    }
     :raised => {
       glow = smoothstep(3, 0.5, distance) * smoothstep(160, 0, @age) * 0.6
       rim = hollow.mix(ink, 0.5).opaque() * (cover(distance - 1.2, pixel) * 0.6 * detail)
-      rim.mix(
-        gold.mix(eggshell, smoothstep(0.1, 0.2, grit) * smoothstep(0.9, 0.6, distance)).opaque(),
-        max(disk, glow),
-      )
+      broken_shells = smoothstep(0.1, 0.2, grit) * smoothstep(0.9, 0.6, distance)
+      rim.mix(gold.mix(eggshell, broken_shells).opaque(), max(disk, glow))
     }
     :abandoned => ink.mix(hollow, cover(distance - 0.55, pixel) * 0.55 * detail).opaque()
       * max(disk, @footprints_at(at, pixel))
