@@ -1,6 +1,6 @@
 // Looks in the picture for each kind of thing that the viewer watches.
 import shading { Vec2, vec2 }
-import test_tabs { BrowserTab, TestColor, wait }
+import test_tabs { BrowserTab, TestColor, css, wait }
 import ./rules/atlas { Lake }
 import ./rules/creeks
 import ./scene/haunts
@@ -125,19 +125,24 @@ test "news of a flood crosses the desert as a pale ring, and then shrimp bloom i
   look_after(tab, 1800ms)
   expect 1 <= changed(quiet, colors_along(tab, from, to), 8) < 20
 
+  // By now the stilts are all bound for Kati Thanda.
+  look_after(tab, 4s)
   tab.click("Woods")
   tab.click("Rain here")
   tab.click("Rain here")
   tab.click("Zoom in")
   look_after(tab, 3s)
   expect shrimp_in_view(tab) == 0
-  look_after(tab, 30s)
+
+  // No stilts have come yet, so no pink legs can be taken for shrimp.
+  look_after(tab, 5s)
+  expect tab.texts(css("aside dd"))[3..5] == ["0", "0 of 52"]
   expect shrimp_in_view(tab) > 0
 }
 
 // Shrimp are specks that are far redder than the blue water around them.
 fn shrimp_in_view(tab: BrowserTab) -> Int {
-  colors =
-    colors_near(tab, whole_map.center, apart: 5) + colors_near(tab, whole_map.center, apart: 9)
+  spacings: List<F32> = [7, 11, 17, 23]
+  colors = spacings.flat_map(apart => colors_near(tab, whole_map.center, apart: apart))
   colors.count(color => color.r > color.g and color.r < 220 and color.b > 130)
 }

@@ -62,7 +62,9 @@ fn water(depth: F32, pan: Pan, at: Vec2, lens: Lens) -> Rgb {
   sky = deep_sky.mix(pale_sky, smoothstep(0.9, -1.5, (at.y - pan.center.y) / pan.radius))
   fresh = shallows.mix(sky, smoothstep(0, 0.22, depth))
   salty = brine.mix(white, smoothstep(0.25, 0, depth) * 0.3)
-  body = fresh.mix(shrimp_red, swarms(at, lens) * pan.shrimp * 0.5).mix(salty, saltiness)
+  body = fresh
+    .mix(shrimp_red, swarms(at, lens) * smoothstep(0.03, 0.45, pan.shrimp) * 0.7)
+    .mix(salty, saltiness)
   lapping = exp(-depth * 90) * (0.35 + 0.2 * sin(lens.time * 1.5 + at.x * 0.1))
   mirrored = clouds(at + vec2(ripple * 7, 0), lens) * mix(0.6, 0.3, saltiness)
   body.mix(white, max(lapping, mirrored)) * (1 + ripple * 0.07)
@@ -79,5 +81,5 @@ fn swarms(at: Vec2, lens: Lens) -> F32 {
   drift = vec2(noise(at / 40 + lens.time * 0.05), noise(at / 40 + 9 - lens.time * 0.05)) * 44
   wisps = smoothstep(0.12, 0, abs(noise((at + drift) / 30) - 0.5)) * noise((at - drift) / 45)
   specks = smoothstep(0.62, 0.8, noise((at + drift * 0.3) * 1.1)) * 3
-  saturate(wisps * mix(0.4, specks, smoothstep(2, 0.8, lens.pixel)))
+  saturate(wisps * mix(0.3, specks, smoothstep(2, 0.8, lens.pixel)))
 }
