@@ -12,7 +12,9 @@ pub const shelf_life = 24 * hours_per_day
 pub data News { lake: Lake, sent: Hour, depth: Size }
 
 pub fn News.has_reached(self, place: Place, now: Hour) -> Bool {
-  claim if result { @sent < now }
+  claim if result {
+    @sent < now and (now - @sent) * 24 >= atlas.km_between(:lake(@lake), place)
+  }
 
   (now - @sent) * km_per_hour > atlas.km_between(:lake(@lake), place)
 }
