@@ -5,6 +5,10 @@
 pub data Spot { x: Int, y: Int }
 
 pub fn Spot.km_to(self, other: Spot) -> Size {
+  // Every fare and every flight's time rests on this being the straight line, rounded down.
+  spec squared = (other.x - @x) * (other.x - @x) + (other.y - @y) * (other.y - @y)
+  claim result * result <= squared < (result + 1) * (result + 1)
+
   (east, south) = (other.x - @x, other.y - @y)
   (east * east + south * south).isqrt()
 }

@@ -65,6 +65,34 @@ pub spec fn moves_only_by_flying(before: Pair, after: Pair, now: Hour) -> Bool {
   }
 }
 
+// A pair covers 11 km in an hour. It stays on its flight until it has covered them all, and then it
+// lands.
+pub spec fn flies_the_whole_way(before: Pair, after: Pair, now: Hour) -> Bool {
+  :flying(flight) = before.activity else return true
+  if (now - flight.left) * 11 <= atlas.km_between(flight.from, flight.to) {
+    after.activity == before.activity
+  } else {
+    after.activity is :resting(_) | :judging(_)
+  }
+}
+
+// A pair can't become another, or grow bolder to suit a lake.
+pub spec fn stays_itself(before: Pair, after: Pair) -> Bool {
+  (after.id, after.home, after.optimism, after.fledged)
+    == (before.id, before.home, before.optimism, before.fledged)
+}
+
+// An hour on the ground costs 50 mg, which only a pair that's leaving may be spared. Fat that has
+// gone on living never comes back.
+pub spec fn pays_for_living(before: Pair, after: Pair) -> Bool {
+  cost = after.reserve.on_living - before.reserve.on_living
+  if before.activity is :flying(_) {
+    cost == 0
+  } else {
+    cost == 50 or (cost == 0 and after.activity is :flying(_))
+  }
+}
+
 // A pair eats nothing in the air, and no more than its ration at a lake.
 pub spec fn eats_only_its_share(before: Pair, after: Pair, sight: Sight) -> Bool {
   meal = after.reserve.eaten - before.reserve.eaten

@@ -65,6 +65,9 @@ pub fn Pair.pass_hour(edit self, now: Hour, sight: Sight, news: [News]) -> Event
   claim laws.never_nests_hopelessly(old self, self, sight)
   claim laws.pays_its_way(old self, self)
   claim laws.moves_only_by_flying(old self, self, now)
+  claim laws.flies_the_whole_way(old self, self, now)
+  claim laws.stays_itself(old self, self)
+  claim laws.pays_for_living(old self, self)
   claim laws.eats_only_its_share(old self, self, sight)
   claim laws.follows_only_past_rain(old self, self, now, news)
   claim laws.keeps_its_bet(old self, self)

@@ -25,6 +25,20 @@ test "a pair flies to a deep lake, raises its chicks in fifty days, and goes hom
   expect (pair.reserve.on_flights, pair.reserve.on_eggs) == (30_500, 48_000)
 }
 
+test "a pair is in the air for 56 hours on its way to Frome, and neither eats nor burns any more" {
+  var pair = from_coorong(100), hours_aloft = 0
+  for now in 0..200 {
+    before = copy pair
+    _ = pair.pass_hour(now, Sight { depth: 900_000, ration: 300 }, [frome_flooded])
+    if before.activity is :flying(_) {
+      hours_aloft += 1
+      expect pair.reserve == before.reserve
+    }
+  }
+
+  expect hours_aloft == 56 and pair.activity is :judging(_)
+}
+
 test "at a doubtful lake, a wary pair moves on, while a bold one nests and has to walk away" {
   var wary = from_coorong(100), bold = from_coorong(135)
   expect visit_frome(edit wary, 560) is [(_, :passed_over(:frome, :water_too_brief))]
