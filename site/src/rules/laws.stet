@@ -1,8 +1,9 @@
 // The laws that every hour of a pair's life obeys. Each compares the pair before that hour with the
 // pair after it, and `Pair.pass_hour` is proved to keep them all. None of this code ever runs.
-import ./activity { Flight, Nest }
+import ./activity { Errand, Flight, Nest }
 import ./atlas
 import ./calendar { Hour }
+import ./fat
 import ./judgment
 import ./news { News }
 import ./pair { Event, Pair, Sight }
@@ -114,12 +115,54 @@ pub spec fn follows_only_past_rain(before: Pair, after: Pair, now: Hour, news: [
   }
 }
 
-// A nest keeps the laying date, the eggs and the estimate that it began with.
+// A nest keeps the place, the laying date, the eggs and the estimate that it began with.
 pub spec fn keeps_its_bet(before: Pair, after: Pair) -> Bool {
   if before.activity is :nesting(was) and after.activity is :nesting(nest) {
-    (nest.laid, nest.eggs, nest.estimate) == (was.laid, was.eggs, was.estimate)
+    is_same_nest(was, nest)
   } else {
     true
+  }
+}
+
+pub spec fn is_same_nest(one: Nest, other: Nest) -> Bool {
+  (one.lake, one.site, one.laid, one.eggs, one.estimate)
+    == (other.lake, other.site, other.laid, other.eggs, other.estimate)
+}
+
+// Chicks begin with no fat, and have only what they've caught since they hatched.
+pub spec fn chicks_earn_their_fat(before: Pair, after: Pair, now: Hour, sight: Sight) -> Bool {
+  :nesting(nest) = after.activity else return true
+  if before.activity is :nesting(was) {
+    nest.young_fat.left == fat_of_chicks(was, now, sight)
+  } else {
+    nest.young_fat.left == 0
+  }
+}
+
+// The fat that a nest's chicks have at the end of this hour, which is negative if they've starved.
+// They hatch after 20 days, and then eat their ration and burn 50 mg, as their parents do.
+pub spec fn fat_of_chicks(nest: Nest, now: Hour, sight: Sight) -> Int {
+  if now - nest.laid < 20 * 24 { return nest.young_fat.left }
+  min(nest.young_fat.left + sight.ration, 160_000) - 50
+}
+
+// No eggs or chicks are kept on a lake that has dried.
+pub spec fn keeps_no_nest_on_salt(after: Pair, sight: Sight) -> Bool {
+  after.activity is not :nesting(_) or sight.depth >= 40_000
+}
+
+// A pair walks away when the water or the food gives out, and at no other time. Otherwise it stays
+// until its chicks are fifty days from the egg and have the fat to reach the sea.
+pub spec fn sees_its_nest_through(before: Pair, after: Pair, now: Hour, sight: Sight) -> Bool {
+  :nesting(nest) = before.activity else return true
+  fare = fat.fare_to_sea(nest.lake)
+  own_fat = min(before.reserve.left + sight.ration, 160_000) - 50
+  if sight.depth < 40_000 or own_fat < fare or fat_of_chicks(nest, now, sight) < 0 {
+    leaves_as(before, after, :walked_away)
+  } else if now - nest.laid >= 50 * 24 and fat_of_chicks(nest, now, sight) >= fare {
+    leaves_as(before, after, :raised_young)
+  } else {
+    after.activity is :nesting(_)
   }
 }
 
@@ -127,4 +170,44 @@ pub spec fn keeps_its_bet(before: Pair, after: Pair) -> Bool {
 pub spec fn raises_young_honestly(before: Pair, event: Event?, now: Hour, sight: Sight) -> Bool {
   event is not some(:raised(_))
     or (before.activity is :nesting(nest) and now - nest.laid >= 50 * 24 and sight.depth >= 40_000)
+}
+
+// A flight's errand gives its thread a color, so only a pair that had a nest can leave gold or
+// black.
+pub spec fn leaves_a_true_thread(before: Pair, after: Pair) -> Bool {
+  flight = new_flight(before, after) else return true
+  match flight.errand {
+    :chasing_rain => before.activity is :resting(_) and flight.to is :lake(_)
+    :moving_on => before.activity is :judging(_)
+    :raised_young | :walked_away => before.activity is :nesting(_) and flight.to is :coast(_)
+    :first_flight => false
+  }
+}
+
+pub spec fn leaves_as(before: Pair, after: Pair, errand: Errand) -> Bool {
+  new_flight(before, after) is some(flight) and flight.errand == errand
+}
+
+// The rings and the totals are kept from these reports, so a pair makes one whenever it begins or
+// ends a nest, and it tells the same story as the pair's thread.
+pub spec fn reports_truly(
+  before: Pair,
+  after: Pair,
+  event: Event?,
+  now: Hour,
+  sight: Sight,
+) -> Bool {
+  match event {
+    some(:laid(nest)) => new_nest(before, after) == nest and sight.free_site == nest.site
+    some(:raised(nest)) => leaves_as(before, after, :raised_young)
+      and before.activity is :nesting(was)
+      and is_same_nest(was, nest)
+      and nest.young_fat.left == fat_of_chicks(was, now, sight)
+    some(:walked_away(nest)) => leaves_as(before, after, :walked_away)
+      and before.activity is :nesting(was)
+      and is_same_nest(was, nest)
+    some(:passed_over(lake, _)) => leaves_as(before, after, :moving_on)
+      and before.activity.place() == :lake(lake)
+    none => (before.activity is :nesting(_)) == (after.activity is :nesting(_))
+  }
 }

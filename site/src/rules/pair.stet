@@ -71,7 +71,12 @@ pub fn Pair.pass_hour(edit self, now: Hour, sight: Sight, news: [News]) -> Event
   claim laws.eats_only_its_share(old self, self, sight)
   claim laws.follows_only_past_rain(old self, self, now, news)
   claim laws.keeps_its_bet(old self, self)
+  claim laws.chicks_earn_their_fat(old self, self, now, sight)
+  claim laws.keeps_no_nest_on_salt(self, sight)
+  claim laws.sees_its_nest_through(old self, self, now, sight)
   claim laws.raises_young_honestly(old self, result, now, sight)
+  claim laws.leaves_a_true_thread(old self, self)
+  claim laws.reports_truly(old self, self, result, now, sight)
 
   match copy @activity {
     :resting(coast) => @rest(coast, now, news)

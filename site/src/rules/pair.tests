@@ -56,10 +56,32 @@ test "a pair gives up on a lake that has too few shrimp" {
   expect visit_frome(edit pair, 1100, ration: 100) is [(_, :passed_over(:frome, :food_scarce))]
 }
 
-test "chicks that can't find food are given up, though the water lasts" {
+fn nesting_at_frome() -> Pair {
   var pair = from_coorong(100)
   pair.activity = :nesting(Nest { lake: :frome, site: 0, laid: 0, eggs: 3, estimate: 2000 })
+  pair
+}
+
+test "chicks that can't find food are given up, though the water lasts" {
+  var pair = nesting_at_frome()
   expect visit_frome(edit pair, 1100, ration: 20) is [(480, :walked_away(_))]
+}
+
+test "eggs are given up in the hour that the lake dries, and the pair's flight says so" {
+  var pair = nesting_at_frome()
+  expect pair.pass_hour(1, Sight { depth: 40_000, ration: 300 }, []) is none
+  expect pair.pass_hour(2, Sight { depth: 39_999, ration: 300 }, []) is some(:walked_away(_))
+  expect pair.activity.flight()?.errand == Errand.walked_away
+}
+
+test "underfed chicks fly late, as soon as they've put on their fare to the sea" {
+  // They hatch at hour 480 and gain 10 mg an hour, and the flight from Frome takes 15.25 g.
+  var pair = nesting_at_frome()
+  [(hour, :raised(nest))] = visit_frome(edit pair, 1100, ration: 60) else panic("no chicks")
+  expect hour == 479 + 1525 and nest.young_fat.left == 15_250
+
+  young = Pair.fledge(1, :shark_bay, 100, nest, hour)
+  expect young.activity.place() == :coast(:coorong) and young.reserve.left == 0
 }
 
 test "without news, a pair stays on its coast" {
