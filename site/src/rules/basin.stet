@@ -53,7 +53,7 @@ pub fn Basin.rain_on_creek(edit self, reach: Reach, amount: Size) {
 }
 
 pub fn Basin.pass_hour(edit self, now: Hour) {
-  claim @rained == old @rained
+  claim @rained == old @rained and @evaporated >= old @evaporated and @spilled >= old @spilled
 
   for reach in 0..reaches_per_lake { @run_downstream(reach) }
 
@@ -64,6 +64,7 @@ pub fn Basin.pass_hour(edit self, now: Hour) {
 
 fn Basin.run_downstream(edit self, reach: Reach) {
   claim @rained == old @rained and @lake == old @lake
+  claim @evaporated == old @evaporated and @spilled >= old @spilled
 
   moving = @reaches[reach].ceil_div(creek_slowness)
   @reaches[reach] -= moving

@@ -30,6 +30,13 @@ pub fn Storm.is_over(self) -> Bool { not @is_held and @strength == 0 }
 pub fn Storm.rain_on(self, edit basin: Basin) {
   claim basin.lake == old basin.lake and basin.rained >= old basin.rained
 
+  // It only wets a lake if it's within 190 km of that lake's rim, or of one of its creeks.
+  claim if basin.rained > old basin.rained {
+    @strength > 0
+      and (@at.km_to(basin.lake.spot()) < 190 + basin.lake.radius
+        or any reach: creeks.Reach { @at.km_to(creeks.spot_of(basin.lake, reach)) < 190 })
+  }
+
   lake = basin.lake
   basin.rain_on_lake(@share_of(rain_on_lake, lake.spot(), lake.radius))
   for reach in 0..creeks.reaches_per_lake {

@@ -24,6 +24,8 @@ pub type Wetland {
 }
   // There's only news of this lake, and only of water that has already rained into it.
   claim every item in @news { item.lake == @basin.lake and 0 < item.depth <= @basin.rained }
+  // A lake that has risen by 16 cm has always sent its news.
+  claim @low_water <= @basin.depth < @low_water + 160_000
 
 pub fn Wetland.new(lake: Lake) -> Wetland { Wetland { basin: Basin(lake) } }
 
@@ -31,15 +33,42 @@ pub fn Wetland.pass_hour(edit self, now: Hour, storms: [Storm]) {
   claim @basin.lake == old @basin.lake and @basin.rained >= old @basin.rained
   claim if storms.is_empty() { @basin.rained == old @basin.rained }
 
+  // A rise of 16 cm sends news, and news is kept just as it was sent until it's 24 days old.
+  spec kept = (old @news).filter(item => now - item.sent < 24 * 24)
+  claim if @basin.depth >= old @low_water + 160_000 {
+    @news == kept + [News { lake: @basin.lake, sent: now, depth: @basin.depth }]
+      and @low_water == @basin.depth
+  } else {
+    @news == kept and @low_water == min(old @low_water, @basin.depth)
+  }
+
+  claim tells_the_truth(old self, self, now)
+
+  // No water comes from nowhere, to be taken for a flood.
+  claim if storms.is_empty() {
+    @basin.depth + @basin.reaches.sum() <= old (@basin.depth + @basin.reaches.sum())
+  }
+
   for storm in storms { storm.rain_on(edit @basin) }
   @basin.pass_hour(now)
-  @shrimp = shrimp_after_an_hour(@shrimp, @shrimp_capacity())
 
   @news.retain(item => now - item.sent < news.shelf_life)
   @low_water = min(@low_water, @basin.depth)
   if @basin.depth >= @low_water + newsworthy_rise {
     @news.push(News { lake: @basin.lake, sent: now, depth: @basin.depth })
     @low_water = @basin.depth
+  }
+
+  @shrimp = shrimp_after_an_hour(@shrimp, @shrimp_capacity())
+}
+
+// News is never backdated, made up or kept for ever. Each item sets out in an hour in which the
+// lake rose, and carries that hour and the lake's real depth.
+pub spec fn tells_the_truth(before: Wetland, after: Wetland, now: Hour) -> Bool {
+  every item in after.news {
+    now - item.sent < 24 * 24
+      and (before.news.has(item)
+        or (item.sent == now and item.depth == after.basin.depth > before.basin.depth))
   }
 }
 

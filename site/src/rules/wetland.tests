@@ -37,6 +37,22 @@ test "a rising lake sends news, and a falling one lets it go stale" {
   expect wetland.news.is_empty()
 }
 
+test "news bears the hour in which the lake rose by 16 cm, and is dropped 24 days later" {
+  var wetland = Wetland(:amadeus)
+  wetland.basin.rain_on_lake(159_000)
+  wetland.pass_hour(100, [])
+  expect wetland.news.is_empty()
+
+  // The storm adds 8 mm, and the hour's evaporation takes a little back.
+  wetland.pass_hour(101, [Storm { id: 0, at: Lake.amadeus.spot(), strength: 100 }])
+  sent = [News { lake: :amadeus, sent: 101, depth: wetland.basin.depth }]
+  expect wetland.news == sent
+  wetland.pass_hour(101 + 24 * 24 - 1, [])
+  expect wetland.news == sent
+  wetland.pass_hour(101 + 24 * 24, [])
+  expect wetland.news.is_empty()
+}
+
 test "a crowd has to share the catch" {
   var wetland = flooded()
   wetland.shrimp = 1_500_000
