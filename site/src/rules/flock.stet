@@ -4,7 +4,9 @@ import ./activity { Nest }
 import ./atlas { Coast, Lake }
 import ./calendar { Hour, hours_per_year }
 import ./colony { Shore }
+import ./flock_laws
 import ./judgment { Optimism }
+import ./laws
 import ./news { News }
 import ./pair { Event, Pair, Sight }
 
@@ -21,7 +23,12 @@ pub data Water { depth: Size, ration: Size }
 // `pairs` is in order of age, oldest first.
 pub type Flock { pub readonly pairs: List<Pair>, next_id: Size, rng: random.Rng }
   // The stilts can't die out, however long the drought.
-  claim @pairs.size >= fewest_pairs
+  claim @pairs.size >= 120
+  // No two pairs have the same id, so one can't be counted twice or stand in for another.
+  claim every later in 0..@pairs.size {
+    every earlier in 0..later { @pairs[earlier].id < @pairs[later].id }
+  }
+  claim every pair in @pairs { pair.id < @next_id }
 
 pub fn Flock.new(seed: Int) -> Flock {
   claim every pair in result.pairs { pair.activity is :resting(_) }
@@ -51,17 +58,68 @@ pub fn Flock.pass_hour(
     }
   }
 
+  claim flock_laws.accounts_for_every_pair(old @pairs, @pairs, now, waters, news)
+  claim flock_laws.loses_no_pair_inland(old @pairs, @pairs, now, waters, news)
+  claim flock_laws.grows_only_by_its_nests(old @pairs, @pairs, now, waters)
+
+  spec before = @pairs
   var events = List<Event>()
   for index in 0..@pairs.size {
-    sight = sight_of(@pairs[index], waters, shores)
-    event = @pairs[index].pass_hour(now, sight, news) else continue
-    record(event, now, edit shores)
+    // The pairs before this one have lived their hour, the rest haven't, and the young come last.
+    invariant before.size <= @pairs.size
+    invariant every done in 0..index {
+      sight = flock_laws.true_sight(before[done], waters)
+      laws.all_hold(before[done], @pairs[done], now, sight, news)
+    }
+
+    invariant every waiting in index..before.size { identical(@pairs[waiting], before[waiting]) }
+    invariant every young in before.size..@pairs.size {
+      any parents in before { flock_laws.is_young_of(parents, @pairs[young], now, waters) }
+    }
+
+    invariant @pairs.size - before.size
+      <= before[..index].count(pair => flock_laws.raises_young(pair, now, waters))
+
+    spec flock_size = @pairs.size
+    event = live_an_hour(edit @pairs[index], now, waters, news, edit shores) else continue
     if event is :raised(nest) { @add_young(copy @pairs[index], nest, now) }
+    prove every young in flock_size..@pairs.size {
+      flock_laws.is_young_of(before[index], @pairs[young], now, waters)
+    }
+
     events.push(event)
+  }
+
+  prove flock_laws.accounts_for_every_pair(before, @pairs, now, waters, news)
+  prove every at, was in before {
+    laws.all_hold(was, @pairs[at], now, flock_laws.true_sight(was, waters), news)
+      and (@pairs[at].activity is not :resting(_) or flock_laws.is_by_the_sea(was, now))
   }
 
   @lose_oldest(now)
   events
+}
+
+// Shows a pair its lake, and marks on the shore what it then does with a nest.
+fn live_an_hour(
+  edit pair: Pair,
+  now: Hour,
+  waters: [Water],
+  news: [News],
+  edit shores: List<Shore>,
+) -> Event? {
+  spec sight = flock_laws.true_sight(old pair, waters)
+  claim laws.all_hold(old pair, pair, now, sight, news)
+  claim (result is some(:raised(_))) == flock_laws.raises_young(old pair, now, waters)
+  claim if result is some(:raised(nest)) {
+    (old pair).activity is :nesting(was)
+      and laws.is_same_nest(was, nest)
+      and nest.young_fat.left == laws.fat_of_chicks(was, now, sight)
+  }
+
+  event = try pair.pass_hour(now, sight_of(pair, waters, shores), news)
+  record(event, now, edit shores)
+  event
 }
 
 // Whether any pair is at this lake, or on its way there.
@@ -97,6 +155,16 @@ fn Flock.add_young(edit self, parents: Pair, nest: Nest, now: Hour) {
 
 // A pair only dies on the coast, so that no nest is left without its owners.
 fn Flock.lose_oldest(edit self, now: Hour) {
+  claim every pair in @pairs {
+    any was in old @pairs { identical(was, pair) }
+  }
+
+  claim every was in old @pairs {
+    was.activity is :resting(_) or any pair in @pairs { identical(was, pair) }
+  }
+
+  claim old @pairs.size - 1 <= @pairs.size <= old @pairs.size
+
   oldest = @pairs.find_where(pair => pair.activity is :resting(_)) else return
   is_old = now - @pairs[oldest].fledged >= lifespan
   if @pairs.size > most_pairs or (is_old and @pairs.size > fewest_pairs) {

@@ -70,11 +70,15 @@ pub spec fn moves_only_by_flying(before: Pair, after: Pair, now: Hour) -> Bool {
 // lands.
 pub spec fn flies_the_whole_way(before: Pair, after: Pair, now: Hour) -> Bool {
   :flying(flight) = before.activity else return true
-  if (now - flight.left) * 11 <= atlas.km_between(flight.from, flight.to) {
-    after.activity == before.activity
-  } else {
+  if has_arrived(flight, now) {
     after.activity is :resting(_) | :judging(_)
+  } else {
+    after.activity == before.activity
   }
+}
+
+pub spec fn has_arrived(flight: Flight, now: Hour) -> Bool {
+  (now - flight.left) * 11 > atlas.km_between(flight.from, flight.to)
 }
 
 // A pair can't become another, or grow bolder to suit a lake.
@@ -151,18 +155,26 @@ pub spec fn keeps_no_nest_on_salt(after: Pair, sight: Sight) -> Bool {
   after.activity is not :nesting(_) or sight.depth >= 40_000
 }
 
-// A pair walks away when the water or the food gives out, and at no other time. Otherwise it stays
-// until its chicks are fifty days from the egg and have the fat to reach the sea.
-pub spec fn sees_its_nest_through(before: Pair, after: Pair, now: Hour, sight: Sight) -> Bool {
-  :nesting(nest) = before.activity else return true
+// How a pair's nest has to end in this hour, if it has one that does. A pair walks away when the
+// water or the food gives out, and at no other time. Otherwise it stays until its chicks are fifty
+// days from the egg and have the fat to reach the sea.
+pub spec fn nest_ending(pair: Pair, now: Hour, sight: Sight) -> Errand? {
+  :nesting(nest) = pair.activity else return none
   fare = fat.fare_to_sea(nest.lake)
-  own_fat = min(before.reserve.left + sight.ration, 160_000) - 50
+  own_fat = min(pair.reserve.left + sight.ration, 160_000) - 50
   if sight.depth < 40_000 or own_fat < fare or fat_of_chicks(nest, now, sight) < 0 {
-    leaves_as(before, after, :walked_away)
+    :walked_away
   } else if now - nest.laid >= 50 * 24 and fat_of_chicks(nest, now, sight) >= fare {
-    leaves_as(before, after, :raised_young)
+    :raised_young
   } else {
-    after.activity is :nesting(_)
+    none
+  }
+}
+
+pub spec fn sees_its_nest_through(before: Pair, after: Pair, now: Hour, sight: Sight) -> Bool {
+  match nest_ending(before, now, sight) {
+    some(errand) => leaves_as(before, after, errand)
+    none => before.activity is not :nesting(_) or after.activity is :nesting(_)
   }
 }
 
@@ -206,8 +218,30 @@ pub spec fn reports_truly(
     some(:walked_away(nest)) => leaves_as(before, after, :walked_away)
       and before.activity is :nesting(was)
       and is_same_nest(was, nest)
-    some(:passed_over(lake, _)) => leaves_as(before, after, :moving_on)
-      and before.activity.place() == :lake(lake)
+    some(:passed_over(lake, _)) =>
+      leaves_as(before, after, :moving_on) and before.activity.place() == :lake(lake)
     none => (before.activity is :nesting(_)) == (after.activity is :nesting(_))
   }
+}
+
+// All that the laws say about how a pair may change, which is what the flock is held to. Whether a
+// nest's site was really free is a matter for the shore's laws.
+pub spec fn all_hold(before: Pair, after: Pair, now: Hour, sight: Sight, news: [News]) -> Bool {
+  opaque
+
+  nests_on_its_own_estimate(before, after, now, sight)
+    and remembers_truly(before, after, now, sight)
+    and never_nests_hopelessly(before, after, Sight { ..sight, free_site: 0 })
+    and pays_its_way(before, after)
+    and moves_only_by_flying(before, after, now)
+    and flies_the_whole_way(before, after, now)
+    and stays_itself(before, after)
+    and pays_for_living(before, after)
+    and eats_only_its_share(before, after, sight)
+    and follows_only_past_rain(before, after, now, news)
+    and keeps_its_bet(before, after)
+    and chicks_earn_their_fat(before, after, now, sight)
+    and keeps_no_nest_on_salt(after, sight)
+    and sees_its_nest_through(before, after, now, sight)
+    and leaves_a_true_thread(before, after)
 }

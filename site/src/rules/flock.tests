@@ -1,0 +1,57 @@
+import ./activity { Errand }
+import ./calendar { hours_per_day }
+
+// The flock beside two lakes that fall 10 mm a day. Only Frome has the water for chicks.
+data Season { flock: Flock, shores: List<Shore>, now: Hour = 0 }
+
+const floods: List<News> = [
+  News { lake: :frome, sent: 0, depth: 900_000 },
+  News { lake: :ballard, sent: 0, depth: 900_000 },
+]
+
+fn Season.new() -> Season {
+  Season { flock: Flock(1), shores: Lake.all.map(lake => Shore(lake)) }
+}
+
+fn depth_of(lake: Lake, now: Hour) -> Size {
+  max((if lake == :frome { 1_000_000 } else { 300_000 }) - now * 10_000 / hours_per_day, 0)
+}
+
+fn Season.pass_hour(edit self, is_dry: Bool = false) {
+  @now += 1
+  waters = Lake.all.map(lake => Water {
+    depth: if is_dry { 0 } else { depth_of(lake, @now) },
+    ration: 300,
+  })
+
+  _ = @flock.pass_hour(@now, waters, floods, edit @shores)
+}
+
+test "each pair remembers the waterline of the lake that it's at" {
+  var season = Season(), lakes_seen = Set<Lake>()
+  for _ in 0..12 * hours_per_day {
+    season.pass_hour()
+    for pair in season.flock.pairs {
+      :judging(visit) = pair.activity else continue
+      expect visit.depth_seen == depth_of(visit.lake, visit.looked)
+      _ = lakes_seen.add(visit.lake)
+    }
+  }
+
+  expect lakes_seen.size == 2
+}
+
+test "when a lake dries, each pair on a nest flies off on its own fat" {
+  var season = Season()
+  for _ in 0..15 * hours_per_day { season.pass_hour() }
+  nesting = season.flock.pairs.filter(pair => pair.activity is :nesting(_))
+  expect nesting.size == 60
+
+  season.pass_hour(is_dry: true)
+  for was in nesting {
+    pair = season.flock.pairs.first_where(other => other.id == was.id) else panic("it's gone")
+    flight = pair.activity.flight() else panic("it should be in the air")
+    expect flight.from == :lake(:frome) and flight.errand == Errand.walked_away
+    expect pair.reserve.left == was.reserve.left - 25 * atlas.km_between(flight.from, flight.to)
+  }
+}

@@ -1,0 +1,75 @@
+// The laws that every hour of the whole flock obeys, so that nothing can go around a pair's laws.
+// `waters` has what each lake offers in that hour. None of this code ever runs.
+import ./calendar { Hour }
+import ./fat
+import ./flock { Water }
+import ./laws
+import ./news { News }
+import ./pair { Pair, Sight }
+
+// The water that's really in front of a pair.
+pub spec fn true_sight(pair: Pair, waters: [Water]) -> Sight {
+  if pair.activity.place() is :lake(lake) and waters.get(Int(lake)) is some(water) {
+    Sight { depth: water.depth, ration: water.ration }
+  } else {
+    Sight {}
+  }
+}
+
+// Each pair is one from the hour before that has kept all of its laws, going by the real water, or
+// else it has just flown from such a pair's nest.
+pub spec fn accounts_for_every_pair(
+  before: [Pair],
+  after: [Pair],
+  now: Hour,
+  waters: [Water],
+  news: [News],
+) -> Bool {
+  every pair in after {
+    any was in before {
+      laws.all_hold(was, pair, now, true_sight(was, waters), news)
+        or is_young_of(was, pair, now, waters)
+    }
+  }
+}
+
+// The young set out from their own lake, and pay for that flight with the fat that they caught.
+pub spec fn is_young_of(parents: Pair, young: Pair, now: Hour, waters: [Water]) -> Bool {
+  opaque
+
+  sight = true_sight(parents, waters)
+  laws.nest_ending(parents, now, sight) == some(:raised_young)
+    and parents.activity is :nesting(nest)
+    and young.activity is :flying(flight)
+    and (flight.from, flight.left, flight.errand) == (:lake(nest.lake), now, :first_flight)
+    and flight.to is :coast(_)
+    and young.reserve.left + fat.fare(flight.from, flight.to)
+      == laws.fat_of_chicks(nest, now, sight)
+}
+
+// No pair vanishes from a lake or from the air. It can only die once it's back by the sea.
+pub spec fn loses_no_pair_inland(before: [Pair], after: [Pair], now: Hour, waters: [Water], news: [News]) -> Bool {
+  every was in before {
+    is_by_the_sea(was, now)
+      or any pair in after { laws.all_hold(was, pair, now, true_sight(was, waters), news) }
+  }
+}
+
+pub spec fn is_by_the_sea(pair: Pair, now: Hour) -> Bool {
+  pair.activity.place() is :coast(_)
+    and (pair.activity is not :flying(flight) or laws.has_arrived(flight, now))
+}
+
+// No nest's fat is used for more than one new pair.
+pub spec fn grows_only_by_its_nests(
+  before: [Pair],
+  after: [Pair],
+  now: Hour,
+  waters: [Water],
+) -> Bool {
+  after.size <= before.size + before.count(pair => raises_young(pair, now, waters))
+}
+
+pub spec fn raises_young(pair: Pair, now: Hour, waters: [Water]) -> Bool {
+  laws.nest_ending(pair, now, true_sight(pair, waters)) == some(:raised_young)
+}
