@@ -26,11 +26,13 @@ pub spec fn accounts_for_every_pair(
   news: [News],
 ) -> Bool {
   every pair in after {
-    any was in before {
-      laws.all_hold(was, pair, now, true_sight(was, waters), news)
-        or is_young_of(was, pair, now, waters)
-    }
+    any was in before { accounts_for(was, pair, now, waters, news) }
   }
+}
+
+pub spec fn accounts_for(was: Pair, pair: Pair, now: Hour, waters: [Water], news: [News]) -> Bool {
+  laws.all_hold(was, pair, now, true_sight(was, waters), news)
+    or is_young_of(was, pair, now, waters)
 }
 
 // The young set out from their own lake, and pay for that flight with the fat that they caught.
@@ -48,7 +50,13 @@ pub spec fn is_young_of(parents: Pair, young: Pair, now: Hour, waters: [Water]) 
 }
 
 // No pair vanishes from a lake or from the air. It can only die once it's back by the sea.
-pub spec fn loses_no_pair_inland(before: [Pair], after: [Pair], now: Hour, waters: [Water], news: [News]) -> Bool {
+pub spec fn loses_no_pair_inland(
+  before: [Pair],
+  after: [Pair],
+  now: Hour,
+  waters: [Water],
+  news: [News],
+) -> Bool {
   every was in before {
     is_by_the_sea(was, now)
       or any pair in after { laws.all_hold(was, pair, now, true_sight(was, waters), news) }

@@ -108,11 +108,12 @@ pub spec fn eats_only_its_share(before: Pair, after: Pair, sight: Sight) -> Bool
   }
 }
 
-// A pair sets out for a lake only after news of a flood there has had time to reach it.
+// A pair sets out for a lake only after news of a flood there has had time to reach it, at 24 km an
+// hour.
 pub spec fn follows_only_past_rain(before: Pair, after: Pair, now: Hour, news: [News]) -> Bool {
   if new_flight(before, after) is some(flight) and flight.to is :lake(lake) {
     any item in news {
-      item.lake == lake and item.sent < now and item.has_reached(flight.from, now)
+      item.lake == lake and atlas.km_between(:lake(lake), flight.from) < (now - item.sent) * 24
     }
   } else {
     true

@@ -95,6 +95,7 @@ pub fn Wetland.feed(edit self, birds: Size) -> Size {
 
   // The birds never eat more than the lake loses.
   claim result * birds <= 2 * (old @shrimp - @shrimp)
+  claim result * max(birds, 2) * 149 <= 2 * @shrimp
   claim identical(self, Wetland { ..old self, shrimp: @shrimp })
 
   ration = min(appetite, 2 * (@shrimp / hiding_places) / max(birds, 2))

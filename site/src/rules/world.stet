@@ -1,11 +1,13 @@
 // The whole continent, an hour at a time. Storms are the only way that anything gets into it.
 import ./atlas { Lake }
+import ./basin
 import ./calendar { Hour }
 import ./colony { Shore }
 import ./flock { Flock, Water }
-import ./pair { Event }
+import ./pair { Event, Pair }
 import ./storm { Storm }
 import ./wetland { Wetland }
+import ./world_laws
 
 pub data Tally { young_raised: Int = 0, nests_abandoned: Int = 0 }
 
@@ -22,6 +24,14 @@ pub type World {
   // creeks.
   claim every lake: Lake {
     if flock.has_visitor(@flock.pairs, lake) { @wetlands[Int(lake)].basin.rained > 0 }
+  }
+  // No eggs or chicks are ever left on a lake that has dried.
+  claim every pair in @flock.pairs {
+    if pair.activity is :nesting(nest) { @wetlands[Int(nest.lake)].basin.depth >= 40_000 }
+  }
+  // No flight is dated ahead, to begin in an hour that's yet to come.
+  claim every pair in @flock.pairs {
+    if pair.activity is :flying(flight) { flight.left <= @now }
   }
 
 pub fn World.new(seed: Int) -> World {
@@ -47,22 +57,68 @@ pub fn World.pass_hour(edit self, storms: [Storm]) {
     }
   }
 
-  @now += 1
-  mouths = @mouths_at_each_lake()
-  var waters = List<Water>()
-  for index, edit wetland in @wetlands {
-    wetland.pass_hour(@now, storms)
-    waters.push(Water { depth: wetland.basin.depth, ration: wetland.feed(mouths[index]) })
+  claim @now == old @now + 1
+  claim every index, after in @wetlands {
+    wetland.tells_the_truth((old @wetlands)[index], after, @now)
   }
 
-  news = @wetlands.flat_map(wetland => wetland.news)
+  claim world_laws.birds_see_the_real_lakes(old self, self)
+  claim world_laws.no_pair_knows_too_soon(old self, self)
+
+  // The viewer's forecast knows the creeks and the seasons, so it's kept from the birds.
+  claim never uses basin.Basin.days_left
+
+  @now += 1
+  mouths = mouths_at_each_lake(@flock.pairs, @now)
+  waters = pass_hour_at_lakes(edit @wetlands, @now, storms, mouths)
+  news = @wetlands.flat_map(lake => lake.news)
+  prove world_laws.are_real_waters(waters, @wetlands, @flock.pairs, @now)
+  prove world_laws.is_real_news(news, @wetlands)
   for event in @flock.pass_hour(@now, waters, news, edit @shores) { @tally.add(event) }
+
+  proof world_laws.lawful_flights_follow_news(old @flock.pairs, @flock.pairs, @now, waters, news)
+  prove every item in news {
+    @now - item.sent < 24 * 24
+      and (item.sent == @now or (old @wetlands)[Int(item.lake)].news.has(item))
+  }
 }
 
-fn World.mouths_at_each_lake(self) -> List<Size> {
+// Returns what each lake then offers the birds that are feeding in it.
+fn pass_hour_at_lakes(
+  edit wetlands: List<Wetland>,
+  now: Hour,
+  storms: [Storm],
+  mouths: [Size],
+) -> List<Water> {
+  claim result.size == wetlands.size == old wetlands.size
+  claim every index, after in wetlands {
+    before = (old wetlands)[index]
+    after.basin.lake == before.basin.lake
+      and after.basin.rained >= before.basin.rained
+      and (after.basin.rained == before.basin.rained or not storms.is_empty())
+      and wetland.tells_the_truth(before, after, now)
+      and mouths.get(index) is some(birds)
+      and world_laws.is_real_water(result[index], after, birds)
+  }
+
+  var waters = List<Water>()
+  for index, edit lake in wetlands {
+    lake.pass_hour(now, storms)
+    waters.push(Water { depth: lake.basin.depth, ration: lake.feed(mouths[index]) })
+  }
+
+  waters
+}
+
+fn mouths_at_each_lake(pairs: [Pair], now: Hour) -> List<Size> {
+  claim result.size == Lake.all.size
+  claim every lake: Lake {
+    result[Int(lake)] == world_laws.birds_feeding(pairs, lake, now)
+  }
+
   var mouths = List.filled(Lake.all.size, Size(0))
-  for pair in @flock.pairs {
-    if pair.activity.place() is :lake(lake) { mouths[Int(lake)] += pair.activity.mouths(@now) }
+  for pair in pairs {
+    if pair.activity.place() is :lake(lake) { mouths[Int(lake)] += pair.activity.mouths(now) }
   }
 
   mouths

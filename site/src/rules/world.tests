@@ -63,6 +63,33 @@ test "birds know nothing of water that's still in the creeks" {
   expect wet.flock.pairs == dry.flock.pairs
 }
 
+test "each pair leaves on its first restless evening after news of a second flood could reach it" {
+  var world = World(1)
+  rain(edit world, :frome, 24)
+  pass_days(edit world, 90)
+  expect world.flock.pairs.all(pair => pair.activity is :resting(_))
+
+  // Nothing stirs for the old flood, though the lake has had rain. A pair is restless every 72
+  // hours.
+  var flooded_at: Hour? = none, departures = 0
+  for hour in 0..12 * hours_per_day {
+    rain(edit world, :frome, 1)
+    if flooded_at is none and world.wetland(:frome).basin.depth >= 160_000 {
+      flooded_at = world.now
+    }
+
+    for pair in world.flock.pairs {
+      flight = pair.activity.flight() else continue
+      if flight.left != world.now or flight.errand != :chasing_rain { continue }
+      since = world.now - (flooded_at else panic("a pair left in hour {hour}, before any flood"))
+      expect 0 <= since - 1 - atlas.km_between(flight.from, :lake(:frome)) / 24 < 72
+      departures += 1
+    }
+  }
+
+  expect departures > 100
+}
+
 test "a long drought thins the flock" {
   set_time_limit(2m)
   var world = World(1)

@@ -1,0 +1,113 @@
+// What ties the birds to the real lakes. None of this code ever runs.
+import ./atlas { Lake }
+import ./calendar { Hour }
+import ./flock { Water }
+import ./flock_laws
+import ./news { News }
+import ./pair { Pair }
+import ./wetland { Wetland }
+import ./world { World }
+
+// The flock keeps its laws by the lakes' real water, and by news that the lakes really sent.
+pub spec fn birds_see_the_real_lakes(before: World, after: World) -> Bool {
+  (was, pairs, now) = (before.flock.pairs, after.flock.pairs, after.now)
+  any waters: List<Water> {
+    any news: List<News> {
+      are_real_waters(waters, after.wetlands, was, now)
+        and is_real_news(news, after.wetlands)
+        and flock_laws.accounts_for_every_pair(was, pairs, now, waters, news)
+        and flock_laws.loses_no_pair_inland(was, pairs, now, waters, news)
+        and flock_laws.grows_only_by_its_nests(was, pairs, now, waters)
+    }
+  }
+}
+
+pub spec fn are_real_waters(
+  waters: [Water],
+  wetlands: [Wetland],
+  pairs: [Pair],
+  now: Hour,
+) -> Bool {
+  waters.size == wetlands.size and every index, wetland in wetlands {
+    is_real_water(waters[index], wetland, birds_feeding(pairs, wetland.basin.lake, now))
+  }
+}
+
+// A ration is for two birds, and a crowd's rations come to no more than one shrimp for each 149
+// that are left.
+pub spec fn is_real_water(water: Water, wetland: Wetland, birds: Int) -> Bool {
+  water.depth == wetland.basin.depth
+    and water.ration <= 330
+    and water.ration * max(birds, 2) * 149 <= 2 * wetland.shrimp
+}
+
+// Every pair on the ground at this lake, and every chick that has hatched there.
+pub spec fn birds_feeding(pairs: [Pair], lake: Lake, now: Hour) -> Int {
+  pairs.sum(pair => match pair.activity {
+    :judging(visit) if visit.lake == lake => 2
+    :nesting(nest) if nest.lake == lake => if now - nest.laid < 20 * 24 { 2 } else { 2 + nest.eggs }
+    else => 0
+  })
+}
+
+pub spec fn is_real_news(news: [News], wetlands: [Wetland]) -> Bool {
+  every item in news {
+    any wetland in wetlands { wetland.news.has(item) }
+  }
+}
+
+// Whatever the pairs are told, none leaves for a lake except on a flood that was already known
+// there before this hour, and whose news has had time to come at 24 km an hour.
+pub spec fn no_pair_knows_too_soon(before: World, after: World) -> Bool {
+  every pair in after.flock.pairs {
+    if pair.activity is :flying(flight) and flight.to is :lake(lake) and flight.left == after.now {
+      any item in before.wetlands[Int(lake)].news {
+        atlas.km_between(:lake(lake), flight.from) < (after.now - item.sent) * 24
+          and after.now - item.sent < 24 * 24
+      }
+    }
+  }
+}
+
+// If the pair has just set out for a lake, it's on one of these items of news.
+pub spec fn left_on_news(pair: Pair, now: Hour, news: [News]) -> Bool {
+  if pair.activity is :flying(flight) and flight.to is :lake(lake) and flight.left == now {
+    any item in news {
+      item.lake == lake and atlas.km_between(:lake(lake), flight.from) < (now - item.sent) * 24
+    }
+  } else {
+    true
+  }
+}
+
+pub proof fn lawful_flights_follow_news(
+  before: [Pair],
+  after: [Pair],
+  now: Hour,
+  waters: [Water],
+  news: [News],
+) {
+  require every was in before { was.activity is not :flying(flight) or flight.left < now }
+  require flock_laws.accounts_for_every_pair(before, after, now, waters, news)
+  claim every pair in after { left_on_news(pair, now, news) }
+
+  prove every pair in after { left_on_news(pair, now, news) } by {
+    prove every was in before {
+      if flock_laws.accounts_for(was, pair, now, waters, news) { left_on_news(pair, now, news) }
+    } by {
+      lawful_flight_follows_news(was, pair, now, waters, news)
+    }
+  }
+}
+
+proof fn lawful_flight_follows_news(
+  was: Pair,
+  pair: Pair,
+  now: Hour,
+  waters: [Water],
+  news: [News],
+) {
+  require was.activity is not :flying(flight) or flight.left < now
+  require flock_laws.accounts_for(was, pair, now, waters, news)
+  claim left_on_news(pair, now, news)
+}
