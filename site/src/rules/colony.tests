@@ -33,3 +33,15 @@ test "the sixth colony takes the first one's ridge" {
 
   expect shore.colonies().map(colony => colony.number) == [1, 2, 3, 4, 5]
 }
+
+test "a site isn't used again until its whole colony is over" {
+  var shore = Shore(:woods)
+  (first, second) = (nest_on(edit shore, 2), nest_on(edit shore, 3))
+  shore.end_nest(first, :abandoned(8))
+  expect shore.free_site() == 2
+
+  shore.end_nest(second, :raised(1207))
+  expect nest_on(edit shore, 4).site == 0
+  expect shore.colonies().map(colony => colony.scrapes.map(scrape => scrape.fate))
+    == [[:abandoned(8), :raised(1207)], [:in_use]]
+}

@@ -9,6 +9,7 @@ import ./judgment { Optimism }
 import ./laws
 import ./news { News }
 import ./pair { Event, Pair, Sight }
+import ./shore_laws
 
 pub const founding_pairs = 240
 pub const fewest_pairs = 120
@@ -51,6 +52,9 @@ pub fn Flock.pass_hour(
   news: [News],
   edit shores: List<Shore>,
 ) -> List<Event> {
+  proved require shore_laws.rings_match_pairs(@pairs, shores)
+  claim shore_laws.rings_match_pairs(@pairs, shores)
+
   // No stilt turns up at a lake, or heads for one, of which there has been no news.
   claim every lake: Lake {
     if has_visitor(@pairs, lake) {
@@ -67,6 +71,7 @@ pub fn Flock.pass_hour(
   for index in 0..@pairs.size {
     // The pairs before this one have lived their hour, the rest haven't, and the young come last.
     invariant before.size <= @pairs.size
+    invariant shore_laws.rings_match_pairs(@pairs, shores)
     invariant every done in 0..index {
       sight = flock_laws.true_sight(before[done], waters)
       laws.all_hold(before[done], @pairs[done], now, sight, news)
@@ -108,6 +113,22 @@ fn live_an_hour(
   news: [News],
   edit shores: List<Shore>,
 ) -> Event? {
+  proved require shore_laws.are_in_order(shores) and shore_laws.has_its_scrape(pair, shores)
+  claim shore_laws.are_in_order(shores) and shore_laws.has_its_scrape(pair, shores)
+
+  // It leaves every other pair's nest alone.
+  claim every other: Pair {
+    if shore_laws.has_its_scrape(other, old shores)
+        and not shore_laws.share_a_site(other, old pair) {
+      shore_laws.has_its_scrape(other, shores) and not shore_laws.share_a_site(other, pair)
+    }
+  }
+
+  claim every lake: Lake {
+    shore_laws.scrapes_of_others(shores[Int(lake)], pair)
+      == shore_laws.scrapes_of_others((old shores)[Int(lake)], old pair)
+  }
+
   spec sight = flock_laws.true_sight(old pair, waters)
   claim laws.all_hold(old pair, pair, now, sight, news)
   claim (result is some(:raised(_))) == flock_laws.raises_young(old pair, now, waters)
@@ -118,7 +139,13 @@ fn live_an_hour(
   }
 
   event = try pair.pass_hour(now, sight_of(pair, waters, shores), news)
-  record(event, now, edit shores)
+  match event {
+    :laid(nest) => shores[Int(nest.lake)].add_nest(nest)
+    :raised(nest) => shores[Int(nest.lake)].end_nest(nest, :raised(now))
+    :walked_away(nest) => shores[Int(nest.lake)].end_nest(nest, :abandoned(now))
+    :passed_over(_, _) => {}
+  }
+
   event
 }
 
@@ -132,15 +159,6 @@ fn sight_of(pair: Pair, waters: [Water], shores: [Shore]) -> Sight {
   :lake(lake) = pair.activity.place() else return Sight {}
   water = waters[Int(lake)]
   Sight { depth: water.depth, ration: water.ration, free_site: shores[Int(lake)].free_site() }
-}
-
-fn record(event: Event, now: Hour, edit shores: List<Shore>) {
-  match event {
-    :laid(nest) => shores[Int(nest.lake)].add_nest(nest)
-    :raised(nest) => shores[Int(nest.lake)].end_nest(nest, :raised(now))
-    :walked_away(nest) => shores[Int(nest.lake)].end_nest(nest, :abandoned(now))
-    :passed_over(_, _) => {}
-  }
 }
 
 // About a fifth of fledglings live to breed. They take after their parents, so rain that rewards

@@ -5,6 +5,7 @@ import ./calendar { Hour }
 import ./colony { Shore }
 import ./flock { Flock, Water }
 import ./pair { Event, Pair }
+import ./shore_laws
 import ./storm { Storm }
 import ./wetland { Wetland }
 import ./world_laws
@@ -29,6 +30,7 @@ pub type World {
   claim every pair in @flock.pairs {
     if pair.activity is :nesting(nest) { @wetlands[Int(nest.lake)].basin.depth >= 40_000 }
   }
+  claim shore_laws.rings_match_pairs(@flock.pairs, @shores)
   // No flight is dated ahead, to begin in an hour that's yet to come.
   claim every pair in @flock.pairs {
     if pair.activity is :flying(flight) { flight.left <= @now }

@@ -1,0 +1,43 @@
+// What ties the rings of nests to the pairs that made them. None of this code ever runs.
+import ./atlas { Lake }
+import ./colony { Scrape, Shore }
+import ./pair { Pair }
+
+// Each pair on a nest has a scrape of its own that's in use, and no other scrape is.
+pub spec fn rings_match_pairs(pairs: [Pair], shores: [Shore]) -> Bool {
+  are_in_order(shores)
+    and (every pair in pairs { has_its_scrape(pair, shores) })
+    and (every later in 0..pairs.size {
+      every earlier in 0..later { not share_a_site(pairs[earlier], pairs[later]) }
+    })
+    and (every lake: Lake {
+      scrapes_in_use(shores[Int(lake)]) == pairs.count(pair => nests_at(pair, lake))
+    })
+}
+
+pub spec fn are_in_order(shores: [Shore]) -> Bool {
+  shores.size == Lake.all.size and every index, shore in shores { Int(shore.lake) == index }
+}
+
+pub spec fn has_its_scrape(pair: Pair, shores: [Shore]) -> Bool {
+  :nesting(nest) = pair.activity else return true
+  shores.get(Int(nest.lake)) is some(shore) and shore.is_using(nest)
+}
+
+pub spec fn share_a_site(one: Pair, other: Pair) -> Bool {
+  one.activity is :nesting(first)
+    and other.activity is :nesting(second)
+    and (first.lake, first.site) == (second.lake, second.site)
+}
+
+spec fn nests_at(pair: Pair, lake: Lake) -> Bool {
+  pair.activity is :nesting(nest) and nest.lake == lake
+}
+
+spec fn scrapes_in_use(shore: Shore) -> Int {
+  shore.scrapes().count(scrape => scrape.fate is :in_use)
+}
+
+pub spec fn scrapes_of_others(shore: Shore, pair: Pair) -> Int {
+  scrapes_in_use(shore) - (if nests_at(pair, shore.lake) { 1 } else { 0 })
+}
