@@ -31,7 +31,7 @@ pub type Shore {
   pub readonly lake: Lake,
   pub readonly current: Colony? = none,
   pub readonly past: List<Colony> = [],
-  founded_count: Size = 0,
+  pub readonly founded_count: Size = 0,
 }
   // A colony is current for just as long as it has a nest in use, and it never outgrows its shore.
   claim if @current is some(colony) {
@@ -67,9 +67,27 @@ pub spec fn scrape_of(nest: Nest, fate: Fate) -> Scrape {
   Scrape { laid: nest.laid, eggs: nest.eggs, estimate: nest.estimate, fate }
 }
 
-// The scrapes of the newest colony, whether or not it's over.
-pub spec fn Shore.newest_scrapes(self) -> [Scrape] {
-  if @current is none and @past.last() is some(colony) { colony.scrapes } else { @scrapes() }
+// The scrape at this site of the colony that has this number, if it can be seen.
+pub spec fn Shore.scrape_at(self, number: Int, site: Int) -> Scrape? {
+  if @current is some(newest) and newest.number == number { return newest.scrapes.get(site) }
+  colony = @past.get(number - max(@founded_count - 5, 0)) else return none
+  colony.scrapes.get(site)
+}
+
+// Whether this scrape is there, unless five newer colonies have used up the ridges.
+pub spec fn Shore.remembers(self, number: Int, site: Int, scrape: Scrape) -> Bool {
+  @scrape_at(number, site) == scrape or number < @founded_count - 5
+}
+
+// A nest that has turned gold or black stays so.
+pub spec fn keeps_its_rings(before: Shore, after: Shore) -> Bool {
+  after.founded_count >= before.founded_count and every number: Int {
+    every site: Int {
+      if before.scrape_at(number, site) is some(scrape) and scrape.fate is not :in_use {
+        after.remembers(number, site, scrape)
+      }
+    }
+  }
 }
 
 pub fn Shore.free_site(self) -> Size? {
@@ -82,8 +100,8 @@ pub fn Shore.add_nest(edit self, nest: Nest) {
   require nest.site == @free_site()
   proved require nest.lake == @lake and nest.site == @free_site()
   claim @lake == old @lake and @scrapes() == (old self).scrapes() + [scrape_of(nest, :in_use)]
-  claim @past == old @past
-    or (old @current is none and old @past.size == 5 and @past == (old @past)[1..])
+  claim keeps_its_rings(old self, self)
+  claim @founded_count == old @founded_count + (if old @current is none { 1 } else { 0 })
 
   scrape = Scrape { laid: nest.laid, eggs: nest.eggs, estimate: nest.estimate }
   if edit @current is some(colony) {
@@ -100,15 +118,21 @@ pub fn Shore.add_nest(edit self, nest: Nest) {
 pub fn Shore.end_nest(edit self, nest: Nest, fate: Fate) {
   proved require @is_using(nest) and fate is not :in_use
 
-  // It changes that one scrape, and no older ring.
+  // It changes that one scrape, and no other.
   spec before = (old self).scrapes()
-  claim @lake == old @lake and @newest_scrapes().size == before.size
-  claim every site, scrape in @newest_scrapes() {
-    scrape == if site == nest.site { scrape_of(nest, fate) } else { before[site] }
+  claim @lake == old @lake and @founded_count == old @founded_count
+  claim every number: Int {
+    every site: Int {
+      @scrape_at(number, site)
+        == if (number, site) == (@founded_count - 1, nest.site) {
+          some(scrape_of(nest, fate))
+        } else {
+          (old self).scrape_at(number, site)
+        }
+    }
   }
 
-  claim @past.size == old @past.size + (if @current is none { 1 } else { 0 })
-  claim @past[..old @past.size] == old @past
+  claim keeps_its_rings(old self, self)
   claim @scrapes().count(scrape => scrape.fate is :in_use)
     == before.count(scrape => scrape.fate is :in_use) - 1
 

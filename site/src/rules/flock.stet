@@ -54,6 +54,10 @@ pub fn Flock.pass_hour(
 ) -> List<Event> {
   proved require shore_laws.rings_match_pairs(@pairs, shores)
   claim shore_laws.rings_match_pairs(@pairs, shores)
+  claim shore_laws.keep_their_rings(old shores, shores)
+  claim every pair in old @pairs {
+    shore_laws.marks_its_fate(pair, old shores, shores, now, waters)
+  }
 
   // No stilt turns up at a lake, or heads for one, of which there has been no news.
   claim every lake: Lake {
@@ -65,6 +69,7 @@ pub fn Flock.pass_hour(
   claim flock_laws.accounts_for_every_pair(old @pairs, @pairs, now, waters, news)
   claim flock_laws.loses_no_pair_inland(old @pairs, @pairs, now, waters, news)
   claim flock_laws.grows_only_by_its_nests(old @pairs, @pairs, now, waters)
+  claim flock_laws.are_reported(old @pairs, result, now, waters)
 
   spec before = @pairs
   var events = List<Event>()
@@ -72,6 +77,17 @@ pub fn Flock.pass_hour(
     // The pairs before this one have lived their hour, the rest haven't, and the young come last.
     invariant before.size <= @pairs.size
     invariant shore_laws.rings_match_pairs(@pairs, shores)
+    invariant shore_laws.keep_their_rings(old shores, shores)
+    invariant every done in 0..index {
+      shore_laws.marks_its_fate(before[done], old shores, shores, now, waters)
+    }
+
+    invariant every waiting in index..before.size {
+      if before[waiting].activity is :nesting(nest) {
+        shores[Int(nest.lake)].founded_count == (old shores)[Int(nest.lake)].founded_count
+      }
+    }
+
     invariant every done in 0..index {
       sight = flock_laws.true_sight(before[done], waters)
       laws.all_hold(before[done], @pairs[done], now, sight, news)
@@ -82,6 +98,7 @@ pub fn Flock.pass_hour(
       any parents in before { flock_laws.is_young_of(parents, @pairs[young], now, waters) }
     }
 
+    invariant flock_laws.are_reported(before[..index], events, now, waters)
     invariant @pairs.size - before.size
       <= before[..index].count(pair => flock_laws.raises_young(pair, now, waters))
 
@@ -115,6 +132,11 @@ fn live_an_hour(
 ) -> Event? {
   proved require shore_laws.are_in_order(shores) and shore_laws.has_its_scrape(pair, shores)
   claim shore_laws.are_in_order(shores) and shore_laws.has_its_scrape(pair, shores)
+  claim shore_laws.keep_their_rings(old shores, shores)
+  claim shore_laws.marks_its_fate(old pair, old shores, shores, now, waters)
+  claim every index, was in old shores {
+    was.current is none or shores[index].founded_count == was.founded_count
+  }
 
   // It leaves every other pair's nest alone.
   claim every other: Pair {
@@ -132,6 +154,7 @@ fn live_an_hour(
   spec sight = flock_laws.true_sight(old pair, waters)
   claim laws.all_hold(old pair, pair, now, sight, news)
   claim (result is some(:raised(_))) == flock_laws.raises_young(old pair, now, waters)
+  claim (result is some(:walked_away(_))) == flock_laws.walks_away(old pair, now, waters)
   claim if result is some(:raised(nest)) {
     (old pair).activity is :nesting(was)
       and laws.is_same_nest(was, nest)

@@ -41,7 +41,7 @@ test "each pair remembers the waterline of the lake that it's at" {
   expect lakes_seen.size == 2
 }
 
-test "when a lake dries, each pair on a nest flies off on its own fat" {
+test "when a lake dries, each pair on a nest flies off on its own fat, and leaves it black" {
   var season = Season()
   for _ in 0..15 * hours_per_day { season.pass_hour() }
   nesting = season.flock.pairs.filter(pair => pair.activity is :nesting(_))
@@ -54,4 +54,7 @@ test "when a lake dries, each pair on a nest flies off on its own fat" {
     expect flight.from == :lake(:frome) and flight.errand == Errand.walked_away
     expect pair.reserve.left == was.reserve.left - 25 * atlas.km_between(flight.from, flight.to)
   }
+
+  [colony] = season.shores[Int(Lake.frome)].past else panic("the colony should be over")
+  expect colony.scrapes.map(scrape => scrape.fate) == List.filled(60, :abandoned(season.now))
 }

@@ -5,7 +5,7 @@ import ./fat
 import ./flock { Water }
 import ./laws
 import ./news { News }
-import ./pair { Pair, Sight }
+import ./pair { Event, Pair, Sight }
 
 // The water that's really in front of a pair.
 pub spec fn true_sight(pair: Pair, waters: [Water]) -> Sight {
@@ -80,4 +80,23 @@ pub spec fn grows_only_by_its_nests(
 
 pub spec fn raises_young(pair: Pair, now: Hour, waters: [Water]) -> Bool {
   laws.nest_ending(pair, now, true_sight(pair, waters)) == some(:raised_young)
+}
+
+pub spec fn walks_away(pair: Pair, now: Hour, waters: [Water]) -> Bool {
+  laws.nest_ending(pair, now, true_sight(pair, waters)) == some(:walked_away)
+}
+
+pub spec fn young_raised(pair: Pair, now: Hour, waters: [Water]) -> Int {
+  if raises_young(pair, now, waters) and pair.activity is :nesting(nest) { nest.eggs } else { 0 }
+}
+
+// The events tell of every chick that these pairs raise and every nest that they give up, once.
+pub spec fn are_reported(pairs: [Pair], events: [Event], now: Hour, waters: [Water]) -> Bool {
+  events.sum(young_in) == pairs.sum(pair => young_raised(pair, now, waters))
+    and events.count(event => event is :walked_away(_))
+      == pairs.count(pair => walks_away(pair, now, waters))
+}
+
+pub spec fn young_in(event: Event) -> Int {
+  if event is :raised(nest) { nest.eggs } else { 0 }
 }

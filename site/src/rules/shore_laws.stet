@@ -1,6 +1,10 @@
 // What ties the rings of nests to the pairs that made them. None of this code ever runs.
 import ./atlas { Lake }
-import ./colony { Scrape, Shore }
+import ./calendar { Hour }
+import ./colony { Fate, Shore }
+import ./flock { Water }
+import ./flock_laws
+import ./laws
 import ./pair { Pair }
 
 // Each pair on a nest has a scrape of its own that's in use, and no other scrape is.
@@ -13,6 +17,27 @@ pub spec fn rings_match_pairs(pairs: [Pair], shores: [Shore]) -> Bool {
     and (every lake: Lake {
       scrapes_in_use(shores[Int(lake)]) == pairs.count(pair => nests_at(pair, lake))
     })
+}
+
+// In the hour that a pair's nest ends, its scrape is marked with what really became of it.
+pub spec fn marks_its_fate(
+  pair: Pair,
+  before: [Shore],
+  after: [Shore],
+  now: Hour,
+  waters: [Water],
+) -> Bool {
+  :nesting(nest) = pair.activity else return true
+  errand = laws.nest_ending(pair, now, flock_laws.true_sight(pair, waters)) else return true
+  fate: Fate = if errand == :raised_young { :raised(now) } else { :abandoned(now) }
+  before.get(Int(nest.lake)) is some(was)
+    and after.get(Int(nest.lake)) is some(shore)
+    and shore.remembers(was.founded_count - 1, nest.site, colony.scrape_of(nest, fate))
+}
+
+pub spec fn keep_their_rings(before: [Shore], after: [Shore]) -> Bool {
+  before.size == after.size
+    and every index, shore in after { colony.keeps_its_rings(before[index], shore) }
 }
 
 pub spec fn are_in_order(shores: [Shore]) -> Bool {

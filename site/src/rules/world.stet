@@ -4,6 +4,7 @@ import ./basin
 import ./calendar { Hour }
 import ./colony { Shore }
 import ./flock { Flock, Water }
+import ./flock_laws
 import ./pair { Event, Pair }
 import ./shore_laws
 import ./storm { Storm }
@@ -38,6 +39,8 @@ pub type World {
 
 pub fn World.new(seed: Int) -> World {
   claim every wetland in result.wetlands { wetland.basin.rained == 0 }
+  claim result.tally == Tally { young_raised: 0, nests_abandoned: 0 }
+  claim every shore in result.shores { shore.founded_count == 0 }
 
   World {
     wetlands: Lake.all.map(lake => Wetland(lake)),
@@ -76,7 +79,7 @@ pub fn World.pass_hour(edit self, storms: [Storm]) {
   news = @wetlands.flat_map(lake => lake.news)
   prove world_laws.are_real_waters(waters, @wetlands, @flock.pairs, @now)
   prove world_laws.is_real_news(news, @wetlands)
-  for event in @flock.pass_hour(@now, waters, news, edit @shores) { @tally.add(event) }
+  @tally.add(@flock.pass_hour(@now, waters, news, edit @shores))
 
   proof world_laws.lawful_flights_follow_news(old @flock.pairs, @flock.pairs, @now, waters, news)
   prove every item in news {
@@ -126,7 +129,12 @@ fn mouths_at_each_lake(pairs: [Pair], now: Hour) -> List<Size> {
   mouths
 }
 
-fn Tally.add(edit self, event: Event) {
-  if event is :raised(nest) { @young_raised += nest.eggs }
-  if event is :walked_away(_) { @nests_abandoned += 1 }
+fn Tally.add(edit self, events: [Event]) {
+  claim @young_raised == old @young_raised + events.sum(flock_laws.young_in)
+  claim @nests_abandoned == old @nests_abandoned + events.count(event => event is :walked_away(_))
+
+  for event in events {
+    if event is :raised(nest) { @young_raised += nest.eggs }
+    if event is :walked_away(_) { @nests_abandoned += 1 }
+  }
 }

@@ -5,6 +5,7 @@ import ./flock { Water }
 import ./flock_laws
 import ./news { News }
 import ./pair { Pair }
+import ./shore_laws
 import ./wetland { Wetland }
 import ./world { World }
 
@@ -18,8 +19,23 @@ pub spec fn birds_see_the_real_lakes(before: World, after: World) -> Bool {
         and flock_laws.accounts_for_every_pair(was, pairs, now, waters, news)
         and flock_laws.loses_no_pair_inland(was, pairs, now, waters, news)
         and flock_laws.grows_only_by_its_nests(was, pairs, now, waters)
+        and keeps_a_true_record(before, after, waters)
     }
   }
+}
+
+// The rings and the totals take in every nest that ends, as it really ended.
+spec fn keeps_a_true_record(before: World, after: World, waters: [Water]) -> Bool {
+  (pairs, now) = (before.flock.pairs, after.now)
+  after.tally.young_raised
+      == before.tally.young_raised + pairs.sum(pair => flock_laws.young_raised(pair, now, waters))
+    and after.tally.nests_abandoned
+      == before.tally.nests_abandoned
+        + pairs.count(pair => flock_laws.walks_away(pair, now, waters))
+    and shore_laws.keep_their_rings(before.shores, after.shores)
+    and every pair in pairs {
+      shore_laws.marks_its_fate(pair, before.shores, after.shores, now, waters)
+    }
 }
 
 pub spec fn are_real_waters(
