@@ -2,6 +2,7 @@
 import widgets/shortcuts
 import widgets/toasts { ToastList }
 import widgets/tooltips { Tooltips }
+import ./game
 import ./panels/controls { Controls, Hint }
 import ./panels/guide { Guide }
 import ./panels/labels { Labels }
@@ -10,8 +11,15 @@ import ./panels/legend { Legend }
 import ./panels/masthead { Masthead }
 import ./panels/pair_card { PairCard }
 import ./panels/record { Record }
+import ./rules/weather { Weather }
+import ./rules/world { World }
 import ./stage { Stage }
 import ./viewpoint
+
+// Whatever the viewer presses, time passes in just one place, which keeps the sky in step with the
+// world. So nothing can look ahead at the weather.
+claim never uses World.pass_hour except [game.pass_seconds]
+claim never uses Weather.pass_hour except [game.pass_seconds]
 
 var keys = shortcuts.Listener()
 

@@ -35,6 +35,12 @@ fn opening_weather() -> Weather {
 
 // Returns how many of the world's hours that took.
 pub fn pass_seconds(seconds: F32) -> F32 {
+  // Each of the world's hours gets the storms of that same hour, and of no later one.
+  claim before World.pass_hour(_, storms) {
+    last Weather.storms returned storms
+      and Weather.pass_hour.calls.size == World.pass_hour.calls.size + 1
+  }
+
   hours = seconds * @pace.hours_per_second
   @part_hour += hours
   while @part_hour >= 1 {

@@ -20,7 +20,15 @@ pub type Weather {
 
 pub fn Weather.new(seed: Int) -> Weather { Weather { rng: random.new(seed) } }
 
+spec fn Weather.has_storm(self, id: Int) -> Bool {
+  @in_hand?.id == id
+    or @fading.any(storm => storm.id == id)
+    or @downpours.any(downpour => downpour.storm.id == id)
+}
+
 pub fn Weather.storms(self) -> List<Storm> {
+  claim every id: Int { result.any(storm => storm.id == id) == @has_storm(id) }
+
   var all = @fading + @downpours.map(downpour => downpour.storm)
   if @in_hand is some(storm) { all.push(storm) }
   all
@@ -52,6 +60,10 @@ fn Weather.new_storm(edit self, at: Spot) -> Storm {
 }
 
 pub fn Weather.pass_hour(edit self) {
+  // Unless wild storms are on, time alone starts no storm, and doesn't switch them on.
+  claim @is_wild == old @is_wild
+  claim @is_wild or every id: Int { (old self).has_storm(id) or not @has_storm(id) }
+
   if edit @in_hand is some(storm) { storm.pass_hour() }
   for edit storm in @fading { storm.pass_hour() }
   for edit downpour in @downpours {
