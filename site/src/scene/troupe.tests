@@ -1,4 +1,6 @@
-import ../rules/atlas { Lake }
+import ../game { Pace }
+import ../rules/activity { Errand, Flight }
+import ../rules/atlas { Coast, Lake, Place }
 import ../rules/storm { Storm }
 
 // Floods Kati Thanda, and calls `check` with the troupe before and after each hour.
@@ -38,4 +40,52 @@ test "a bird sits on its own nest, and its mate is in the water" {
       expect pan.level_of(mate.at) < pan.waterline
     }
   })
+}
+
+// The stage counts no frame as longer than a quarter of a second.
+fn hours_in_longest_frame() -> Int { (Pace.fast.hours_per_second / 4).to_int_clamped() + 1 }
+
+test "no flight is short enough to fall between two frames" (lake: Lake, to: Place) {
+  if to == :lake(lake) { return }
+  flight = Flight { from: :lake(lake), to, left: 0, errand: :moving_on }
+  expect flight.lands() > hours_in_longest_frame()
+}
+
+test "at the fastest pace on a slow screen, each flight leaves one thread with its own errand" {
+  set_time_limit(2m)
+  var world = World(1), troupe = Troupe()
+  var flown = List<(Int, Int, Errand)>(), errands = Set<Errand>()
+  for hour in 0..80 * 24 {
+    // Kati Thanda is filled, and Ballard is left too low for chicks.
+    var storms = List<Storm>()
+    if hour < 70 {
+      storms.push(Storm { id: 0, at: Lake.kati_thanda.spot(), strength: 100 })
+    }
+
+    if hour < 45 {
+      storms.push(Storm { id: 1, at: Lake.ballard.spot(), strength: 100 })
+    }
+
+    world.pass_hour(storms)
+    for flight in world.flock.pairs.filter_map(pair => pair.activity.flight()) {
+      if flight.left == world.now { flown.push((flight.left, flight.lands(), flight.errand)) }
+    }
+
+    frame = hours_in_longest_frame()
+    if world.now % frame != 0 { continue }
+    troupe.follow(world, Instant { hour: world.now }, F32(frame))
+    drawn = troupe.journeys
+      .filter(journey => journey.left > world.now - frame)
+      .map(journey => (journey.left, journey.lands, journey.errand))
+    expect drawn.size == flown.size
+    expect flown.all(
+      one => drawn.count(other => other == one) == flown.count(other => other == one)
+    )
+    for (_, _, errand) in flown { _ = errands.add(errand) }
+    flown.clear()
+  }
+
+  expect errands.size == Errand.all.size
+  expect troupe.journeys.count(journey => journey.errand is :walked_away)
+    == world.tally.nests_abandoned
 }
