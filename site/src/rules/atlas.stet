@@ -72,3 +72,4 @@ test "no coast is nearer to a lake than its nearest" (lake: Lake, coast: Coast) 
 }
 
 expect Spot { x: 10, y: 20 }.km_to(Spot { x: 40, y: -20 }) == 50
+expect km_between(:lake(:frome), :lake(:kati_thanda)) == 701

@@ -153,6 +153,11 @@ fn live_an_hour(
 
   spec sight = flock_laws.true_sight(old pair, waters)
   claim laws.all_hold(old pair, pair, now, sight, news)
+  claim if (old pair).activity.place() is :lake(lake)
+      and (old shores)[Int(lake)].scrapes().size < lake.room {
+    laws.takes_a_good_chance(old pair, pair, now, Sight { ..sight, free_site: 0 })
+  }
+
   claim (result is some(:raised(_))) == flock_laws.raises_young(old pair, now, waters)
   claim (result is some(:walked_away(_))) == flock_laws.walks_away(old pair, now, waters)
   claim if result is some(:raised(nest)) {

@@ -58,3 +58,11 @@ test "when a lake dries, each pair on a nest flies off on its own fat, and leave
   [colony] = season.shores[Int(Lake.frome)].past else panic("the colony should be over")
   expect colony.scrapes.map(scrape => scrape.fate) == List.filled(60, :abandoned(season.now))
 }
+
+test "a flock of over 540 pairs loses its oldest, one an hour" {
+  var season = Season()
+  for id in founding_pairs..543 { season.flock.pairs.push(Pair.on_coast(id, :coorong, 100, 0)) }
+  season.flock.next_id = 543
+  for _ in 0..5 { season.pass_hour() }
+  expect season.flock.pairs.size == 540 and season.flock.pairs[0].id == 3
+}

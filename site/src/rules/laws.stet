@@ -40,9 +40,23 @@ pub spec fn remembers_truly(before: Pair, after: Pair, now: Hour, sight: Sight) 
   }
 }
 
-// However bold a pair is, it never wastes eggs on less than 30 cm of water, or on a full shore.
+// However bold a pair is, it never wastes eggs on less than 30 cm of water, on a full shore, or where two birds catch less than 170 mg in an hour.
 pub spec fn never_nests_hopelessly(before: Pair, after: Pair, sight: Sight) -> Bool {
-  new_nest(before, after) is none or (sight.depth >= 300_000 and sight.free_site is not none)
+  new_nest(before, after) is none or (sight.depth >= 300_000 and sight.free_site is not none and sight.ration >= 170)
+}
+
+// Nor does a pair pass up a good lake. It nests when it next looks at the waterline, if the water,
+// the food and the room will do, and it has 48 g to spare for two eggs and for lean days.
+pub spec fn takes_a_good_chance(before: Pair, after: Pair, now: Hour, sight: Sight) -> Bool {
+  :judging(visit) = before.activity else return true
+  spare_fat = min(before.reserve.left + sight.ration, 160_000) - 50 - fat.fare_to_sea(visit.lake)
+  is_good = visit.looked == now - 3 * 24
+    and judgment.estimate_life(visit.depth_seen, sight.depth, before.optimism) is some(hours)
+    and hours >= 50 * 24
+    and sight.ration >= 170
+    and sight.free_site is not none
+    and spare_fat >= 48_000
+  is_good == (after.activity is :nesting(_))
 }
 
 // Each kilometer costs 25 mg of fat and each egg 12 g, and both are paid for at the start.

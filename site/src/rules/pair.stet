@@ -64,6 +64,7 @@ pub fn Pair.pass_hour(edit self, now: Hour, sight: Sight, news: [News]) -> Event
   claim laws.nests_on_its_own_estimate(old self, self, now, sight)
   claim laws.remembers_truly(old self, self, now, sight)
   claim laws.never_nests_hopelessly(old self, self, sight)
+  claim laws.takes_a_good_chance(old self, self, now, sight)
   claim laws.pays_its_way(old self, self)
   claim laws.moves_only_by_flying(old self, self, now)
   claim laws.flies_the_whole_way(old self, self, now)

@@ -51,6 +51,19 @@ test "a pair that finds the lake dry leaves at once, and doesn't heed the same n
   expect visit_frome(edit pair, 0) is [(146, :passed_over(:frome, :water_too_brief))]
 }
 
+test "news that set out before a pair left a lake is no news, but an hour later it is" {
+  sent = each(146, 147)
+  var pair = from_coorong(135)
+  expect visit_frome(edit pair, 0) is [(146, :passed_over(:frome, _))]
+
+  // Hour 305 is one of its restless evenings.
+  for now in 300..310 {
+    _ = pair.pass_hour(now, Sight {}, [News { ..frome_flooded, sent }])
+  }
+
+  expect (pair.activity.place() == :lake(:frome)) == (sent == 147)
+}
+
 test "a pair gives up on a lake that has too few shrimp" {
   var pair = from_coorong(100)
   expect visit_frome(edit pair, 1100, ration: 100) is [(_, :passed_over(:frome, :food_scarce))]

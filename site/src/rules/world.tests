@@ -41,6 +41,14 @@ test "a deep flood fills the shore with nests, and they all raise young" {
   expect colony.nests_raised() == 96 and colony.nests_abandoned() == 0
 }
 
+test "young can be raised at every lake" {
+  lake = each(Lake.all)
+  var world = World(1)
+  rain(edit world, lake, 100)
+  pass_days(edit world, 100)
+  expect world.shore(lake).colonies().sum(colony => colony.nests_raised()) >= lake.room / 2
+}
+
 test "a second storm saves a colony that was going to fail" {
   var world = World(1)
   rain(edit world, :kati_thanda, 55)
