@@ -40,9 +40,11 @@ pub spec fn remembers_truly(before: Pair, after: Pair, now: Hour, sight: Sight) 
   }
 }
 
-// However bold a pair is, it never wastes eggs on less than 30 cm of water, on a full shore, or where two birds catch less than 170 mg in an hour.
+// However bold a pair is, it never wastes eggs on less than 30 cm of water, on a full shore, or
+// where two birds catch less than 170 mg in an hour.
 pub spec fn never_nests_hopelessly(before: Pair, after: Pair, sight: Sight) -> Bool {
-  new_nest(before, after) is none or (sight.depth >= 300_000 and sight.free_site is not none and sight.ration >= 170)
+  new_nest(before, after) is none
+    or (sight.depth >= 300_000 and sight.free_site is not none and sight.ration >= 170)
 }
 
 // Nor does a pair pass up a good lake. It nests when it next looks at the waterline, if the water,

@@ -1,5 +1,5 @@
 // A storm, which builds while it's held and rains itself out once it's let go.
-import ./atlas { Spot }
+import ./atlas { Lake, Spot }
 import ./basin { Basin }
 import ./creeks
 
@@ -29,19 +29,20 @@ pub fn Storm.is_over(self) -> Bool { not @is_held and @strength == 0 }
 
 pub fn Storm.rain_on(self, edit basin: Basin) {
   claim basin.lake == old basin.lake and basin.rained >= old basin.rained
-
-  // It only wets a lake if it's within 190 km of that lake's rim, or of one of its creeks.
-  claim if basin.rained > old basin.rained {
-    @strength > 0
-      and (@at.km_to(basin.lake.spot()) < 190 + basin.lake.radius
-        or any reach: creeks.Reach { @at.km_to(creeks.spot_of(basin.lake, reach)) < 190 })
-  }
+  claim basin.rained == old basin.rained or @can_wet(basin.lake)
 
   lake = basin.lake
   basin.rain_on_lake(@share_of(rain_on_lake, lake.spot(), lake.radius))
   for reach in 0..creeks.reaches_per_lake {
     basin.rain_on_creek(reach, @share_of(rain_on_reach, creeks.spot_of(lake, reach), 0))
   }
+}
+
+// Whether it's raining within 190 km of a lake's rim, or of one of its creeks.
+pub spec fn Storm.can_wet(self, lake: Lake) -> Bool {
+  @strength > 0
+    and (@at.km_to(lake.spot()) < 190 + lake.radius
+      or any reach: creeks.Reach { @at.km_to(creeks.spot_of(lake, reach)) < 190 })
 }
 
 // The rain is heaviest in the middle half of a storm, and thins out to nothing at its edge.

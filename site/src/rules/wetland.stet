@@ -31,7 +31,7 @@ pub fn Wetland.new(lake: Lake) -> Wetland { Wetland { basin: Basin(lake) } }
 
 pub fn Wetland.pass_hour(edit self, now: Hour, storms: [Storm]) {
   claim @basin.lake == old @basin.lake and @basin.rained >= old @basin.rained
-  claim if storms.is_empty() { @basin.rained == old @basin.rained }
+  claim @basin.rained == old @basin.rained or any storm in storms { storm.can_wet(@basin.lake) }
 
   // A rise of 16 cm sends news, and news is kept just as it was sent until it's 24 days old.
   spec kept = (old @news).filter(item => now - item.sent < 24 * 24)

@@ -56,10 +56,10 @@ pub fn World.shore(self, lake: Lake) -> read Shore { @shores[Int(lake)] }
 // `storms` are those that are raining in this hour. The world is never told of any that are to
 // come.
 pub fn World.pass_hour(edit self, storms: [Storm]) {
-  claim if storms.is_empty() {
-    every index, wetland in @wetlands {
-      wetland.basin.rained == (old @wetlands)[index].basin.rained
-    }
+  // Only a storm brings rain, and only to the lakes and creeks that are under it.
+  claim every index, wetland in @wetlands {
+    wetland.basin.rained == (old @wetlands)[index].basin.rained
+      or any storm in storms { storm.can_wet(wetland.basin.lake) }
   }
 
   claim @now == old @now + 1
@@ -100,7 +100,8 @@ fn pass_hour_at_lakes(
     before = (old wetlands)[index]
     after.basin.lake == before.basin.lake
       and after.basin.rained >= before.basin.rained
-      and (after.basin.rained == before.basin.rained or not storms.is_empty())
+      and (after.basin.rained == before.basin.rained
+        or any storm in storms { storm.can_wet(after.basin.lake) })
       and wetland.tells_the_truth(before, after, now)
       and mouths.get(index) is some(birds)
       and world_laws.is_real_water(result[index], after, birds)
