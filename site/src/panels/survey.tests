@@ -1,4 +1,5 @@
 import ../rules/activity { Flight, Visit }
+import ../rules/world { pass_days, rain }
 
 const now = 1000
 
@@ -51,4 +52,18 @@ test "the advice follows the lake's story" {
   expect lake_with(53, [:judging(visit)]).advice().contains("waiting to see")
   expect lake_with(53, [nest(0, 2)]).advice().contains("enough for every nest")
   expect lake_with(52, [nest(0, 2)]).advice().contains("won't outlast 1 nest.")
+}
+
+test "in winter or summer, a survey foretells when its own lake will dry, once the creeks have run" {
+  var world = World(1)
+  pass_days(edit world, each(70, 260))
+  rain(edit world, :frome, 50)
+  pass_days(edit world, 15)
+  forecast = Survey.of(world, :frome).days_left
+  expect forecast > 20 and Survey.of(world, :woods) == Survey { depth_mm: 0, days_left: 0 }
+
+  pass_days(edit world, forecast - 2)
+  expect world.wetland(:frome).basin.depth >= 40_000
+  pass_days(edit world, 4)
+  expect world.wetland(:frome).basin.depth < 40_000
 }

@@ -42,3 +42,13 @@ test "the viewer's forecast is right to within two days" (mm: u8, start_day: u8)
 
   expect (hours - forecast * hours_per_day).abs() <= 2 * hours_per_day
 }
+
+test "when a creek is still topping up a full lake, the forecast errs on the short side" {
+  var basin = filled(1500)
+  basin.rain_on_creek(creeks.reaches_per_creek - 1, 300_000)
+  forecast = basin.days_left(0)
+  pass_days(edit basin, 0, forecast)
+  expect basin.depth >= too_shallow
+  pass_days(edit basin, forecast * hours_per_day, 10)
+  expect basin.depth < too_shallow
+}
