@@ -106,24 +106,4 @@ pub proof fn lawful_flights_follow_news(
   require every was in before { was.activity is not :flying(flight) or flight.left < now }
   require flock_laws.accounts_for_every_pair(before, after, now, waters, news)
   claim every pair in after { left_on_news(pair, now, news) }
-
-  prove every pair in after { left_on_news(pair, now, news) } by {
-    prove every was in before {
-      if flock_laws.accounts_for(was, pair, now, waters, news) { left_on_news(pair, now, news) }
-    } by {
-      lawful_flight_follows_news(was, pair, now, waters, news)
-    }
-  }
-}
-
-proof fn lawful_flight_follows_news(
-  was: Pair,
-  pair: Pair,
-  now: Hour,
-  waters: [Water],
-  news: [News],
-) {
-  require was.activity is not :flying(flight) or flight.left < now
-  require flock_laws.accounts_for(was, pair, now, waters, news)
-  claim left_on_news(pair, now, news)
 }
