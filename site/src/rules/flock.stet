@@ -4,6 +4,7 @@ import ./activity { Nest }
 import ./atlas { Coast, Lake }
 import ./calendar { Hour, hours_per_year }
 import ./colony { Shore }
+import ./fat
 import ./flock_laws
 import ./judgment { Optimism }
 import ./laws
@@ -76,18 +77,6 @@ pub fn Flock.pass_hour(
   for index in 0..@pairs.size {
     // The pairs before this one have lived their hour, the rest haven't, and the young come last.
     invariant before.size <= @pairs.size
-    invariant shore_laws.rings_match_pairs(@pairs, shores)
-    invariant shore_laws.keep_their_rings(old shores, shores)
-    invariant every done in 0..index {
-      shore_laws.marks_its_fate(before[done], old shores, shores, now, waters)
-    }
-
-    invariant every waiting in index..before.size {
-      if before[waiting].activity is :nesting(nest) {
-        shores[Int(nest.lake)].founded_count == (old shores)[Int(nest.lake)].founded_count
-      }
-    }
-
     invariant every done in 0..index {
       sight = flock_laws.true_sight(before[done], waters)
       laws.all_hold(before[done], @pairs[done], now, sight, news)
@@ -101,6 +90,19 @@ pub fn Flock.pass_hour(
     invariant flock_laws.are_reported(before[..index], events, now, waters)
     invariant @pairs.size - before.size
       <= before[..index].count(pair => flock_laws.raises_young(pair, now, waters))
+
+    // The shores are kept up as it goes. No new colony is founded beside a pair that's on a nest.
+    invariant shore_laws.rings_match_pairs(@pairs, shores)
+    invariant shore_laws.keep_their_rings(old shores, shores)
+    invariant every done in 0..index {
+      shore_laws.marks_its_fate(before[done], old shores, shores, now, waters)
+    }
+
+    invariant every waiting in index..before.size {
+      if before[waiting].activity is :nesting(nest) {
+        shores[Int(nest.lake)].founded_count == (old shores)[Int(nest.lake)].founded_count
+      }
+    }
 
     spec flock_size = @pairs.size
     event = live_an_hour(edit @pairs[index], now, waters, news, edit shores) else continue
@@ -192,6 +194,8 @@ fn sight_of(pair: Pair, waters: [Water], shores: [Shore]) -> Sight {
 // About a fifth of fledglings live to breed. They take after their parents, so rain that rewards
 // gamblers makes the whole flock bolder.
 fn Flock.add_young(edit self, parents: Pair, nest: Nest, now: Hour) {
+  proved require nest.young_fat.left >= fat.fare_to_sea(nest.lake)
+
   if @rng.below(10) >= nest.eggs { return }
   optimism = Optimism((parents.optimism + @rng.below(21) - 10).clamp(70, 135))
   home = if @rng.below(3) == 0 { Coast.all[@rng.below(Coast.all.size)] } else { parents.home }

@@ -42,6 +42,7 @@ pub fn Pair.on_coast(id: Size, home: Coast, optimism: Optimism, fledged: Hour) -
 // Two young birds, which fly to the coast on the fat that they put on as chicks.
 pub fn Pair.fledge(id: Size, home: Coast, optimism: Optimism, nest: Nest, now: Hour) -> Pair {
   require nest.young_fat.left >= fat.fare_to_sea(nest.lake)
+  proved require nest.young_fat.left >= fat.fare_to_sea(nest.lake)
   claim result.activity is :flying(flight)
     and (flight.from, flight.left, flight.errand) == (:lake(nest.lake), now, :first_flight)
     and flight.to is :coast(_)
