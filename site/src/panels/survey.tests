@@ -54,7 +54,7 @@ test "the advice follows the lake's story" {
   expect lake_with(52, [nest(0, 2)]).advice().contains("won't outlast 1 nest.")
 }
 
-test "in winter or summer, a survey foretells when its own lake will dry, once the creeks have run" {
+test "once the creeks have run, a survey foretells when its lake will dry, in winter or summer" {
   var world = World(1)
   pass_days(edit world, each(70, 260))
   rain(edit world, :frome, 50)

@@ -79,3 +79,17 @@ pub fn Activity.mouths(self, now: Hour) -> Size {
 
 expect Flight { from: :coast(:coorong), to: :lake(:frome), left: 10, errand: :chasing_rain }.lands()
   == 66
+
+test "a pair's place is where it stands, or where it's flying to" {
+  flight = Flight { from: :lake(:woods), to: :lake(:frome), left: 0, errand: :moving_on }
+  visit = Visit { lake: :ballard, arrived: 0, looked: 0, depth_seen: 1 }
+  nest = Nest { lake: :amadeus, site: 0, laid: 0, eggs: 2, estimate: 1200 }
+  activities: List<Activity> = [
+    :resting(:esperance),
+    :flying(flight),
+    :judging(visit),
+    :nesting(nest),
+  ]
+  expect activities.map(activity => activity.place())
+    == [:coast(:esperance), :lake(:frome), :lake(:ballard), :lake(:amadeus)]
+}
