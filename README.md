@@ -25,33 +25,62 @@ loosely Australia, with its lakes enlarged and moved apart. The numbers are chos
 
 ## The rules that it keeps
 
-These are proved:
+These are proved, for every hour of the world and any storms:
 
 - **A pair nests only if its own estimate of the lake's life is at least 50 days.** The estimate
-  comes from two waterlines that the pair saw, three days apart. It's never more than their fall
-  suggests, scaled by that pair's optimism of 70% to 135%. Even the boldest never nests on less
-  than 30 cm of water, or on a full shore.
+  comes from two real waterlines of its own lake, three days apart. It's never more than their fall
+  suggests, scaled by that pair's optimism of 70% to 135%, which never changes. Even the boldest
+  never nests on less than 30 cm of water, on too little food or on a full shore.
 - **Eggs and flights are paid for from counted fat.** A kilometer costs 25 mg and an egg 12 g. All
   that a pair has eaten is either still there, or was spent on flights, eggs or living. It gets to a
-  new place only by flying, and at a lake it eats no more than the ration that it's given.
+  new place only by flying, at 11 km an hour. At a lake it eats no more than its ration, and the
+  rations of all the birds and chicks there are no more than the shrimp can bear. Chicks begin with
+  no fat, and pay for their first flight with what they've caught.
 - **No pair is stranded.** At a lake, or on the way to one, it has the fat to reach the sea.
-- **Birds don't know of rain that hasn't fallen.** A pair sets out for a lake only once news of a
-  flood there has had time to reach it. No stilt is at a lake, or bound for one, before it has
-  rained there or on its creeks, and only a storm brings rain.
-- Chicks never fly in under 50 days, or from a lake that has dried.
+- **Birds don't know of rain that hasn't fallen.** News of a flood sets out in an hour in which the
+  lake rose, and bears that hour and the real depth. A pair leaves for a lake only on such news,
+  when it's under 24 days old and has had time to come at 24 km an hour. No stilt is at a lake, or
+  bound for one, before it has rained there or on its creeks, and only a storm within 190 km of
+  those brings rain. The page never runs the weather ahead of the world.
+- **A nest ends for a real reason.** No eggs or chicks are kept on a lake that has dried. A pair
+  walks away when the water or its food gives out, and at no other time. Otherwise it stays until
+  its chicks are 50 days from the egg and have the fat to reach the sea.
+- **The record is true.** Each pair on a nest has its own place in a ring, and no other place is in
+  use. When the nest ends, that place, the pair's flight and the totals all say how. The place then
+  stays as it is until there have been five newer colonies. Drawing them is only tested.
+- **Nothing goes around these rules.** Each pair is one from the hour before that has kept them, or
+  has just flown from a nest. Pairs only die by the sea, and there are never fewer than 120.
 - Every drop of rain on a lake or its creeks is in the lake, in a creek, evaporated or spilled.
-- There are never fewer than 120 pairs.
 
-The laws of a pair are in [laws.stet](site/src/rules/laws.stet), and the other claims stand beside
-the types that keep them.
+The laws are in site/src/rules: [laws.stet](site/src/rules/laws.stet) for one pair,
+[flock_laws.stet](site/src/rules/flock_laws.stet) for them all,
+[shore_laws.stet](site/src/rules/shore_laws.stet) for the rings, and
+[world_laws.stet](site/src/rules/world_laws.stet) for what ties those to the lakes. The other claims
+stand beside the code that keeps them.
+
+This is where the proofs stop:
+
+- They take the map as given, and use the code's own `km_between` and `Activity.place`. Those have
+  tests.
+- A ration and an estimate are only proved not to be too large. Their exact values are tested.
+- A pair that finds enough water, food and room is proved to nest, if it has the fat. But that's a
+  claim about the pair's own hour at its shore, and isn't carried up to the whole world's.
+- The flock gains no more pairs in an hour than there are nests that fledged. That they come from
+  different nests isn't proved.
+- They say nothing of an hour that panics. Overflow and some indexes are checked at run time.
+- The claim about the page rests on Stet's experimental model of a page.
 
 These are only tested:
 
-- That pairs do come, nest and raise young when a lake is good, and that each is shown the right
-  lake's waterline, ration and free nest site.
-- That the rings, the totals and the table of colonies agree with what the pairs did.
+- That pairs do come when there's news, which lake they choose, and when they move on. Young can be
+  raised at each of the ten lakes.
+- That a crowded flock thins, and that the rings have no finished nest that no pair laid.
+- That each flight leaves one thread of the right color, even at the fastest pace on a slow screen,
+  that nests are drawn gold or black to match, and that the table of colonies adds up.
 - How storms, creeks, evaporation and shrimp behave, and the forecast on a lake's card. That's good
-  to about two days, but it can be late to warn of chicks that are going hungry.
+  to about two days once the creeks have run. Until then it can be some six days too long for a
+  puddle, or nine too short for a full lake. It can also be late to warn of chicks that are going
+  hungry.
 - The picture and the page. Tests open it on a software GPU, and look for the land, lakes, creeks,
   clouds, grass, shrimp, news, birds, chicks, nests and threads. It hasn't been run on a real GPU.
   Rain streaks, lightning, reflections and footprints have only been looked at.
@@ -61,7 +90,7 @@ These are only tested:
 It's all in site/src.
 
 - **rules/** is the world, in whole numbers and an hour at a time. Start with world.stet and
-  pair.stet.
+  pair.stet, and read the laws beside them.
 - **scene/** draws it, and changes nothing in it. Start with scene.stet. There are no images, since
   a shader cuts out each shape.
 - **panels/** is the text and the controls. game.stet, viewpoint.stet and stage.stet join these up.
