@@ -213,6 +213,10 @@ fn Flock.lose_oldest(edit self, now: Hour) {
     was.activity is :resting(_) or any pair in @pairs { identical(was, pair) }
   }
 
+  claim every lake: Lake {
+    shore_laws.pairs_nesting_at(@pairs, lake) == shore_laws.pairs_nesting_at(old @pairs, lake)
+  }
+
   claim old @pairs.size - 1 <= @pairs.size <= old @pairs.size
 
   oldest = @pairs.find_where(pair => pair.activity is :resting(_)) else return

@@ -15,7 +15,7 @@ pub spec fn rings_match_pairs(pairs: [Pair], shores: [Shore]) -> Bool {
       every earlier in 0..later { not share_a_site(pairs[earlier], pairs[later]) }
     })
     and (every lake: Lake {
-      scrapes_in_use(shores[Int(lake)]) == pairs.count(pair => nests_at(pair, lake))
+      scrapes_in_use(shores[Int(lake)]) == pairs_nesting_at(pairs, lake)
     })
 }
 
@@ -53,6 +53,10 @@ pub spec fn share_a_site(one: Pair, other: Pair) -> Bool {
   one.activity is :nesting(first)
     and other.activity is :nesting(second)
     and (first.lake, first.site) == (second.lake, second.site)
+}
+
+pub spec fn pairs_nesting_at(pairs: [Pair], lake: Lake) -> Int {
+  pairs.count(pair => nests_at(pair, lake))
 }
 
 spec fn nests_at(pair: Pair, lake: Lake) -> Bool {
