@@ -52,3 +52,11 @@ test "when a creek is still topping up a full lake, the forecast errs on the sho
   pass_days(edit basin, forecast * hours_per_day, 10)
   expect basin.depth < too_shallow
 }
+
+test "a flood that will come down the creek too late isn't counted in the forecast" {
+  var basin = filled(50)
+  basin.rain_on_creek(creeks.reaches_per_creek - 1, 500_000)
+  expect basin.days_left(0) == 1
+  pass_days(edit basin, 1, 1)
+  expect basin.depth < too_shallow
+}
