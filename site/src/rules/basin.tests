@@ -60,3 +60,32 @@ test "a flood that will come down the creek too late isn't counted in the foreca
   pass_days(edit basin, 1, 1)
   expect basin.depth < too_shallow
 }
+
+data Soaking { reach: Reach, mm: u8 }
+
+test "wherever the water is, the forecast names the day that the lake next dries" (
+  mm: u8,
+  is_deep: Bool,
+  soakings: [Soaking; 3],
+  start: u16,
+) {
+  var basin = filled(Int(mm) * if is_deep { 6 } else { 1 })
+  for soaking in soakings {
+    basin.rain_on_creek(soaking.reach, Int(soaking.mm) * microns_per_mm)
+  }
+
+  forecast = basin.days_left(start)
+
+  // No lake outlasts 200 days.
+  var is_wet: List<Bool> = [basin.depth >= 40_000]
+  for hour in 1..200 * 24 {
+    basin.pass_hour(start + hour)
+    is_wet.push(basin.depth >= 40_000)
+  }
+
+  dries = List
+      .filled_by(is_wet.size - 1, hour => hour + 1)
+      .first_where(hour => is_wet[hour - 1] and not is_wet[hour])
+    else 0
+  expect forecast == dries.ceil_div(24)
+}
