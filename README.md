@@ -77,10 +77,8 @@ These are only tested:
 - That a crowded flock thins, and that the rings have no finished nest that no pair laid.
 - That each flight leaves one thread of the right color, even at the fastest pace on a slow screen,
   that nests are drawn gold or black to match, and that the table of colonies adds up.
-- How storms, creeks, evaporation and shrimp behave, and the forecast on a lake's card. That's good
-  to about two days once the creeks have run. Until then it can be some six days too long for a
-  puddle, or nine too short for a full lake. It can also be late to warn of chicks that are going
-  hungry.
+- How storms, creeks, evaporation and shrimp behave, and that a lake's card names the very day that
+  it will dry. The card can be late to warn of chicks that are going hungry.
 - The picture and the page. Tests open it on a software GPU, and look for the land, lakes, creeks,
   clouds, grass, shrimp, news, birds, chicks, nests and threads. It hasn't been run on a real GPU.
   Rain streaks, lightning, reflections and footprints have only been looked at.

@@ -54,16 +54,15 @@ test "the advice follows the lake's story" {
   expect lake_with(52, [nest(0, 2)]).advice().contains("won't outlast 1 nest.")
 }
 
-test "once the creeks have run, a survey foretells when its lake will dry, in winter or summer" {
+test "while its creeks still run, a survey foretells when its lake will dry, in winter or summer" {
   var world = World(1)
   pass_days(edit world, each(70, 260))
   rain(edit world, :frome, 50)
-  pass_days(edit world, 15)
   forecast = Survey.of(world, :frome).days_left
   expect forecast > 20 and Survey.of(world, :woods) == Survey { depth_mm: 0, days_left: 0 }
 
-  pass_days(edit world, forecast - 2)
+  pass_days(edit world, forecast - 1)
   expect world.wetland(:frome).basin.depth >= 40_000
-  pass_days(edit world, 4)
+  pass_days(edit world, 1)
   expect world.wetland(:frome).basin.depth < 40_000
 }

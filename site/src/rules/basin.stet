@@ -83,14 +83,20 @@ fn evaporation(depth: Size, now: Hour) -> Size {
   usual + usual * max(warm_depth - depth, 0) / (2 * warm_depth)
 }
 
-// About how many more days the lake will be deep enough if no more rain falls. This is for the
-// viewer. It knows the creeks and the seasons, which no bird does.
+// How many days it is until the lake next dries if no more rain falls, or 0 if it's going to stay
+// dry. This is for the viewer. It knows the creeks and the seasons, which no bird does.
 pub fn Basin.days_left(self, now: Hour) -> Size {
-  var depth = min(@depth + @reaches.sum(), brim(@lake)), days = 0
-  while depth >= too_shallow {
-    depth -= evaporation(depth, now + days * hours_per_day) * hours_per_day
-    days += 1
+  var future = copy self, hour = now
+  while future.depth < too_shallow {
+    if future.reaches.sum() == 0 { return 0 }
+    hour += 1
+    future.pass_hour(hour)
   }
 
-  days
+  while future.depth >= too_shallow {
+    hour += 1
+    future.pass_hour(hour)
+  }
+
+  (hour - now).ceil_div(hours_per_day)
 }

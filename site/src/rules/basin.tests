@@ -31,25 +31,13 @@ test "rain at a creek's source takes days to reach the lake, and all of it gets 
   expect basin.reaches.sum() == 0 and basin.depth > 300_000
 }
 
-test "the viewer's forecast is right to within two days" (mm: u8, start_day: u8) {
-  var basin = filled(Int(mm) * 5), hours = 0
-  start = Int(start_day) * hours_per_day
-  forecast = basin.days_left(start)
-  while basin.depth >= too_shallow {
-    basin.pass_hour(start + hours)
-    hours += 1
-  }
-
-  expect (hours - forecast * hours_per_day).abs() <= 2 * hours_per_day
-}
-
-test "when a creek is still topping up a full lake, the forecast errs on the short side" {
+test "when a creek is still topping up a full lake, the forecast counts on it" {
   var basin = filled(1500)
   basin.rain_on_creek(creeks.reaches_per_creek - 1, 300_000)
   forecast = basin.days_left(0)
-  pass_days(edit basin, 0, forecast)
+  pass_days(edit basin, 1, forecast - 1)
   expect basin.depth >= too_shallow
-  pass_days(edit basin, forecast * hours_per_day, 10)
+  pass_days(edit basin, 1 + (forecast - 1) * hours_per_day, 1)
   expect basin.depth < too_shallow
 }
 
