@@ -66,3 +66,13 @@ test "while its creeks still run, a survey foretells when its lake will dry, in 
   pass_days(edit world, 1)
   expect world.wetland(:frome).basin.depth < 40_000
 }
+
+test "chicks that will run short of shrimp are at risk before they hatch" {
+  var world = World(1)
+  rain(edit world, :amadeus, 55)
+  pass_days(edit world, 33)
+  survey = Survey.of(world, :amadeus)
+  pass_days(edit world, 50)
+  expect world.tally.nests_abandoned == 46
+  expect survey.nests_at_risk() == 46
+}
