@@ -76,3 +76,40 @@ test "chicks that will run short of shrimp are at risk before they hatch" {
   expect world.tally.nests_abandoned == 46
   expect survey.nests_at_risk() == 46
 }
+
+// Whether more pairs may yet come to feed or to nest.
+fn is_unsettled(world: World, lake: Lake) -> Bool {
+  survey = Survey.of(world, lake)
+  survey.on_the_way + survey.judging > 0 or not world.wetland(lake).news.is_empty()
+}
+
+// Shorter storms draw no nests, and longer ones leave none in doubt.
+type StormHours = Int where 45 <= it <= 85
+
+test "once a colony has settled, its survey tells what will become of it without rain" (
+  lake: Lake,
+  dry_days: u8,
+  hours: StormHours,
+) {
+  set_time_limit(4m)
+  var world = World(1)
+  pass_days(edit world, dry_days)
+  rain(edit world, lake, hours)
+  while is_unsettled(world, lake) { pass_days(edit world, 1) }
+  colony = world.shore(lake).current else return
+  (survey, then) = (Survey.of(world, lake), world.now)
+
+  while world.shore(lake).current is not none { pass_days(edit world, 1) }
+  ended = world.shore(lake).past.last() else panic("the colony should be over")
+  var given_up = 0, flights = List<Int>()
+  for site, scrape in colony.scrapes {
+    if scrape.fate is not :in_use { continue }
+    match ended.scrapes[site].fate {
+      :raised(hour) => flights.push((hour - then).ceil_div(24))
+      else => given_up += 1
+    }
+  }
+
+  expect survey.nests_at_risk() == given_up
+  expect survey.needs.filter(days => not survey.is_too_late(days)).sorted() == flights.sorted()
+}
