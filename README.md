@@ -77,8 +77,10 @@ These are only tested:
 - That a crowded flock thins, and that the rings have no finished nest that no pair laid.
 - That each flight leaves one thread of the right color, even at the fastest pace on a slow screen,
   that nests are drawn gold or black to match, and that the table of colonies adds up.
-- How storms, creeks, evaporation and shrimp behave, and that a lake's card names the very day that
-  it will dry. The card can be late to warn of chicks that are going hungry.
+- How storms, creeks, evaporation and shrimp behave, and the forecast on the cards. It names the very
+  day that a lake will dry, and which nests will fail, if no more rain falls and no more pairs come.
+  While pairs are still making up their minds it can be too hopeful, since it leaves out what they
+  will eat and lay.
 - The picture and the page. Tests open it on a software GPU, and look for the land, lakes, creeks,
   clouds, grass, shrimp, news, birds, chicks, nests and threads. It hasn't been run on a real GPU.
   Rain streaks, lightning, reflections and footprints have only been looked at.

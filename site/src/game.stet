@@ -1,6 +1,7 @@
 // The running world, and the viewer's hand in it.
 import shading { Vec2 }
 import ./rules/atlas { Lake, Spot }
+import ./rules/forecast { Forecast }
 import ./rules/weather { Weather }
 import ./rules/world { World }
 import ./scene/instant { Instant }
@@ -18,6 +19,7 @@ const seed = 1
 
 pub var world = World(seed)
 pub var weather = opening_weather()
+pub var forecast = Forecast.of(@world)
 pub var troupe = Troupe()
 pub var pace = Pace.usual
 pub var has_made_rain = false
@@ -49,6 +51,7 @@ pub fn pass_seconds(seconds: F32) -> F32 {
     @part_hour -= 1
   }
 
+  @forecast.follow(@world)
   @troupe.follow(@world, @now, hours)
   hours
 }

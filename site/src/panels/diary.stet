@@ -1,8 +1,9 @@
 // A pair's situation, in words.
 import ../rules/activity { Activity, Flight, Nest, Visit }
 import ../rules/calendar { Hour, hours_per_day }
+import ../rules/forecast { Ending }
 import ../rules/judgment { Optimism, incubation }
-import ./survey { days_until, days_until_flight }
+import ./survey { days_until }
 
 pub table temperament(optimism: Optimism) -> Str {
   70..=89  => "A wary pair"
@@ -10,12 +11,12 @@ pub table temperament(optimism: Optimism) -> Str {
   else     => "A bold pair"
 }
 
-pub fn situation(activity: Activity, now: Hour) -> Text {
+pub fn situation(activity: Activity, now: Hour, ending_of: fn(Nest) -> Ending) -> Text {
   match activity {
     :resting(coast) => "Feeding at {coast.title}, and waiting for news of rain."
     :flying(flight) => in_flight(flight)
     :judging(visit) => on_visit(visit)
-    :nesting(nest) => on_nest(nest, now)
+    :nesting(nest) => on_nest(nest, now, ending_of(nest))
   }
 }
 
@@ -41,12 +42,14 @@ fn on_visit(visit: Visit) -> Text {
   "They give {visit.lake.title} {hours / hours_per_day} days, but {trouble}."
 }
 
-fn on_nest(nest: Nest, now: Hour) -> Text {
+fn on_nest(nest: Nest, now: Hour, ending: Ending) -> Text {
   bet = "They bet that {nest.lake.title} would last {nest.estimate / hours_per_day} days."
-  if nest.has_hatched(now) {
-    "{bet} Their {nest.eggs} chicks should fly in {days(days_until_flight(nest, now))}."
-  } else {
+  if not nest.has_hatched(now) {
     "{bet} Their {nest.eggs} eggs hatch in {days(days_until(nest.laid + incubation, now))}."
+  } else if ending.raises_young {
+    "{bet} Their {nest.eggs} chicks should fly in {days(days_until(ending.hour, now))}."
+  } else {
+    "{bet} Their {nest.eggs} chicks won't fly without more rain."
   }
 }
 
@@ -54,15 +57,22 @@ fn days(count: Int) -> Text { count.with_noun("day", "days") }
 
 test "a nesting pair's bet and its countdown are told in days" {
   activity = Activity.nesting(Nest { lake: :frome, site: 0, laid: 24, eggs: 3, estimate: 1500 })
-  expect situation(activity, 24 * 20)
+  ending = Ending { hour: 24 * 51, raises_young: true }
+  expect situation(activity, 24 * 20, _ => ending)
     == "They bet that Frome would last 62 days. Their 3 eggs hatch in 1 day."
-  expect situation(activity, 24 * 21)
+  expect situation(activity, 24 * 21, _ => ending)
     == "They bet that Frome would last 62 days. Their 3 chicks should fly in 30 days."
+  expect situation(activity, 24 * 21, _ => Ending { ..ending, raises_young: false })
+    == "They bet that Frome would last 62 days. Their 3 chicks won't fly without more rain."
 }
 
 test "a pair that's waiting says why" {
   visit = Visit { lake: :woods, arrived: 0, looked: 0, depth_seen: 9 }
-  expect situation(:judging(visit), 0) == "Watching Woods to see how fast it falls."
-  expect situation(:judging(Visit { ..visit, estimate: 1440, doubt: :too_thin }), 0)
-    == "They give Woods 60 days, but they're too thin to lay yet."
+  expect situation(:judging(visit), 0, _ => panic("it has no nest"))
+    == "Watching Woods to see how fast it falls."
+  expect situation(
+    :judging(Visit { ..visit, estimate: 1440, doubt: :too_thin }),
+    0,
+    _ => panic("it has no nest"),
+  ) == "They give Woods 60 days, but they're too thin to lay yet."
 }

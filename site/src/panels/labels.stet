@@ -11,7 +11,7 @@ pub view Labels() {
 }
 
 view Label(lake: Lake) {
-  live survey = Survey.of(game.world, lake)
+  live survey = Survey.of(game.world, game.forecast, lake)
   live rings = game.world.shore(lake).ridges_used()
   live at = viewpoint.camera.to_window(Pan.dry(lake).on_ridge(pi / 2, @rings))
 

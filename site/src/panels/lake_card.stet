@@ -7,7 +7,7 @@ import ./card { Card, Fact }
 import ./survey { Survey }
 
 pub view LakeCard(lake: Lake) {
-  live survey = Survey.of(game.world, lake)
+  live survey = Survey.of(game.world, game.forecast, lake)
 
   <Card title={lake.title}>
     <p class="advice">{@survey.advice()}</p>
@@ -17,7 +17,7 @@ pub view LakeCard(lake: Lake) {
       <Fact name="Shrimp" value="{@survey.shrimp_percent}% of what it could hold"/>
       <Fact name="Pairs on the way" value="{@survey.on_the_way}"/>
       <Fact name="Pairs making up their minds" value="{@survey.judging}"/>
-      <Fact name="Nests in use" value="{@survey.needs.size} of {lake.room}"/>
+      <Fact name="Nests in use" value="{@survey.nests()} of {lake.room}"/>
       <Fact name="Eggs" value="{@survey.eggs}"/>
       <Fact name="Chicks" value="{@survey.chicks}"/>
     </dl>
@@ -26,7 +26,7 @@ pub view LakeCard(lake: Lake) {
         <Icon name={icons.cloud_rain}/>"Rain here"
       </button>
       <button
-        disabled={@survey.on_the_way + @survey.judging + @survey.needs.size == 0}
+        disabled={@survey.on_the_way + @survey.judging + @survey.nests() == 0}
         on.click={viewpoint.follow_a_pair(near: lake)}
       >
         "Follow one pair"
@@ -57,15 +57,11 @@ view Wager(survey: Survey) {
       <rect class="guess" x={x_of(day)} y={66 - height} width="1.6" height={height}/>
     }
     <text x="4" y="82">"When each nest's chicks can fly"</text>
-    for day, height in columns(survey.needs) key day {
-      <rect
-        class="need"
-        class.late={survey.is_too_late(day)}
-        x={x_of(day)}
-        y={112 - height}
-        width="1.6"
-        height={height}
-      />
+    for day, height in columns(survey.in_time) key day {
+      <rect class="need" x={x_of(day)} y={112 - height} width="1.6" height={height}/>
+    }
+    for day, height in columns(survey.too_late) key day {
+      <rect class="need late" x={x_of(day)} y={112 - height} width="1.6" height={height}/>
     }
     <path d="M0 66.5H262M0 112.5H262"/>
     <text y="125" class="axis">"now"</text>

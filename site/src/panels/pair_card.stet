@@ -12,7 +12,9 @@ pub view PairCard(id: Int) {
   if @followed is some(pair) {
     <Spotlight id={id}/>
     <Card title={diary.temperament(pair.optimism)}>
-      <p class="situation">{diary.situation(pair.activity, game.world.now)}</p>
+      <p class="situation">
+        {diary.situation(pair.activity, game.world.now, nest => game.forecast.ending_of(nest))}
+      </p>
       <FatGauge pair={pair}/>
       <dl>
         <Fact name="Fat eaten in their lives" value={grams(pair.reserve.eaten)}/>

@@ -3,15 +3,16 @@ import ../rules/activity { Activity, Nest }
 import ../rules/atlas { Lake }
 import ../rules/basin { microns_per_mm }
 import ../rules/calendar { Hour, hours_per_day }
-import ../rules/fat
-import ../rules/judgment { incubation, time_for_chicks }
+import ../rules/forecast { Ending, Forecast }
+import ../rules/judgment { time_for_chicks }
 import ../rules/world { World }
 
 // The shrimp give out a little before the water does, so a nest needs this many days to spare.
 const safety_days = 3
 
-// `needs` has the days until each nest's chicks can fly, and `guesses` the days that each pair
-// expects the water to last. Both are counted from now.
+// `in_time` has the days until each nest's chicks will fly. A nest that will be given up is in
+// `too_late` instead, with the fewest days that it would need. `guesses` has the days that each
+// pair expects the water to last. All are counted from now.
 pub data Survey {
   depth_mm: Int,
   days_left: Int,
@@ -20,26 +21,29 @@ pub data Survey {
   judging: Int = 0,
   eggs: Int = 0,
   chicks: Int = 0,
-  needs: List<Int> = [],
+  in_time: List<Int> = [],
+  too_late: List<Int> = [],
   guesses: List<Int> = [],
 }
 
-pub fn Survey.of(world: World, lake: Lake) -> Survey {
+pub fn Survey.of(world: World, forecast: Forecast, lake: Lake) -> Survey {
   wetland = world.wetland(lake)
   var survey = Survey {
     depth_mm: wetland.basin.depth / microns_per_mm,
-    days_left: wetland.basin.days_left(world.now),
+    days_left: days_until(forecast.dries(lake), world.now),
     shrimp_percent: wetland.shrimp_percent(),
   }
 
   for pair in world.flock.pairs {
-    if pair.activity.place() == :lake(lake) { survey.count(pair.activity, world.now) }
+    if pair.activity.place() == :lake(lake) {
+      survey.count(pair.activity, world.now, nest => forecast.ending_of(nest))
+    }
   }
 
   survey
 }
 
-fn Survey.count(edit self, activity: Activity, now: Hour) {
+fn Survey.count(edit self, activity: Activity, now: Hour, ending_of: fn(Nest) -> Ending) {
   match activity {
     :resting(_) => {}
     :flying(_) => @on_the_way += 1
@@ -49,7 +53,9 @@ fn Survey.count(edit self, activity: Activity, now: Hour) {
     }
     :nesting(nest) => {
       if nest.has_hatched(now) { @chicks += nest.eggs } else { @eggs += nest.eggs }
-      @needs.push(days_until_flight(nest, now))
+      ending = ending_of(nest)
+      days = days_until(max(ending.hour, nest.laid + time_for_chicks), now)
+      if ending.raises_young { @in_time.push(days) } else { @too_late.push(days) }
       @guesses.push(days_until(nest.laid + nest.estimate, now))
     }
   }
@@ -57,18 +63,9 @@ fn Survey.count(edit self, activity: Activity, now: Hour) {
 
 pub fn days_until(hour: Hour, now: Hour) -> Int { max(hour - now, 0).ceil_div(hours_per_day) }
 
-// Chicks that have been short of shrimp take longer, since they can't leave until they have the fat
-// to reach the sea.
-pub fn days_until_flight(nest: Nest, now: Hour) -> Int {
-  hours_fed = max(now - nest.laid - incubation, 0)
-  fat_lacking = max(fat.fare_to_sea(nest.lake) - nest.young_fat.left, 0)
-  fat_enough = now + fat_lacking * hours_fed / max(nest.young_fat.left, 1)
-  min(days_until(max(nest.laid + time_for_chicks, fat_enough), now), 99)
-}
+pub fn Survey.nests(self) -> Int { @in_time.size + @too_late.size }
 
-pub fn Survey.is_too_late(self, days: Int) -> Bool { days + safety_days > @days_left }
-
-pub fn Survey.nests_at_risk(self) -> Int { @needs.count(days => @is_too_late(days)) }
+pub fn Survey.nests_at_risk(self) -> Int { @too_late.size }
 
 // A few words to go under the lake's name on the map.
 pub fn Survey.headline(self) -> Text {
@@ -77,7 +74,7 @@ pub fn Survey.headline(self) -> Text {
   }
 
   if @chicks > 0 { return "{@chicks} chicks" }
-  if @eggs > 0 { return @needs.size.with_noun("nest", "nests") }
+  if @eggs > 0 { return @nests().with_noun("nest", "nests") }
   if @days_left > 0 { return "{@days_left.with_noun("day", "days")} of water" }
   ""
 }
@@ -85,15 +82,15 @@ pub fn Survey.headline(self) -> Text {
 // What the viewer might do about it.
 pub fn Survey.advice(self) -> Text {
   if @nests_at_risk() > 0 {
-    return "The water won't outlast {@nests_at_risk().with_noun("nest", "nests")}. More rain could save them."
+    return "The water or its shrimp won't outlast {@nests_at_risk().with_noun("nest", "nests")}. More rain could save them."
   }
 
-  if not @needs.is_empty() { return "So far, the water looks enough for every nest." }
+  if @nests() > 0 { return "So far, the water looks enough for every nest." }
   if @days_left == 0 {
     return "Nothing but salt, and the eggs of shrimp that are waiting for rain."
   }
 
-  if @is_too_late(time_for_chicks / hours_per_day) {
+  if @days_left < time_for_chicks / hours_per_day + safety_days {
     return "Chicks need 50 days, so only a gambler would nest here."
   }
 

@@ -3,9 +3,18 @@ import ../rules/world { pass_days, rain }
 
 const now = 1000
 
+fn survey_of(world: World, lake: Lake) -> Survey { Survey.of(world, Forecast.of(world), lake) }
+
+// Chicks fly at fifty days here, unless the lake has dried by then.
 fn lake_with(days_left: Int, activities: [Activity]) -> Survey {
   var survey = Survey { depth_mm: 500, days_left }
-  for activity in activities { survey.count(activity, now) }
+  for activity in activities {
+    survey.count(activity, now, nest => {
+      (flies, dries) = (nest.laid + 50 * 24, now + days_left * 24)
+      Ending { hour: min(flies, dries), raises_young: flies < dries }
+    })
+  }
+
   survey
 }
 
@@ -18,22 +27,13 @@ test "a survey counts every pair once, and measures its days from now" {
   visit = Visit { lake: :frome, arrived: 900, looked: now - 48, depth_seen: 1, estimate: 55 * 24 }
   survey = lake_with(40, [:flying(flight), :judging(visit), nest(5, 3), nest(20, 4)])
   expect (survey.on_the_way, survey.judging, survey.eggs, survey.chicks) == (1, 1, 3, 4)
-  expect survey.needs == [45, 30] and survey.guesses == [53, 55, 40]
+  expect survey.too_late == [45] and survey.in_time == [30] and survey.guesses == [53, 55, 40]
 }
 
 test "underfed chicks are expected to fly late" {
-  // After 20 days these have a third of the 15.25 g that they need, so they have 40 days to go.
-  thin = Nest {
-    lake: :frome,
-    site: 0,
-    laid: 0,
-    eggs: 2,
-    estimate: 1200,
-    young_fat: fat.Reserve.of(5084),
-  }
-
-  expect days_until_flight(thin, 40 * 24) == 40
-  expect days_until_flight(Nest { ..thin, young_fat: fat.Reserve.of(15_000) }, 40 * 24) == 10
+  var survey = Survey { depth_mm: 500, days_left: 45 }
+  survey.count(nest(40, 2), now, _ => Ending { hour: now + 40 * 24, raises_young: true })
+  expect survey.in_time == [40]
 }
 
 test "the headline gives the most pressing thing" {
@@ -41,7 +41,7 @@ test "the headline gives the most pressing thing" {
   expect lake_with(1, []).headline() == "1 day of water"
   expect lake_with(48, [nest(5, 3), nest(6, 3)]).headline() == "2 nests"
   expect lake_with(48, [nest(5, 3), nest(20, 4)]).headline() == "4 chicks"
-  expect lake_with(47, [nest(5, 3), nest(20, 4)]).headline() == "1 nest at risk"
+  expect lake_with(45, [nest(5, 3), nest(20, 4)]).headline() == "1 nest at risk"
 }
 
 test "the advice follows the lake's story" {
@@ -51,15 +51,15 @@ test "the advice follows the lake's story" {
   expect lake_with(53, []).advice().contains("if the stilts come soon")
   expect lake_with(53, [:judging(visit)]).advice().contains("waiting to see")
   expect lake_with(53, [nest(0, 2)]).advice().contains("enough for every nest")
-  expect lake_with(52, [nest(0, 2)]).advice().contains("won't outlast 1 nest.")
+  expect lake_with(50, [nest(0, 2)]).advice().contains("won't outlast 1 nest.")
 }
 
 test "while its creeks still run, a survey foretells when its lake will dry, in winter or summer" {
   var world = World(1)
   pass_days(edit world, each(70, 260))
   rain(edit world, :frome, 50)
-  forecast = Survey.of(world, :frome).days_left
-  expect forecast > 20 and Survey.of(world, :woods) == Survey { depth_mm: 0, days_left: 0 }
+  forecast = survey_of(world, :frome).days_left
+  expect forecast > 20 and survey_of(world, :woods) == Survey { depth_mm: 0, days_left: 0 }
 
   pass_days(edit world, forecast - 1)
   expect world.wetland(:frome).basin.depth >= 40_000
@@ -71,7 +71,7 @@ test "chicks that will run short of shrimp are at risk before they hatch" {
   var world = World(1)
   rain(edit world, :amadeus, 55)
   pass_days(edit world, 33)
-  survey = Survey.of(world, :amadeus)
+  survey = survey_of(world, :amadeus)
   pass_days(edit world, 50)
   expect world.tally.nests_abandoned == 46
   expect survey.nests_at_risk() == 46
@@ -79,7 +79,7 @@ test "chicks that will run short of shrimp are at risk before they hatch" {
 
 // Whether more pairs may yet come to feed or to nest.
 fn is_unsettled(world: World, lake: Lake) -> Bool {
-  survey = Survey.of(world, lake)
+  survey = survey_of(world, lake)
   survey.on_the_way + survey.judging > 0 or not world.wetland(lake).news.is_empty()
 }
 
@@ -97,7 +97,7 @@ test "once a colony has settled, its survey tells what will become of it without
   rain(edit world, lake, hours)
   while is_unsettled(world, lake) { pass_days(edit world, 1) }
   colony = world.shore(lake).current else return
-  (survey, then) = (Survey.of(world, lake), world.now)
+  (survey, then) = (survey_of(world, lake), world.now)
 
   while world.shore(lake).current is not none { pass_days(edit world, 1) }
   ended = world.shore(lake).past.last() else panic("the colony should be over")
@@ -111,5 +111,5 @@ test "once a colony has settled, its survey tells what will become of it without
   }
 
   expect survey.nests_at_risk() == given_up
-  expect survey.needs.filter(days => not survey.is_too_late(days)).sorted() == flights.sorted()
+  expect survey.in_time.sorted() == flights.sorted()
 }

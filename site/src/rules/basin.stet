@@ -1,6 +1,6 @@
 // The water in one lake and its creeks. All of it is measured in microns of the lake's depth.
 import ./atlas { Lake }
-import ./calendar { Hour, hours_per_day }
+import ./calendar { Hour }
 import ./creeks { Reach, reaches_per_lake }
 
 pub const microns_per_mm = 1000
@@ -55,7 +55,9 @@ pub fn Basin.rain_on_creek(edit self, reach: Reach, amount: Size) {
 pub fn Basin.pass_hour(edit self, now: Hour) {
   claim @rained == old @rained and @evaporated >= old @evaporated and @spilled >= old @spilled
 
-  for reach in 0..reaches_per_lake { @run_downstream(reach) }
+  for reach in 0..reaches_per_lake {
+    if @reaches[reach] > 0 { @run_downstream(reach) }
+  }
 
   lost = min(@depth, evaporation(@depth, now))
   @depth -= lost
@@ -83,12 +85,12 @@ fn evaporation(depth: Size, now: Hour) -> Size {
   usual + usual * max(warm_depth - depth, 0) / (2 * warm_depth)
 }
 
-// How many days it is until the lake next dries if no more rain falls, or 0 if it's going to stay
-// dry. This is for the viewer. It knows the creeks and the seasons, which no bird does.
-pub fn Basin.days_left(self, now: Hour) -> Size {
+// The hour in which the lake next dries if no more rain falls, or `now` if it's going to stay dry.
+// This is for the viewer. It knows the creeks and the seasons, which no bird does.
+pub fn Basin.dries(self, now: Hour) -> Hour {
   var future = copy self, hour = now
   while future.depth < too_shallow {
-    if future.reaches.sum() == 0 { return 0 }
+    if future.reaches.sum() == 0 { return now }
     hour += 1
     future.pass_hour(hour)
   }
@@ -98,5 +100,5 @@ pub fn Basin.days_left(self, now: Hour) -> Size {
     future.pass_hour(hour)
   }
 
-  (hour - now).ceil_div(hours_per_day)
+  hour
 }

@@ -1,3 +1,5 @@
+import ./calendar { hours_per_day }
+
 fn pass_days(edit basin: Basin, from: Hour, days: Int) {
   for hour in from..from + days * hours_per_day { basin.pass_hour(hour) }
 }
@@ -34,24 +36,24 @@ test "rain at a creek's source takes days to reach the lake, and all of it gets 
 test "when a creek is still topping up a full lake, the forecast counts on it" {
   var basin = filled(1500)
   basin.rain_on_creek(creeks.reaches_per_creek - 1, 300_000)
-  forecast = basin.days_left(0)
-  pass_days(edit basin, 1, forecast - 1)
+  forecast = basin.dries(0)
+  for hour in 1..forecast { basin.pass_hour(hour) }
   expect basin.depth >= too_shallow
-  pass_days(edit basin, 1 + (forecast - 1) * hours_per_day, 1)
+  basin.pass_hour(forecast)
   expect basin.depth < too_shallow
 }
 
 test "a flood that will come down the creek too late isn't counted in the forecast" {
   var basin = filled(50)
   basin.rain_on_creek(creeks.reaches_per_creek - 1, 500_000)
-  expect basin.days_left(0) == 1
+  expect 0 < basin.dries(0) <= hours_per_day
   pass_days(edit basin, 1, 1)
   expect basin.depth < too_shallow
 }
 
 data Soaking { reach: Reach, mm: u8 }
 
-test "wherever the water is, the forecast names the day that the lake next dries" (
+test "wherever the water is, the forecast names the hour that the lake next dries" (
   mm: u8,
   is_deep: Bool,
   soakings: [Soaking; 3],
@@ -62,7 +64,7 @@ test "wherever the water is, the forecast names the day that the lake next dries
     basin.rain_on_creek(soaking.reach, Int(soaking.mm) * microns_per_mm)
   }
 
-  forecast = basin.days_left(start)
+  forecast = basin.dries(start)
 
   // No lake outlasts 200 days.
   var is_wet: List<Bool> = [basin.depth >= 40_000]
@@ -75,5 +77,5 @@ test "wherever the water is, the forecast names the day that the lake next dries
       .filled_by(is_wet.size - 1, hour => hour + 1)
       .first_where(hour => is_wet[hour - 1] and not is_wet[hour])
     else 0
-  expect forecast == dries.ceil_div(24)
+  expect forecast == start + dries
 }

@@ -5,6 +5,7 @@ import ./calendar { Hour }
 import ./colony { Shore }
 import ./flock { Flock, Water }
 import ./flock_laws
+import ./forecast
 import ./pair { Event, Pair }
 import ./shore_laws
 import ./storm { Storm }
@@ -71,7 +72,9 @@ pub fn World.pass_hour(edit self, storms: [Storm]) {
   claim world_laws.no_pair_knows_too_soon(old self, self)
 
   // The viewer's forecast knows the creeks and the seasons, so it's kept from the birds.
-  claim never uses basin.Basin.days_left
+  claim never uses basin.Basin.dries
+  claim never uses forecast.Forecast.dries
+  claim never uses forecast.Forecast.ending_of
 
   @now += 1
   mouths = mouths_at_each_lake(@flock.pairs, @now)
