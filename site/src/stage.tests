@@ -1,4 +1,4 @@
-import test_tabs { css, open_blank_tab, open_tab, wait }
+import test_tabs { BrowserTab, css, open_blank_tab, open_tab, wait }
 import ./scene/pan { Pan }
 import ./tabs { colors_near, is_blue, is_white, look_after, open_world, whole_map }
 
@@ -21,6 +21,29 @@ test "two fingers zoom the map, and make no rain" {
   expect is_white(tab.color_at(canvas, at.x - 70.0, at.y))
     and is_white(tab.color_at(canvas, at.x, at.y))
   expect not tab.has_text("Amadeus", "water")
+}
+
+fn open_on_touch_screen() -> BrowserTab {
+  tab = open_blank_tab()
+  tab.add_touch_screen()
+  tabs.show_world_in(tab)
+  tab.set_frame_rate(20)
+  wait(100ms)
+  tab
+}
+
+const amadeus = whole_map.to_window(Pan.dry(:amadeus).center).to_f64()
+
+test "a pinch whose fingers land a moment apart leaves the lake dry and the hint up" {
+  set_time_limit(8m)
+  tab = open_on_touch_screen()
+  tab.click("Fast")
+  tab.finger_down(css("canvas"), amadeus.x - 10.0, amadeus.y, finger: 1)
+  wait(100ms)
+  tab.finger_down(css("canvas"), amadeus.x + 10.0, amadeus.y, finger: 2)
+  wait(100ms)
+  expect not tab.has_text("Amadeus", "water") and tab.has_text("Kati Thanda", "water")
+  expect tab.count(css(".hint")) == 1
 }
 
 test "the world outlives a lost GPU" {

@@ -47,3 +47,11 @@ test "wild storms come only until the viewer makes rain" {
   pass_hours(edit weather, 130)
   expect stormy_hours(edit weather) == 0
 }
+
+test "no wild storm blows in while the viewer is holding their first" {
+  var weather = Weather(1)
+  pass_hours(edit weather, 33 * hours_per_day)
+  weather.hold(here)
+  pass_hours(edit weather, 2 * hours_per_day)
+  expect weather.storms().map(storm => storm.at) == [here]
+}
