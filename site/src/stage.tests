@@ -46,6 +46,52 @@ test "a pinch whose fingers land a moment apart leaves the lake dry and the hint
   expect tab.count(css(".hint")) == 1
 }
 
+table Gesture     | makes_rain: Bool {
+  click           | true
+  held_mouse      | true
+  right_click     | false
+  tap             | true
+  held_finger     | true
+  hold_then_pinch | true
+  pinch           | false
+  canceled_touch  | false
+}
+
+fn make(tab: BrowserTab, gesture: Gesture) {
+  canvas = css("canvas")
+  if gesture is :click | :held_mouse {
+    tab.point_at(canvas, amadeus.x, amadeus.y)
+    tab.pointer_down()
+  } else if gesture is :right_click {
+    tab.right_click(canvas)
+  } else {
+    tab.finger_down(canvas, amadeus.x, amadeus.y)
+  }
+
+  wait(if gesture is :held_mouse | :held_finger | :hold_then_pinch { 500ms } else { 100ms })
+  match gesture {
+    :click => tab.pointer_up()
+    :tap => tab.finger_up()
+    :hold_then_pinch | :pinch => tab.finger_down(canvas, amadeus.x + 20.0, amadeus.y, finger: 2)
+    :canceled_touch => tab.cancel_touch()
+    :held_mouse | :held_finger | :right_click => {}
+  }
+}
+
+test "a gesture wets the lake, ends the hint and stops the wild storms, or does none of them" {
+  set_time_limit(8m)
+  gesture = each(Gesture.all)
+  tab = open_on_touch_screen()
+  make(tab, gesture)
+  wait(400ms)
+  is_hint_gone = tab.count(css(".hint")) == 0
+  is_tame = tab.attribute("Wild storms", "aria-pressed") == "false"
+
+  tab.press_in("Amadeus", "enter")
+  is_wet = tab.texts(css("aside dd"))[0] != "0 cm of 120"
+  expect [is_wet, is_hint_gone, is_tame] == [gesture.makes_rain; 3]
+}
+
 test "the world outlives a lost GPU" {
   set_time_limit(8m)
   tab = open_world()
