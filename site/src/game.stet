@@ -69,8 +69,6 @@ pub fn rain_on(lake: Lake) {
 
 pub fn let_go_of_storm() { @weather.let_go() }
 
-pub fn take_back_storm() { @weather.take_back() }
-
 pub fn set_pace(chosen: Pace) { @pace = chosen }
 
 pub fn toggle_wild_storms() { @weather.is_wild = not @weather.is_wild }

@@ -12,7 +12,7 @@ var screen: HTMLCanvasElement? = none
 var has_gpu: Bool? = none
 var pointers = gestures.Pointers.new()
 
-// Where in the window the viewer is holding a storm.
+// Where in the window the viewer is pressing to make rain.
 var hand: shading.Vec2? = none
 
 // A browser may take its GPU away, as after a long sleep, and then have none for a while.
@@ -40,7 +40,7 @@ task play {
     seconds = F32(min(now - last_frame, 250.0) / 1000.0)
     last_frame = now
     viewpoint.pass_seconds(seconds)
-    if @hand is some(point) { game.hold_storm(viewpoint.camera.to_map(point)) }
+    hold_storm()
     hours = game.pass_seconds(seconds)
     scene.follow(game.weather.storms(), seconds, hours)
     graphics.resize_to_display(canvas)
@@ -48,26 +48,38 @@ task play {
   }
 }
 
+// Rain can't be taken back, so a finger makes none until it's plain that no second one is coming.
+action wait_for_pinch() {
+  restart if running
+
+  await sleep(250ms)
+}
+
 // The main button or one finger makes rain. Any other button, or two fingers, moves the map.
 fn press(event: PointerEvent) {
   @pointers.press(event)
   if @pointers.count() == 1 and event.button == 0 and not event.shift {
-    hold_storm(event)
+    if event.touch { wait_for_pinch() }
+    move_hand(event)
   } else {
-    @hand = none
-    game.take_back_storm()
+    let_go()
   }
 }
 
 fn move(event: PointerEvent) {
   motion = @pointers.move(event) else return
-  if @hand is none { viewpoint.drag(motion) } else { hold_storm(event) }
+  if @hand is none { viewpoint.drag(motion) } else { move_hand(event) }
 }
 
-fn hold_storm(event: PointerEvent) {
-  point = vec2(F32(event.x), F32(event.y))
-  @hand = point
-  game.hold_storm(viewpoint.camera.to_map(point))
+fn move_hand(event: PointerEvent) {
+  @hand = vec2(F32(event.x), F32(event.y))
+  hold_storm()
+}
+
+fn hold_storm() {
+  if @hand is some(point) and not wait_for_pinch.running {
+    game.hold_storm(viewpoint.camera.to_map(point))
+  }
 }
 
 fn let_go() {
@@ -84,6 +96,10 @@ pub view Stage() {
     on.pointermove={move(event)}
     on.pointerup={
       @pointers.lift(event)
+
+      // A tap makes rain, however short it was.
+      wait_for_pinch.stop()
+      hold_storm()
       let_go()
     }
     on.pointercancel={

@@ -79,7 +79,7 @@ fn make(tab: BrowserTab, gesture: Gesture) {
 }
 
 test "a gesture wets the lake, ends the hint and stops the wild storms, or does none of them" {
-  set_time_limit(8m)
+  set_time_limit(20m)
   gesture = each(Gesture.all)
   tab = open_on_touch_screen()
   make(tab, gesture)

@@ -34,21 +34,17 @@ pub fn Weather.storms(self) -> List<Storm> {
   all
 }
 
-// Starts the viewer's storm, or drags it here.
+// Starts the viewer's storm, or drags it here. Once they've made one, the weather is theirs alone.
 pub fn Weather.hold(edit self, at: Spot) {
+  if @in_hand is none { @is_wild = false }
   storm = @in_hand.take() else @new_storm(at)
   @in_hand = Storm { ..storm, at }
 }
 
-// Once the viewer has made a storm, the weather is theirs alone.
 pub fn Weather.let_go(edit self) {
   storm = @in_hand.take() else return
   @fading.push(Storm { ..storm, is_held: false })
-  @is_wild = false
 }
-
-// Takes back a storm that was begun by mistake, as by the first finger of a pinch.
-pub fn Weather.take_back(edit self) { @in_hand = none }
 
 pub fn Weather.pour(edit self, at: Spot, hours: Int) {
   @downpours.push(Downpour { storm: @new_storm(at), hours_left: hours })

@@ -40,9 +40,6 @@ test "wild storms come only until the viewer makes rain" {
   var weather = Weather(1)
   expect stormy_hours(edit weather) > 500
   weather.hold(here)
-  weather.take_back()
-  expect weather.is_wild
-  weather.hold(here)
   weather.let_go()
   pass_hours(edit weather, 130)
   expect stormy_hours(edit weather) == 0
