@@ -39,3 +39,13 @@ test "the field guide opens by its key, and lists the others" {
   tab.click("Close")
   expect tab.count(css("dialog")) == 0
 }
+
+test "the + key zooms in, though it's typed with Shift" {
+  set_time_limit(4m)
+  tab = open_world()
+  wait(400ms)
+  before = tab.bounding_box("Ballard").x
+  tab.press("shift+=")
+  wait(1s)
+  expect tab.bounding_box("Ballard").x < before - 50.0
+}
