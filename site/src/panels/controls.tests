@@ -49,3 +49,15 @@ test "the + key zooms in, though it's typed with Shift" {
   wait(1s)
   expect tab.bounding_box("Ballard").x < before - 50.0
 }
+
+// Which of the digits and the signs take Shift depends on the keyboard.
+test "each digit or sign in the list of keys works, with Shift or without" {
+  for command in commands {
+    key = command.keys.replace("shift+", "").replace("plus", "+")
+    if key[0] is 'a'..='z' { continue }
+    var listener = shortcuts.Listener()
+    for shift in [false, true] {
+      expect listener.press(KeyEvent { key, shift }, commands) == command.id
+    }
+  }
+}
