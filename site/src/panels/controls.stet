@@ -18,6 +18,9 @@ pub type Sheet = record | guide
 
 pub var open_sheet: Sheet? = none
 
+// Most keyboards need Shift for +, and unlike the other signs it then counts as a different key.
+const shifted_plus = "shift+plus"
+
 pub const commands: List<Command<Order>> = [
   Command { id: :pause_or_play, label: "Pause or play", keys: "p" },
   Command { id: :pace(:slow), label: "Slow", keys: "1" },
@@ -25,12 +28,15 @@ pub const commands: List<Command<Order>> = [
   Command { id: :pace(:fast), label: "Fast", keys: "3" },
   Command { id: :wild_storms, label: "Wild storms on or off", keys: "w" },
   Command { id: :zoom_in, label: "Zoom in", keys: "plus" },
+  Command { id: :zoom_in, label: "Zoom in", keys: shifted_plus },
   Command { id: :zoom_out, label: "Zoom out", keys: "-" },
   Command { id: :whole_map, label: "Show the whole map", keys: "0" },
   Command { id: :follow, label: "Follow a pair", keys: "f" },
   Command { id: :open(:record), label: "The colonies", keys: "c" },
   Command { id: :open(:guide), label: "Field guide", keys: "?" },
 ]
+
+pub const listed_commands = commands.filter(command => command.keys != shifted_plus)
 
 pub fn obey(order: Order) {
   match order {

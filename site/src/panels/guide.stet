@@ -25,7 +25,7 @@ pub view Guide(on.close) {
         "Scroll or pinch to zoom. Drag with two fingers, the right button or Shift to move the map."
       </li>
     </ul>
-    <shortcuts.Sheet commands={controls.commands}/>
+    <shortcuts.Sheet commands={controls.listed_commands}/>
     <footer><button on.click={on.close()}>"Close"</button></footer>
   </Dialog>
 }
