@@ -18,6 +18,7 @@ It's written in Stet, and needs a browser that has WebGPU.
   really last. More rain can save a colony that has guessed wrong.
 - **Follow a pair,** and watch its fat go on flights and eggs.
 - Scroll or pinch to zoom. Drag with two fingers, the right button or Shift to move the map.
+  Once you've zoomed in, the arrow keys move it too, and `R` makes rain in the middle of the view.
   `?` opens a field guide that lists the keys.
 
 The first storm is made for you, and wild ones blow in until you make one of your own. The map is

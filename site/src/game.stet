@@ -56,13 +56,15 @@ pub fn pass_seconds(seconds: F32) -> F32 {
   hours
 }
 
+fn spot_at(at: Vec2) -> Spot { Spot { x: at.x.to_int_clamped(), y: at.y.to_int_clamped() } }
+
 pub fn hold_storm(at: Vec2) {
-  @weather.hold(Spot { x: at.x.to_int_clamped(), y: at.y.to_int_clamped() })
+  @weather.hold(spot_at(at))
   @has_made_rain = true
 }
 
-pub fn rain_on(lake: Lake) {
-  @weather.pour(lake.spot(), 20)
+pub fn rain_at(at: Vec2) {
+  @weather.pour(spot_at(at), 20)
   @weather.is_wild = false
   @has_made_rain = true
 }

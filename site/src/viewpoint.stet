@@ -34,10 +34,21 @@ pub fn drag(motion: Motion) {
   to = vec2(F32(motion.x), F32(motion.y))
   @camera.drag(to - vec2(F32(motion.dx), F32(motion.dy)), to, F32(motion.scale))
   @goal = @camera
-  if motion.pointer_count > 0 and @subject is some(:pair(_)) { @subject = none }
+  if motion.pointer_count > 0 { stop_following() }
 }
 
 pub fn zoom_by(scale: F32) { @goal.drag(@goal.window / 2, @goal.window / 2, scale) }
+
+// Takes one step across the map, of which there are five to the window's shorter side.
+pub fn step(east: F32, south: F32) {
+  middle = @goal.window / 2
+  @goal.drag(middle + vec2(east, south) * (min(@goal.window.x, @goal.window.y) / 5), middle, 1)
+  stop_following()
+}
+
+fn stop_following() {
+  if @subject is some(:pair(_)) { @subject = none }
+}
 
 pub fn show_whole_map() {
   @subject = none

@@ -8,6 +8,8 @@ pub type Order =
   | pause_or_play
   | pace(Pace)
   | wild_storms
+  | rain
+  | step(east: Int, south: Int)
   | zoom_in
   | zoom_out
   | whole_map
@@ -27,6 +29,11 @@ pub const commands: List<Command<Order>> = [
   Command { id: :pace(:usual), label: "A day each second", keys: "2" },
   Command { id: :pace(:fast), label: "Fast", keys: "3" },
   Command { id: :wild_storms, label: "Wild storms on or off", keys: "w" },
+  Command { id: :rain, label: "Rain in the middle of the view", keys: "r" },
+  Command { id: :step(-1, 0), label: "Look west", keys: "left" },
+  Command { id: :step(1, 0), label: "Look east", keys: "right" },
+  Command { id: :step(0, -1), label: "Look north", keys: "up" },
+  Command { id: :step(0, 1), label: "Look south", keys: "down" },
   Command { id: :zoom_in, label: "Zoom in", keys: "plus" },
   Command { id: :zoom_in, label: "Zoom in", keys: shifted_plus },
   Command { id: :zoom_out, label: "Zoom out", keys: "-" },
@@ -43,6 +50,8 @@ pub fn obey(order: Order) {
     :pause_or_play => game.set_pace(if game.pace == :paused { :usual } else { :paused })
     :pace(pace) => game.set_pace(pace)
     :wild_storms => game.toggle_wild_storms()
+    :rain => game.rain_at(viewpoint.camera.center)
+    :step(east, south) => viewpoint.step(F32(east), F32(south))
     :zoom_in => viewpoint.zoom_by(1.7)
     :zoom_out => viewpoint.zoom_by(1 / 1.7)
     :whole_map => viewpoint.show_whole_map()

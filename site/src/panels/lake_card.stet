@@ -2,6 +2,7 @@
 import icons { Icon }
 import ../game
 import ../rules/atlas { Lake }
+import ../scene/pan { Pan }
 import ../viewpoint
 import ./card { Card, Fact }
 import ./survey { Survey }
@@ -22,7 +23,7 @@ pub view LakeCard(lake: Lake) {
       <Fact name="Chicks" value="{@survey.chicks}"/>
     </dl>
     <div class="row">
-      <button class="primary" on.click={game.rain_on(lake)}>
+      <button class="primary" on.click={game.rain_at(Pan.dry(lake).center)}>
         <Icon name={icons.cloud_rain}/>"Rain here"
       </button>
       <button
