@@ -59,3 +59,14 @@ test "with keys alone, rain can be made at the head of the furthest creek in eac
   tab.press("2")
   expect test_tabs.becomes_true(5s, () => tab.has_text(lake.title, "water"))
 }
+
+test "the wheel zooms in on a lake's name, as it does on the map around it" {
+  set_time_limit(8m)
+  tab = open_world()
+  wait(400ms)
+  (woods, ballard) = (place_of(tab, :woods), place_of(tab, :ballard))
+  tab.scroll_by("Woods", 0.0, -300.0)
+  wait(400ms)
+  expect place_of(tab, :ballard).x < ballard.x - 40
+  expect (place_of(tab, :woods) - woods).length() < 10
+}
