@@ -106,7 +106,7 @@ pub view Stage() {
       @pointers.cancel(event)
       let_go()
     }
-    on.wheel.prevent={viewpoint.drag(gestures.wheel(event, always_zooms: true))}
+    on.wheel.prevent={viewpoint.turn_wheel(event)}
     on.contextmenu.prevent={}
   ></canvas>
   if @has_gpu == false { <p class="no-gpu">"This page needs WebGPU."</p> }

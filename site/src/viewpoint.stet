@@ -37,6 +37,11 @@ pub fn drag(motion: Motion) {
   if motion.pointer_count > 0 { stop_following() }
 }
 
+// The wheel may be over the canvas or over a name on it, so this goes by the window's coordinates.
+pub fn turn_wheel(event: PointerEvent) {
+  drag(Motion { ..gestures.wheel(event, always_zooms: true), x: event.client_x, y: event.client_y })
+}
+
 pub fn zoom_by(scale: F32) { @goal.drag(@goal.window / 2, @goal.window / 2, scale) }
 
 // Takes one step across the map, of which there are five to the window's shorter side.

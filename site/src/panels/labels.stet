@@ -21,6 +21,7 @@ view Label(lake: Lake) {
     style.left="{@at.x.round_to(1)}px"
     style.top="{@at.y.round_to(1)}px"
     on.click={viewpoint.visit(lake)}
+    on.wheel.prevent={viewpoint.turn_wheel(event)}
   >
     <span class="name">{lake.title}</span>
     if @survey.headline() != "" {
