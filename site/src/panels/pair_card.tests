@@ -33,3 +33,18 @@ test "the camera keeps up with a pair, whose flight and eggs come out of its fat
   expect colors_near(tab, whole_map.center, apart: 4)
     .any(color => color.r > 245 and color.g > 235 and 12 < color.g - color.b < 25)
 }
+
+test "Follow another picks another, even when only the first few pairs have set out" {
+  set_time_limit(8m)
+  tab = open_world()
+  tab.click("Slow")
+  tab.click("Kati Thanda")
+  expect test_tabs.becomes_true(20s, () => tab.texts(css("aside dd"))[2] != "0")
+  tab.click("Pause")
+  tab.click("Follow one pair")
+  for _ in 0..12 {
+    before = tab.texts(css("aside"))
+    tab.click("Follow another")
+    expect tab.texts(css("aside")) != before
+  }
+}
