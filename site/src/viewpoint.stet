@@ -68,6 +68,8 @@ pub fn visit(lake: Lake) {
 // Picks a pair at random. It's one of those at this lake if there are any, and otherwise one that's
 // away from the coast if any is.
 pub fn follow_a_pair(near: Lake? = none) {
+  claim @subject is some(:pair(_)) and @subject != old @subject
+
   pairs = game.world.flock.pairs
   var choices = pairs.filter(pair => pair.activity.place() is :lake(lake) and lake == near)
   if choices.is_empty() {
