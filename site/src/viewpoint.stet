@@ -65,12 +65,12 @@ pub fn visit(lake: Lake) {
   @goal.close_in(vec2(F32(lake.x), F32(lake.y)), F32(lake.radius) * 2.6 + 230)
 }
 
-// Picks a pair at random. It's one of those at this lake if there are any, and otherwise one that's
-// away from the coast if any is.
+// Picks a new pair at random. It's one of those at this lake if there are any, and otherwise one
+// that's away from the coast if any is.
 pub fn follow_a_pair(near: Lake? = none) {
   claim @subject is some(:pair(_)) and @subject != old @subject
 
-  pairs = game.world.flock.pairs
+  pairs = game.world.flock.pairs.filter(pair => @subject != some(:pair(pair.id)))
   var choices = pairs.filter(pair => pair.activity.place() is :lake(lake) and lake == near)
   if choices.is_empty() {
     choices = pairs.filter(pair => pair.activity is not :resting(_))
@@ -78,7 +78,8 @@ pub fn follow_a_pair(near: Lake? = none) {
 
   if choices.is_empty() { choices = pairs }
   id = choices[Random.below(choices.size)].id
-  couple = game.troupe.couples.get(id) else return
   @subject = :pair(id)
-  @goal.close_in(couple.birds[0].at, 520)
+
+  // No bird has a place on the map until the first frame.
+  if game.troupe.couples.get(id) is some(couple) { @goal.close_in(couple.birds[0].at, 520) }
 }
