@@ -43,6 +43,9 @@ pub fn pass_seconds(seconds: F32) -> F32 {
       and Weather.pass_hour.calls.size == World.pass_hour.calls.size + 1
   }
 
+  // Nor is the weather left ahead for the next frame.
+  claim Weather.pass_hour.calls.size == World.pass_hour.calls.size
+
   hours = seconds * @pace.hours_per_second
   @part_hour += hours
   while @part_hour >= 1 {

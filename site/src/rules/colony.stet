@@ -101,6 +101,7 @@ pub fn Shore.add_nest(edit self, nest: Nest) {
   proved require nest.lake == @lake and nest.site == @free_site()
   claim @lake == old @lake and @scrapes() == (old self).scrapes() + [scrape_of(nest, :in_use)]
   claim keeps_its_rings(old self, self)
+  claim @current?.founded == ((old self).current?.founded else nest.laid)
   claim @founded_count == old @founded_count + (if old @current is none { 1 } else { 0 })
 
   scrape = Scrape { laid: nest.laid, eggs: nest.eggs, estimate: nest.estimate }

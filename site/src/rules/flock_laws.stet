@@ -68,7 +68,7 @@ pub spec fn is_by_the_sea(pair: Pair, now: Hour) -> Bool {
     and (pair.activity is not :flying(flight) or laws.has_arrived(flight, now))
 }
 
-// No nest's fat is used for more than one new pair.
+// There are no more new pairs than there are nests that fledged.
 pub spec fn grows_only_by_its_nests(
   before: [Pair],
   after: [Pair],

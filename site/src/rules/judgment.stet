@@ -39,6 +39,12 @@ pub fn estimate_life(depth_before: Size, depth_now: Size, optimism: Optimism) ->
     hours * 300 * 100 <= max(depth_now - too_shallow, 0) * optimism
   }
 
+  // Nor is it a whole hour less than the pair has reason to expect, which would waste a good lake.
+  claim if result is some(hours) {
+    (hours + 1) * max(depth_before - depth_now, 300 * 72) * 100
+      > (depth_now - 40_000) * 72 * optimism
+  }
+
   if depth_now >= depth_before { return none }
   fall = max(depth_before - depth_now, slowest_fall)
   max(depth_now - too_shallow, 0) * look_interval * optimism / (fall * 100)

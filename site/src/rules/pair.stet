@@ -47,6 +47,9 @@ pub fn Pair.fledge(id: Size, home: Coast, optimism: Optimism, nest: Nest, now: H
     and (flight.from, flight.left, flight.errand) == (:lake(nest.lake), now, :first_flight)
     and flight.to is :coast(_)
     and result.reserve.left == nest.young_fat.left - fat.fare(flight.from, flight.to)
+  claim result.reserve.eaten == nest.young_fat.eaten
+    and result.reserve.on_flights - nest.young_fat.on_flights
+      == nest.young_fat.left - result.reserve.left
 
   var pair = Pair {
     id,

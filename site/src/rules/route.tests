@@ -24,3 +24,21 @@ test "a pair that can't afford its own coast makes for the nearest" {
   expect choose_coast(:frome, :shark_bay, 100_000) == :shark_bay
   expect choose_coast(:frome, :shark_bay, 20_000) == :coorong
 }
+
+data Flood { lake: Lake, mm: u8, hours_ago: Int where 0 <= it <= 100 }
+
+test "news that has yet to reach a pair has no say in where it goes" (
+  floods: List<Flood>,
+  whim: u16,
+) {
+  traveler = Traveler { ..from_coorong, whim }
+  news = floods.map(flood => News {
+    lake: flood.lake,
+    sent: 100 - flood.hours_ago,
+    depth: Int(flood.mm) * 5 * microns_per_mm,
+  })
+
+  heard =
+    news.filter(item => (100 - item.sent) * 24 > atlas.km_between(:lake(item.lake), traveler.place))
+  expect choose_lake(traveler, news, 100) == choose_lake(traveler, heard, 100)
+}

@@ -96,6 +96,9 @@ pub fn Wetland.feed(edit self, birds: Size) -> Size {
   // The birds never eat more than the lake loses.
   claim result * birds <= 2 * (old @shrimp - @shrimp)
   claim result * max(birds, 2) * 149 <= 2 * @shrimp
+
+  // And they only go short of their 330 mg when the shrimp that they can find won't stretch to it.
+  claim result == 330 or (result + 1) * max(birds, 2) > 2 * (old @shrimp / 150)
   claim identical(self, Wetland { ..old self, shrimp: @shrimp })
 
   ration = min(appetite, 2 * (@shrimp / hiding_places) / max(birds, 2))
