@@ -11,6 +11,21 @@ It's written in Stet, and needs a browser that has WebGPU.
     stet prove    # proves the claims
     stet test     # runs the tests, which takes a few minutes since they draw in software
 
+## Open questions
+
+The spec leaves these open. Each says what's built, and what might be done instead.
+
+- **Should a finished nest make room for a new one?** A place in a ring isn't used again until its
+  whole colony is over. So a deep lake whose card says "3 of 52" nests can turn pairs away as
+  crowded. They could start the next ring instead.
+- **Should a lake that stays full draw birds?** Only a rise of 16 cm sends news, so a lake that's
+  topped up near its brim stands empty once its colony has flown. Deep water could send news too.
+- **Should a pair give up waiting for the water to fall?** Under a storm that's held, pairs can wait
+  for months, and eat the chicks' shrimp. They could leave after 14 days, as they do for food.
+- **Should young birds breed at once?** A pair can lay within a fortnight of its first flight. It
+  could wait for half a year, which is when it's first drawn with its band.
+- **Should the world outlast a reload?** Nothing is saved, so the rings and totals start afresh.
+
 ## What you can do
 
 - **Press and drag** to make rain, on a salt pan or far up one of its creeks. A day takes a second.
@@ -21,8 +36,13 @@ It's written in Stet, and needs a browser that has WebGPU.
   Once you've zoomed in, the arrow keys move it too, and `R` makes rain in the middle of the view.
   `?` opens a field guide that lists the keys.
 
-The first storm is made for you, and wild ones blow in until you make one of your own. The map is
-loosely Australia, with its lakes enlarged and moved apart. The numbers are chosen for play.
+The first storm is made for you, and wild ones blow in until you make one of your own. You can
+switch them back on, until your next. A finger's storm begins after a quarter of a second, or when
+it's lifted, so that a pinch makes no rain. Gold and black threads fade over 540 days and the others
+over 30, and only the newest 3,000 are kept.
+
+The map is loosely Australia, with its lakes enlarged and moved apart. The numbers are chosen for
+play.
 
 ## The rules that it keeps
 
@@ -63,18 +83,19 @@ This is where the proofs stop:
 
 - They take the map as given, and use the code's own `km_between` and `Activity.place`. Those have
   tests.
-- A ration and an estimate are only proved not to be too large. Their exact values are tested.
-- A pair that finds enough water, food and room is proved to nest, if it has the fat. But that's a
-  claim about the pair's own hour at its shore, and isn't carried up to the whole world's.
+- Some things are proved where they're worked out, and aren't carried up to the whole world's hour:
+  that a ration or an estimate is no smaller than it should be, that a pair which finds enough water,
+  food and room nests if it has the fat, and that a young pair's account shows its first flight.
 - The flock gains no more pairs in an hour than there are nests that fledged. That they come from
   different nests isn't proved.
 - They say nothing of an hour that panics. Overflow and some indexes are checked at run time.
-- The claim about the page rests on Stet's experimental model of a page.
+- The claims about the page rest on Stet's experimental model of a page. They count the weather's
+  hours and the world's, and don't say where a storm goes in them.
 
 These are only tested:
 
-- That pairs do come when there's news, which lake they choose, and when they move on. Young can be
-  raised at each of the ten lakes.
+- That pairs do come when there's news, which lake they choose, and when they move on. News that
+  hasn't reached a pair has no say in its choice. Young can be raised at each of the ten lakes.
 - That a crowded flock thins, and that the rings have no finished nest that no pair laid.
 - That each flight leaves one thread of the right color, even at the fastest pace on a slow screen,
   that nests are drawn gold or black to match, and that the table of colonies adds up.
@@ -91,7 +112,8 @@ These are only tested:
 It's all in site/src.
 
 - **rules/** is the world, in whole numbers and an hour at a time. Start with world.stet and
-  pair.stet, and read the laws beside them.
+  pair.stet, and read the laws beside them. A new law of a pair also goes in `laws.all_hold`, or the
+  flock isn't held to it. forecast.stet looks ahead for the viewer, and the birds may not use it.
 - **scene/** draws it, and changes nothing in it. Start with scene.stet. There are no images, since
   a shader cuts out each shape.
 - **panels/** is the text and the controls. game.stet, viewpoint.stet and stage.stet join these up.
