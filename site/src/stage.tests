@@ -46,6 +46,66 @@ test "a pinch whose fingers land a moment apart leaves the lake dry and the hint
   expect tab.count(css(".hint")) == 1
 }
 
+// Something on the page, and a point in the window that's on it.
+data Touch { target: Text, x: F64, y: F64 }
+
+const on_pan = Touch { target: css("canvas"), x: 450.0, y: 258.0 }
+
+fn middle_of(tab: BrowserTab, target: Str) -> Touch {
+  box = tab.bounding_box(target)
+  Touch { target, x: box.x + box.width / 2.0, y: box.y + box.height / 2.0 }
+}
+
+fn put_down(tab: BrowserTab, touch: Touch, finger: Int) {
+  box = tab.bounding_box(touch.target)
+  tab.finger_down(touch.target, touch.x - box.x, touch.y - box.y, finger: finger)
+}
+
+// Spreads two fingers until they're twice as far apart, holds them for a second, and lifts them.
+fn pinch(tab: BrowserTab, first: Touch, second: Touch, lag: Duration) {
+  put_down(tab, first, 1)
+  wait(lag)
+  put_down(tab, second, 2)
+  (dx, dy) = ((second.x - first.x) / 2.0, (second.y - first.y) / 2.0)
+  tab.finger_move(css("canvas"), first.x - dx, first.y - dy, finger: 1)
+  tab.finger_move(css("canvas"), second.x + dx, second.y + dy, finger: 2)
+  wait(1s)
+  tab.finger_up(finger: 2)
+  tab.finger_up(finger: 1)
+  wait(100ms)
+}
+
+// This grows in step with the zoom.
+fn map_width(tab: BrowserTab) -> F64 { middle_of(tab, "Frome").x - middle_of(tab, "Ballard").x }
+
+// Whether Amadeus is dry, the hint is up, wild storms are on and no card is open.
+fn is_untouched(tab: BrowserTab) -> Bool {
+  not tab.has_text("Amadeus", "water")
+    and tab.count(css(".hint")) == 1
+    and tab.attribute("Wild storms", "aria-pressed") == "true"
+    and tab.count(css("aside")) == 0
+}
+
+test "a pinch with a finger on the name Amadeus zooms in, and makes no rain" {
+  set_time_limit(8m)
+  tab = open_on_touch_screen()
+  (name, carnegie) = (middle_of(tab, "Amadeus"), middle_of(tab, "Carnegie"))
+  (first, second, lag) = each((name, on_pan, 0ms), (on_pan, name, 100ms), (name, carnegie, 0ms))
+  width = map_width(tab)
+  pinch(tab, first, second, lag)
+  expect is_untouched(tab)
+  expect (map_width(tab) / width).is_near(2.0, 0.1)
+}
+
+test "a tap on a name opens its lake's card, and makes no rain" {
+  set_time_limit(8m)
+  tab = open_on_touch_screen()
+  tab.tap("Amadeus")
+  wait(500ms)
+  expect tab.texts(css("aside h2")) == ["Amadeus"]
+  expect tab.texts(css("aside dd"))[0] == "0 cm of 120"
+}
+
 table Gesture     | makes_rain: Bool {
   click           | true
   held_mouse      | true
