@@ -1,4 +1,4 @@
-import test_tabs { BrowserTab, css, open_blank_tab, open_tab, wait }
+import test_tabs { BrowserTab, becomes_true, css, open_blank_tab, open_tab, wait }
 import ./scene/pan { Pan }
 import ./tabs { colors_near, is_blue, is_white, look_after, open_world, whole_map }
 
@@ -61,18 +61,21 @@ fn put_down(tab: BrowserTab, touch: Touch, finger: Int) {
   tab.finger_down(touch.target, touch.x - box.x, touch.y - box.y, finger: finger)
 }
 
-// Spreads two fingers until they're twice as far apart, holds them for a second, and lifts them.
-fn pinch(tab: BrowserTab, first: Touch, second: Touch, lag: Duration) {
+// Spreads two fingers by 25 pixels each, holds them for a second, and lifts them. Returns how many
+// times further apart they ended up.
+fn pinch(tab: BrowserTab, first: Touch, second: Touch, lag: Duration) -> F64 {
   put_down(tab, first, 1)
   wait(lag)
   put_down(tab, second, 2)
-  (dx, dy) = ((second.x - first.x) / 2.0, (second.y - first.y) / 2.0)
+  gap = (second.x - first.x).hypot(second.y - first.y)
+  (dx, dy) = ((second.x - first.x) * 25.0 / gap, (second.y - first.y) * 25.0 / gap)
   tab.finger_move(css("canvas"), first.x - dx, first.y - dy, finger: 1)
   tab.finger_move(css("canvas"), second.x + dx, second.y + dy, finger: 2)
   wait(1s)
   tab.finger_up(finger: 2)
   tab.finger_up(finger: 1)
   wait(100ms)
+  (gap + 50.0) / gap
 }
 
 // This grows in step with the zoom.
@@ -92,9 +95,9 @@ test "a pinch with a finger on the name Amadeus zooms in, and makes no rain" {
   (name, carnegie) = (middle_of(tab, "Amadeus"), middle_of(tab, "Carnegie"))
   (first, second, lag) = each((name, on_pan, 0ms), (on_pan, name, 100ms), (name, carnegie, 0ms))
   width = map_width(tab)
-  pinch(tab, first, second, lag)
+  spread = pinch(tab, first, second, lag)
   expect is_untouched(tab)
-  expect (map_width(tab) / width).is_near(2.0, 0.1)
+  expect (map_width(tab) / width).is_near(spread, 0.02)
 }
 
 test "a tap on a name opens its lake's card, and makes no rain" {
@@ -104,6 +107,81 @@ test "a tap on a name opens its lake's card, and makes no rain" {
   wait(500ms)
   expect tab.texts(css("aside h2")) == ["Amadeus"]
   expect tab.texts(css("aside dd"))[0] == "0 cm of 120"
+}
+
+// What a finger can land on. Fingers on a panel are for the panel, and don't move the map.
+table Surface | is_map: Bool {
+  ground      | true
+  lake_name   | true
+  badge       | true
+  masthead    | true
+  legend      | true
+  toolbar     | false
+  card        | false
+  notice      | false
+}
+
+// The two fingers are given different places, in case they land on the same kind of thing.
+fn touch_on(tab: BrowserTab, surface: Surface, finger: Int) -> Touch {
+  (name, ground) = if finger == 1 {
+    ("Amadeus", on_pan)
+  } else {
+    ("Frome", Touch { ..on_pan, y: 330.0 })
+  }
+
+  match surface {
+    :ground => ground
+    :lake_name => middle_of(tab, css(".name", text: name))
+    :badge => {
+      badge = middle_of(tab, css("[aria-label='Kati Thanda'] .headline"))
+      Touch { ..badge, x: badge.x + if finger == 1 { -15.0 } else { 15.0 } }
+    }
+    :masthead => Touch { ..middle_of(tab, css("header")), target: css("canvas") }
+    :legend => Touch { ..middle_of(tab, "Key to the map"), target: css("canvas") }
+    :toolbar => middle_of(tab, "Slow")
+    :card => middle_of(tab, css("aside h2"))
+    :notice => middle_of(tab, css(".toast"))
+  }
+}
+
+test "two fingers zoom the map and do nothing else, wherever on it they land" {
+  set_time_limit(20m)
+  first = each(Surface.all.filter(surface => surface.is_map))
+  tab = open_on_touch_screen()
+  expect becomes_true(2s, () => tab.has_text("Kati Thanda", "water"))
+  tab.press("p")
+  width = map_width(tab)
+  for second in Surface.all.filter(surface => surface.is_map) {
+    if first == second and first is :masthead | :legend { continue }
+    spread = pinch(tab, touch_on(tab, first, 1), touch_on(tab, second, 2), 100ms)
+    expect is_untouched(tab)
+    expect (map_width(tab) / width).is_near(spread, 0.02)
+    tab.press("0")
+    wait(1500ms)
+  }
+}
+
+test "a pinch that has one finger on a panel makes no rain" {
+  set_time_limit(20m)
+  panel = each(Surface.all.filter(surface => not surface.is_map))
+  tab = open_on_touch_screen()
+  if panel == :card { tab.click("Woods") }
+  if panel == :notice {
+    tab.set_frame_rate(5)
+    tab.click("Fast")
+    expect becomes_true(5s, () => tab.count(css(".toast")) == 1)
+    tab.set_frame_rate(20)
+  }
+
+  _ = pinch(tab, on_pan, touch_on(tab, panel, 2), 100ms)
+  expect tab.attribute("Wild storms", "aria-pressed") == "true"
+  _ = pinch(tab, touch_on(tab, panel, 1), on_pan, 100ms)
+  expect tab.attribute("Wild storms", "aria-pressed") == "true"
+
+  // With those fingers gone, one alone makes rain again.
+  tab.finger_down(css("canvas"), 100.0, 300.0)
+  tab.finger_up()
+  expect tab.attribute("Wild storms", "aria-pressed") == "false"
 }
 
 table Gesture     | makes_rain: Bool {
