@@ -33,13 +33,14 @@ The spec leaves these open. Each says what's built, and what might be done inste
   really last. More rain can save a colony that has guessed wrong.
 - **Follow a pair,** and watch its fat go on flights and eggs.
 - Scroll or pinch to zoom. Drag with two fingers, the right button or Shift to move the map.
+  The fingers may land on a lake's name or its badge, as anywhere else on the map.
   Once you've zoomed in, the arrow keys move it too, and `R` makes rain in the middle of the view.
   `?` opens a field guide that lists the keys.
 
 The first storm is made for you, and wild ones blow in until you make one of your own. You can
 switch them back on, until your next. A finger's storm begins after a quarter of a second, or when
-it's lifted, so that a pinch makes no rain. Gold and black threads fade over 540 days and the others
-over 30, and only the newest 3,000 are kept.
+it's lifted, so that a pinch makes no rain, even if its other finger lands on a panel. Gold and
+black threads fade over 540 days and the others over 30, and only the newest 3,000 are kept.
 
 The map is loosely Australia, with its lakes enlarged and moved apart. The numbers are chosen for
 play.

@@ -17,7 +17,8 @@
 
 html, body { margin: 0; height: 100%; overflow: hidden; color: var(--salt); background: var(--sea); }
 main { user-select: none; }
-canvas { position: fixed; inset: 0; width: 100%; height: 100%; touch-action: none; cursor: crosshair; }
+.stage { position: fixed; inset: 0; touch-action: none; }
+canvas { position: fixed; inset: 0; width: 100%; height: 100%; cursor: crosshair; }
 .no-gpu { position: fixed; top: 45%; width: 100%; text-align: center; font-size: 1.2rem; }
 
 dialog { --background: var(--sea); --card: var(--sea); --popover: var(--sea); border: 1px solid var(--edge); background: var(--sea); user-select: text; }

@@ -13,7 +13,7 @@ import ./panels/pair_card { PairCard }
 import ./panels/record { Record }
 import ./rules/weather { Weather }
 import ./rules/world { World }
-import ./stage { Stage }
+import ./stage { Panels, Stage }
 import ./viewpoint
 
 // Whatever the viewer presses, time passes in just one place, which keeps the sky in step with the
@@ -28,23 +28,24 @@ view Page() {
     class="dark"
     on.keydown={if @keys.press(event, controls.commands) is some(order) { controls.obey(order) }}
   >
-    <Stage/>
-    <Labels/>
-    <Masthead/>
-    <Legend/>
-    <Hint/>
-    match viewpoint.subject {
-      some(:lake(lake)) => <LakeCard lake={lake}/>
-      some(:pair(id)) => <PairCard id={id}/>
-      none => {}
-    }
-    <Controls/>
-    match controls.open_sheet {
-      some(:record) => <Record on.close={controls.close_sheet()}/>
-      some(:guide) => <Guide on.close={controls.close_sheet()}/>
-      none => {}
-    }
-    <ToastList/>
+    <Stage><Labels/></Stage>
+    <Panels>
+      <Masthead/>
+      <Legend/>
+      <Hint/>
+      match viewpoint.subject {
+        some(:lake(lake)) => <LakeCard lake={lake}/>
+        some(:pair(id)) => <PairCard id={id}/>
+        none => {}
+      }
+      <Controls/>
+      match controls.open_sheet {
+        some(:record) => <Record on.close={controls.close_sheet()}/>
+        some(:guide) => <Guide on.close={controls.close_sheet()}/>
+        none => {}
+      }
+      <ToastList/>
+    </Panels>
     <Tooltips/>
   </main>
 }

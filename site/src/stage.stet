@@ -15,6 +15,9 @@ var pointers = gestures.Pointers.new()
 // Where in the window the viewer is pressing to make rain.
 var hand: shading.Vec2? = none
 
+// One finger by itself on a lake's name neither makes rain nor moves the map.
+var is_pressing_name = false
+
 // A browser may take its GPU away, as after a long sleep, and then have none for a while.
 task find_gpu {
   loop {
@@ -58,7 +61,9 @@ action wait_for_pinch() {
 // The main button or one finger makes rain. Any other button, or two fingers, moves the map.
 fn press(event: PointerEvent) {
   @pointers.press(event)
-  if @pointers.count() == 1 and event.button == 0 and not event.shift {
+  @is_pressing_name = false
+  is_alone = @pointers.count() == 1 and not wait_for_pinch.running
+  if is_alone and event.button == 0 and not event.shift {
     if event.touch { wait_for_pinch() }
     move_hand(event)
   } else {
@@ -66,8 +71,23 @@ fn press(event: PointerEvent) {
   }
 }
 
+fn touch_name(event: PointerEvent) {
+  @pointers.press(event)
+  @is_pressing_name = @pointers.count() == 1
+  let_go()
+}
+
+// A finger on a panel may be half of a pinch too, unless a storm has already begun.
+fn touch_panel() {
+  if @hand is none or wait_for_pinch.running {
+    let_go()
+    wait_for_pinch()
+  }
+}
+
 fn move(event: PointerEvent) {
   motion = @pointers.move(event) else return
+  if @is_pressing_name { return }
   if @hand is none { viewpoint.drag(motion) } else { move_hand(event) }
 }
 
@@ -87,12 +107,11 @@ fn let_go() {
   game.let_go_of_storm()
 }
 
-pub view Stage() {
-  <canvas
-    role="img"
-    aria-label="A desert continent with ten salt lakes. Press and drag to make rain."
-    on.mount={@screen = element}
-    on.pointerdown={press(event)}
+// `children` are the names on the map. The canvas keeps hold of a pointer that's pressed on it
+// because it has an `on.pointermove`, and the names have none so that they still get their clicks.
+pub view Stage(children: view()) {
+  <div
+    class="stage"
     on.pointermove={move(event)}
     on.pointerup={
       @pointers.lift(event)
@@ -104,10 +123,29 @@ pub view Stage() {
     }
     on.pointercancel={
       @pointers.cancel(event)
+      wait_for_pinch.stop()
       let_go()
     }
     on.wheel.prevent={viewpoint.turn_wheel(event)}
-    on.contextmenu.prevent={}
-  ></canvas>
+  >
+    <canvas
+      role="img"
+      aria-label="A desert continent with ten salt lakes. Press and drag to make rain."
+      on.mount={@screen = element}
+      on.pointerdown={press(event)}
+      on.pointermove={}
+      on.contextmenu.prevent={}
+    ></canvas>
+    <div on.pointerdown={if event.touch { touch_name(event) }}>
+      children()
+    </div>
+  </div>
   if @has_gpu == false { <p class="no-gpu">"This page needs WebGPU."</p> }
+}
+
+// Whatever else lies over the map goes in here, so that the stage hears of every finger.
+pub view Panels(children: view()) {
+  <div on.pointerdown={if event.touch { touch_panel() }} on.pointerup={wait_for_pinch.stop()}>
+    children()
+  </div>
 }

@@ -109,6 +109,44 @@ test "a tap on a name opens its lake's card, and makes no rain" {
   expect tab.texts(css("aside dd"))[0] == "0 cm of 120"
 }
 
+test "a finger or the mouse that's dragged off a name by itself does nothing" {
+  set_time_limit(8m)
+  tab = open_on_touch_screen()
+  tab.click("Zoom in")
+  wait(2s)
+  name = middle_of(tab, "Amadeus")
+  put_down(tab, name, 1)
+  wait(400ms)
+  tab.finger_move(css("canvas"), name.x + 80.0, name.y)
+  tab.finger_up()
+
+  tab.hover("Amadeus")
+  tab.pointer_down()
+  tab.point_at(css("canvas"), name.x + 80.0, name.y)
+  tab.pointer_up()
+  wait(400ms)
+  expect is_untouched(tab) and middle_of(tab, "Amadeus").x.is_near(name.x, 1.0)
+}
+
+test "a finger isn't lost when the badge that it's on goes" {
+  set_time_limit(8m)
+  tab = open_on_touch_screen()
+  tab.finger_down(css("canvas"), amadeus.x, amadeus.y)
+  expect becomes_true(2s, () => tab.has_text("Amadeus", "water"))
+  tab.finger_up()
+  put_down(tab, middle_of(tab, css("[aria-label=Amadeus] .headline")), 1)
+  tab.set_frame_rate(5)
+  tab.press("3")
+  expect becomes_true(15s, () => not tab.has_text("Amadeus", "water"))
+  toolbar = middle_of(tab, "Slow")
+  tab.finger_move(css("canvas"), toolbar.x, toolbar.y)
+  tab.finger_up()
+
+  // If it still counted, this would be the second finger of a pinch.
+  tab.finger_down(css("canvas"), amadeus.x, amadeus.y, finger: 2)
+  expect becomes_true(2s, () => tab.has_text("Amadeus", "water"))
+}
+
 // What a finger can land on. Fingers on a panel are for the panel, and don't move the map.
 table Surface | is_map: Bool {
   ground      | true
@@ -137,7 +175,10 @@ fn touch_on(tab: BrowserTab, surface: Surface, finger: Int) -> Touch {
       Touch { ..badge, x: badge.x + if finger == 1 { -15.0 } else { 15.0 } }
     }
     :masthead => Touch { ..middle_of(tab, css("header")), target: css("canvas") }
-    :legend => Touch { ..middle_of(tab, "Key to the map"), target: css("canvas") }
+    :legend => Touch {
+      ..middle_of(tab, css("[aria-label='Key to the map']")),
+      target: css("canvas"),
+    }
     :toolbar => middle_of(tab, "Slow")
     :card => middle_of(tab, css("aside h2"))
     :notice => middle_of(tab, css(".toast"))
@@ -150,6 +191,7 @@ test "two fingers zoom the map and do nothing else, wherever on it they land" {
   tab = open_on_touch_screen()
   expect becomes_true(2s, () => tab.has_text("Kati Thanda", "water"))
   tab.press("p")
+  tab.set_frame_rate(5)
   width = map_width(tab)
   for second in Surface.all.filter(surface => surface.is_map) {
     if first == second and first is :masthead | :legend { continue }

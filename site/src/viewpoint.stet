@@ -37,10 +37,7 @@ pub fn drag(motion: Motion) {
   if motion.pointer_count > 0 { stop_following() }
 }
 
-// The wheel may be over the canvas or over a name on it, so this goes by the window's coordinates.
-pub fn turn_wheel(event: PointerEvent) {
-  drag(Motion { ..gestures.wheel(event, always_zooms: true), x: event.client_x, y: event.client_y })
-}
+pub fn turn_wheel(event: PointerEvent) { drag(gestures.wheel(event, always_zooms: true)) }
 
 pub fn zoom_by(scale: F32) { @goal.drag(@goal.window / 2, @goal.window / 2, scale) }
 

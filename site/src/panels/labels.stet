@@ -21,11 +21,9 @@ view Label(lake: Lake) {
     style.left="{@at.x.round_to(1)}px"
     style.top="{@at.y.round_to(1)}px"
     on.click={viewpoint.visit(lake)}
-    on.wheel.prevent={viewpoint.turn_wheel(event)}
   >
     <span class="name">{lake.title}</span>
-    if @survey.headline() != "" {
-      <span class="headline" class.at-risk={@survey.nests_at_risk() > 0}>{@survey.headline()}</span>
-    }
+    // An empty badge is only hidden. If it went from under a finger, the stage would lose that finger.
+    <span class="headline" class.at-risk={@survey.nests_at_risk() > 0} hidden={@survey.headline() == ""}>{@survey.headline()}</span>
   </button>
 }
