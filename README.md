@@ -11,21 +11,6 @@ It's written in Stet, and needs a browser that has WebGPU.
     stet prove    # proves the claims
     stet test     # runs the tests, which takes a few minutes since they draw in software
 
-## Open questions
-
-The spec leaves these open. Each says what's built, and what might be done instead.
-
-- **Should a finished nest make room for a new one?** A place in a ring isn't used again until its
-  whole colony is over. So a deep lake whose card says "3 of 52" nests can turn pairs away as
-  crowded. They could start the next ring instead.
-- **Should a lake that stays full draw birds?** Only a rise of 16 cm sends news, so a lake that's
-  topped up near its brim stands empty once its colony has flown. Deep water could send news too.
-- **Should a pair give up waiting for the water to fall?** Under a storm that's held, pairs can wait
-  for months, and eat the chicks' shrimp. They could leave after 14 days, as they do for food.
-- **Should young birds breed at once?** A pair can lay within a fortnight of its first flight. It
-  could wait for half a year, which is when it's first drawn with its band.
-- **Should the world outlast a reload?** Nothing is saved, so the rings and totals start afresh.
-
 ## What you can do
 
 - **Press and drag** to make rain, on a salt pan or far up one of its creeks. A day takes a second.
@@ -44,6 +29,23 @@ black threads fade over 540 days and the others over 30, and only the newest 3,0
 
 The map is loosely Australia, with its lakes enlarged and moved apart. The numbers are chosen for
 play.
+
+## Room, news and age
+
+- **A finished nest makes room.** A lake is crowded when its nests in use, in all its rings together,
+  equal its room. A pair joins the newest colony if that's still going and its ring has an unused
+  place. Otherwise it founds the next colony, on the next ring, while older ones finish. Each colony
+  has its own ring, its own row in the table and its own notices, and ends with its last nest.
+- **A gold or black place isn't used again until there have been five newer colonies.** If the ring
+  that's due still has a nest in use, it stays, and the lake counts as crowded until that nest ends.
+  That's the only time that a lake with room turns a pair away as crowded.
+- **A lake that stays deep draws birds.** One that's at least 80 cm deep sends news whenever it has
+  sent none for 24 days. Any lake sends news when it has risen by 16 cm, counted from its lowest
+  since the last such rise. It sends one item in an hour at most.
+- **Young birds wait half a year.** After its first flight, a pair stays on the coast until 180 days
+  after it fledged, and so do the young pairs that the world begins with. Its card counts the days.
+- **Pairs wait for the water to fall,** however long a storm is held.
+- **A reload starts the world afresh.** Nothing is saved.
 
 ## The rules that it keeps
 
