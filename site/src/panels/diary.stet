@@ -1,8 +1,10 @@
 // A pair's situation, in words.
 import ../rules/activity { Activity, Flight, Nest, Visit }
 import ../rules/calendar { Hour, hours_per_day }
+import ../rules/fat { Reserve }
 import ../rules/forecast { Ending }
 import ../rules/judgment { Optimism, incubation }
+import ../rules/pair { Pair }
 import ./survey { days_until }
 
 pub table temperament(optimism: Optimism) -> Str {
@@ -11,7 +13,18 @@ pub table temperament(optimism: Optimism) -> Str {
   else     => "A bold pair"
 }
 
-pub fn situation(activity: Activity, now: Hour, ending_of: fn(Nest) -> Ending) -> Text {
+// What a pair's card says of it.
+pub fn entry(pair: Pair, now: Hour, ending_of: fn(Nest) -> Ending) -> Text {
+  doing = situation(pair.activity, now, ending_of)
+  if now >= pair.comes_of_age() { return doing }
+  wait = days_until(pair.comes_of_age(), now).with_noun("more day", "more days")
+
+  // A young pair isn't waiting for news.
+  lead = if pair.activity is :resting(coast) { "Feeding at {coast.title}." } else { doing }
+  "{lead} They're too young to breed for {wait}."
+}
+
+fn situation(activity: Activity, now: Hour, ending_of: fn(Nest) -> Ending) -> Text {
   match activity {
     :resting(coast) => "Feeding at {coast.title}, and waiting for news of rain."
     :flying(flight) => in_flight(flight)
@@ -75,4 +88,24 @@ test "a pair that's waiting says why" {
     0,
     _ => panic("it has no nest"),
   ) == "They give Woods 60 days, but they're too thin to lay yet."
+}
+
+test "a young pair counts the days until it can breed, from its first flight on" {
+  pair = Pair.on_coast(0, :coorong, 100, 0)
+  expect entry(pair, each(179 * 24, 180 * 24 - 1), _ => panic("it has no nest"))
+    == "Feeding at the Coorong. They're too young to breed for 1 more day."
+  expect entry(pair, 180 * 24, _ => panic("it has no nest"))
+    == "Feeding at the Coorong, and waiting for news of rain."
+
+  nest = Nest {
+    lake: :frome,
+    site: 0,
+    laid: 0,
+    eggs: 3,
+    estimate: 1500,
+    young_fat: Reserve.of(90_000),
+  }
+
+  expect entry(Pair.fledge(0, :coorong, 100, nest, 1200), 1201, _ => panic("it has no nest"))
+    == "They hatched at Frome, and are making their first flight, to the Coorong. They're too young to breed for 180 more days."
 }

@@ -23,7 +23,14 @@ view Label(lake: Lake) {
     on.click={viewpoint.visit(lake)}
   >
     <span class="name">{lake.title}</span>
-    // An empty badge is only hidden. If it went from under a finger, the stage would lose that finger.
-    <span class="headline" class.at-risk={@survey.nests_at_risk() > 0} hidden={@survey.headline() == ""}>{@survey.headline()}</span>
+    // An empty badge is only hidden. If it went from under a finger, the stage would lose that
+    // finger.
+    <span
+      class="headline"
+      class.at-risk={@survey.nests_at_risk() > 0}
+      hidden={@survey.headline() == ""}
+    >
+      {@survey.headline()}
+    </span>
   </button>
 }

@@ -13,7 +13,7 @@ pub view PairCard(id: Int) {
     <Spotlight id={id}/>
     <Card title={diary.temperament(pair.optimism)}>
       <p class="situation">
-        {diary.situation(pair.activity, game.world.now, nest => game.forecast.ending_of(nest))}
+        {diary.entry(pair, game.world.now, nest => game.forecast.ending_of(nest))}
       </p>
       <FatGauge pair={pair}/>
       <dl>

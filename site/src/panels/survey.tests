@@ -69,12 +69,12 @@ test "while its creeks still run, a survey foretells when its lake will dry, in 
 
 test "chicks that will run short of shrimp are at risk before they hatch" {
   var world = World(1)
-  rain(edit world, :amadeus, 55)
+  rain(edit world, :amadeus, 53)
   pass_days(edit world, 33)
   survey = survey_of(world, :amadeus)
   pass_days(edit world, 50)
-  expect world.tally.nests_abandoned == 46
-  expect survey.nests_at_risk() == 46
+  expect world.tally.nests_abandoned == 28
+  expect survey.nests_at_risk() == 28
 }
 
 // Whether more pairs may yet come to feed or to nest.

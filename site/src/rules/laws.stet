@@ -136,6 +136,12 @@ pub spec fn follows_only_past_rain(before: Pair, after: Pair, now: Hour, news: [
   }
 }
 
+// No pair sets out for a lake until 180 days after it fledged.
+pub spec fn waits_until_grown(before: Pair, after: Pair, now: Hour) -> Bool {
+  flight = new_flight(before, after) else return true
+  flight.to is :coast(_) or now - before.fledged >= 180 * 24
+}
+
 // A nest keeps the place, the laying date, the eggs and the estimate that it began with.
 pub spec fn keeps_its_bet(before: Pair, after: Pair) -> Bool {
   if before.activity is :nesting(was) and after.activity is :nesting(nest) {
@@ -256,6 +262,7 @@ pub spec fn all_hold(before: Pair, after: Pair, now: Hour, sight: Sight, news: [
     and pays_for_living(before, after)
     and eats_only_its_share(before, after, sight)
     and follows_only_past_rain(before, after, now, news)
+    and waits_until_grown(before, after, now)
     and keeps_its_bet(before, after)
     and chicks_earn_their_fat(before, after, now, sight)
     and keeps_no_nest_on_salt(after, sight)

@@ -17,6 +17,9 @@ const coastal_ration = upkeep + 90
 // How long a pair waits for a lake's shrimp to multiply.
 const patience = 14 * hours_per_day
 
+// How long after it fledged a pair first heads inland.
+const breeding_age = 180 * hours_per_day
+
 // What a pair can see at a lake. `free_site` is the next place for a nest, if there's one left.
 pub data Sight { depth: Size = 0, ration: Size = 0, free_site: Size? = none }
 
@@ -64,6 +67,9 @@ pub fn Pair.fledge(id: Size, home: Coast, optimism: Optimism, nest: Nest, now: H
   pair
 }
 
+// The first hour in which the pair is old enough to breed.
+pub fn Pair.comes_of_age(self) -> Hour { @fledged + breeding_age }
+
 pub fn Pair.pass_hour(edit self, now: Hour, sight: Sight, news: [News]) -> Event? {
   claim laws.nests_on_its_own_estimate(old self, self, now, sight)
   claim laws.remembers_truly(old self, self, now, sight)
@@ -76,6 +82,7 @@ pub fn Pair.pass_hour(edit self, now: Hour, sight: Sight, news: [News]) -> Event
   claim laws.pays_for_living(old self, self)
   claim laws.eats_only_its_share(old self, self, sight)
   claim laws.follows_only_past_rain(old self, self, now, news)
+  claim laws.waits_until_grown(old self, self, now)
   claim laws.keeps_its_bet(old self, self)
   claim laws.chicks_earn_their_fat(old self, self, now, sight)
   claim laws.keeps_no_nest_on_salt(self, sight)
@@ -190,8 +197,10 @@ fn Pair.move_on(edit self, lake: Lake, doubt: Doubt, now: Hour, news: [News]) ->
   :passed_over(lake, doubt)
 }
 
-// Sets out for a lake, and returns true, if the pair has heard of one that's worth the flight.
+// Sets out for a lake, and returns true, if the pair is old enough and has heard of one that's
+// worth the flight.
 fn Pair.follow_news(edit self, errand: Errand, now: Hour, news: [News]) -> Bool {
+  if now < @comes_of_age() { return false }
   from = @activity.place()
   fresh = news.filter(item => @last_left.get(item.lake) is not some(left) or left < item.sent)
   traveler = Traveler { place: from, fat: @reserve.left, whim: @id *% 7919 +% now }

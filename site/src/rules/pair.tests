@@ -12,7 +12,7 @@ fn visit_frome(edit pair: Pair, mm: Size, ration: Size = 300) -> List<(Hour, Eve
   events
 }
 
-fn from_coorong(optimism: Optimism) -> Pair { Pair.on_coast(0, :coorong, optimism, 0) }
+fn from_coorong(optimism: Optimism) -> Pair { Pair.on_coast(0, :coorong, optimism, -360 * 24) }
 
 test "a pair flies to a deep lake, raises its chicks in fifty days, and goes home" {
   var pair = from_coorong(100)
@@ -101,4 +101,23 @@ test "without news, a pair stays on its coast" {
   var pair = from_coorong(135)
   for now in 0..2000 { expect pair.pass_hour(now, Sight {}, []) is none }
   expect pair.activity == :resting(:coorong) and pair.reserve.left == coastal_fat
+}
+
+// The hour in which a well-fed pair leaves for a full lake, whose news reaches it before hour 100.
+fn departure(fledged: Hour) -> Hour? {
+  var pair = Pair.on_coast(0, :coorong, 100, fledged)
+  for now in 100..300 {
+    _ = pair.pass_hour(now, Sight {}, [frome_flooded])
+    if pair.activity is not :resting(_) { return now }
+  }
+
+  none
+}
+
+test "a pair stays on the coast at 179 days, and from 180 leaves as any other would" {
+  // It's restless in hours 161 and 233.
+  expect departure(-360 * 24) == 161
+  expect departure(161 - 179 * 24) == 233
+  expect departure(162 - 180 * 24) == 233
+  expect departure(161 - 180 * 24) == 161
 }

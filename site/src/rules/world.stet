@@ -28,6 +28,10 @@ pub type World {
   claim every lake: Lake {
     if flock.has_visitor(@flock.pairs, lake) { @wetlands[Int(lake)].basin.rained > 0 }
   }
+  // No pair is at a lake, or on its way to one, before it's 180 days old.
+  claim every pair in @flock.pairs {
+    pair.activity.place() is :coast(_) or @now - pair.fledged >= 180 * 24
+  }
   // No eggs or chicks are ever left on a lake that has dried.
   claim every pair in @flock.pairs {
     if pair.activity is :nesting(nest) { @wetlands[Int(nest.lake)].basin.depth >= 40_000 }

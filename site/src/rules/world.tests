@@ -98,6 +98,27 @@ test "each pair leaves on its first restless evening after news of a second floo
   expect departures > 100
 }
 
+test "the young pairs that the world begins with stay behind, until each is 180 days old" {
+  var world = World(1), have_left = Set<Int>()
+  young = world.flock.pairs.filter(pair => pair.fledged > -180 * 24).map(pair => pair.id)
+  for day in 0..200 {
+    // A small flood at each lake in turn keeps the news coming.
+    if day % 10 == 0 {
+      rain(edit world, Lake.all[day / 10 % 10], 24)
+    } else {
+      pass_days(edit world, 1)
+    }
+
+    for pair in world.flock.pairs {
+      if pair.activity.place() is :coast(_) { continue }
+      expect world.now - pair.fledged >= 180 * 24
+      _ = have_left.add(pair.id)
+    }
+  }
+
+  expect young.size == 23 and young.all(id => have_left.has(id))
+}
+
 test "a long drought thins the flock" {
   set_time_limit(2m)
   var world = World(1)

@@ -4,7 +4,6 @@ import graphics as g
 import math { pi }
 import shading { Vec2, direction, mix, saturate, sin, smoothstep, vec2 }
 import ../rules/activity { Nest }
-import ../rules/calendar { hours_per_year }
 import ../rules/judgment { incubation, time_for_chicks }
 import ../rules/pair { Pair }
 import ./figure { Figure, Pose }
@@ -49,7 +48,7 @@ fn Crowd.add_family(edit self, pair: Pair, couple: Couple) {
       size,
       heading: vec2(if bird.faces_east { 1 } else { -1 }, 0),
       phase: chance(pair.id, 30 + mate) * 100,
-      is_young: @now.hour - pair.fledged < hours_per_year / 2,
+      is_young: @now.hour < pair.comes_of_age(),
       is_wading: @is_in_water(pair, bird.at),
     }
 
