@@ -8,7 +8,8 @@ pub view Guide(on.close) {
     <h2>"The banded stilt"</h2>
     <p>
       "It waits on the coast, sometimes for years, until rain fills a salt lake far inland. Shrimp hatch "
-      "there by the billion, and the stilts race to raise chicks on them before the water is gone."
+      "there by the billion, and the stilts race to raise chicks on them before the water is gone. "
+      "News of a lake spreads as it rises, and every 24 days for as long as it's at least 80 cm deep."
     </p>
     <p>
       "Chicks need 50 days. Each pair watches the waterline for three, makes its own guess, and nests "

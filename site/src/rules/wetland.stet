@@ -8,6 +8,9 @@ import ./storm { Storm }
 // Each rise of this much sends out fresh news.
 const newsworthy_rise = 160 * microns_per_mm
 
+// A lake that's this deep sends news again as soon as its last has gone stale.
+const newsworthy_depth = 800 * microns_per_mm
+
 // The most that two birds can catch in an hour. Shrimp are measured by the milligrams of fat that
 // they make.
 pub const appetite = 330
@@ -15,7 +18,7 @@ pub const appetite = 330
 // Between them, the birds can find one in this many of the shrimp in an hour.
 const hiding_places = 150
 
-// `low_water` is the lowest that the lake has been since it last sent news.
+// `low_water` is the lowest that the lake has been since its last newsworthy rise.
 pub type Wetland {
   pub readonly basin: Basin,
   pub readonly shrimp: Size = 0,
@@ -33,14 +36,22 @@ pub fn Wetland.pass_hour(edit self, now: Hour, storms: [Storm]) {
   claim @basin.lake == old @basin.lake and @basin.rained >= old @basin.rained
   claim @basin.rained == old @basin.rained or any storm in storms { storm.can_wet(@basin.lake) }
 
-  // A rise of 16 cm sends news, and news is kept just as it was sent until it's 24 days old.
+  // A rise of 16 cm sends news, and so do 80 cm of water after 24 days without any. News is kept
+  // just as it was sent until it's 24 days old.
   spec kept = (old @news).filter(item => now - item.sent < 24 * 24)
-  claim if @basin.depth >= old @low_water + 160_000 {
+  spec flood_mark = old @low_water + 160_000
+  spec was_silent = every item in old @news { now - item.sent >= 24 * 24 }
+  claim if @basin.depth >= flood_mark or (@basin.depth >= 800_000 and was_silent) {
     @news == kept + [News { lake: @basin.lake, sent: now, depth: @basin.depth }]
-      and @low_water == @basin.depth
   } else {
-    @news == kept and @low_water == min(old @low_water, @basin.depth)
+    @news == kept
   }
+
+  claim @low_water
+    == if @basin.depth >= flood_mark { @basin.depth } else { min(old @low_water, @basin.depth) }
+
+  // A deep lake is never forgotten.
+  claim @basin.depth < 800_000 or not @news.is_empty()
 
   claim tells_the_truth(old self, self, now)
 
@@ -54,21 +65,24 @@ pub fn Wetland.pass_hour(edit self, now: Hour, storms: [Storm]) {
 
   @news.retain(item => now - item.sent < news.shelf_life)
   @low_water = min(@low_water, @basin.depth)
-  if @basin.depth >= @low_water + newsworthy_rise {
+  has_risen = @basin.depth >= @low_water + newsworthy_rise
+  if has_risen { @low_water = @basin.depth }
+  if has_risen or (@basin.depth >= newsworthy_depth and @news.is_empty()) {
     @news.push(News { lake: @basin.lake, sent: now, depth: @basin.depth })
-    @low_water = @basin.depth
   }
 
   @shrimp = shrimp_after_an_hour(@shrimp, @shrimp_capacity())
 }
 
 // News is never backdated, made up or kept for ever. Each item sets out in an hour in which the
-// lake rose, and carries that hour and the lake's real depth.
+// lake rose or was at least 80 cm deep, and carries that hour and the lake's real depth.
 pub spec fn tells_the_truth(before: Wetland, after: Wetland, now: Hour) -> Bool {
   every item in after.news {
     now - item.sent < 24 * 24
       and (before.news.has(item)
-        or (item.sent == now and item.depth == after.basin.depth > before.basin.depth))
+        or (item.sent == now
+          and item.depth == after.basin.depth
+          and (item.depth > before.basin.depth or item.depth >= 800_000)))
   }
 }
 

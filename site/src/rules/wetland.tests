@@ -53,6 +53,44 @@ test "news bears the hour in which the lake rose by 16 cm, and is dropped 24 day
   expect wetland.news.is_empty()
 }
 
+// Amadeus, in an hour in which it falls to this depth.
+fn fallen_to(depth: Size, hours_since_news: Hour) -> Wetland {
+  // It's March, when deep water falls by 480 microns in an hour.
+  var wetland = Wetland(:amadeus)
+  wetland.basin.rain_on_lake(depth + 2 * 480)
+  wetland.pass_hour(0, [])
+  wetland.pass_hour(hours_since_news, [])
+  wetland
+}
+
+test "a falling lake that has been silent for 24 days sends news at 80 cm, and none at 79.9" {
+  expect fallen_to(800_000, 24 * 24).news == [News { lake: :amadeus, sent: 576, depth: 800_000 }]
+  depth = each(799_000, 799_999)
+  shallower = fallen_to(depth, 24 * 24)
+  expect shallower.basin.depth == depth and shallower.news.is_empty()
+}
+
+test "a deep lake sends nothing while its last news is under 24 days old" {
+  expect fallen_to(1_000_000, each(23 * 24, 24 * 24 - 1)).news.map(item => item.sent) == [0]
+}
+
+test "a deep lake that rises just as its news goes stale sends one item" {
+  var wetland = fallen_to(900_000, 1)
+  wetland.basin.rain_on_lake(200_000)
+  wetland.pass_hour(576, [])
+  expect wetland.news == [News { lake: :amadeus, sent: 576, depth: 1_099_520 }]
+}
+
+test "a rise of 16 cm sends news, even if the lake's depth sent some partway up" {
+  var wetland = fallen_to(900_000, 1)
+  for hour in [576, 577] {
+    wetland.basin.rain_on_lake(90_000)
+    wetland.pass_hour(hour, [])
+  }
+
+  expect wetland.news.map(item => item.sent) == [576, 577]
+}
+
 test "a crowd has to share the catch" {
   var wetland = flooded()
   wetland.shrimp = 1_500_000

@@ -119,6 +119,20 @@ test "the young pairs that the world begins with stay behind, until each is 180 
   expect young.size == 23 and young.all(id => have_left.has(id))
 }
 
+test "a lake that's topped up every 15 days for two years never goes 45 days without a nest" {
+  set_time_limit(2m)
+  var world = World(1), sky = Weather(1), last_nest = 0
+  sky.is_wild = false
+  rain(edit world, :woods, 56)
+  for hour in 1..=720 * hours_per_day {
+    if hour % (15 * hours_per_day) == 0 { sky.pour(Lake.woods.spot(), 20) }
+    sky.pass_hour()
+    world.pass_hour(sky.storms())
+    if world.flock.pairs.any(pair => pair.activity.nest()?.lake == Lake.woods) { last_nest = hour }
+    expect hour - last_nest < 45 * hours_per_day
+  }
+}
+
 test "a long drought thins the flock" {
   set_time_limit(2m)
   var world = World(1)
