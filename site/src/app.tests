@@ -1,6 +1,7 @@
 // Looks in the picture for each kind of thing that the viewer watches.
 import shading { Vec2, vec2 }
 import test_tabs { BrowserTab, TestColor, css, wait }
+import ./rules/activity { Site }
 import ./rules/atlas { Lake }
 import ./rules/creeks
 import ./scene/haunts
@@ -77,7 +78,7 @@ test "white stilts wade off the coast, until news of a flood empties it" {
 
 // The colors where the first eight pairs of a lake's first colony would nest.
 fn first_nests(tab: BrowserTab, lake: Lake) -> List<TestColor> {
-  List.filled_by(8, site => color_at(tab, haunts.nest_site(lake, 0, site)))
+  List.filled_by(8, place => color_at(tab, haunts.nest_site(lake, Site { colony: 0, place })))
 }
 
 fn colors_along(tab: BrowserTab, from: Vec2, to: Vec2) -> List<TestColor> {

@@ -1,5 +1,5 @@
 // A pair's situation, in words.
-import ../rules/activity { Activity, Flight, Nest, Visit }
+import ../rules/activity { Activity, Flight, Nest, Visit, first_site }
 import ../rules/calendar { Hour, hours_per_day }
 import ../rules/fat { Reserve }
 import ../rules/forecast { Ending }
@@ -69,7 +69,8 @@ fn on_nest(nest: Nest, now: Hour, ending: Ending) -> Text {
 fn days(count: Int) -> Text { count.with_noun("day", "days") }
 
 test "a nesting pair's bet and its countdown are told in days" {
-  activity = Activity.nesting(Nest { lake: :frome, site: 0, laid: 24, eggs: 3, estimate: 1500 })
+  activity =
+    Activity.nesting(Nest { lake: :frome, site: first_site, laid: 24, eggs: 3, estimate: 1500 })
   ending = Ending { hour: 24 * 51, raises_young: true }
   expect situation(activity, 24 * 20, _ => ending)
     == "They bet that Frome would last 62 days. Their 3 eggs hatch in 1 day."
@@ -99,7 +100,7 @@ test "a young pair counts the days until it can breed, from its first flight on"
 
   nest = Nest {
     lake: :frome,
-    site: 0,
+    site: first_site,
     laid: 0,
     eggs: 3,
     estimate: 1500,

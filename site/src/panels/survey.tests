@@ -1,4 +1,4 @@
-import ../rules/activity { Flight, Visit }
+import ../rules/activity { Flight, Visit, first_site }
 import ../rules/world { pass_days, rain }
 
 const now = 1000
@@ -19,7 +19,13 @@ fn lake_with(days_left: Int, activities: [Activity]) -> Survey {
 }
 
 fn nest(days_ago: Int, eggs: Int) -> Activity {
-  :nesting(Nest { lake: :frome, site: 0, laid: now - days_ago * 24, eggs, estimate: 60 * 24 })
+  :nesting(Nest {
+    lake: :frome,
+    site: first_site,
+    laid: now - days_ago * 24,
+    eggs,
+    estimate: 60 * 24,
+  })
 }
 
 test "a survey counts every pair once, and measures its days from now" {

@@ -23,10 +23,15 @@ pub data Visit {
   doubt: Doubt = :water_not_falling,
 }
 
-// `site` is the nest's number in its colony. `young_fat` is what each two chicks have put on.
+// Where a nest is at its lake: the number of its colony, and its place in that colony's ring.
+pub data Site { colony: Size, place: Size }
+
+pub const first_site = Site { colony: 0, place: 0 }
+
+// `young_fat` is what each two chicks have put on.
 pub data Nest {
   lake: Lake,
-  site: Size,
+  site: Site,
   laid: Hour,
   eggs: Clutch,
   estimate: Size,
@@ -83,7 +88,7 @@ expect Flight { from: :coast(:coorong), to: :lake(:frome), left: 10, errand: :ch
 test "a pair's place is where it stands, or where it's flying to" {
   flight = Flight { from: :lake(:woods), to: :lake(:frome), left: 0, errand: :moving_on }
   visit = Visit { lake: :ballard, arrived: 0, looked: 0, depth_seen: 1 }
-  nest = Nest { lake: :amadeus, site: 0, laid: 0, eggs: 2, estimate: 1200 }
+  nest = Nest { lake: :amadeus, site: first_site, laid: 0, eggs: 2, estimate: 1200 }
   activities: List<Activity> = [
     :resting(:esperance),
     :flying(flight),

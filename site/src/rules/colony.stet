@@ -1,5 +1,5 @@
 // The colonies that have nested around a lake, and what became of each nest.
-import ./activity { Nest }
+import ./activity { Nest, Site }
 import ./atlas { Lake }
 import ./calendar { Hour }
 
@@ -58,41 +58,43 @@ pub spec fn Shore.scrapes(self) -> [Scrape] {
   if @current is some(colony) { colony.scrapes } else { [] }
 }
 
-// Whether the current colony has this nest at its site, with the right date, eggs and estimate.
+// Whether this nest is at its site, with the right date, eggs and estimate.
 pub spec fn Shore.is_using(self, nest: Nest) -> Bool {
-  nest.lake == @lake and @scrapes().get(nest.site) == scrape_of(nest, :in_use)
+  nest.lake == @lake and @scrape_at(nest.site) == scrape_of(nest, :in_use)
 }
 
 pub spec fn scrape_of(nest: Nest, fate: Fate) -> Scrape {
   Scrape { laid: nest.laid, eggs: nest.eggs, estimate: nest.estimate, fate }
 }
 
-// The scrape at this site of the colony that has this number, if it can be seen.
-pub spec fn Shore.scrape_at(self, number: Int, site: Int) -> Scrape? {
-  if @current is some(newest) and newest.number == number { return newest.scrapes.get(site) }
-  colony = @past.get(number - max(@founded_count - 5, 0)) else return none
-  colony.scrapes.get(site)
+// The scrape at this site, if it can be seen.
+pub spec fn Shore.scrape_at(self, site: Site) -> Scrape? {
+  if @current is some(newest) and newest.number == site.colony {
+    return newest.scrapes.get(site.place)
+  }
+
+  colony = @past.get(site.colony - max(@founded_count - 5, 0)) else return none
+  colony.scrapes.get(site.place)
 }
 
 // Whether this scrape is there, unless five newer colonies have used up the ridges.
-pub spec fn Shore.remembers(self, number: Int, site: Int, scrape: Scrape) -> Bool {
-  @scrape_at(number, site) == scrape or number < @founded_count - 5
+pub spec fn Shore.remembers(self, site: Site, scrape: Scrape) -> Bool {
+  @scrape_at(site) == scrape or site.colony < @founded_count - 5
 }
 
 // A nest that has turned gold or black stays so.
 pub spec fn keeps_its_rings(before: Shore, after: Shore) -> Bool {
-  after.founded_count >= before.founded_count and every number: Int {
-    every site: Int {
-      if before.scrape_at(number, site) is some(scrape) and scrape.fate is not :in_use {
-        after.remembers(number, site, scrape)
-      }
+  after.founded_count >= before.founded_count and every site: Site {
+    if before.scrape_at(site) is some(scrape) and scrape.fate is not :in_use {
+      after.remembers(site, scrape)
     }
   }
 }
 
-pub fn Shore.free_site(self) -> Size? {
-  taken = @current?.scrapes.size else 0
-  if taken < @lake.room { taken } else { none }
+pub fn Shore.free_site(self) -> Site? {
+  colony = @current else return Site { colony: @founded_count, place: 0 }
+  if colony.scrapes.size == @lake.room { return none }
+  Site { colony: colony.number, place: colony.scrapes.size }
 }
 
 // The first nest founds a colony, which takes over the ridge of the oldest if it has to.
@@ -122,15 +124,9 @@ pub fn Shore.end_nest(edit self, nest: Nest, fate: Fate) {
   // It changes that one scrape, and no other.
   spec before = (old self).scrapes()
   claim @lake == old @lake and @founded_count == old @founded_count
-  claim every number: Int {
-    every site: Int {
-      @scrape_at(number, site)
-        == if (number, site) == (@founded_count - 1, nest.site) {
-          some(scrape_of(nest, fate))
-        } else {
-          (old self).scrape_at(number, site)
-        }
-    }
+  claim every site: Site {
+    @scrape_at(site)
+      == if site == nest.site { some(scrape_of(nest, fate)) } else { (old self).scrape_at(site) }
   }
 
   claim keeps_its_rings(old self, self)
@@ -138,7 +134,7 @@ pub fn Shore.end_nest(edit self, nest: Nest, fate: Fate) {
     == before.count(scrape => scrape.fate is :in_use) - 1
 
   var colony = @current.take() else panic("a nest that's in use has a colony")
-  colony.scrapes[nest.site].fate = fate
+  colony.scrapes[nest.site.place].fate = fate
   if colony.nests_in_use() == 0 { @past.push(colony) } else { @current = colony }
 }
 

@@ -14,7 +14,7 @@ test "a colony lasts until its last nest ends, and remembers each one's fate" {
 
   shore.end_nest(second, :abandoned(1209))
   [colony] = shore.past else panic("the colony should be over")
-  expect shore.current is none and shore.free_site() == 0
+  expect shore.current is none and shore.free_site() == Site { colony: 1, place: 0 }
   expect (colony.nests_raised(), colony.nests_abandoned(), colony.young_raised()) == (2, 1, 6)
 }
 
@@ -38,10 +38,10 @@ test "a site isn't used again until its whole colony is over" {
   var shore = Shore(:woods)
   (first, second) = (nest_on(edit shore, 2), nest_on(edit shore, 3))
   shore.end_nest(first, :abandoned(8))
-  expect shore.free_site() == 2
+  expect shore.free_site() == Site { colony: 0, place: 2 }
 
   shore.end_nest(second, :raised(1207))
-  expect nest_on(edit shore, 4).site == 0
+  expect nest_on(edit shore, 4).site == Site { colony: 1, place: 0 }
   expect shore.colonies().map(colony => colony.scrapes.map(scrape => scrape.fate))
     == [[:abandoned(8), :raised(1207)], [:in_use]]
 }

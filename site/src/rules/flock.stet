@@ -1,6 +1,6 @@
 // All of the continent's stilts, and how their number rises and falls.
 import random
-import ./activity { Nest }
+import ./activity { Nest, first_site }
 import ./atlas { Coast, Lake }
 import ./calendar { Hour, hours_per_year }
 import ./colony { Shore }
@@ -56,9 +56,7 @@ pub fn Flock.pass_hour(
   proved require shore_laws.rings_match_pairs(@pairs, shores)
   claim shore_laws.rings_match_pairs(@pairs, shores)
   claim shore_laws.keep_their_rings(old shores, shores)
-  claim every pair in old @pairs {
-    shore_laws.marks_its_fate(pair, old shores, shores, now, waters)
-  }
+  claim every pair in old @pairs { shore_laws.marks_its_fate(pair, shores, now, waters) }
 
   // No stilt turns up at a lake, or heads for one, of which there has been no news.
   claim every lake: Lake {
@@ -91,17 +89,11 @@ pub fn Flock.pass_hour(
     invariant @pairs.size - before.size
       <= before[..index].count(pair => flock_laws.raises_young(pair, now, waters))
 
-    // The shores are kept up as it goes. No new colony is founded beside a pair that's on a nest.
+    // The shores are kept up as it goes.
     invariant shore_laws.rings_match_pairs(@pairs, shores)
     invariant shore_laws.keep_their_rings(old shores, shores)
     invariant every done in 0..index {
-      shore_laws.marks_its_fate(before[done], old shores, shores, now, waters)
-    }
-
-    invariant every waiting in index..before.size {
-      if before[waiting].activity is :nesting(nest) {
-        shores[Int(nest.lake)].founded_count == (old shores)[Int(nest.lake)].founded_count
-      }
+      shore_laws.marks_its_fate(before[done], shores, now, waters)
     }
 
     spec flock_size = @pairs.size
@@ -135,7 +127,7 @@ fn live_an_hour(
   proved require shore_laws.are_in_order(shores) and shore_laws.has_its_scrape(pair, shores)
   claim shore_laws.are_in_order(shores) and shore_laws.has_its_scrape(pair, shores)
   claim shore_laws.keep_their_rings(old shores, shores)
-  claim shore_laws.marks_its_fate(old pair, old shores, shores, now, waters)
+  claim shore_laws.marks_its_fate(old pair, shores, now, waters)
   claim every index, was in old shores {
     was.current is none or shores[index].founded_count == was.founded_count
   }
@@ -157,7 +149,7 @@ fn live_an_hour(
   claim laws.all_hold(old pair, pair, now, sight, news)
   claim if (old pair).activity.place() is :lake(lake)
       and (old shores)[Int(lake)].scrapes().size < lake.room {
-    laws.takes_a_good_chance(old pair, pair, now, Sight { ..sight, free_site: 0 })
+    laws.takes_a_good_chance(old pair, pair, now, Sight { ..sight, free_site: first_site })
   }
 
   claim (result is some(:raised(_))) == flock_laws.raises_young(old pair, now, waters)

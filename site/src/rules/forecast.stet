@@ -1,6 +1,6 @@
 // What will happen at each lake if no more rain falls and no more pairs come. It's found by letting
 // copies of the lake and its nesting pairs live on. This is for the viewer, and no bird sees it.
-import ./activity { Nest }
+import ./activity { Nest, Site }
 import ./atlas { Lake }
 import ./calendar { Hour, hours_per_day }
 import ./pair { Sight }
@@ -10,12 +10,12 @@ import ./world { World }
 pub data Ending { hour: Hour, raises_young: Bool }
 
 // `endings` is keyed by the nests' sites.
-type Outlook { basis: Basis, dries: Hour, endings: Map<Int, Ending> }
+type Outlook { basis: Basis, dries: Hour, endings: Map<Site, Ending> }
 
 // Looking ahead is too slow for every frame, so an outlook is kept until its lake dries or one of
 // these changes. Pairs that have yet to make up their minds eat shrimp too, so `crowded_day` counts
 // while there are any.
-data Basis { crowded_day: Int?, rained: Size, colonies: Size, free_site: Size? }
+data Basis { crowded_day: Int?, rained: Size, colonies: Size, free_site: Site? }
 
 // `outlooks` has an item for each lake.
 pub type Forecast { outlooks: List<Outlook> }
@@ -61,9 +61,9 @@ fn Outlook.of(world: World, lake: Lake) -> Outlook {
   }
 }
 
-fn endings_at(world: World, lake: Lake) -> Map<Int, Ending> {
+fn endings_at(world: World, lake: Lake) -> Map<Site, Ending> {
   var parents = world.flock.pairs.filter(pair => pair.activity.nest()?.lake == lake)
-  var wetland = copy world.wetland(lake), hour = world.now, endings = Map<Int, Ending>()
+  var wetland = copy world.wetland(lake), hour = world.now, endings = Map<Site, Ending>()
   while not parents.is_empty() {
     hour += 1
     wetland.pass_hour(hour, [])

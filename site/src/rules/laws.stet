@@ -1,6 +1,6 @@
 // The laws that every hour of a pair's life obeys. Each compares the pair before that hour with the
 // pair after it, and `Pair.pass_hour` is proved to keep them all. None of this code ever runs.
-import ./activity { Errand, Flight, Nest }
+import ./activity { Errand, Flight, Nest, first_site }
 import ./atlas
 import ./calendar { Hour }
 import ./fat
@@ -254,7 +254,7 @@ pub spec fn all_hold(before: Pair, after: Pair, now: Hour, sight: Sight, news: [
 
   nests_on_its_own_estimate(before, after, now, sight)
     and remembers_truly(before, after, now, sight)
-    and never_nests_hopelessly(before, after, Sight { ..sight, free_site: 0 })
+    and never_nests_hopelessly(before, after, Sight { ..sight, free_site: first_site })
     and pays_its_way(before, after)
     and moves_only_by_flying(before, after, now)
     and flies_the_whole_way(before, after, now)

@@ -1,6 +1,6 @@
 // The life of a pair of stilts. A pair is told the hour, what it can see where it stands, and the
 // news of floods. It's told nothing of storms or creeks.
-import ./activity { Activity, Errand, Flight, Nest, Visit }
+import ./activity { Activity, Errand, Flight, Nest, Site, Visit }
 import ./atlas { Coast, Lake, Place }
 import ./basin { too_shallow }
 import ./calendar { Hour, hours_per_day }
@@ -21,7 +21,7 @@ const patience = 14 * hours_per_day
 const breeding_age = 180 * hours_per_day
 
 // What a pair can see at a lake. `free_site` is the next place for a nest, if there's one left.
-pub data Sight { depth: Size = 0, ration: Size = 0, free_site: Size? = none }
+pub data Sight { depth: Size = 0, ration: Size = 0, free_site: Site? = none }
 
 pub type Event = laid(Nest) | raised(Nest) | walked_away(Nest) | passed_over(Lake, Doubt)
 

@@ -1,3 +1,5 @@
+import ./activity { first_site }
+
 const frome_flooded = News { lake: :frome, sent: 0, depth: 900_000 }
 
 // Lives beside a lake that starts this deep and falls 10 mm a day, until the pair leaves it.
@@ -5,7 +7,7 @@ fn visit_frome(edit pair: Pair, mm: Size, ration: Size = 300) -> List<(Hour, Eve
   var events = List<(Hour, Event)>()
   for now in 0..200 * hours_per_day {
     depth = max(mm * 1000 - now * 10_000 / hours_per_day, 0)
-    sight = Sight { depth, ration, free_site: 0 }
+    sight = Sight { depth, ration, free_site: first_site }
     if pair.pass_hour(now, sight, [frome_flooded]) is some(event) { events.push((now, event)) }
   }
 
@@ -71,7 +73,8 @@ test "a pair gives up on a lake that has too few shrimp" {
 
 fn nesting_at_frome() -> Pair {
   var pair = from_coorong(100)
-  pair.activity = :nesting(Nest { lake: :frome, site: 0, laid: 0, eggs: 3, estimate: 2000 })
+  pair.activity =
+    :nesting(Nest { lake: :frome, site: first_site, laid: 0, eggs: 3, estimate: 2000 })
   pair
 }
 

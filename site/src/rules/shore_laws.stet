@@ -20,19 +20,12 @@ pub spec fn rings_match_pairs(pairs: [Pair], shores: [Shore]) -> Bool {
 }
 
 // In the hour that a pair's nest ends, its scrape is marked with what really became of it.
-pub spec fn marks_its_fate(
-  pair: Pair,
-  before: [Shore],
-  after: [Shore],
-  now: Hour,
-  waters: [Water],
-) -> Bool {
+pub spec fn marks_its_fate(pair: Pair, shores: [Shore], now: Hour, waters: [Water]) -> Bool {
   :nesting(nest) = pair.activity else return true
   errand = laws.nest_ending(pair, now, flock_laws.true_sight(pair, waters)) else return true
   fate: Fate = if errand == :raised_young { :raised(now) } else { :abandoned(now) }
-  before.get(Int(nest.lake)) is some(was)
-    and after.get(Int(nest.lake)) is some(shore)
-    and shore.remembers(was.founded_count - 1, nest.site, colony.scrape_of(nest, fate))
+  shores.get(Int(nest.lake)) is some(shore)
+    and shore.remembers(nest.site, colony.scrape_of(nest, fate))
 }
 
 pub spec fn keep_their_rings(before: [Shore], after: [Shore]) -> Bool {

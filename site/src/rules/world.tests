@@ -155,7 +155,7 @@ test "whatever the rain, the books agree with the birds" (showers: [Shower; 3]) 
         .map(nest => nest.site)
       scrapes = shore.current?.scrapes else []
       expect sites.size == Set.of(sites).size == scrapes.count(scrape => scrape.fate is :in_use)
-      expect sites.all(site => scrapes[site].fate is :in_use)
+      expect sites.all(site => scrapes[site.place].fate is :in_use)
     }
   }
 

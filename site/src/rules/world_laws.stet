@@ -33,9 +33,7 @@ spec fn keeps_a_true_record(before: World, after: World, waters: [Water]) -> Boo
       == before.tally.nests_abandoned
         + pairs.count(pair => flock_laws.walks_away(pair, now, waters))
     and shore_laws.keep_their_rings(before.shores, after.shores)
-    and every pair in pairs {
-      shore_laws.marks_its_fate(pair, before.shores, after.shores, now, waters)
-    }
+    and every pair in pairs { shore_laws.marks_its_fate(pair, after.shores, now, waters) }
 }
 
 pub spec fn are_real_waters(

@@ -1,7 +1,7 @@
 // Where on the map each bird wants to be. The rules only say which lake or coast it's at.
 import math { tau }
 import shading { Vec2, direction, mix, noise, round, sqrt, vec2 }
-import ../rules/activity { Nest }
+import ../rules/activity { Nest, Site }
 import ../rules/atlas { Coast, Lake, Place }
 import ../rules/colony { ridges }
 import ./instant { Instant }
@@ -47,25 +47,25 @@ pub fn landing(place: Place, pans: [Pan], bird: Int, now: Instant) -> Vec2 {
 
 // Each nest is 23 places on from the last, so that even a small colony makes a ring. No shore's
 // room is a multiple of 23, so no two nests share a place.
-pub fn nest_angle(lake: Lake, site: Size) -> F32 {
-  F32(site * 23 % lake.room) / F32(lake.room) * tau
+pub fn nest_angle(lake: Lake, place: Size) -> F32 {
+  F32(place * 23 % lake.room) / F32(lake.room) * tau
 }
 
-pub fn nest_site(lake: Lake, colony_number: Size, site: Size) -> Vec2 {
-  nest = site + colony_number * 100
+pub fn nest_site(lake: Lake, site: Site) -> Vec2 {
+  nest = site.place + site.colony * 100
   untidiness = (vec2(chance(nest, 16), chance(nest, 17)) - 0.5) * 5
-  Pan.dry(lake).on_ridge(nest_angle(lake, site), colony_number % ridges) + untidiness
+  Pan.dry(lake).on_ridge(nest_angle(lake, site.place), site.colony % ridges) + untidiness
 }
 
 // Families gather into a few creches in the shallows, and follow the water as it shrinks.
 pub fn in_creche(pan: Pan, nest: Nest, bird: Int, now: Instant) -> Vec2 {
-  angle = nest_angle(nest.lake, nest.site)
+  angle = nest_angle(nest.lake, nest.site.place)
   creche = round(angle / tau * 6) / 6 * tau
   level = 0.66 + (chance(bird / 2, 15) - 0.5) * 0.44 + wander(bird, 1, now) * 0.1
   pan.point(mix(angle, creche, 0.2) + wander(bird, 0, now) * 0.14, level * pan.waterline)
 }
 
 test "no two nests of a colony are in one place" (lake: Lake) {
-  angles = List.filled_by(lake.room, site => nest_angle(lake, site).bits())
+  angles = List.filled_by(lake.room, place => nest_angle(lake, place).bits())
   expect Set.of(angles).size == lake.room
 }

@@ -3,6 +3,7 @@
 import gpu
 import graphics as g
 import shading { Quad, Rgba, Vec2, direction, fract, saturate, sin, smoothstep, srgb, vec2 }
+import ../rules/activity { Site }
 import ../rules/colony { Colony, Scrape, Shore }
 import ../rules/judgment { incubation }
 import ./haunts
@@ -19,9 +20,9 @@ type Kind = in_use | raised | abandoned
 // `eggs` are those that have yet to hatch, and `age` is the hours since it became this kind.
 data Mark { kind: Kind, at: Vec2, outward: Vec2, eggs: Int = 0, age: F32 }
 
-fn Mark.of(colony: Colony, site: Size, scrape: Scrape, now: Instant) -> Mark {
-  at = haunts.nest_site(colony.lake, colony.number, site)
-  outward = direction(haunts.nest_angle(colony.lake, site))
+fn Mark.of(colony: Colony, place: Size, scrape: Scrape, now: Instant) -> Mark {
+  at = haunts.nest_site(colony.lake, Site { colony: colony.number, place })
+  outward = direction(haunts.nest_angle(colony.lake, place))
   match scrape.fate {
     :in_use => {
       age = now.hours_since(scrape.laid)
@@ -36,7 +37,7 @@ pub fn draw(edit pass: g.RenderPass, shores: [Shore], now: Instant, lens: Lens) 
   var marks = List<Mark>()
   for shore in shores {
     for colony in shore.colonies() {
-      for site, scrape in colony.scrapes { marks.push(Mark.of(colony, site, scrape, now)) }
+      for place, scrape in colony.scrapes { marks.push(Mark.of(colony, place, scrape, now)) }
     }
   }
 

@@ -41,9 +41,7 @@ pub fn Troupe.follow(edit self, world: World, now: Instant, hours: F32) {
       couple.fly(now)
     } else {
       couple.journey = none
-      for mate, edit bird in couple.birds {
-        bird.walk_to(goal(pair, mate, world, pans, now), stride)
-      }
+      for mate, edit bird in couple.birds { bird.walk_to(goal(pair, mate, pans, now), stride) }
     }
 
     couples[pair.id] = couple
@@ -79,14 +77,13 @@ fn Couple.fly(edit self, now: Instant) {
 }
 
 // One bird sits on the eggs while its mate feeds, and then both take the chicks to the water.
-fn goal(pair: Pair, mate: Int, world: World, pans: [Pan], now: Instant) -> Vec2 {
+fn goal(pair: Pair, mate: Int, pans: [Pan], now: Instant) -> Vec2 {
   bird = 2 * pair.id + mate
   :nesting(nest) = pair.activity else return haunts.landing(pair.activity.place(), pans, bird, now)
   pan = pans[Int(nest.lake)]
   if nest.has_hatched(now.hour) { return haunts.in_creche(pan, nest, bird, now) }
   if mate == 1 { return haunts.wading(pan, bird, now) }
-  colony = world.shore(nest.lake).current else panic("a nest that's in use has a colony")
-  haunts.nest_site(nest.lake, colony.number, nest.site)
+  haunts.nest_site(nest.lake, nest.site)
 }
 
 // `stride` is the share of the way that it covers.

@@ -36,7 +36,7 @@ test "a bird sits on its own nest, and its mate is in the water" {
     for pair in nesting {
       nest = pair.activity.nest() else continue
       [sitter, mate] = troupe.couples[pair.id].birds
-      expect (sitter.at - haunts.nest_site(:kati_thanda, 0, nest.site)).length() < 1
+      expect (sitter.at - haunts.nest_site(:kati_thanda, nest.site)).length() < 1
       expect pan.level_of(mate.at) < pan.waterline
     }
   })
