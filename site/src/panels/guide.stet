@@ -17,6 +17,10 @@ pub view Guide(on.close) {
       "young take after them. None knows that summer is coming, or that you might send more rain. "
       "Young birds stay on the coast for 180 days, until they have their chestnut band."
     </p>
+    <p>
+      "Each colony has its own ring of nests. A nest that ends turns gold or black and makes room for "
+      "another, so the next colony may begin its ring while older ones finish."
+    </p>
     <h3>"What you can do"</h3>
     <ul>
       <li>

@@ -23,7 +23,7 @@ task announce_colonies {
   }
 }
 
-fn colonies() -> List<Colony> { game.world.shores.flat_map(shore => shore.colonies()) }
+fn colonies() -> List<Colony> { game.world.shores.flat_map(shore => shore.colonies) }
 
 fn bulletin(colony: Colony) -> Text {
   (lake, young) = (colony.lake.title, colony.young_raised())

@@ -102,15 +102,14 @@ test "once a colony has settled, its survey tells what will become of it without
   pass_days(edit world, dry_days)
   rain(edit world, lake, hours)
   while is_unsettled(world, lake) { pass_days(edit world, 1) }
-  colony = world.shore(lake).current else return
+  nests = world.flock.pairs.filter_map(pair => pair.activity.nest()).filter(one => one.lake == lake)
+  if nests.is_empty() { return }
   (survey, then) = (survey_of(world, lake), world.now)
 
-  while world.shore(lake).current is not none { pass_days(edit world, 1) }
-  ended = world.shore(lake).past.last() else panic("the colony should be over")
+  while world.shore(lake).nests_in_use() > 0 { pass_days(edit world, 1) }
   var given_up = 0, flights = List<Int>()
-  for site, scrape in colony.scrapes {
-    if scrape.fate is not :in_use { continue }
-    match ended.scrapes[site].fate {
+  for site in nests.map(one => one.site) {
+    match world.shore(lake).colonies[site.colony].scrapes[site.place].fate {
       :raised(hour) => flights.push((hour - then).ceil_div(24))
       else => given_up += 1
     }

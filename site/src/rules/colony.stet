@@ -26,37 +26,24 @@ pub fn Colony.young_raised(self) -> Int {
   @scrapes.sum(scrape => if scrape.fate is :raised(_) { scrape.eggs } else { 0 })
 }
 
-// `past` has the finished colonies whose rings can still be seen, oldest first.
+// `colonies` has those whose rings can be seen, oldest first. Any of them may still be going.
 pub type Shore {
   pub readonly lake: Lake,
-  pub readonly current: Colony? = none,
-  pub readonly past: List<Colony> = [],
+  pub readonly colonies: List<Colony> = [],
   pub readonly founded_count: Size = 0,
 }
-  // A colony is current for just as long as it has a nest in use, and it never outgrows its shore.
-  claim if @current is some(colony) {
-    colony.lake == @lake
-      and colony.scrapes.size <= @lake.room
-      and colony.scrapes.any(scrape => scrape.fate is :in_use)
+  // No ring has more places than the shore has room, and nor have all the rings more nests in use.
+  claim every colony in @colonies {
+    colony.lake == @lake and 0 < colony.scrapes.size <= @lake.room
   }
-  claim every colony in @past {
-    colony.lake == @lake
-      and colony.scrapes.size > 0
-      and colony.scrapes.all(scrape => scrape.fate is not :in_use)
-  }
+  claim @colonies.sum(colony => colony.nests_in_use()) <= @lake.room
   // The last five colonies are all there, in order, so no two are drawn on one ridge.
-  claim @past.size + (if @current is none { 0 } else { 1 }) == min(@founded_count, 5)
-  claim if @current is some(colony) { colony.number == @founded_count - 1 }
-  claim every at, colony in @past {
-    colony.number == @founded_count - min(@founded_count, 5) + at
-  }
+  claim @colonies.size == min(@founded_count, 5)
+  claim every at, colony in @colonies { colony.number == @founded_count - @colonies.size + at }
 
 pub fn Shore.new(lake: Lake) -> Shore { Shore { lake } }
 
-// Those of the current colony, if there is one.
-pub spec fn Shore.scrapes(self) -> [Scrape] {
-  if @current is some(colony) { colony.scrapes } else { [] }
-}
+pub fn Shore.nests_in_use(self) -> Int { @colonies.sum(colony => colony.nests_in_use()) }
 
 // Whether this nest is at its site, with the right date, eggs and estimate.
 pub spec fn Shore.is_using(self, nest: Nest) -> Bool {
@@ -69,11 +56,7 @@ pub spec fn scrape_of(nest: Nest, fate: Fate) -> Scrape {
 
 // The scrape at this site, if it can be seen.
 pub spec fn Shore.scrape_at(self, site: Site) -> Scrape? {
-  if @current is some(newest) and newest.number == site.colony {
-    return newest.scrapes.get(site.place)
-  }
-
-  colony = @past.get(site.colony - max(@founded_count - 5, 0)) else return none
+  colony = @colonies.get(site.colony - max(@founded_count - 5, 0)) else return none
   colony.scrapes.get(site.place)
 }
 
@@ -91,29 +74,72 @@ pub spec fn keeps_its_rings(before: Shore, after: Shore) -> Bool {
   }
 }
 
+// Whether the newest colony is still going, and has an unused place in its ring.
+pub spec fn Shore.can_join_newest(self) -> Bool {
+  @colonies.last() is some(newest)
+    and newest.scrapes.size < @lake.room
+    and newest.scrapes.any(scrape => scrape.fate is :in_use)
+}
+
+// A lake is crowded when its nests in use equal its room. The one exception is that it also is when
+// it needs a new ring, and the ring that's due still has a nest in use.
+pub spec fn Shore.is_crowded(self) -> Bool {
+  @nests_in_use() == @lake.room
+    or (not @can_join_newest()
+      and @colonies.size == 5
+      and @colonies[0].scrapes.any(scrape => scrape.fate is :in_use))
+}
+
+// Where the next nest goes.
 pub fn Shore.free_site(self) -> Site? {
-  colony = @current else return Site { colony: @founded_count, place: 0 }
-  if colony.scrapes.size == @lake.room { return none }
-  Site { colony: colony.number, place: colony.scrapes.size }
+  claim (result is none) == @is_crowded()
+  claim if result is some(site) {
+    @scrape_at(site) is none
+      and site.colony == (if @can_join_newest() { @founded_count - 1 } else { @founded_count })
+  }
+
+  if @nests_in_use() == @lake.room { return none }
+  if @colonies.last() is some(newest)
+      and newest.scrapes.size < @lake.room
+      and newest.nests_in_use() > 0 {
+    return Site { colony: newest.number, place: newest.scrapes.size }
+  }
+
+  if @colonies.size == ridges and @colonies[0].nests_in_use() > 0 { return none }
+  Site { colony: @founded_count, place: 0 }
 }
 
 // The first nest founds a colony, which takes over the ridge of the oldest if it has to.
 pub fn Shore.add_nest(edit self, nest: Nest) {
   require nest.site == @free_site()
   proved require nest.lake == @lake and nest.site == @free_site()
-  claim @lake == old @lake and @scrapes() == (old self).scrapes() + [scrape_of(nest, :in_use)]
+  claim @lake == old @lake and @is_using(nest) and @nests_in_use() == (old self).nests_in_use() + 1
+  claim @founded_count == nest.site.colony + 1
+  claim @colonies.last()?.founded
+    == if nest.site.place == 0 { some(nest.laid) } else { (old @colonies).last()?.founded }
+
+  // It makes no other scrape, and takes away none that's in use.
   claim keeps_its_rings(old self, self)
-  claim @current?.founded == ((old self).current?.founded else nest.laid)
-  claim @founded_count == old @founded_count + (if old @current is none { 1 } else { 0 })
+  claim every site: Site {
+    site == nest.site
+      or @scrape_at(site) == (old self).scrape_at(site)
+      or (@scrape_at(site) is none and (old self).scrape_at(site)?.fate != some(:in_use))
+  }
 
   scrape = Scrape { laid: nest.laid, eggs: nest.eggs, estimate: nest.estimate }
-  if edit @current is some(colony) {
-    colony.scrapes.push(scrape)
+  if nest.site.colony < @founded_count {
+    @colonies[@colonies.size - 1].scrapes.push(scrape)
     return
   }
 
-  if @past.size == ridges { _ = @past.remove(0) }
-  @current = Colony { lake: @lake, number: @founded_count, founded: nest.laid, scrapes: [scrape] }
+  if @colonies.size == ridges { _ = @colonies.remove(0) }
+  @colonies.push(Colony {
+    lake: @lake,
+    number: @founded_count,
+    founded: nest.laid,
+    scrapes: [scrape],
+  })
+
   @founded_count += 1
 }
 
@@ -122,7 +148,6 @@ pub fn Shore.end_nest(edit self, nest: Nest, fate: Fate) {
   proved require @is_using(nest) and fate is not :in_use
 
   // It changes that one scrape, and no other.
-  spec before = (old self).scrapes()
   claim @lake == old @lake and @founded_count == old @founded_count
   claim every site: Site {
     @scrape_at(site)
@@ -130,16 +155,10 @@ pub fn Shore.end_nest(edit self, nest: Nest, fate: Fate) {
   }
 
   claim keeps_its_rings(old self, self)
-  claim @scrapes().count(scrape => scrape.fate is :in_use)
-    == before.count(scrape => scrape.fate is :in_use) - 1
+  claim @nests_in_use() == (old self).nests_in_use() - 1
 
-  var colony = @current.take() else panic("a nest that's in use has a colony")
-  colony.scrapes[nest.site.place].fate = fate
-  if colony.nests_in_use() == 0 { @past.push(colony) } else { @current = colony }
+  oldest = @founded_count - @colonies.size
+  @colonies[nest.site.colony - oldest].scrapes[nest.site.place].fate = fate
 }
 
 pub fn Shore.ridges_used(self) -> Size { min(@founded_count, ridges) }
-
-pub fn Shore.colonies(self) -> List<Colony> {
-  if @current is some(colony) { @past + [colony] } else { @past }
-}

@@ -128,9 +128,6 @@ fn live_an_hour(
   claim shore_laws.are_in_order(shores) and shore_laws.has_its_scrape(pair, shores)
   claim shore_laws.keep_their_rings(old shores, shores)
   claim shore_laws.marks_its_fate(old pair, shores, now, waters)
-  claim every index, was in old shores {
-    was.current is none or shores[index].founded_count == was.founded_count
-  }
 
   // It leaves every other pair's nest alone.
   claim every other: Pair {
@@ -147,10 +144,12 @@ fn live_an_hour(
 
   spec sight = flock_laws.true_sight(old pair, waters)
   claim laws.all_hold(old pair, pair, now, sight, news)
-  claim if (old pair).activity.place() is :lake(lake)
-      and (old shores)[Int(lake)].scrapes().size < lake.room {
+  claim if (old pair).activity.place() is :lake(lake) and not (old shores)[Int(lake)].is_crowded() {
     laws.takes_a_good_chance(old pair, pair, now, Sight { ..sight, free_site: first_site })
   }
+
+  // No pair is turned away as crowded from a lake that isn't.
+  claim if result is some(:passed_over(lake, :crowded)) { (old shores)[Int(lake)].is_crowded() }
 
   claim (result is some(:raised(_))) == flock_laws.raises_young(old pair, now, waters)
   claim (result is some(:walked_away(_))) == flock_laws.walks_away(old pair, now, waters)

@@ -55,7 +55,7 @@ test "when a lake dries, each pair on a nest flies off on its own fat, and leave
     expect pair.reserve.left == was.reserve.left - 25 * atlas.km_between(flight.from, flight.to)
   }
 
-  [colony] = season.shores[Int(Lake.frome)].past else panic("the colony should be over")
+  [colony] = season.shores[Int(Lake.frome)].colonies else panic("there should be one colony")
   expect colony.scrapes.map(scrape => scrape.fate) == List.filled(60, :abandoned(season.now))
 }
 

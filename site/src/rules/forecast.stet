@@ -13,9 +13,9 @@ pub data Ending { hour: Hour, raises_young: Bool }
 type Outlook { basis: Basis, dries: Hour, endings: Map<Site, Ending> }
 
 // Looking ahead is too slow for every frame, so an outlook is kept until its lake dries or one of
-// these changes. Pairs that have yet to make up their minds eat shrimp too, so `crowded_day` counts
-// while there are any.
-data Basis { crowded_day: Int?, rained: Size, colonies: Size, free_site: Site? }
+// these changes. Each new nest changes `colonies` or `in_newest_ring`. Pairs that have yet to make
+// up their minds eat shrimp too, so `crowded_day` counts while there are any.
+data Basis { crowded_day: Int?, rained: Size, colonies: Size, in_newest_ring: Size? }
 
 // `outlooks` has an item for each lake.
 pub type Forecast { outlooks: List<Outlook> }
@@ -49,7 +49,7 @@ fn Basis.of(world: World, lake: Lake) -> Basis {
     crowded_day: if is_crowded { world.now / hours_per_day } else { none },
     rained: world.wetland(lake).basin.rained,
     colonies: shore.founded_count,
-    free_site: shore.free_site(),
+    in_newest_ring: shore.colonies.last()?.scrapes.size,
   }
 }
 

@@ -241,8 +241,9 @@ pub spec fn reports_truly(
     some(:walked_away(nest)) => leaves_as(before, after, :walked_away)
       and before.activity is :nesting(was)
       and is_same_nest(was, nest)
-    some(:passed_over(lake, _)) =>
-      leaves_as(before, after, :moving_on) and before.activity.place() == :lake(lake)
+    some(:passed_over(lake, doubt)) => leaves_as(before, after, :moving_on)
+      and before.activity.place() == :lake(lake)
+      and (doubt != :crowded or sight.free_site is none)
     none => (before.activity is :nesting(_)) == (after.activity is :nesting(_))
   }
 }

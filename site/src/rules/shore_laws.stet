@@ -15,7 +15,7 @@ pub spec fn rings_match_pairs(pairs: [Pair], shores: [Shore]) -> Bool {
       every earlier in 0..later { not share_a_site(pairs[earlier], pairs[later]) }
     })
     and (every lake: Lake {
-      scrapes_in_use(shores[Int(lake)]) == pairs_nesting_at(pairs, lake)
+      shores[Int(lake)].nests_in_use() == pairs_nesting_at(pairs, lake)
     })
 }
 
@@ -56,10 +56,6 @@ spec fn nests_at(pair: Pair, lake: Lake) -> Bool {
   pair.activity is :nesting(nest) and nest.lake == lake
 }
 
-spec fn scrapes_in_use(shore: Shore) -> Int {
-  shore.scrapes().count(scrape => scrape.fate is :in_use)
-}
-
 pub spec fn scrapes_of_others(shore: Shore, pair: Pair) -> Int {
-  scrapes_in_use(shore) - (if nests_at(pair, shore.lake) { 1 } else { 0 })
+  shore.nests_in_use() - (if nests_at(pair, shore.lake) { 1 } else { 0 })
 }

@@ -37,6 +37,8 @@ pub type World {
     if pair.activity is :nesting(nest) { @wetlands[Int(nest.lake)].basin.depth >= 40_000 }
   }
   claim shore_laws.rings_match_pairs(@flock.pairs, @shores)
+  // No lake has more pairs on nests than it has room for.
+  claim every lake: Lake { shore_laws.pairs_nesting_at(@flock.pairs, lake) <= lake.room }
   // No flight is dated ahead, to begin in an hour that's yet to come.
   claim every pair in @flock.pairs {
     if pair.activity is :flying(flight) { flight.left <= @now }

@@ -19,7 +19,7 @@ fn colonies_after_storm(hours: Int) -> List<Colony> {
   var world = World(1)
   rain(edit world, :kati_thanda, hours)
   pass_days(edit world, 100)
-  world.shore(:kati_thanda).colonies()
+  world.shore(:kati_thanda).colonies
 }
 
 test "a shower draws birds, which all move on" {
@@ -46,14 +46,14 @@ test "young can be raised at every lake" {
   var world = World(1)
   rain(edit world, lake, 100)
   pass_days(edit world, 100)
-  expect world.shore(lake).colonies().sum(colony => colony.nests_raised()) >= lake.room / 2
+  expect world.shore(lake).colonies.sum(colony => colony.nests_raised()) >= lake.room / 2
 }
 
 test "a second storm saves a colony that was going to fail" {
   var world = World(1)
   rain(edit world, :kati_thanda, 55)
   pass_days(edit world, 30)
-  gamblers = world.shore(:kati_thanda).current?.nests_in_use() else 0
+  gamblers = world.shore(:kati_thanda).nests_in_use()
   rain(edit world, :kati_thanda, 90)
   pass_days(edit world, 45)
   expect gamblers > 10 and world.tally.nests_abandoned == 0
@@ -153,13 +153,12 @@ test "whatever the rain, the books agree with the birds" (showers: [Shower; 3]) 
         .filter_map(pair => pair.activity.nest())
         .filter(nest => nest.lake == shore.lake)
         .map(nest => nest.site)
-      scrapes = shore.current?.scrapes else []
-      expect sites.size == Set.of(sites).size == scrapes.count(scrape => scrape.fate is :in_use)
-      expect sites.all(site => scrapes[site.place].fate is :in_use)
+      expect sites.size == Set.of(sites).size == shore.nests_in_use()
+      expect sites.all(site => shore.colonies[site.colony].scrapes[site.place].fate is :in_use)
     }
   }
 
-  colonies = world.shores.flat_map(shore => shore.colonies())
+  colonies = world.shores.flat_map(shore => shore.colonies)
   eggs = colonies.sum(colony => colony.scrapes.sum(scrape => scrape.eggs))
   expect world.flock.pairs.sum(pair => pair.reserve.on_eggs) == eggs * fat.mg_per_egg
   expect world.tally.young_raised == colonies.sum(colony => colony.young_raised())

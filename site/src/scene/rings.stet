@@ -36,7 +36,7 @@ fn Mark.of(colony: Colony, place: Size, scrape: Scrape, now: Instant) -> Mark {
 pub fn draw(edit pass: g.RenderPass, shores: [Shore], now: Instant, lens: Lens) {
   var marks = List<Mark>()
   for shore in shores {
-    for colony in shore.colonies() {
+    for colony in shore.colonies {
       for place, scrape in colony.scrapes { marks.push(Mark.of(colony, place, scrape, now)) }
     }
   }
