@@ -1,5 +1,6 @@
 import ../rules/activity { Flight, Visit, first_site }
-import ../rules/world { pass_days, rain }
+import ../rules/world { pass_days, rain, woods_with_three_nests }
+import ./diary
 
 const now = 1000
 
@@ -81,6 +82,38 @@ test "chicks that will run short of shrimp are at risk before they hatch" {
   pass_days(edit world, 50)
   expect world.tally.nests_abandoned == 28
   expect survey.nests_at_risk() == 28
+}
+
+test "a survey counts the nests of every ring" {
+  var world = woods_with_three_nests(15, 50)
+  expect survey_of(world, :woods).nests() == 3
+  world.pass_hour([])
+  expect survey_of(world, :woods).nests() == 52
+  pass_days(edit world, 35)
+  expect survey_of(world, :woods).nests() == 49
+  expect world.shore(:woods).colonies.map(colony => (colony.nests_raised(), colony.nests_in_use()))
+    == [(52, 0), (0, 49)]
+}
+
+test "two nests in the first places of two rings each have their own forecast and their own end" {
+  var world = woods_with_three_nests(66, 1)
+  world.pass_hour([])
+  expect survey_of(world, :woods).headline() == "1 nest at risk"
+
+  pass_days(edit world, 21)
+  forecast = Forecast.of(world)
+  (older, newer) = (world.flock.pairs[0], world.flock.pairs[3])
+  expect [older, newer].map(pair => pair.activity.nest()?.site.place) == [0, 0]
+  expect diary
+    .entry(older, world.now, nest => forecast.ending_of(nest))
+    .ends_with("should fly in 14 days.")
+  expect diary
+    .entry(newer, world.now, nest => forecast.ending_of(nest))
+    .ends_with("won't fly without more rain.")
+
+  pass_days(edit world, 30)
+  expect world.shore(:woods).colonies.map(colony => colony.scrapes[0].fate)
+    is [:raised(_), :abandoned(_)]
 }
 
 // Whether more pairs may yet come to feed or to nest.

@@ -1,4 +1,4 @@
-import ./activity { Errand }
+import ./activity { Activity, Errand }
 import ./calendar { hours_per_day }
 
 // The flock beside two lakes that fall 10 mm a day. Only Frome has the water for chicks.
@@ -65,4 +65,14 @@ test "a flock of over 540 pairs loses its oldest, one an hour" {
   season.flock.next_id = 543
   for _ in 0..5 { season.pass_hour() }
   expect season.flock.pairs.size == 540 and season.flock.pairs[0].id == 3
+}
+
+// A pair for each of these activities, and the rest too young to come and join them.
+pub fn flock_doing(activities: [Activity], now: Hour) -> Flock {
+  pairs = List.filled_by(founding_pairs, id => match activities.get(id) {
+    some(activity) => pair.grown_pair(id, activity)
+    none => Pair.on_coast(id, :coorong, 100, now)
+  })
+
+  Flock { ..Flock(1), pairs }
 }

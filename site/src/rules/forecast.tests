@@ -47,3 +47,25 @@ test "a lake that dries and is refilled by its creek between two frames gets a n
   forecast.follow(world)
   expect forecast.dries(:woods) > world.now + 10 * hours_per_day
 }
+
+test "at a lake that's kept full, the forecast has every nest, however many hours a frame takes" {
+  set_time_limit(2m)
+  frame = each(1, 7, 25)
+  var world = World(1), forecast = Forecast.of(world), most_going = 0
+  for hour in 0..250 * hours_per_day {
+    is_raining = hour < 56 or hour % (15 * hours_per_day) < 30
+    world.pass_hour(
+      if is_raining { [Storm { id: 0, at: Lake.woods.spot(), strength: 100 }] } else { [] }
+    )
+    if hour % frame != 0 { continue }
+    forecast.follow(world)
+    for nest in world.flock.pairs.filter_map(pair => pair.activity.nest()) {
+      expect forecast.ending_of(nest).hour > world.now
+    }
+
+    most_going =
+      max(most_going, world.shore(:woods).colonies.count(colony => colony.nests_in_use() > 0))
+  }
+
+  expect most_going > 1
+}

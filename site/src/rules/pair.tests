@@ -124,3 +124,8 @@ test "a pair stays on the coast at 179 days, and from 180 leaves as any other wo
   expect departure(162 - 180 * 24) == 233
   expect departure(161 - 180 * 24) == 161
 }
+
+// A grown pair that has all the fat that it can carry.
+pub fn grown_pair(id: Size, activity: Activity) -> Pair {
+  Pair { ..from_coorong(100), id, activity, reserve: Reserve.of(fat.most_fat) }
+}

@@ -1,3 +1,4 @@
+import ./activity { Activity, Nest, Visit }
 import ./calendar { hours_per_day }
 import ./colony { Colony }
 import ./creeks
@@ -12,6 +13,28 @@ pub fn rain(edit world: World, lake: Lake, hours: Int) {
 
 pub fn pass_days(edit world: World, days: Int) {
   for _ in 0..days * hours_per_day { world.pass_hour([]) }
+}
+
+// Woods, this many days after it was filled. Its one colony has 49 gold places, and its first three
+// are in use by nests that are 15 days old. These pairs will make up their minds in the next hour.
+pub fn woods_with_three_nests(days: Int, newcomers: Int) -> World {
+  var world = World { ..World(1), flock: flock.flock_doing([], 0) }, activities = List<Activity>()
+  rain(edit world, :woods, 100)
+  pass_days(edit world, days)
+  for place in 0..52 {
+    site = activity.Site { colony: 0, place }
+    nest = Nest { lake: :woods, site, laid: world.now - 15 * 24, eggs: 2, estimate: 1200 }
+    edit shore = world.shores[Int(Lake.woods)]
+    shore.add_nest(nest)
+    if place < 3 { activities.push(:nesting(nest)) } else { shore.end_nest(nest, :raised(0)) }
+  }
+
+  // They've seen the water fall so little that they expect it to last.
+  depth_seen = world.wetland(:woods).basin.depth + 1
+  visit = Visit { lake: :woods, arrived: world.now - 71, looked: world.now - 71, depth_seen }
+  activities.extend(List.filled(newcomers, Activity.judging(visit)))
+  world.flock = flock.flock_doing(activities, world.now)
+  world
 }
 
 // Kati Thanda's colonies, once a storm of this many hours has come and gone.
@@ -131,6 +154,15 @@ test "a lake that's topped up every 15 days for two years never goes 45 days wit
     if world.flock.pairs.any(pair => pair.activity.nest()?.lake == Lake.woods) { last_nest = hour }
     expect hour - last_nest < 45 * hours_per_day
   }
+}
+
+test "with 3 of 52 nests in use, 49 pairs nest in a second ring, and the fiftieth is crowded out" {
+  var world = woods_with_three_nests(15, 50)
+  waters = world.wetlands.map(lake => Water { depth: lake.basin.depth, ration: 300 })
+  events = world.flock.pass_hour(world.now + 1, waters, [], edit world.shores)
+  expect events.filter_map(event => if event is :laid(nest) { nest.site } else { none })
+    == List.filled_by(49, place => activity.Site { colony: 1, place })
+  expect events[49..] == [:passed_over(:woods, :crowded)]
 }
 
 test "a long drought thins the flock" {

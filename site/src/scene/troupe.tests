@@ -2,6 +2,7 @@ import ../game { Pace }
 import ../rules/activity { Errand, Flight }
 import ../rules/atlas { Coast, Lake, Place }
 import ../rules/storm { Storm }
+import ../rules/world { woods_with_three_nests }
 
 // Floods Kati Thanda, and calls `check` with the troupe before and after each hour.
 fn watch(days: Int, check: fn(World, Troupe, Troupe)) {
@@ -40,6 +41,17 @@ test "a bird sits on its own nest, and its mate is in the water" {
       expect pan.level_of(mate.at) < pan.waterline
     }
   })
+}
+
+test "where two colonies are going, each bird sits in its own ring" {
+  var world = woods_with_three_nests(15, 3), troupe = Troupe()
+  world.pass_hour([])
+  troupe.follow(world, Instant { hour: world.now }, 200)
+  for id in 0..6 {
+    (ring, place) = (id / 3, id % 3)
+    nest = Pan.dry(:woods).on_ridge(haunts.nest_angle(:woods, place), ring)
+    expect (troupe.couples[id].birds[0].at - nest).length() < 4
+  }
 }
 
 // The stage counts no frame as longer than a quarter of a second.
