@@ -48,3 +48,18 @@ test "Follow another picks another, even when only the first few pairs have set 
     expect tab.texts(css("aside")) != before
   }
 }
+
+test "the card of a young pair that the world begins with says how long it has to wait" {
+  tab = test_tabs.open_tab("/")
+  tab.click("Follow a pair")
+  for _ in 0..100 {
+    if not tab.has_text(css(".situation"), "too young") { tab.click("Follow another") }
+  }
+
+  // They fledged seven and a half days apart, and the youngest has 173 days to go.
+  waits = List.filled_by(
+    23,
+    k => "They're too young to breed for {(15 * (k + 1)).ceil_div(2)} more days.",
+  )
+  expect waits.any(sentence => tab.texts(css(".situation"))[0].ends_with(sentence))
+}

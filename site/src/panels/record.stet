@@ -6,24 +6,30 @@ import widgets/toasts
 import ../game
 import ../rules/atlas { Lake }
 import ../rules/calendar { Hour, hours_per_day }
-import ../rules/colony { Colony }
+import ../rules/colony { Colony, Shore }
 
 // The colonies that have been announced, and whether each had ended.
-var announced = Set<(Lake, Int, Bool)>()
+type Crier { announced: Set<(Lake, Int, Bool)> = Set() }
+
+var crier = Crier {}
 
 task announce_colonies {
   loop {
     await sleep(500ms)
-    for colony in colonies() {
-      is_over = colony.nests_in_use() == 0
-      if @announced.add((colony.lake, colony.number, is_over)) {
-        toasts.show(bulletin(colony), duration: 6s)
-      }
-    }
+    for notice in @crier.fresh_notices(game.world.shores) { toasts.show(notice, duration: 6s) }
   }
 }
 
-fn colonies() -> List<Colony> { game.world.shores.flat_map(shore => shore.colonies) }
+fn Crier.fresh_notices(edit self, shores: [Shore]) -> List<Text> {
+  var notices = List<Text>()
+  colonies = shores.filter_map(shore => shore.displaced) + shores.flat_map(shore => shore.colonies)
+  for colony in colonies {
+    is_over = colony.nests_in_use() == 0
+    if @announced.add((colony.lake, colony.number, is_over)) { notices.push(bulletin(colony)) }
+  }
+
+  notices
+}
 
 fn bulletin(colony: Colony) -> Text {
   (lake, young) = (colony.lake.title, colony.young_raised())
@@ -51,7 +57,7 @@ fn Entry.of(colony: Colony) -> Entry {
 }
 
 pub view Record(on.close) {
-  live entries = colonies().map(colony => Entry.of(colony))
+  live entries = game.world.shores.flat_map(shore => shore.colonies).map(colony => Entry.of(colony))
   live columns = [
     column("lake", "Lake"),
     column("founded", "First eggs", width: 170),

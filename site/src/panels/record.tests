@@ -1,5 +1,6 @@
-import test_tabs { becomes_true, css }
-import ../rules/colony { Fate, Scrape }
+import test_tabs { becomes_true, css, wait }
+import ../rules/colony { Fate, Scrape, nest_on }
+import ../rules/world { pass_days, woods_with_three_nests }
 import ../tabs { open_world }
 
 fn colony_of(fates: [Fate]) -> Colony {
@@ -18,6 +19,57 @@ test "a bulletin says how a colony ended" {
 test "an entry adds up its colony" {
   expect Entry.of(colony_of([:raised(9), :abandoned(9), :abandoned(9), :in_use]))
     == Entry { lake: "Frome", founded: 0, bet: 60, nests: 4, given_up: 2, young: 3 }
+}
+
+test "each of two overlapping colonies is announced once as it begins, and once as it ends" {
+  var world = woods_with_three_nests(15, 50), town = Crier {}, notices = List<(Int, Text)>()
+  for day in 0..60 {
+    for notice in town.fresh_notices(world.shores) { notices.push((day, notice)) }
+    pass_days(edit world, 1)
+  }
+
+  expect notices == [
+    (0, "The first eggs are laid at Woods."),
+    (1, "The first eggs are laid at Woods."),
+    (35, "104 young stilts have flown from Woods."),
+    (51, "196 young stilts have flown from Woods."),
+  ]
+}
+
+test "a colony's end is announced even if its ring is taken over at once" {
+  var shore = Shore(:woods), town = Crier {}
+  nests = List.filled_by(52, _ => nest_on(edit shore, 2))
+  for nest in nests[1..] { shore.end_nest(nest, :raised(1207)) }
+  for _ in 0..4 { shore.end_nest(nest_on(edit shore, 3), :abandoned(1208)) }
+  expect town.fresh_notices([shore]).size == 5
+
+  shore.end_nest(nests[0], :raised(1209))
+  _ = nest_on(edit shore, 3)
+  expect town.fresh_notices([shore])
+    == ["104 young stilts have flown from Woods.", "The first eggs are laid at Woods."]
+  expect town.fresh_notices([shore]).is_empty()
+}
+
+test "a lake that's kept full has a row for each colony, and its card counts the nests of them all"
+    with test_tabs {
+  set_time_limit(8m)
+  tab = open_world()
+  tab.click("Woods")
+  for _ in 0..3 { tab.click("Rain here") }
+  tab.click("Fast")
+  for _ in 0..11 {
+    wait(3s)
+    tab.press("r")
+  }
+
+  tab.click("Pause")
+  in_use = tab.texts(css("aside dd"))[4].replace(" of 52", "").to_int()
+  tab.click("The colonies")
+  rings = tab.texts(css("tbody td")).chunks(6).filter(row => row[0] == "Woods").map(row => row[3])
+  [newest, "52", "52"] = rings else panic("Woods should have three rows")
+
+  // The second colony's last nests are still in use beside the third's.
+  expect (newest.to_int() else 52) < (in_use else 0) <= 52
 }
 
 test "the opening storm's colony is announced, recorded and counted" with test_tabs {

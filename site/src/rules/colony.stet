@@ -27,9 +27,11 @@ pub fn Colony.young_raised(self) -> Int {
 }
 
 // `colonies` has those whose rings can be seen, oldest first. Any of them may still be going.
+// `displaced` is the last to have lost its ring, which can happen in the very hour that it ends.
 pub type Shore {
   pub readonly lake: Lake,
   pub readonly colonies: List<Colony> = [],
+  pub readonly displaced: Colony? = none,
   pub readonly founded_count: Size = 0,
 }
   // No ring has more places than the shore has room, and nor have all the rings more nests in use.
@@ -132,7 +134,7 @@ pub fn Shore.add_nest(edit self, nest: Nest) {
     return
   }
 
-  if @colonies.size == ridges { _ = @colonies.remove(0) }
+  if @colonies.size == ridges { @displaced = @colonies.remove(0) }
   @colonies.push(Colony {
     lake: @lake,
     number: @founded_count,

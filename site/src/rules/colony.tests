@@ -1,4 +1,4 @@
-fn nest_on(edit shore: Shore, eggs: Int) -> Nest {
+pub fn nest_on(edit shore: Shore, eggs: Int) -> Nest {
   site = shore.free_site() else panic("the shore is full")
   nest = Nest { lake: shore.lake, site, laid: 7, eggs, estimate: 1300 }
   shore.add_nest(nest)
