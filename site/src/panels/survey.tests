@@ -139,7 +139,7 @@ test "once a colony has settled, its survey tells what will become of it without
   if nests.is_empty() { return }
   (survey, then) = (survey_of(world, lake), world.now)
 
-  while world.shore(lake).nests_in_use() > 0 { pass_days(edit world, 1) }
+  while world.shore(lake).nests_in_use > 0 { pass_days(edit world, 1) }
   var given_up = 0, flights = List<Int>()
   for site in nests.map(one => one.site) {
     match world.shore(lake).colonies[site.colony].scrapes[site.place].fate {

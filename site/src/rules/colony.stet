@@ -33,19 +33,18 @@ pub type Shore {
   pub readonly colonies: List<Colony> = [],
   pub readonly displaced: Colony? = none,
   pub readonly founded_count: Size = 0,
+  pub readonly nests_in_use: Size = 0,
 }
   // No ring has more places than the shore has room, and nor have all the rings more nests in use.
   claim every colony in @colonies {
     colony.lake == @lake and 0 < colony.scrapes.size <= @lake.room
   }
-  claim @colonies.sum(colony => colony.nests_in_use()) <= @lake.room
+  claim @nests_in_use == @colonies.sum(colony => colony.nests_in_use()) <= @lake.room
   // The last five colonies are all there, in order, so no two are drawn on one ridge.
   claim @colonies.size == min(@founded_count, 5)
   claim every at, colony in @colonies { colony.number == @founded_count - @colonies.size + at }
 
 pub fn Shore.new(lake: Lake) -> Shore { Shore { lake } }
-
-pub fn Shore.nests_in_use(self) -> Int { @colonies.sum(colony => colony.nests_in_use()) }
 
 // Whether this nest is at its site, with the right date, eggs and estimate.
 pub spec fn Shore.is_using(self, nest: Nest) -> Bool {
@@ -86,7 +85,7 @@ pub spec fn Shore.can_join_newest(self) -> Bool {
 // A lake is crowded when its nests in use equal its room. The one exception is that it also is when
 // it needs a new ring, and the ring that's due still has a nest in use.
 pub spec fn Shore.is_crowded(self) -> Bool {
-  @nests_in_use() == @lake.room
+  @nests_in_use == @lake.room
     or (not @can_join_newest()
       and @colonies.size == 5
       and @colonies[0].scrapes.any(scrape => scrape.fate is :in_use))
@@ -100,7 +99,7 @@ pub fn Shore.free_site(self) -> Site? {
       and site.colony == (if @can_join_newest() { @founded_count - 1 } else { @founded_count })
   }
 
-  if @nests_in_use() == @lake.room { return none }
+  if @nests_in_use == @lake.room { return none }
   if @colonies.last() is some(newest)
       and newest.scrapes.size < @lake.room
       and newest.nests_in_use() > 0 {
@@ -115,7 +114,7 @@ pub fn Shore.free_site(self) -> Site? {
 pub fn Shore.add_nest(edit self, nest: Nest) {
   require nest.site == @free_site()
   proved require nest.lake == @lake and nest.site == @free_site()
-  claim @lake == old @lake and @is_using(nest) and @nests_in_use() == (old self).nests_in_use() + 1
+  claim @lake == old @lake and @is_using(nest) and @nests_in_use == old @nests_in_use + 1
   claim @founded_count == nest.site.colony + 1
   claim @colonies.last()?.founded
     == if nest.site.place == 0 { some(nest.laid) } else { (old @colonies).last()?.founded }
@@ -128,6 +127,7 @@ pub fn Shore.add_nest(edit self, nest: Nest) {
       or (@scrape_at(site) is none and (old self).scrape_at(site)?.fate != some(:in_use))
   }
 
+  @nests_in_use += 1
   scrape = Scrape { laid: nest.laid, eggs: nest.eggs, estimate: nest.estimate }
   if nest.site.colony < @founded_count {
     @colonies[@colonies.size - 1].scrapes.push(scrape)
@@ -157,10 +157,11 @@ pub fn Shore.end_nest(edit self, nest: Nest, fate: Fate) {
   }
 
   claim keeps_its_rings(old self, self)
-  claim @nests_in_use() == (old self).nests_in_use() - 1
+  claim @nests_in_use == old @nests_in_use - 1
 
   oldest = @founded_count - @colonies.size
   @colonies[nest.site.colony - oldest].scrapes[nest.site.place].fate = fate
+  @nests_in_use -= 1
 }
 
 pub fn Shore.ridges_used(self) -> Size { min(@founded_count, ridges) }

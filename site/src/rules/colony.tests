@@ -67,7 +67,7 @@ test "a ring that's due stays while it has a nest in use, and the lake is crowde
   fifth = nest_on(edit shore, 3)
   expect shore.free_site() == Site { colony: 4, place: 1 }
   shore.end_nest(fifth, :abandoned(1209))
-  expect shore.nests_in_use() == 1 and shore.free_site() is none
+  expect shore.nests_in_use == 1 and shore.free_site() is none
 
   shore.end_nest(nests[0], :raised(1210))
   expect nest_on(edit shore, 3).site == Site { colony: 5, place: 0 }

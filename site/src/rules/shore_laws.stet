@@ -15,7 +15,7 @@ pub spec fn rings_match_pairs(pairs: [Pair], shores: [Shore]) -> Bool {
       every earlier in 0..later { not share_a_site(pairs[earlier], pairs[later]) }
     })
     and (every lake: Lake {
-      shores[Int(lake)].nests_in_use() == pairs_nesting_at(pairs, lake)
+      shores[Int(lake)].nests_in_use == pairs_nesting_at(pairs, lake)
     })
 }
 
@@ -57,5 +57,5 @@ spec fn nests_at(pair: Pair, lake: Lake) -> Bool {
 }
 
 pub spec fn scrapes_of_others(shore: Shore, pair: Pair) -> Int {
-  shore.nests_in_use() - (if nests_at(pair, shore.lake) { 1 } else { 0 })
+  shore.nests_in_use - (if nests_at(pair, shore.lake) { 1 } else { 0 })
 }

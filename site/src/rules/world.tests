@@ -76,7 +76,7 @@ test "a second storm saves a colony that was going to fail" {
   var world = World(1)
   rain(edit world, :kati_thanda, 55)
   pass_days(edit world, 30)
-  gamblers = world.shore(:kati_thanda).nests_in_use()
+  gamblers = world.shore(:kati_thanda).nests_in_use
   rain(edit world, :kati_thanda, 90)
   pass_days(edit world, 45)
   expect gamblers > 10 and world.tally.nests_abandoned == 0
@@ -185,7 +185,7 @@ test "whatever the rain, the books agree with the birds" (showers: [Shower; 3]) 
         .filter_map(pair => pair.activity.nest())
         .filter(nest => nest.lake == shore.lake)
         .map(nest => nest.site)
-      expect sites.size == Set.of(sites).size == shore.nests_in_use()
+      expect sites.size == Set.of(sites).size == shore.nests_in_use
       expect sites.all(site => shore.colonies[site.colony].scrapes[site.place].fate is :in_use)
     }
   }
