@@ -25,6 +25,7 @@ dialog { --background: var(--sea); --card: var(--sea); --popover: var(--sea); bo
 dialog h2 { font: italic 400 1.5rem/1.2 var(--font-heading); }
 dialog.record { width: 52rem; max-width: 94vw; }
 dialog.guide { width: 42rem; max-width: 94vw; }
+dialog.guide h2 { outline: none; }
 dialog.guide p { color: inherit; }
 dialog.guide dl.shortcuts { display: block; columns: 2; column-gap: 2rem; font-size: .85rem; }
 dialog.guide dl.shortcuts > * { break-inside: avoid; }

@@ -40,6 +40,14 @@ test "the field guide opens by its key, and lists the others" {
   expect tab.count(css("dialog")) == 0
 }
 
+test "in a short window, the field guide opens at its top" {
+  tab = test_tabs.open_tab("/")
+  tab.resize(960, 600)
+  tab.press("?")
+  wait(400ms)
+  expect tab.bounding_box(css("dialog h2")).y > tab.bounding_box(css("dialog")).y
+}
+
 test "the + key zooms in, though it's typed with Shift" {
   set_time_limit(4m)
   tab = open_world()

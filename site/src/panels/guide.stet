@@ -5,7 +5,8 @@ import ./controls
 
 pub view Guide(on.close) {
   <Dialog class="guide" aria-label="Field guide" on.close={on.close()}>
-    <h2>"The banded stilt"</h2>
+    // With the focus on Close, a short window would open at the guide's end.
+    <h2 tabindex="-1" autofocus>"The banded stilt"</h2>
     <p>
       "It waits on the coast, sometimes for years, until rain fills a salt lake far inland. Shrimp hatch "
       "there by the billion, and the stilts race to raise chicks on them before the water is gone. "
