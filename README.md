@@ -61,17 +61,20 @@ These are proved, for every hour of the world and any storms:
   rations of all the birds and chicks there are no more than the shrimp can bear. Chicks begin with
   no fat, and pay for their first flight with what they've caught.
 - **No pair is stranded.** At a lake, or on the way to one, it has the fat to reach the sea.
-- **Birds don't know of rain that hasn't fallen.** News of a flood sets out in an hour in which the
-  lake rose, and bears that hour and the real depth. A pair leaves for a lake only on such news,
-  when it's under 24 days old and has had time to come at 24 km an hour. No stilt is at a lake, or
-  bound for one, before it has rained there or on its creeks, and only a storm within 190 km of
-  those brings rain. The page never runs the weather ahead of the world.
+- **Birds don't know of rain that hasn't fallen.** News sets out in an hour in which the lake rose or
+  was at least 80 cm deep, and bears that hour and the real depth. A pair leaves for a lake only on
+  such news, when it's under 24 days old and has had time to come at 24 km an hour. No stilt is at a
+  lake, or bound for one, before it has rained there or on its creeks, and only a storm within 190
+  km of those brings rain. The page never runs the weather ahead of the world.
+- **No pair is at a lake, or bound for one, until 180 days after it fledged.**
+- **No lake has more nests in use than its room,** in all its rings together.
 - **A nest ends for a real reason.** No eggs or chicks are kept on a lake that has dried. A pair
   walks away when the water or its food gives out, and at no other time. Otherwise it stays until
   its chicks are 50 days from the egg and have the fat to reach the sea.
-- **The record is true.** Each pair on a nest has its own place in a ring, and no other place is in
-  use. When the nest ends, that place, the pair's flight and the totals all say how. The place then
-  stays as it is until there have been five newer colonies. Drawing them is only tested.
+- **The record is true.** Each pair on a nest has its own place in its own colony's ring, and no
+  other place is in use. When the nest ends, that place, the pair's flight and the totals all say
+  how. The place then stays as it is until there have been five newer colonies, which may be at once
+  if a ring was due. Drawing them is only tested.
 - **Nothing goes around these rules.** Each pair is one from the hour before that has kept them, or
   has just flown from a nest. Pairs only die by the sea, and there are never fewer than 120.
 - Every drop of rain on a lake or its creeks is in the lake, in a creek, evaporated or spilled.
@@ -89,6 +92,9 @@ This is where the proofs stop:
 - Some things are proved where they're worked out, and aren't carried up to the whole world's hour:
   that a ration or an estimate is no smaller than it should be, that a pair which finds enough water,
   food and room nests if it has the fat, and that a young pair's account shows its first flight.
+- So are these: that a pair is turned away as crowded only if its lake is full or the ring that's
+  due is in use, which colony it joins, and that a lake sends news whenever it should. Pairs take
+  turns within an hour, and each finds the shore as those before it left it.
 - The flock gains no more pairs in an hour than there are nests that fledged. That they come from
   different nests isn't proved.
 - They say nothing of an hour that panics. Overflow and some indexes are checked at run time.
@@ -98,16 +104,19 @@ This is where the proofs stop:
 These are only tested:
 
 - That pairs do come when there's news, which lake they choose, and when they move on. News that
-  hasn't reached a pair has no say in its choice. Young can be raised at each of the ten lakes.
+  hasn't reached a pair has no say in its choice. Young can be raised at each of the ten lakes, a
+  lake that's kept full keeps its birds, and a pair that has come of age leaves as others do.
 - That a crowded flock thins, and that the rings have no finished nest that no pair laid.
 - That each flight leaves one thread of the right color, even at the fastest pace on a slow screen,
-  that nests are drawn gold or black to match, and that the table of colonies adds up.
+  that nests are drawn gold or black to match, and that the table of colonies adds up. Where
+  colonies overlap, each has its own row and notices, and each family is drawn at its own nest.
 - How storms, creeks, evaporation and shrimp behave, and the forecast on the cards. It names the very
   day that a lake will dry, and which nests will fail, if no more rain falls and no more pairs come.
   While pairs are still making up their minds it can be too hopeful, since it leaves out what they
   will eat and lay.
 - The picture and the page. Tests open it on a software GPU, and look for the land, lakes, creeks,
   clouds, grass, shrimp, news, birds, chicks, nests and threads. It hasn't been run on a real GPU.
+  Pinches are tested with Chromium's simulated fingers, and haven't been tried on a phone.
   Rain streaks, lightning, reflections and footprints have only been looked at.
 
 ## The code
@@ -120,6 +129,7 @@ It's all in site/src.
 - **scene/** draws it, and changes nothing in it. Start with scene.stet. There are no images, since
   a shader cuts out each shape.
 - **panels/** is the text and the controls. game.stet, viewpoint.stet and stage.stet join these up.
+  Whatever lies over the map goes inside stage.stet's `Stage` or `Panels`, or it hides a finger.
 
 The page uses Stet's look, icons, dialog, toasts, tooltips, shortcuts, data table and gestures. It
 leaves out extra/zoomable, which scales a finished picture and takes a drag for panning. Here a drag
