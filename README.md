@@ -47,14 +47,37 @@ play.
 - **Pairs wait for the water to fall,** however long a storm is held.
 - **A reload starts the world afresh.** Nothing is saved.
 
+## Reasons and lessons
+
+- **A lost nest has one reason.** The lake dried if it's under 4 cm in that hour, and otherwise the
+  shrimp gave out. A colony's last notice and its row in the table count its lost nests by reason.
+- **Moving on has one reason:** the water looked too brief, the shore was crowded, or there were too
+  few shrimp. In any hour a pair leaves a dry lake as too brief, and then one where it's starving.
+  At each look at the waterline it weighs the water, then the room, then the shrimp. A lake's card
+  counts the departures of less than 30 days ago, so a pair that left twice counts twice.
+- **A nest teaches its pair.** Optimism falls by 15 points in the hour that a pair loses its nest,
+  and rises by 3 when it raises young. It stays within 70% to 135%. Young take after their parents'
+  new optimism, give or take 10, and inherit no memories.
+- **A pair that finds water too brief remembers the depth that it saw.** From that hour, for 180
+  days, it ignores news of that depth or less, from any lake. News of 80 cm or more always counts.
+  A later such visit replaces the memory and starts the count again, even if that lake was
+  shallower or dry. Nothing else ends it.
+- **A pair's card** gives its reason while it flies, says what news it's ignoring, and lists its last
+  five finished visits. The change in optimism that it gives is the real one, so it's 10 points for
+  a pair that fell from 80% to 70%.
+- **"The flock"** charts the wary pairs (under 90%), the steady ones and the bold ones (over 112%),
+  and the average optimism of them all, at the start of each of the last 240 months and now.
+- **The young are spared.** Above 540 pairs, the oldest pair on the coast dies, one an hour, but only
+  if it's at least 180 days old. Until there's such a pair, the flock stays over 540.
+
 ## The rules that it keeps
 
 These are proved, for every hour of the world and any storms:
 
 - **A pair nests only if its own estimate of the lake's life is at least 50 days.** The estimate
   comes from two real waterlines of its own lake, three days apart. It's never more than their fall
-  suggests, scaled by that pair's optimism of 70% to 135%, which never changes. Even the boldest
-  never nests on less than 30 cm of water, on too little food or on a full shore.
+  suggests, scaled by that pair's optimism of 70% to 135%. Even the boldest never nests on less
+  than 30 cm of water, on too little food or on a full shore.
 - **Eggs and flights are paid for from counted fat.** A kilometer costs 25 mg and an egg 12 g. All
   that a pair has eaten is either still there, or was spent on flights, eggs or living. It gets to a
   new place only by flying, at 11 km an hour. At a lake it eats no more than its ration, and the
