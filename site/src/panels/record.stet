@@ -4,9 +4,11 @@ import extra/data_table { column }
 import widgets/dialog { Dialog }
 import widgets/toasts
 import ../game
+import ../rules/activity { Loss }
 import ../rules/atlas { Lake }
 import ../rules/calendar { Hour, hours_per_day }
 import ../rules/colony { Colony, Shore }
+import ./reasons
 
 // The colonies that have been announced, and whether each had ended.
 type Crier { announced: Set<(Lake, Int, Bool)> = Set() }
@@ -33,15 +35,23 @@ fn Crier.fresh_notices(edit self, shores: [Shore]) -> List<Text> {
 
 fn bulletin(colony: Colony) -> Text {
   (lake, young) = (colony.lake.title, colony.young_raised())
-  given_up = colony.nests_abandoned().with_noun("pair", "pairs")
   if colony.nests_in_use() > 0 { return "The first eggs are laid at {lake}." }
-  if young == 0 { return "{lake} has failed. {given_up} had to walk away." }
+  if young == 0 { return "{lake} has failed. {losses(colony)}." }
   if colony.nests_abandoned() == 0 { return "{young} young stilts have flown from {lake}." }
-  "{young} young have flown from {lake}, but {given_up} had to walk away."
+  "{young} young have flown from {lake}, but {losses(colony)}."
+}
+
+// How many pairs had to walk away, and why.
+fn losses(colony: Colony) -> Text {
+  lead = "{colony.nests_abandoned().with_noun("pair", "pairs")} had to walk away"
+  causes = Loss.all.filter(loss => colony.nests_lost(loss) > 0)
+  if causes is [only] { return "{lead} because {reasons.for_loss(only)}" }
+  counts = causes.map(loss => "{colony.nests_lost(loss)} because {reasons.for_loss(loss)}")
+  "{lead}: {counts.join(", and ")}"
 }
 
 // `bet` is the days that the colony's pairs expected the water to last, on average.
-data Entry { lake: Text, founded: Hour, bet: Int, nests: Int, given_up: Int, young: Int }
+data Entry { lake: Text, founded: Hour, bet: Int, nests: Int, dried: Int, starved: Int, young: Int }
 Entry is fields.Fields
 
 fn Entry.of(colony: Colony) -> Entry {
@@ -51,7 +61,8 @@ fn Entry.of(colony: Colony) -> Entry {
     founded: colony.founded,
     bet: colony.scrapes.sum(scrape => scrape.estimate) / (nests * hours_per_day),
     nests,
-    given_up: colony.nests_abandoned(),
+    dried: colony.nests_lost(:lake_dried),
+    starved: colony.nests_lost(:shrimp_gave_out),
     young: colony.young_raised(),
   }
 }
@@ -63,7 +74,8 @@ pub view Record(on.close) {
     column("founded", "First eggs", width: 170),
     column("bet", "Days bet on", numeric: true),
     column("nests", "Nests", numeric: true),
-    column("given_up", "Given up", numeric: true),
+    column("dried", "Lost: lake dried", numeric: true),
+    column("starved", "Lost: shrimp gave out", numeric: true),
     column("young", "Young raised", numeric: true),
   ]
   live table = data_table.table(

@@ -3,6 +3,9 @@ import ../rules/colony { Fate, Scrape, nest_on }
 import ../rules/world { pass_days, woods_with_three_nests }
 import ../tabs { open_world }
 
+const dried = Fate.abandoned(9, :lake_dried)
+const starved = Fate.abandoned(9, :shrimp_gave_out)
+
 fn colony_of(fates: [Fate]) -> Colony {
   scrapes = fates.map(fate => Scrape { laid: 0, eggs: 3, estimate: 1440, fate })
   Colony { lake: :frome, number: 0, founded: 0, scrapes }
@@ -10,15 +13,18 @@ fn colony_of(fates: [Fate]) -> Colony {
 
 test "a bulletin says how a colony ended" {
   expect bulletin(colony_of([:raised(9), :in_use])) == "The first eggs are laid at Frome."
-  expect bulletin(colony_of([:abandoned(9)])) == "Frome has failed. 1 pair had to walk away."
+  expect bulletin(colony_of([dried]))
+    == "Frome has failed. 1 pair had to walk away because the lake dried."
   expect bulletin(colony_of([:raised(9), :raised(9)])) == "6 young stilts have flown from Frome."
-  expect bulletin(colony_of([:raised(9), :abandoned(9), :abandoned(9)]))
-    == "3 young have flown from Frome, but 2 pairs had to walk away."
+  expect bulletin(colony_of([:raised(9), starved, starved]))
+    == "3 young have flown from Frome, but 2 pairs had to walk away because the shrimp gave out."
+  expect bulletin(colony_of([starved, dried, dried]))
+    == "Frome has failed. 3 pairs had to walk away: 2 because the lake dried, and 1 because the shrimp gave out."
 }
 
 test "an entry adds up its colony" {
-  expect Entry.of(colony_of([:raised(9), :abandoned(9), :abandoned(9), :in_use]))
-    == Entry { lake: "Frome", founded: 0, bet: 60, nests: 4, given_up: 2, young: 3 }
+  expect Entry.of(colony_of([:raised(9), dried, starved, dried, :in_use]))
+    == Entry { lake: "Frome", founded: 0, bet: 60, nests: 5, dried: 2, starved: 1, young: 3 }
 }
 
 test "each of two overlapping colonies is announced once as it begins, and once as it ends" {
@@ -40,7 +46,10 @@ test "a colony's end is announced even if its ring is taken over at once" {
   var shore = Shore(:woods), town = Crier {}
   nests = List.filled_by(52, _ => nest_on(edit shore, 2))
   for nest in nests[1..] { shore.end_nest(nest, :raised(1207)) }
-  for _ in 0..4 { shore.end_nest(nest_on(edit shore, 3), :abandoned(1208)) }
+  for _ in 0..4 {
+    shore.end_nest(nest_on(edit shore, 3), :abandoned(1208, :lake_dried))
+  }
+
   expect town.fresh_notices([shore]).size == 5
 
   shore.end_nest(nests[0], :raised(1209))
@@ -65,7 +74,7 @@ test "a lake that's kept full has a row for each colony, and its card counts the
   tab.click("Pause")
   in_use = tab.texts(css("aside dd"))[4].replace(" of 52", "").to_int()
   tab.click("The colonies")
-  rings = tab.texts(css("tbody td")).chunks(6).filter(row => row[0] == "Woods").map(row => row[3])
+  rings = tab.texts(css("tbody td")).chunks(7).filter(row => row[0] == "Woods").map(row => row[3])
   [newest, "52", "52"] = rings else panic("Woods should have three rows")
 
   // The second colony's last nests are still in use beside the third's.
@@ -87,8 +96,8 @@ test "the opening storm's colony is announced, recorded and counted" with test_t
     () => tab.has_text(css(".toasts"), "young stilts have flown from Kati Thanda."),
   )
   tab.click("The colonies")
-  [lake, _, _, nests, given_up, young] =
+  [lake, _, _, nests, dried_up, hungry, young] =
     tab.texts(css("tbody td")) else panic("there should be one row")
-  expect (lake, nests, given_up) == ("Kati Thanda", "96", "0")
+  expect (lake, nests, dried_up, hungry) == ("Kati Thanda", "96", "0", "0")
   expect tab.texts(css(".raised dd")) == [young] and young.to_int() is some(192..=384)
 }

@@ -113,7 +113,7 @@ test "two nests in the first places of two rings each have their own forecast an
 
   pass_days(edit world, 30)
   expect world.shore(:woods).colonies.map(colony => colony.scrapes[0].fate)
-    is [:raised(_), :abandoned(_)]
+    is [:raised(_), :abandoned(_, _)]
 }
 
 // Whether more pairs may yet come to feed or to nest.

@@ -11,6 +11,9 @@ pub type Activity = resting(Coast) | flying(Flight) | judging(Visit) | nesting(N
 // Why a pair is in the air.
 pub type Errand = chasing_rain | moving_on | raised_young | walked_away | first_flight
 
+// Why a pair had to give up its nest.
+pub type Loss = lake_dried | shrimp_gave_out
+
 pub data Flight { from: Place, to: Place, left: Hour, errand: Errand }
 
 // `depth_seen` is the waterline at the pair's last look, and `estimate` is what it made of that.

@@ -1,12 +1,12 @@
 // The colonies that have nested around a lake, and what became of each nest.
-import ./activity { Nest, Site }
+import ./activity { Loss, Nest, Site }
 import ./atlas { Lake }
 import ./calendar { Hour }
 
 // Each colony takes the next of this many old beach ridges, and then they're used again.
 pub const ridges = 5
 
-pub type Fate = in_use | raised(Hour) | abandoned(Hour)
+pub type Fate = in_use | raised(Hour) | abandoned(Hour, Loss)
 
 // The hollow that a nest leaves in the sand.
 pub data Scrape { laid: Hour, eggs: Size, estimate: Size, fate: Fate = :in_use }
@@ -19,7 +19,14 @@ pub fn Colony.nests_in_use(self) -> Size { @scrapes.count(scrape => scrape.fate 
 pub fn Colony.nests_raised(self) -> Size { @scrapes.count(scrape => scrape.fate is :raised(_)) }
 
 pub fn Colony.nests_abandoned(self) -> Size {
-  @scrapes.count(scrape => scrape.fate is :abandoned(_))
+  // Each lost nest is counted under exactly one reason.
+  claim result == @nests_lost(:lake_dried) + @nests_lost(:shrimp_gave_out)
+
+  @scrapes.count(scrape => scrape.fate is :abandoned(_, _))
+}
+
+pub fn Colony.nests_lost(self, loss: Loss) -> Size {
+  @scrapes.count(scrape => scrape.fate is :abandoned(_, cause) and cause == loss)
 }
 
 pub fn Colony.young_raised(self) -> Int {

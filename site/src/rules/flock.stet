@@ -152,7 +152,7 @@ fn live_an_hour(
   claim if result is some(:passed_over(lake, :crowded)) { (old shores)[Int(lake)].is_crowded() }
 
   claim (result is some(:raised(_))) == flock_laws.raises_young(old pair, now, waters)
-  claim (result is some(:walked_away(_))) == flock_laws.walks_away(old pair, now, waters)
+  claim (result is some(:walked_away(_, _))) == flock_laws.walks_away(old pair, now, waters)
   claim if result is some(:raised(nest)) {
     (old pair).activity is :nesting(was)
       and laws.is_same_nest(was, nest)
@@ -163,7 +163,7 @@ fn live_an_hour(
   match event {
     :laid(nest) => shores[Int(nest.lake)].add_nest(nest)
     :raised(nest) => shores[Int(nest.lake)].end_nest(nest, :raised(now))
-    :walked_away(nest) => shores[Int(nest.lake)].end_nest(nest, :abandoned(now))
+    :walked_away(nest, loss) => shores[Int(nest.lake)].end_nest(nest, :abandoned(now, loss))
     :passed_over(_, _) => {}
   }
 

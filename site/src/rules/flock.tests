@@ -56,7 +56,8 @@ test "when a lake dries, each pair on a nest flies off on its own fat, and leave
   }
 
   [colony] = season.shores[Int(Lake.frome)].colonies else panic("there should be one colony")
-  expect colony.scrapes.map(scrape => scrape.fate) == List.filled(60, :abandoned(season.now))
+  expect colony.scrapes.map(scrape => scrape.fate)
+    == List.filled(60, :abandoned(season.now, :lake_dried))
 }
 
 test "a flock of over 540 pairs loses its oldest, one an hour" {

@@ -93,7 +93,7 @@ pub spec fn young_raised(pair: Pair, now: Hour, waters: [Water]) -> Int {
 // The events tell of every chick that these pairs raise and every nest that they give up, once.
 pub spec fn are_reported(pairs: [Pair], events: [Event], now: Hour, waters: [Water]) -> Bool {
   events.sum(young_in) == pairs.sum(pair => young_raised(pair, now, waters))
-    and events.count(event => event is :walked_away(_))
+    and events.count(event => event is :walked_away(_, _))
       == pairs.count(pair => walks_away(pair, now, waters))
 }
 

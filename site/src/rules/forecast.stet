@@ -72,7 +72,7 @@ fn endings_at(world: World, lake: Lake) -> Map<Site, Ending> {
     for edit pair in parents {
       match pair.pass_hour(hour, sight, []) {
         some(:raised(nest)) => endings[nest.site] = Ending { hour, raises_young: true }
-        some(:walked_away(nest)) => endings[nest.site] = Ending { hour, raises_young: false }
+        some(:walked_away(nest, _)) => endings[nest.site] = Ending { hour, raises_young: false }
         else => {}
       }
     }

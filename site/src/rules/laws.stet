@@ -1,6 +1,6 @@
 // The laws that every hour of a pair's life obeys. Each compares the pair before that hour with the
 // pair after it, and `Pair.pass_hour` is proved to keep them all. None of this code ever runs.
-import ./activity { Errand, Flight, Nest, first_site }
+import ./activity { Errand, Flight, Loss, Nest, first_site }
 import ./atlas
 import ./calendar { Hour }
 import ./fat
@@ -194,6 +194,12 @@ pub spec fn nest_ending(pair: Pair, now: Hour, sight: Sight) -> Errand? {
   }
 }
 
+// The lake dried if it's under 4 cm in the hour that a nest is lost, and otherwise the shrimp gave
+// out.
+pub spec fn cause_of_loss(sight: Sight) -> Loss {
+  if sight.depth < 40_000 { :lake_dried } else { :shrimp_gave_out }
+}
+
 pub spec fn sees_its_nest_through(before: Pair, after: Pair, now: Hour, sight: Sight) -> Bool {
   match nest_ending(before, now, sight) {
     some(errand) => leaves_as(before, after, errand)
@@ -238,7 +244,8 @@ pub spec fn reports_truly(
       and before.activity is :nesting(was)
       and is_same_nest(was, nest)
       and nest.young_fat.left == fat_of_chicks(was, now, sight)
-    some(:walked_away(nest)) => leaves_as(before, after, :walked_away)
+    some(:walked_away(nest, loss)) => leaves_as(before, after, :walked_away)
+      and loss == cause_of_loss(sight)
       and before.activity is :nesting(was)
       and is_same_nest(was, nest)
     some(:passed_over(lake, doubt)) => leaves_as(before, after, :moving_on)

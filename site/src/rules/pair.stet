@@ -1,6 +1,6 @@
 // The life of a pair of stilts. A pair is told the hour, what it can see where it stands, and the
 // news of floods. It's told nothing of storms or creeks.
-import ./activity { Activity, Errand, Flight, Nest, Site, Visit }
+import ./activity { Activity, Errand, Flight, Loss, Nest, Site, Visit }
 import ./atlas { Coast, Lake, Place }
 import ./basin { too_shallow }
 import ./calendar { Hour, hours_per_day }
@@ -23,7 +23,7 @@ const breeding_age = 180 * hours_per_day
 // What a pair can see at a lake. `free_site` is the next place for a nest, if there's one left.
 pub data Sight { depth: Size = 0, ration: Size = 0, free_site: Site? = none }
 
-pub type Event = laid(Nest) | raised(Nest) | walked_away(Nest) | passed_over(Lake, Doubt)
+pub type Event = laid(Nest) | raised(Nest) | walked_away(Nest, Loss) | passed_over(Lake, Doubt)
 
 // `last_left` has the hour at which the pair last left each lake. Older news of it is no news.
 pub type Pair {
@@ -163,11 +163,9 @@ fn Pair.judge(edit self, visit: Visit, now: Hour, sight: Sight, news: [News]) ->
 fn Pair.tend(edit self, take nest: Nest, now: Hour, sight: Sight) -> Event? {
   proved require @activity == :nesting(nest)
 
-  if sight.depth < too_shallow
-      or not @feed(nest.lake, sight.ration)
-      or not nest.feed_chicks(now, sight.ration) {
-    @fly_to_sea(nest.lake, :walked_away, now)
-    return :walked_away(nest)
+  if sight.depth < too_shallow { return @walk_away(nest, :lake_dried, now) }
+  if not @feed(nest.lake, sight.ration) or not nest.feed_chicks(now, sight.ration) {
+    return @walk_away(nest, :shrimp_gave_out, now)
   }
 
   if now - nest.laid >= time_for_chicks and nest.young_fat.left >= fat.fare_to_sea(nest.lake) {
@@ -177,6 +175,13 @@ fn Pair.tend(edit self, take nest: Nest, now: Hour, sight: Sight) -> Event? {
 
   @activity = :nesting(nest)
   none
+}
+
+fn Pair.walk_away(edit self, nest: Nest, loss: Loss, now: Hour) -> Event {
+  proved require @activity.place() == :lake(nest.lake)
+
+  @fly_to_sea(nest.lake, :walked_away, now)
+  :walked_away(nest, loss)
 }
 
 // Returns false if the pair can't stay another hour without burning its fare to the sea.

@@ -44,7 +44,7 @@ test "a pair is in the air for 56 hours on its way to Frome, and neither eats no
 test "at a doubtful lake, a wary pair moves on, while a bold one nests and has to walk away" {
   var wary = from_coorong(100), bold = from_coorong(135)
   expect visit_frome(edit wary, 560) is [(_, :passed_over(:frome, :water_too_brief))]
-  expect visit_frome(edit bold, 560) is [(_, :laid(_)), (1249, :walked_away(_))]
+  expect visit_frome(edit bold, 560) is [(_, :laid(_)), (1249, :walked_away(_, :lake_dried))]
   expect wary.reserve.on_eggs == 0 and bold.reserve.on_eggs == 48_000
 }
 
@@ -80,14 +80,22 @@ fn nesting_at_frome() -> Pair {
 
 test "chicks that can't find food are given up, though the water lasts" {
   var pair = nesting_at_frome()
-  expect visit_frome(edit pair, 1100, ration: 20) is [(480, :walked_away(_))]
+  expect visit_frome(edit pair, 1100, ration: 20) is [(480, :walked_away(_, :shrimp_gave_out))]
 }
 
 test "eggs are given up in the hour that the lake dries, and the pair's flight says so" {
   var pair = nesting_at_frome()
   expect pair.pass_hour(1, Sight { depth: 40_000, ration: 300 }, []) is none
-  expect pair.pass_hour(2, Sight { depth: 39_999, ration: 300 }, []) is some(:walked_away(_))
+  expect pair.pass_hour(2, Sight { depth: 39_999, ration: 300 }, [])
+    is some(:walked_away(_, :lake_dried))
   expect pair.activity.flight()?.errand == Errand.walked_away
+}
+
+test "chicks that starve on 3.9 cm are lost because the lake dried, and on 4 cm to the shrimp" {
+  (depth, loss) = each((39_000, Loss.lake_dried), (40_000, Loss.shrimp_gave_out))
+  var pair = nesting_at_frome()
+  expect pair.pass_hour(480, Sight { depth, ration: 20 }, []) is some(:walked_away(_, cause))
+    and cause == loss
 }
 
 test "underfed chicks fly late, as soon as they've put on their fare to the sea" {

@@ -19,11 +19,13 @@ pub spec fn rings_match_pairs(pairs: [Pair], shores: [Shore]) -> Bool {
     })
 }
 
-// In the hour that a pair's nest ends, its scrape is marked with what really became of it.
+// In the hour that a pair's nest ends, its scrape is marked with what really became of it, and why.
 pub spec fn marks_its_fate(pair: Pair, shores: [Shore], now: Hour, waters: [Water]) -> Bool {
   :nesting(nest) = pair.activity else return true
-  errand = laws.nest_ending(pair, now, flock_laws.true_sight(pair, waters)) else return true
-  fate: Fate = if errand == :raised_young { :raised(now) } else { :abandoned(now) }
+  sight = flock_laws.true_sight(pair, waters)
+  errand = laws.nest_ending(pair, now, sight) else return true
+  loss = laws.cause_of_loss(sight)
+  fate: Fate = if errand == :raised_young { :raised(now) } else { :abandoned(now, loss) }
   shores.get(Int(nest.lake)) is some(shore)
     and shore.remembers(nest.site, colony.scrape_of(nest, fate))
 }

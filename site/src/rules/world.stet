@@ -141,10 +141,11 @@ fn mouths_at_each_lake(pairs: [Pair], now: Hour) -> List<Size> {
 
 fn Tally.add(edit self, events: [Event]) {
   claim @young_raised == old @young_raised + events.sum(flock_laws.young_in)
-  claim @nests_abandoned == old @nests_abandoned + events.count(event => event is :walked_away(_))
+  claim @nests_abandoned
+    == old @nests_abandoned + events.count(event => event is :walked_away(_, _))
 
   for event in events {
     if event is :raised(nest) { @young_raised += nest.eggs }
-    if event is :walked_away(_) { @nests_abandoned += 1 }
+    if event is :walked_away(_, _) { @nests_abandoned += 1 }
   }
 }

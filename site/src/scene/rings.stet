@@ -29,7 +29,7 @@ fn Mark.of(colony: Colony, place: Size, scrape: Scrape, now: Instant) -> Mark {
       Mark { kind: :in_use, at, outward, eggs: if age < incubation { scrape.eggs } else { 0 }, age }
     }
     :raised(hour) => Mark { kind: :raised, at, outward, age: now.hours_since(hour) }
-    :abandoned(hour) => Mark { kind: :abandoned, at, outward, age: now.hours_since(hour) }
+    :abandoned(hour, _) => Mark { kind: :abandoned, at, outward, age: now.hours_since(hour) }
   }
 }
 

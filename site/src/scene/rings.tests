@@ -11,7 +11,8 @@ fn color_of(fate: Fate, hour: Int) -> Rgba { mark_of(fate, hour).color_at(vec2(0
 
 test "a nest that raised its young stays gold for years, and one that was given up stays black" {
   hour = each(1300, 5 * 360 * 24)
-  (raised, abandoned) = (color_of(:raised(1200), hour), color_of(:abandoned(1200), hour))
+  (raised, abandoned) =
+    (color_of(:raised(1200), hour), color_of(:abandoned(1200, :lake_dried), hour))
   expect raised.a > 0.9 and raised.r > 0.8 and raised.g > 0.5 and raised.b < 0.3
   expect abandoned.a > 0.9 and abandoned.r + abandoned.g + abandoned.b < 0.1
 }
