@@ -9,6 +9,7 @@ path { stroke: var(--edge); }
 .guess { fill: var(--salt); }
 .need { fill: var(--gold); }
 .need.late { fill: #ff5d62; }
+.moved-on :global(.fact + .fact) { padding-left: .8rem; }
 
 /* On a phone the card scrolls, so the figures go below the buttons. */
 @media (max-width: 700px) { dl { order: 1; } }

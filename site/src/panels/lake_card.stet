@@ -2,9 +2,12 @@
 import icons { Icon }
 import ../game
 import ../rules/atlas { Lake }
+import ../rules/departures
+import ../rules/judgment { Reason }
 import ../scene/pan { Pan }
 import ../viewpoint
 import ./card { Card, Fact }
+import ./reasons
 import ./survey { Survey }
 
 pub view LakeCard(lake: Lake) {
@@ -22,6 +25,7 @@ pub view LakeCard(lake: Lake) {
       <Fact name="Eggs" value="{@survey.eggs}"/>
       <Fact name="Chicks" value="{@survey.chicks}"/>
     </dl>
+    <MovedOn lake={lake}/>
     <div class="row">
       <button class="primary" on.click={game.rain_at(Pan.dry(lake).center)}>
         <Icon name={icons.cloud_rain}/>"Rain here"
@@ -34,6 +38,17 @@ pub view LakeCard(lake: Lake) {
       </button>
     </div>
   </Card>
+}
+
+view MovedOn(lake: Lake) {
+  live counts = Reason.all.map(reason => game.world.departures.count(lake, reason))
+
+  <dl class="moved-on">
+    <Fact name="Moved on in the last {departures.days_counted} days" value="{@counts.sum()}"/>
+    for reason in Reason.all {
+      <Fact name="because {reasons.for_moving_on(reason)}" value="{@counts[Int(reason)]}"/>
+    }
+  </dl>
 }
 
 // The chart is two units wide for each day, and longer guesses pile up at its right.

@@ -11,8 +11,19 @@ test "a lake's label goes to it, and its card can fill it" {
   tab.click("Woods")
   look_after(tab, 2s)
   expect tab.texts(css("aside h2")) == ["Woods"]
-  expect tab.texts(css("aside dd"))
-    == ["0 cm of 110", "0% of what it could hold", "0", "0", "0 of 52", "0", "0"]
+  expect tab.texts(css("aside dd")) == [
+    "0 cm of 110",
+    "0% of what it could hold",
+    "0",
+    "0",
+    "0 of 52",
+    "0",
+    "0",
+    "0",
+    "0",
+    "0",
+    "0",
+  ]
 
   // The pan now fills the middle of the window, where there was desert.
   beside_middle = whole_map.to_map(shading.vec2(480, 360))
@@ -45,4 +56,26 @@ test "a lake whose nests are in danger says so, until more rain saves them" {
     and tab.count(css(".need")) > 0
     and tab.count(css(".guess")) > 0
   expect not tab.has_text("Ballard", "at risk")
+}
+
+test "a lake's card counts those that moved on by reason, and forgets them after 30 days" {
+  set_time_limit(8m)
+  tab = open_world()
+  tab.click("Wild storms")
+  tab.click("Kati Thanda")
+  tab.click("Fast")
+  wait(7s)
+  expect tab.texts(css(".moved-on dt")) == [
+    "Moved on in the last 30 days",
+    "because the water looked too brief",
+    "because the shore was crowded",
+    "because there were too few shrimp",
+  ]
+
+  // The 219 pairs that were old enough have come, and 96 of them have nested.
+  expect tab.texts(css(".moved-on dd")) == ["123", "16", "107", "0"]
+
+  // A straggler moves on at about 35 days.
+  wait(11s)
+  expect tab.texts(css(".moved-on dd")) == ["0", "0", "0", "0"]
 }

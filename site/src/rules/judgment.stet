@@ -54,8 +54,11 @@ pub fn estimate_life(depth_before: Size, depth_now: Size, optimism: Optimism) ->
 // sea, and `ration` is what it catches in an hour.
 pub data Prospect { estimate: Size?, ration: Size, has_room: Bool, spare_fat: Size }
 
-pub type Doubt = water_not_falling | water_too_brief | crowded | food_scarce | too_thin
-pub type Verdict = nest(eggs: Clutch, estimate: Size) | wait(Doubt) | move_on(Doubt)
+// What a pair that stays is waiting for, and why one moves on.
+pub type Doubt = water_not_falling | food_scarce | too_thin
+pub type Reason = water_too_brief | crowded | food_scarce
+
+pub type Verdict = nest(eggs: Clutch, estimate: Size) | wait(Doubt) | move_on(Reason)
 
 // A pair keeps this much in hand after laying, for lean days on the nest.
 const fat_for_lean_days = 20 * hours_per_day * fat.upkeep

@@ -22,6 +22,12 @@ test "a pair moves on from a full shore" {
   expect judge(Prospect { ..good, has_room: false }, false) == :move_on(:crowded)
 }
 
+test "a pair weighs the water, then the room, and then the shrimp" {
+  hopeless = Prospect { ..good, estimate: 1199, has_room: false, ration: 169 }
+  expect judge(hopeless, true) == :move_on(:water_too_brief)
+  expect judge(Prospect { ..hopeless, estimate: 1200 }, true) == :move_on(:crowded)
+}
+
 test "a pair waits for the shrimp to multiply, but not for ever" {
   hungry = Prospect { ..good, ration: 169 }
   expect judge(hungry, false) == :wait(:food_scarce)

@@ -4,7 +4,7 @@ import ./activity { Errand, Flight, Loss, Nest, first_site }
 import ./atlas
 import ./calendar { Hour }
 import ./fat
-import ./judgment
+import ./judgment { Reason }
 import ./news { News }
 import ./pair { Event, Pair, Sight }
 
@@ -59,6 +59,25 @@ pub spec fn takes_a_good_chance(before: Pair, after: Pair, now: Hour, sight: Sig
     and sight.free_site is not none
     and spare_fat >= 48_000
   is_good == (after.activity is :nesting(_))
+}
+
+// Why a pair has to move on in this hour, if it does. It leaves at once if the lake is dry or it's
+// starving. When it looks at the waterline it weighs the water, then the room, and then, once it
+// has waited for 14 days, the shrimp.
+pub spec fn reason_to_move_on(pair: Pair, now: Hour, sight: Sight) -> Reason? {
+  :judging(visit) = pair.activity else return none
+  own_fat = min(pair.reserve.left + sight.ration, 160_000) - 50
+  if sight.depth < 40_000 { return :water_too_brief }
+  if own_fat < fat.fare_to_sea(visit.lake) { return :food_scarce }
+  if visit.looked != now - 3 * 24 { return none }
+  hours = judgment.estimate_life(visit.depth_seen, sight.depth, pair.optimism) else return none
+  if hours < 50 * 24 { return :water_too_brief }
+  if sight.free_site is none { return :crowded }
+  if sight.ration < 170 and now - visit.arrived >= 14 * 24 { :food_scarce } else { none }
+}
+
+pub spec fn moves_on_only_for_a_reason(before: Pair, after: Pair, now: Hour, sight: Sight) -> Bool {
+  leaves_as(before, after, :moving_on) == (reason_to_move_on(before, now, sight) is not none)
 }
 
 // Each kilometer costs 25 mg of fat and each egg 12 g, and both are paid for at the start.
@@ -230,7 +249,7 @@ pub spec fn leaves_as(before: Pair, after: Pair, errand: Errand) -> Bool {
 }
 
 // The rings and the totals are kept from these reports, so a pair makes one whenever it begins or
-// ends a nest, and it tells the same story as the pair's thread.
+// ends a nest or moves on, and it tells the same story as the pair's thread.
 pub spec fn reports_truly(
   before: Pair,
   after: Pair,
@@ -248,10 +267,11 @@ pub spec fn reports_truly(
       and loss == cause_of_loss(sight)
       and before.activity is :nesting(was)
       and is_same_nest(was, nest)
-    some(:passed_over(lake, doubt)) => leaves_as(before, after, :moving_on)
+    some(:passed_over(lake, reason)) => leaves_as(before, after, :moving_on)
       and before.activity.place() == :lake(lake)
-      and (doubt != :crowded or sight.free_site is none)
+      and reason_to_move_on(before, now, sight) == reason
     none => (before.activity is :nesting(_)) == (after.activity is :nesting(_))
+      and not leaves_as(before, after, :moving_on)
   }
 }
 

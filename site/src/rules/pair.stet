@@ -5,7 +5,7 @@ import ./atlas { Coast, Lake, Place }
 import ./basin { too_shallow }
 import ./calendar { Hour, hours_per_day }
 import ./fat { Reserve, upkeep }
-import ./judgment { Doubt, Optimism, look_interval, time_for_chicks }
+import ./judgment { Optimism, Reason, look_interval, time_for_chicks }
 import ./laws
 import ./news { News }
 import ./route { Traveler }
@@ -23,7 +23,7 @@ const breeding_age = 180 * hours_per_day
 // What a pair can see at a lake. `free_site` is the next place for a nest, if there's one left.
 pub data Sight { depth: Size = 0, ration: Size = 0, free_site: Site? = none }
 
-pub type Event = laid(Nest) | raised(Nest) | walked_away(Nest, Loss) | passed_over(Lake, Doubt)
+pub type Event = laid(Nest) | raised(Nest) | walked_away(Nest, Loss) | passed_over(Lake, Reason)
 
 // `last_left` has the hour at which the pair last left each lake. Older news of it is no news.
 pub type Pair {
@@ -75,6 +75,7 @@ pub fn Pair.pass_hour(edit self, now: Hour, sight: Sight, news: [News]) -> Event
   claim laws.remembers_truly(old self, self, now, sight)
   claim laws.never_nests_hopelessly(old self, self, sight)
   claim laws.takes_a_good_chance(old self, self, now, sight)
+  claim laws.moves_on_only_for_a_reason(old self, self, now, sight)
   claim laws.pays_its_way(old self, self)
   claim laws.moves_only_by_flying(old self, self, now)
   claim laws.flies_the_whole_way(old self, self, now)
@@ -156,7 +157,7 @@ fn Pair.judge(edit self, visit: Visit, now: Hour, sight: Sight, news: [News]) ->
 
       none
     }
-    :move_on(doubt) => @move_on(lake, doubt, now, news)
+    :move_on(reason) => @move_on(lake, reason, now, news)
   }
 }
 
@@ -194,12 +195,12 @@ fn Pair.feed(edit self, lake: Lake, ration: Size) -> Bool {
   true
 }
 
-fn Pair.move_on(edit self, lake: Lake, doubt: Doubt, now: Hour, news: [News]) -> Event {
+fn Pair.move_on(edit self, lake: Lake, reason: Reason, now: Hour, news: [News]) -> Event {
   proved require @activity.place() == :lake(lake)
 
   @last_left[lake] = now
   if not @follow_news(:moving_on, now, news) { @fly_to_sea(lake, :moving_on, now) }
-  :passed_over(lake, doubt)
+  :passed_over(lake, reason)
 }
 
 // Sets out for a lake, and returns true, if the pair is old enough and has heard of one that's

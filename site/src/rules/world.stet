@@ -3,6 +3,7 @@ import ./atlas { Lake }
 import ./basin
 import ./calendar { Hour }
 import ./colony { Shore }
+import ./departures { Departures }
 import ./flock { Flock, Water }
 import ./flock_laws
 import ./forecast
@@ -21,6 +22,7 @@ pub type World {
   pub readonly shores: List<Shore>,
   pub readonly flock: Flock,
   pub readonly tally: Tally = Tally {},
+  pub readonly departures: Departures = Departures(),
 } where wetlands.size == Lake.all.size
   claim every index, wetland in @wetlands { Int(wetland.basin.lake) == index }
   // No stilt is ever at a lake, or on its way to one, before rain has fallen there or on its
@@ -88,7 +90,9 @@ pub fn World.pass_hour(edit self, storms: [Storm]) {
   news = @wetlands.flat_map(lake => lake.news)
   prove world_laws.are_real_waters(waters, @wetlands, @flock.pairs, @now)
   prove world_laws.is_real_news(news, @wetlands)
-  @tally.add(@flock.pass_hour(@now, waters, news, edit @shores))
+  events = @flock.pass_hour(@now, waters, news, edit @shores)
+  @tally.add(events)
+  @departures.pass_hour(@now, events)
 
   proof world_laws.lawful_flights_follow_news(old @flock.pairs, @flock.pairs, @now, waters, news)
   prove every item in news {
