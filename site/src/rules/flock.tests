@@ -60,6 +60,20 @@ test "when a lake dries, each pair on a nest flies off on its own fat, and leave
     == List.filled(60, :abandoned(season.now, :lake_dried))
 }
 
+test "the young of pairs that have just gone from 110% to 113% have from 103% to 123%" {
+  var optimisms = Set<Int>()
+  for seed in 0..12 {
+    var season = Season { ..Season(), flock: Flock(seed) }
+    season.flock.pairs =
+      season.flock.pairs.map(pair => Pair.on_coast(pair.id, :coorong, 110, pair.fledged))
+    for _ in 0..70 * hours_per_day { season.pass_hour() }
+    expect season.flock.pairs[..founding_pairs].count(pair => pair.optimism == 113) == 60
+    for young in season.flock.pairs[founding_pairs..] { _ = optimisms.add(young.optimism) }
+  }
+
+  expect (optimisms.size, optimisms.count(optimism => 103 <= optimism <= 123)) == (21, 21)
+}
+
 test "a flock of over 540 pairs loses its oldest, one an hour" {
   var season = Season()
   for id in founding_pairs..543 { season.flock.pairs.push(Pair.on_coast(id, :coorong, 100, 0)) }

@@ -116,10 +116,23 @@ pub spec fn has_arrived(flight: Flight, now: Hour) -> Bool {
   (now - flight.left) * 11 > atlas.km_between(flight.from, flight.to)
 }
 
-// A pair can't become another, or grow bolder to suit a lake.
+// A pair can't become another.
 pub spec fn stays_itself(before: Pair, after: Pair) -> Bool {
-  (after.id, after.home, after.optimism, after.fledged)
-    == (before.id, before.home, before.optimism, before.fledged)
+  (after.id, after.home, after.fledged) == (before.id, before.home, before.fledged)
+}
+
+// A pair's optimism changes only in the hour that its own nest ends, and by just that lesson. So it
+// can't grow bolder to suit a lake.
+pub spec fn learns_only_from_its_nest(before: Pair, after: Pair, now: Hour, sight: Sight) -> Bool {
+  after.optimism == optimism_learned(before, now, sight)
+}
+
+pub spec fn optimism_learned(pair: Pair, now: Hour, sight: Sight) -> Int {
+  match nest_ending(pair, now, sight) {
+    some(:raised_young) => min(pair.optimism + 3, 135)
+    some(:walked_away) => max(pair.optimism - 15, 70)
+    else => pair.optimism
+  }
 }
 
 // An hour on the ground costs 50 mg, which only a pair that's leaving may be spared. Fat that has
@@ -287,6 +300,7 @@ pub spec fn all_hold(before: Pair, after: Pair, now: Hour, sight: Sight, news: [
     and moves_only_by_flying(before, after, now)
     and flies_the_whole_way(before, after, now)
     and stays_itself(before, after)
+    and learns_only_from_its_nest(before, after, now, sight)
     and pays_for_living(before, after)
     and eats_only_its_share(before, after, sight)
     and follows_only_past_rain(before, after, now, news)

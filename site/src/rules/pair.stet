@@ -7,6 +7,7 @@ import ./calendar { Hour, hours_per_day }
 import ./fat { Reserve, upkeep }
 import ./judgment { Optimism, Reason, look_interval, time_for_chicks }
 import ./laws
+import ./lessons { Outcome }
 import ./news { News }
 import ./route { Traveler }
 
@@ -80,6 +81,7 @@ pub fn Pair.pass_hour(edit self, now: Hour, sight: Sight, news: [News]) -> Event
   claim laws.moves_only_by_flying(old self, self, now)
   claim laws.flies_the_whole_way(old self, self, now)
   claim laws.stays_itself(old self, self)
+  claim laws.learns_only_from_its_nest(old self, self, now, sight)
   claim laws.pays_for_living(old self, self)
   claim laws.eats_only_its_share(old self, self, sight)
   claim laws.follows_only_past_rain(old self, self, now, news)
@@ -170,6 +172,7 @@ fn Pair.tend(edit self, take nest: Nest, now: Hour, sight: Sight) -> Event? {
   }
 
   if now - nest.laid >= time_for_chicks and nest.young_fat.left >= fat.fare_to_sea(nest.lake) {
+    @end_visit(nest.lake, :raised(nest.eggs), now)
     @fly_to_sea(nest.lake, :raised_young, now)
     return :raised(nest)
   }
@@ -181,6 +184,7 @@ fn Pair.tend(edit self, take nest: Nest, now: Hour, sight: Sight) -> Event? {
 fn Pair.walk_away(edit self, nest: Nest, loss: Loss, now: Hour) -> Event {
   proved require @activity.place() == :lake(nest.lake)
 
+  @end_visit(nest.lake, :lost_nest(loss), now)
   @fly_to_sea(nest.lake, :walked_away, now)
   :walked_away(nest, loss)
 }
@@ -198,9 +202,14 @@ fn Pair.feed(edit self, lake: Lake, ration: Size) -> Bool {
 fn Pair.move_on(edit self, lake: Lake, reason: Reason, now: Hour, news: [News]) -> Event {
   proved require @activity.place() == :lake(lake)
 
-  @last_left[lake] = now
+  @end_visit(lake, :moved_on(reason), now)
   if not @follow_news(:moving_on, now, news) { @fly_to_sea(lake, :moving_on, now) }
   :passed_over(lake, reason)
+}
+
+fn Pair.end_visit(edit self, lake: Lake, outcome: Outcome, now: Hour) {
+  @last_left[lake] = now
+  @optimism = lessons.optimism_after(@optimism, outcome)
 }
 
 // Sets out for a lake, and returns true, if the pair is old enough and has heard of one that's
@@ -220,7 +229,6 @@ fn Pair.fly_to_sea(edit self, lake: Lake, errand: Errand, now: Hour) {
   proved require @reserve.left >= fat.fare_to_sea(lake)
 
   to = Place.coast(route.choose_coast(lake, @home, @reserve.left))
-  @last_left[lake] = now
   @activity = :flying(Flight { from: :lake(lake), to, left: now, errand })
   @reserve.pay_for_flight(:lake(lake), to)
 }

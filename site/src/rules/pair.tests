@@ -71,8 +71,8 @@ test "a pair gives up on a lake that has too few shrimp" {
   expect visit_frome(edit pair, 1100, ration: 100) is [(_, :passed_over(:frome, :food_scarce))]
 }
 
-fn nesting_at_frome() -> Pair {
-  var pair = from_coorong(100)
+pub fn nesting_at_frome(optimism: Optimism = 100) -> Pair {
+  var pair = from_coorong(optimism)
   pair.activity =
     :nesting(Nest { lake: :frome, site: first_site, laid: 0, eggs: 3, estimate: 2000 })
   pair
@@ -106,6 +106,44 @@ test "underfed chicks fly late, as soon as they've put on their fare to the sea"
 
   young = Pair.fledge(1, :shark_bay, 100, nest, hour)
   expect young.activity.place() == :coast(:coorong) and young.reserve.left == 0
+}
+
+test "a lost nest costs 15 points of optimism in that hour, whatever the reason, down to 70%" {
+  (before, after) = each((110, 95), (80, 70), (70, 70))
+  sight = each(Sight { depth: 0, ration: 300 }, Sight { depth: 500_000, ration: 0 })
+  var pair = nesting_at_frome(optimism: before)
+  expect pair.pass_hour(480, sight, []) is some(:walked_away(_, _)) and pair.optimism == after
+}
+
+test "raising young adds 3 points of optimism, up to 135%" {
+  (before, after) = each((110, 113), (134, 135))
+  var pair = nesting_at_frome(optimism: before)
+  expect visit_frome(edit pair, 1100) is [(_, :raised(_))] and pair.optimism == after
+}
+
+test "moving on leaves a pair's optimism as it was" {
+  (mm, ration) = each((0, 300), (400, 300), (1100, 100))
+  var pair = from_coorong(110)
+  expect visit_frome(edit pair, mm, ration: ration) is [(_, :passed_over(_, _))]
+  expect pair.optimism == 110
+}
+
+// A well-fed pair that saw this depth at Frome three days before hour 0.
+pub fn watching_frome(optimism: Optimism, depth_seen: Size) -> Pair {
+  visit = Visit { lake: :frome, arrived: -72, looked: -72, depth_seen }
+  Pair { ..grown_pair(0, :judging(visit)), optimism }
+}
+
+test "at a lake that falls from 55 cm to 52, a pair at 110% nests and one at 95% moves on" {
+  sight = Sight { depth: 520_000, ration: 300, free_site: first_site }
+  var hopeful = watching_frome(110, 550_000), chastened = watching_frome(95, 550_000)
+  expect hopeful.pass_hour(0, sight, []) is some(:laid(nest)) and nest.estimate / 24 == 52
+  expect judgment.estimate_life(550_000, 520_000, 95).map(hours => hours / 24) == 45
+
+  // That's its reason even if the shore is also full.
+  free_site = each(some(first_site), none)
+  expect chastened.pass_hour(0, Sight { ..sight, free_site }, [])
+    == some(:passed_over(:frome, :water_too_brief))
 }
 
 test "without news, a pair stays on its coast" {
