@@ -1,6 +1,6 @@
 import test_tabs { becomes_true, css, wait }
 import ../rules/colony { Fate, Scrape, nest_on }
-import ../rules/world { pass_days, woods_with_three_nests }
+import ../rules/world { after_rain_on_kumpupintil, pass_days, woods_with_three_nests }
 import ../tabs { open_world }
 
 const dried = Fate.abandoned(9, :lake_dried)
@@ -25,6 +25,16 @@ test "a bulletin says how a colony ended" {
 test "an entry adds up its colony" {
   expect Entry.of(colony_of([:raised(9), dried, starved, dried, :in_use]))
     == Entry { lake: "Frome", founded: 0, bet: 60, nests: 5, dried: 2, starved: 1, young: 3 }
+}
+
+test "after a short rain, Kumpupintil's row and its last notice say why 53 nests were lost" {
+  world = after_rain_on_kumpupintil(100)
+  [colony] = world.shore(:kumpupintil).colonies else panic("there should be one colony")
+  entry = Entry.of(colony)
+  expect (entry.nests, entry.dried, entry.starved, entry.young) == (64, 47, 6, 44)
+  expect colony.nests_raised() == 11
+  expect bulletin(colony)
+    == "44 young have flown from Kumpupintil, but 53 pairs had to walk away: 47 because the lake dried, and 6 because the shrimp gave out."
 }
 
 test "each of two overlapping colonies is announced once as it begins, and once as it ends" {

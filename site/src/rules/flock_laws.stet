@@ -36,7 +36,7 @@ pub spec fn accounts_for(was: Pair, pair: Pair, now: Hour, waters: [Water], news
 }
 
 // The young set out from their own lake, and pay for that flight with the fat that they caught.
-// They take after their parents' new optimism, give or take 10.
+// They take after their parents' new optimism, give or take 10, and inherit no memories.
 pub spec fn is_young_of(parents: Pair, young: Pair, now: Hour, waters: [Water]) -> Bool {
   opaque
 
@@ -49,6 +49,7 @@ pub spec fn is_young_of(parents: Pair, young: Pair, now: Hour, waters: [Water]) 
     and young.reserve.left + fat.fare(flight.from, flight.to)
       == laws.fat_of_chicks(nest, now, sight)
     and -10 <= young.optimism - laws.optimism_learned(parents, now, sight) <= 10
+    and young.letdown is none
 }
 
 // No pair vanishes from a lake or from the air. It can only die once it's back by the sea.

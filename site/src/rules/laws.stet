@@ -5,6 +5,7 @@ import ./atlas
 import ./calendar { Hour }
 import ./fat
 import ./judgment { Reason }
+import ./lessons { Letdown }
 import ./news { News }
 import ./pair { Event, Pair, Sight }
 
@@ -135,6 +136,25 @@ pub spec fn optimism_learned(pair: Pair, now: Hour, sight: Sight) -> Int {
   }
 }
 
+// A pair remembers the real depth and the hour of the last water that it found too brief. Nothing
+// else makes, changes or ends that memory.
+pub spec fn remembers_brief_water(before: Pair, after: Pair, now: Hour, sight: Sight) -> Bool {
+  if reason_to_move_on(before, now, sight) == some(:water_too_brief) {
+    after.letdown == Letdown { depth: sight.depth, hour: now }
+  } else {
+    after.letdown == before.letdown
+  }
+}
+
+// For 180 days from that hour, it ignores news of that depth or less, unless that's of 80 cm or
+// more.
+pub spec fn is_ignoring(pair: Pair, item: News, now: Hour) -> Bool {
+  pair.letdown is some(letdown)
+    and now - letdown.hour < 180 * 24
+    and item.depth <= letdown.depth
+    and item.depth < 800_000
+}
+
 // An hour on the ground costs 50 mg, which only a pair that's leaving may be spared. Fat that has
 // gone on living never comes back.
 pub spec fn pays_for_living(before: Pair, after: Pair) -> Bool {
@@ -157,11 +177,13 @@ pub spec fn eats_only_its_share(before: Pair, after: Pair, sight: Sight) -> Bool
 }
 
 // A pair sets out for a lake only after news of a flood there has had time to reach it, at 24 km an
-// hour.
+// hour. That's never news that it's ignoring, even if it only began to in this hour.
 pub spec fn follows_only_past_rain(before: Pair, after: Pair, now: Hour, news: [News]) -> Bool {
   if new_flight(before, after) is some(flight) and flight.to is :lake(lake) {
     any item in news {
-      item.lake == lake and atlas.km_between(:lake(lake), flight.from) < (now - item.sent) * 24
+      item.lake == lake
+        and atlas.km_between(:lake(lake), flight.from) < (now - item.sent) * 24
+        and not is_ignoring(after, item, now)
     }
   } else {
     true
@@ -301,6 +323,7 @@ pub spec fn all_hold(before: Pair, after: Pair, now: Hour, sight: Sight, news: [
     and flies_the_whole_way(before, after, now)
     and stays_itself(before, after)
     and learns_only_from_its_nest(before, after, now, sight)
+    and remembers_brief_water(before, after, now, sight)
     and pays_for_living(before, after)
     and eats_only_its_share(before, after, sight)
     and follows_only_past_rain(before, after, now, news)

@@ -7,7 +7,7 @@ import ./calendar { Hour, hours_per_day }
 import ./fat { Reserve, upkeep }
 import ./judgment { Optimism, Reason, look_interval, time_for_chicks }
 import ./laws
-import ./lessons { Outcome }
+import ./lessons { Letdown, Outcome }
 import ./news { News }
 import ./route { Traveler }
 
@@ -26,6 +26,7 @@ pub data Sight { depth: Size = 0, ration: Size = 0, free_site: Site? = none }
 
 pub type Event = laid(Nest) | raised(Nest) | walked_away(Nest, Loss) | passed_over(Lake, Reason)
 
+// `letdown` is the last water that the pair found too brief, however long ago that was.
 // `last_left` has the hour at which the pair last left each lake. Older news of it is no news.
 pub type Pair {
   pub readonly id: Size,
@@ -34,6 +35,7 @@ pub type Pair {
   pub readonly fledged: Hour,
   pub readonly reserve: Reserve,
   pub readonly activity: Activity,
+  pub readonly letdown: Letdown? = none,
   last_left: Map<Lake, Hour> = Map(),
 }
   // No pair is ever stranded. At a lake, or on the way to one, it has the fat to reach the sea.
@@ -82,6 +84,7 @@ pub fn Pair.pass_hour(edit self, now: Hour, sight: Sight, news: [News]) -> Event
   claim laws.flies_the_whole_way(old self, self, now)
   claim laws.stays_itself(old self, self)
   claim laws.learns_only_from_its_nest(old self, self, now, sight)
+  claim laws.remembers_brief_water(old self, self, now, sight)
   claim laws.pays_for_living(old self, self)
   claim laws.eats_only_its_share(old self, self, sight)
   claim laws.follows_only_past_rain(old self, self, now, news)
@@ -129,8 +132,8 @@ fn Pair.judge(edit self, visit: Visit, now: Hour, sight: Sight, news: [News]) ->
   proved require @activity == :judging(visit)
 
   lake = visit.lake
-  if sight.depth < too_shallow { return @move_on(lake, :water_too_brief, now, news) }
-  if not @feed(lake, sight.ration) { return @move_on(lake, :food_scarce, now, news) }
+  if sight.depth < too_shallow { return @move_on(lake, :water_too_brief, now, sight, news) }
+  if not @feed(lake, sight.ration) { return @move_on(lake, :food_scarce, now, sight, news) }
   if now - visit.looked != look_interval { return none }
 
   prospect = judgment.Prospect {
@@ -159,7 +162,7 @@ fn Pair.judge(edit self, visit: Visit, now: Hour, sight: Sight, news: [News]) ->
 
       none
     }
-    :move_on(reason) => @move_on(lake, reason, now, news)
+    :move_on(reason) => @move_on(lake, reason, now, sight, news)
   }
 }
 
@@ -199,10 +202,18 @@ fn Pair.feed(edit self, lake: Lake, ration: Size) -> Bool {
   true
 }
 
-fn Pair.move_on(edit self, lake: Lake, reason: Reason, now: Hour, news: [News]) -> Event {
+fn Pair.move_on(
+  edit self,
+  lake: Lake,
+  reason: Reason,
+  now: Hour,
+  sight: Sight,
+  news: [News],
+) -> Event {
   proved require @activity.place() == :lake(lake)
 
   @end_visit(lake, :moved_on(reason), now)
+  if reason is :water_too_brief { @letdown = Letdown { depth: sight.depth, hour: now } }
   if not @follow_news(:moving_on, now, news) { @fly_to_sea(lake, :moving_on, now) }
   :passed_over(lake, reason)
 }
@@ -217,12 +228,17 @@ fn Pair.end_visit(edit self, lake: Lake, outcome: Outcome, now: Hour) {
 fn Pair.follow_news(edit self, errand: Errand, now: Hour, news: [News]) -> Bool {
   if now < @comes_of_age() { return false }
   from = @activity.place()
-  fresh = news.filter(item => @last_left.get(item.lake) is not some(left) or left < item.sent)
+  heeded = news.filter(item => @heeds(item, now))
   traveler = Traveler { place: from, fat: @reserve.left, whim: @id *% 7919 +% now }
-  lake = route.choose_lake(traveler, fresh, now) else return false
+  lake = route.choose_lake(traveler, heeded, now) else return false
   @reserve.pay_for_flight(from, :lake(lake))
   @activity = :flying(Flight { from, to: :lake(lake), left: now, errand })
   true
+}
+
+fn Pair.heeds(self, item: News, now: Hour) -> Bool {
+  if @letdown is some(letdown) and letdown.rules_out(item, now) { return false }
+  @last_left.get(item.lake) is not some(left) or left < item.sent
 }
 
 fn Pair.fly_to_sea(edit self, lake: Lake, errand: Errand, now: Hour) {

@@ -146,6 +146,72 @@ test "at a lake that falls from 55 cm to 52, a pair at 110% nests and one at 95%
     == some(:passed_over(:frome, :water_too_brief))
 }
 
+// Has a well-fed pair watch Frome fall by 10 cm to this depth, and make up its mind in this hour.
+pub fn let_down(edit pair: Pair, depth: Size, now: Hour, news: [News]) {
+  visit = Visit { lake: :frome, arrived: now - 72, looked: now - 72, depth_seen: depth + 100_000 }
+  pair = Pair { ..pair, activity: :judging(visit), reserve: Reserve.of(fat.most_fat) }
+  expect pair.pass_hour(now, Sight { depth, ration: 300 }, news)
+    == some(:passed_over(:frome, :water_too_brief))
+}
+
+// Whether the pair would leave the coast on fresh news of this depth, in this hour.
+fn would_follow(pair: Pair, lake: Lake, mm: Size, now: Hour) -> Bool {
+  var rested = Pair { ..pair, activity: :resting(:coorong), reserve: Reserve.of(fat.most_fat) }
+  rested.follow_news(:chasing_rain, now, [News { lake, sent: now - 90, depth: mm * 1000 }])
+}
+
+test "a pair that finds 52 cm too brief ignores news of 52 cm as it leaves, and follows 52.1" {
+  depth = each(520_000, 521_000)
+  var pair = from_coorong(95)
+  let_down(edit pair, 520_000, 0, [News { lake: :gairdner, sent: -90, depth }])
+  expect pair.activity.place() == if depth == 521_000 { :lake(:gairdner) } else { :coast(:coorong) }
+}
+
+test "it ignores such news from any lake, until the very hour that 180 days have passed" {
+  lake = each(Lake.frome, Lake.woods)
+  var pair = from_coorong(95)
+  let_down(edit pair, 520_000, 0, [])
+  expect [160, 520, 521].map(mm => would_follow(pair, lake, mm, 180 * 24 - 1))
+    == [false, false, true]
+  expect would_follow(pair, lake, 160, 180 * 24)
+}
+
+test "being crowded out, going hungry or nesting leaves the memory of brief water as it was" {
+  (ration, free_site) = each((300, none), (100, some(first_site)), (300, some(first_site)))
+  var pair = from_coorong(95)
+  let_down(edit pair, 520_000, 0, [])
+  for now in 1..170 * 24 {
+    sight = Sight { depth: max(1_400_000 - now * 300, 0), ration, free_site }
+    _ = pair.pass_hour(now, sight, [News { ..frome_flooded, sent: 1 }])
+  }
+
+  expect pair.last_left[:frome] > 0 and pair.letdown == Letdown { depth: 520_000, hour: 0 }
+}
+
+test "news of 80 cm always counts, and a later letdown replaces the first and starts the count again" {
+  var pair = from_coorong(95)
+  let_down(edit pair, 850_000, 0, [])
+  expect [799, 800].map(mm => would_follow(pair, :woods, mm, 200)) == [false, true]
+
+  let_down(edit pair, 300_000, 1000, [])
+  expect [300, 310].map(mm => would_follow(pair, :woods, mm, 1200)) == [false, true]
+  expect [4319, 4320].map(hours => would_follow(pair, :woods, 300, 1000 + hours)) == [false, true]
+}
+
+test "a dry lake replaces the memory too" {
+  var pair = from_coorong(95)
+  let_down(edit pair, 520_000, 0, [])
+  let_down(edit pair, 0, 500, [])
+  expect would_follow(pair, :woods, 160, 700)
+}
+
+test "news that a pair is ignoring doesn't keep it from a lake that has since sent deeper news" {
+  var pair = from_coorong(95)
+  news = [160_000, 640_000, 320_000].map(depth => News { lake: :woods, sent: -90, depth })
+  let_down(edit pair, 520_000, 0, news)
+  expect pair.activity.place() == :lake(:woods)
+}
+
 test "without news, a pair stays on its coast" {
   var pair = from_coorong(135)
   for now in 0..2000 { expect pair.pass_hour(now, Sight {}, []) is none }

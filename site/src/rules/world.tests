@@ -3,6 +3,7 @@ import ./calendar { hours_per_day }
 import ./colony { Colony }
 import ./creeks
 import ./fat
+import ./judgment { Reason }
 import ./weather { Weather }
 
 pub fn rain(edit world: World, lake: Lake, hours: Int) {
@@ -34,6 +35,23 @@ pub fn woods_with_three_nests(days: Int, newcomers: Int) -> World {
   visit = Visit { lake: :woods, arrived: world.now - 71, looked: world.now - 71, depth_seen }
   activities.extend(List.filled(newcomers, Activity.judging(visit)))
   world.flock = flock.flock_doing(activities, world.now)
+  world
+}
+
+// Lets the world run on under this sky.
+pub fn pass_days_under(edit world: World, edit sky: Weather, days: Int) {
+  for _ in 0..days * hours_per_day {
+    sky.pass_hour()
+    world.pass_hour(sky.storms())
+  }
+}
+
+// A new world, this many days after the start of its only rain, which is 30 hours on Kumpupintil.
+pub fn after_rain_on_kumpupintil(days: Int) -> World {
+  var world = World(1), sky = Weather(1)
+  sky.is_wild = false
+  sky.pour(Lake.kumpupintil.spot(), 30)
+  pass_days_under(edit world, edit sky, days)
   world
 }
 
@@ -101,24 +119,24 @@ test "each pair leaves on its first restless evening after news of a second floo
   expect world.flock.pairs.all(pair => pair.activity is :resting(_))
 
   // Nothing stirs for the old flood, though the lake has had rain. A pair is restless every 72
-  // hours.
-  var flooded_at: Hour? = none, departures = 0
+  // hours. One that found the old flood too brief waits for news of more than it saw then.
+  var departures = 0, later_departures = 0
   for hour in 0..12 * hours_per_day {
     rain(edit world, :frome, 1)
-    if flooded_at is none and world.wetland(:frome).basin.depth >= 160_000 {
-      flooded_at = world.now
-    }
-
+    news = world.wetland(:frome).news
     for pair in world.flock.pairs {
       flight = pair.activity.flight() else continue
       if flight.left != world.now or flight.errand != :chasing_rain { continue }
-      since = world.now - (flooded_at else panic("a pair left in hour {hour}, before any flood"))
+      first_heeded = news.find_where(item => item.depth > (pair.letdown?.depth else 0))
+      rank = first_heeded else panic("a pair left in hour {hour}, before any news that it heeds")
+      since = world.now - news[rank].sent
       expect 0 <= since - 1 - atlas.km_between(flight.from, :lake(:frome)) / 24 < 72
       departures += 1
+      if rank > 0 { later_departures += 1 }
     }
   }
 
-  expect departures > 100
+  expect departures > 100 and 0 < later_departures < departures
 }
 
 test "the young pairs that the world begins with stay behind, until each is 180 days old" {
@@ -163,6 +181,12 @@ test "with 3 of 52 nests in use, 49 pairs nest in a second ring, and the fiftiet
   expect events.filter_map(event => if event is :laid(nest) { nest.site } else { none })
     == List.filled_by(49, place => activity.Site { colony: 1, place })
   expect events[49..] == [:passed_over(:woods, :crowded)]
+}
+
+test "30 days after a short rain, 156 have moved on from Kumpupintil, and at 60 days none counts" {
+  (days, counts) = each((30, [123, 26, 7]), (60, [0, 0, 0]))
+  world = after_rain_on_kumpupintil(days)
+  expect Reason.all.map(reason => world.departures.count(:kumpupintil, reason)) == counts
 }
 
 test "a long drought thins the flock" {

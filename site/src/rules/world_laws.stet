@@ -3,6 +3,7 @@ import ./atlas { Lake }
 import ./calendar { Hour }
 import ./flock { Water }
 import ./flock_laws
+import ./laws
 import ./news { News }
 import ./pair { Pair }
 import ./shore_laws
@@ -71,13 +72,15 @@ pub spec fn is_real_news(news: [News], wetlands: [Wetland]) -> Bool {
 }
 
 // Whatever the pairs are told, none leaves for a lake except on a flood that was already known
-// there before this hour, and whose news has had time to come at 24 km an hour.
+// there before this hour, and whose news has had time to come at 24 km an hour. Nor is it news
+// that the pair is ignoring.
 pub spec fn no_pair_knows_too_soon(before: World, after: World) -> Bool {
   every pair in after.flock.pairs {
     if pair.activity is :flying(flight) and flight.to is :lake(lake) and flight.left == after.now {
       any item in before.wetlands[Int(lake)].news {
         atlas.km_between(:lake(lake), flight.from) < (after.now - item.sent) * 24
           and after.now - item.sent < 24 * 24
+          and not laws.is_ignoring(pair, item, after.now)
       }
     }
   }
@@ -87,7 +90,9 @@ pub spec fn no_pair_knows_too_soon(before: World, after: World) -> Bool {
 pub spec fn left_on_news(pair: Pair, now: Hour, news: [News]) -> Bool {
   if pair.activity is :flying(flight) and flight.to is :lake(lake) and flight.left == now {
     any item in news {
-      item.lake == lake and atlas.km_between(:lake(lake), flight.from) < (now - item.sent) * 24
+      item.lake == lake
+        and atlas.km_between(:lake(lake), flight.from) < (now - item.sent) * 24
+        and not laws.is_ignoring(pair, item, now)
     }
   } else {
     true
