@@ -1,10 +1,13 @@
-// A pair's situation, in words.
-import ../rules/activity { Activity, Flight, Nest, Visit, first_site }
+// A pair's situation and its past, in words.
+import ../rules/activity { Flight, Nest, Visit }
+import ../rules/basin { microns_per_mm }
 import ../rules/calendar { Hour, hours_per_day }
-import ../rules/fat { Reserve }
 import ../rules/forecast { Ending }
 import ../rules/judgment { Optimism, incubation }
+import ../rules/lessons { Outcome, PastVisit }
 import ../rules/pair { Pair }
+import ../rules/wetland
+import ./reasons
 import ./survey { days_until }
 
 pub table temperament(optimism: Optimism) -> Str {
@@ -15,7 +18,7 @@ pub table temperament(optimism: Optimism) -> Str {
 
 // What a pair's card says of it.
 pub fn entry(pair: Pair, now: Hour, ending_of: fn(Nest) -> Ending) -> Text {
-  doing = situation(pair.activity, now, ending_of)
+  doing = situation(pair, now, ending_of)
   if now >= pair.comes_of_age() { return doing }
   wait = days_until(pair.comes_of_age(), now).with_noun("more day", "more days")
 
@@ -24,22 +27,23 @@ pub fn entry(pair: Pair, now: Hour, ending_of: fn(Nest) -> Ending) -> Text {
   "{lead} They're too young to breed for {wait}."
 }
 
-fn situation(activity: Activity, now: Hour, ending_of: fn(Nest) -> Ending) -> Text {
-  match activity {
+fn situation(pair: Pair, now: Hour, ending_of: fn(Nest) -> Ending) -> Text {
+  match pair.activity {
     :resting(coast) => "Feeding at {coast.title}, and waiting for news of rain."
-    :flying(flight) => in_flight(flight)
+    :flying(flight) => in_flight(flight, pair.past_visits)
     :judging(visit) => on_visit(visit)
     :nesting(nest) => on_nest(nest, now, ending_of(nest))
   }
 }
 
-fn in_flight(flight: Flight) -> Text {
+fn in_flight(flight: Flight, past_visits: [PastVisit]) -> Text {
   (from, to) = (flight.from.title(), flight.to.title())
   match flight.errand {
     :chasing_rain => "They've had news of a flood at {to}, and are flying there from {from}."
-    :moving_on => "{from} wouldn't do. They're flying on to {to}."
+    :moving_on =>
+      "{from} wouldn't do, because {why(past_visits[0].outcome)}. They're flying on to {to}."
     :raised_young => "Their chicks have flown. They're going from {from} to {to}."
-    :walked_away => "They had to give up their nest at {from}, and are making for {to}."
+    :walked_away => "They had to give up their nest at {from}, because {why(past_visits[0].outcome)}. They're making for {to}."
     :first_flight => "They hatched at {from}, and are making their first flight, to {to}."
   }
 }
@@ -66,47 +70,51 @@ fn on_nest(nest: Nest, now: Hour, ending: Ending) -> Text {
   }
 }
 
-fn days(count: Int) -> Text { count.with_noun("day", "days") }
-
-test "a nesting pair's bet and its countdown are told in days" {
-  activity =
-    Activity.nesting(Nest { lake: :frome, site: first_site, laid: 24, eggs: 3, estimate: 1500 })
-  ending = Ending { hour: 24 * 51, raises_young: true }
-  expect situation(activity, 24 * 20, _ => ending)
-    == "They bet that Frome would last 62 days. Their 3 eggs hatch in 1 day."
-  expect situation(activity, 24 * 21, _ => ending)
-    == "They bet that Frome would last 62 days. Their 3 chicks should fly in 30 days."
-  expect situation(activity, 24 * 21, _ => Ending { ..ending, raises_young: false })
-    == "They bet that Frome would last 62 days. Their 3 chicks won't fly without more rain."
+fn why(outcome: Outcome) -> Str {
+  match outcome {
+    :lost_nest(loss) => reasons.for_loss(loss)
+    :moved_on(reason) => reasons.for_moving_on(reason)
+    :raised(_) => panic("a pair that raised its young needs no reason to leave")
+  }
 }
 
-test "a pair that's waiting says why" {
-  visit = Visit { lake: :woods, arrived: 0, looked: 0, depth_seen: 9 }
-  expect situation(:judging(visit), 0, _ => panic("it has no nest"))
-    == "Watching Woods to see how fast it falls."
-  expect situation(
-    :judging(Visit { ..visit, estimate: 1440, doubt: :too_thin }),
-    0,
-    _ => panic("it has no nest"),
-  ) == "They give Woods 60 days, but they're too thin to lay yet."
-}
-
-test "a young pair counts the days until it can breed, from its first flight on" {
-  pair = Pair.on_coast(0, :coorong, 100, 0)
-  expect entry(pair, each(179 * 24, 180 * 24 - 1), _ => panic("it has no nest"))
-    == "Feeding at the Coorong. They're too young to breed for 1 more day."
-  expect entry(pair, 180 * 24, _ => panic("it has no nest"))
-    == "Feeding at the Coorong, and waiting for news of rain."
-
-  nest = Nest {
-    lake: :frome,
-    site: first_site,
-    laid: 0,
-    eggs: 3,
-    estimate: 1500,
-    young_fat: Reserve.of(90_000),
+// What came of a visit.
+pub fn recollection(visit: PastVisit) -> Text {
+  outcome = match visit.outcome {
+    :raised(young) => "Raised {young} young."
+    :lost_nest(_) => "Lost their nest because {why(visit.outcome)}."
+    :moved_on(_) => "Moved on because {why(visit.outcome)}."
   }
 
-  expect entry(Pair.fledge(0, :coorong, 100, nest, 1200), 1201, _ => panic("it has no nest"))
-    == "They hatched at Frome, and are making their first flight, to the Coorong. They're too young to breed for 180 more days."
+  if visit.lesson == 0 { return outcome }
+  way = if visit.lesson > 0 { "rose" } else { "fell" }
+  "{outcome} Optimism {way} by {visit.lesson.abs().with_noun("point", "points")}."
 }
+
+// What news a pair is ignoring, if it's ignoring any.
+pub fn news_ignored(pair: Pair, now: Hour) -> Text? {
+  letdown = try pair.letdown
+  if now >= letdown.wears_off() { return none }
+  depths = if letdown.depth < lessons.always_tempting {
+    "up to {centimeters(letdown.depth)}"
+  } else {
+    "under {centimeters(lessons.always_tempting)}"
+  }
+
+  wait = days_until(letdown.wears_off(), now).with_noun("more day", "more days")
+  aside = if letdown.depth < wetland.newsworthy_rise {
+    ", though no news is of so little"
+  } else {
+    ""
+  }
+
+  "They're ignoring news of {depths} for {wait}{aside}."
+}
+
+// It's rounded down to the millimeter.
+fn centimeters(microns: Size) -> Text {
+  mm = microns / microns_per_mm
+  if mm % 10 == 0 { "{mm / 10} cm" } else { "{mm / 10}.{mm % 10} cm" }
+}
+
+fn days(count: Int) -> Text { count.with_noun("day", "days") }

@@ -1,5 +1,11 @@
 .situation { min-height: 2.8em; line-height: 1.4; }
 .note { font-size: .78rem; line-height: 1.4; color: var(--faint); }
+.ignoring { font-size: .85rem; line-height: 1.4; color: var(--water); }
+h3 { margin: 0 0 .2rem; font: italic 400 1.05rem/1.2 var(--font-heading); }
+.visits { margin: 0; padding: 0; list-style: none; }
+.visits li { margin: 0; padding: .25rem 0; border-top: 1px solid #ffffff12; }
+.visits .where { display: flex; justify-content: space-between; align-items: baseline; font-size: .85rem; }
+.where small { font-size: .72rem; color: var(--faint); }
 .gauge { position: relative; height: .7rem; margin-bottom: .3rem; overflow: hidden; border-radius: 1rem; background: var(--edge); }
 .fat, .fare { position: absolute; height: 100%; }
 .fat { background: var(--gold); transition: width .4s; }

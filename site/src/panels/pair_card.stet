@@ -1,5 +1,6 @@
 // A close look at one pair, with the account of its fat.
 import ../game
+import ../rules/calendar
 import ../rules/fat
 import ../rules/pair { Pair }
 import ../viewpoint
@@ -15,6 +16,7 @@ pub view PairCard(id: Int) {
       <p class="situation">
         {diary.entry(pair, game.world.now, nest => game.forecast.ending_of(nest))}
       </p>
+      if diary.news_ignored(pair, game.world.now) is some(words) { <p class="ignoring">{words}</p> }
       <FatGauge pair={pair}/>
       <dl>
         <Fact name="Fat eaten in their lives" value={grams(pair.reserve.eaten)}/>
@@ -26,11 +28,26 @@ pub view PairCard(id: Int) {
       <p class="note">
         "They come from {pair.home.title}, and expect {pair.optimism}% of the days that a falling waterline suggests."
       </p>
+      if not pair.past_visits.is_empty() { <PastVisits pair={pair}/> }
       <div class="row"><button on.click={viewpoint.follow_a_pair()}>"Follow another"</button></div>
     </Card>
   } else {
     <Card title="An old pair"><p>"They've come to the end of their days, by the sea."</p></Card>
   }
+}
+
+view PastVisits(pair: Pair) {
+  <div>
+    <h3>"Their last visits"</h3>
+    <ol class="visits">
+      for visit in pair.past_visits key visit.left {
+        <li>
+          <p class="where">{visit.lake.title}<small>"left {calendar.date(visit.left)}"</small></p>
+          <p class="note">{diary.recollection(visit)}</p>
+        </li>
+      }
+    </ol>
+  </div>
 }
 
 fn grams(milligrams: Int) -> Text { "{(F64(milligrams) / 1000.0).to_fixed(1)} g" }

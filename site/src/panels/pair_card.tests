@@ -63,3 +63,46 @@ test "the card of a young pair that the world begins with says how long it has t
   )
   expect waits.any(sentence => tab.texts(css(".situation"))[0].ends_with(sentence))
 }
+
+test "a pair's card lists its visits newest first, and says what news it's ignoring" {
+  set_time_limit(8m)
+  tab = open_world()
+  tab.click("Fast")
+  for lake in ["Amadeus", "Gairdner", "Frome"] {
+    tab.press_in(lake, "enter")
+    tab.click("Rain here")
+  }
+
+  wait(1s)
+  tab.click("Follow one pair")
+  wait(9s)
+  expect tab.has_text(css(".situation"), "They bet that Frome would last 50 days.")
+  expect tab.count(css(".visits")) == 0
+  expect test_tabs.becomes_true(3s, () => tab.has_text(css(".situation"), "because the lake dried"))
+  expect tab.texts(css("aside h2")) == ["A steady pair"] and tab.has_text(css("aside"), "110%")
+
+  // The view is still over Frome. In winter this much rain is enough for their chicks.
+  tab.press("r")
+  expect test_tabs.becomes_true(15s, () => tab.count(css(".visits li")) == 2)
+  expect tab.texts(css("aside h2")) == ["A bold pair"] and tab.count(css(".ignoring")) == 0
+
+  // A smaller top-up tempts them once more, and then the next one doesn't.
+  for visits in 3..=4 {
+    tab.press("1")
+    tabs.rain_at(tab, whole_map.center, 1s)
+    tab.press("3")
+    expect test_tabs.becomes_true(15s, () => tab.count(css(".visits li")) == visits)
+  }
+
+  expect tab.texts(css(".ignoring, .visits p")) == [
+    "They're ignoring news of up to 41 cm for 180 more days.",
+    "Frome left 22 August, year 1",
+    "Moved on because the water looked too brief.",
+    "Frome left 13 August, year 1",
+    "Lost their nest because the shrimp gave out. Optimism fell by 15 points.",
+    "Frome left 18 June, year 1",
+    "Raised 4 young. Optimism rose by 3 points.",
+    "Frome left 18 April, year 1",
+    "Lost their nest because the lake dried. Optimism fell by 15 points.",
+  ]
+}

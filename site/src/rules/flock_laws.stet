@@ -50,6 +50,7 @@ pub spec fn is_young_of(parents: Pair, young: Pair, now: Hour, waters: [Water]) 
       == laws.fat_of_chicks(nest, now, sight)
     and -10 <= young.optimism - laws.optimism_learned(parents, now, sight) <= 10
     and young.letdown is none
+    and young.past_visits.is_empty()
 }
 
 // No pair vanishes from a lake or from the air. It can only die once it's back by the sea.

@@ -5,7 +5,7 @@ import ./atlas
 import ./calendar { Hour }
 import ./fat
 import ./judgment { Reason }
-import ./lessons { Letdown }
+import ./lessons { Letdown, Outcome }
 import ./news { News }
 import ./pair { Event, Pair, Sight }
 
@@ -153,6 +153,32 @@ pub spec fn is_ignoring(pair: Pair, item: News, now: Hour) -> Bool {
     and now - letdown.hour < 180 * 24
     and item.depth <= letdown.depth
     and item.depth < 800_000
+}
+
+// How a pair's visit has to end in this hour, if it does.
+pub spec fn outcome_of_visit(pair: Pair, now: Hour, sight: Sight) -> Outcome? {
+  if reason_to_move_on(pair, now, sight) is some(reason) { return :moved_on(reason) }
+  :nesting(nest) = pair.activity else return none
+  ending = nest_ending(pair, now, sight) else return none
+  if ending == :raised_young { :raised(nest.eggs) } else { :lost_nest(cause_of_loss(sight)) }
+}
+
+// As a pair leaves a lake, that visit goes at the top of its last five, with what really came of
+// it. Nothing else changes them.
+pub spec fn keeps_a_true_diary(before: Pair, after: Pair, now: Hour, sight: Sight) -> Bool {
+  (was, visits) = (before.past_visits, after.past_visits)
+  outcome = outcome_of_visit(before, now, sight) else return visits == was
+  visits.size == min(was.size + 1, 5)
+    and before.activity.place() == :lake(visits[0].lake)
+    and (visits[0].left, visits[0].outcome) == (now, outcome)
+    and visits[0].lesson == after.optimism - before.optimism
+    and every at in 1..visits.size { visits[at] == was[at - 1] }
+}
+
+// The laws that turn on why a pair moves on, and so on whether the shore had room for it.
+pub spec fn leaves_for_true_reasons(before: Pair, after: Pair, now: Hour, sight: Sight) -> Bool {
+  moves_on_only_for_a_reason(before, after, now, sight)
+    and keeps_a_true_diary(before, after, now, sight)
 }
 
 // An hour on the ground costs 50 mg, which only a pair that's leaving may be spared. Fat that has
@@ -311,7 +337,7 @@ pub spec fn reports_truly(
 }
 
 // All that the laws say about how a pair may change, which is what the flock is held to. Whether a
-// nest's site was really free is a matter for the shore's laws.
+// nest's site was really free, or a shore really full, is a matter for the shore's laws.
 pub spec fn all_hold(before: Pair, after: Pair, now: Hour, sight: Sight, news: [News]) -> Bool {
   opaque
 
@@ -324,6 +350,8 @@ pub spec fn all_hold(before: Pair, after: Pair, now: Hour, sight: Sight, news: [
     and stays_itself(before, after)
     and learns_only_from_its_nest(before, after, now, sight)
     and remembers_brief_water(before, after, now, sight)
+    and (leaves_for_true_reasons(before, after, now, Sight { ..sight, free_site: first_site })
+      or leaves_for_true_reasons(before, after, now, Sight { ..sight, free_site: none }))
     and pays_for_living(before, after)
     and eats_only_its_share(before, after, sight)
     and follows_only_past_rain(before, after, now, news)

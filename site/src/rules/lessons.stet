@@ -1,5 +1,6 @@
 // What a pair learns from its visits to the lakes.
 import ./activity { Loss }
+import ./atlas { Lake }
 import ./basin { microns_per_mm }
 import ./calendar { Hour, hours_per_day }
 import ./judgment { Clutch, Optimism, Reason }
@@ -13,15 +14,18 @@ pub const always_tempting = 800 * microns_per_mm
 // How a visit ended.
 pub type Outcome = raised(young: Clutch) | lost_nest(Loss) | moved_on(Reason)
 
+// `lesson` is the points by which the visit really changed the pair's optimism.
+pub data PastVisit { lake: Lake, left: Hour, outcome: Outcome, lesson: Int }
+
 // A lost nest teaches a pair far more than a brood does.
-table lesson(outcome: Outcome) -> Int {
+table full_lesson(outcome: Outcome) -> Int {
   :raised(_)    => 3
   :lost_nest(_) => -15
   :moved_on(_)  => 0
 }
 
 pub fn optimism_after(optimism: Optimism, outcome: Outcome) -> Optimism {
-  Optimism((optimism + lesson(outcome)).clamp(70, 135))
+  Optimism((optimism + full_lesson(outcome)).clamp(70, 135))
 }
 
 // The depth of some water that a pair found too brief, and the hour in which it did.

@@ -7,7 +7,7 @@ import ./calendar { Hour, hours_per_day }
 import ./fat { Reserve, upkeep }
 import ./judgment { Optimism, Reason, look_interval, time_for_chicks }
 import ./laws
-import ./lessons { Letdown, Outcome }
+import ./lessons { Letdown, Outcome, PastVisit }
 import ./news { News }
 import ./route { Traveler }
 
@@ -21,11 +21,14 @@ const patience = 14 * hours_per_day
 // How long after it fledged a pair first heads inland.
 const breeding_age = 180 * hours_per_day
 
+const visits_remembered = 5
+
 // What a pair can see at a lake. `free_site` is the next place for a nest, if there's one left.
 pub data Sight { depth: Size = 0, ration: Size = 0, free_site: Site? = none }
 
 pub type Event = laid(Nest) | raised(Nest) | walked_away(Nest, Loss) | passed_over(Lake, Reason)
 
+// `past_visits` has the last five that the pair has finished, newest first.
 // `letdown` is the last water that the pair found too brief, however long ago that was.
 // `last_left` has the hour at which the pair last left each lake. Older news of it is no news.
 pub type Pair {
@@ -35,6 +38,7 @@ pub type Pair {
   pub readonly fledged: Hour,
   pub readonly reserve: Reserve,
   pub readonly activity: Activity,
+  pub readonly past_visits: List<PastVisit> = [],
   pub readonly letdown: Letdown? = none,
   last_left: Map<Lake, Hour> = Map(),
 }
@@ -85,6 +89,7 @@ pub fn Pair.pass_hour(edit self, now: Hour, sight: Sight, news: [News]) -> Event
   claim laws.stays_itself(old self, self)
   claim laws.learns_only_from_its_nest(old self, self, now, sight)
   claim laws.remembers_brief_water(old self, self, now, sight)
+  claim laws.keeps_a_true_diary(old self, self, now, sight)
   claim laws.pays_for_living(old self, self)
   claim laws.eats_only_its_share(old self, self, sight)
   claim laws.follows_only_past_rain(old self, self, now, news)
@@ -219,8 +224,11 @@ fn Pair.move_on(
 }
 
 fn Pair.end_visit(edit self, lake: Lake, outcome: Outcome, now: Hour) {
+  optimism = lessons.optimism_after(@optimism, outcome)
+  @past_visits.truncate(visits_remembered - 1)
+  @past_visits.insert(0, PastVisit { lake, left: now, outcome, lesson: optimism - @optimism })
+  @optimism = optimism
   @last_left[lake] = now
-  @optimism = lessons.optimism_after(@optimism, outcome)
 }
 
 // Sets out for a lake, and returns true, if the pair is old enough and has heard of one that's

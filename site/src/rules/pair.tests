@@ -212,6 +212,12 @@ test "news that a pair is ignoring doesn't keep it from a lake that has since se
   expect pair.activity.place() == :lake(:woods)
 }
 
+test "a pair that has finished six visits remembers the last five, newest first" {
+  var pair = from_coorong(95)
+  for now in 1..=6 { let_down(edit pair, 300_000, now * 100, []) }
+  expect pair.past_visits.map(visit => visit.left) == [600, 500, 400, 300, 200]
+}
+
 test "without news, a pair stays on its coast" {
   var pair = from_coorong(135)
   for now in 0..2000 { expect pair.pass_hour(now, Sight {}, []) is none }

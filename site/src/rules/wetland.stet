@@ -6,7 +6,7 @@ import ./news { News }
 import ./storm { Storm }
 
 // Each rise of this much sends out fresh news.
-const newsworthy_rise = 160 * microns_per_mm
+pub const newsworthy_rise = 160 * microns_per_mm
 
 // A lake that's this deep sends news again as soon as its last has gone stale.
 const newsworthy_depth = 800 * microns_per_mm
