@@ -32,7 +32,9 @@ pub view PairCard(id: Int) {
       <div class="row"><button on.click={viewpoint.follow_a_pair()}>"Follow another"</button></div>
     </Card>
   } else {
-    <Card title="An old pair"><p>"They've come to the end of their days, by the sea."</p></Card>
+    <Card title="A pair that has died">
+      <p>"They've come to the end of their days, by the sea."</p>
+    </Card>
   }
 }
 

@@ -106,3 +106,21 @@ test "a pair's card lists its visits newest first, and says what news it's ignor
     "Lost their nest because the lake dried. Optimism fell by 15 points.",
   ]
 }
+
+test "the card of a pair that has died doesn't call it old" {
+  set_time_limit(8m)
+  tab = open_world()
+  tab.click("Pause")
+  tab.click("Wild storms")
+
+  // The oldest pair of all has a year to live.
+  for _ in 0..2000 {
+    if tab.has_text(css("main"), "Shark Bay, and expect 104%") { break }
+    tab.press("f")
+  }
+
+  tab.click("Fast")
+  wait(91s)
+  expect tab.texts(css("aside h2")) == ["A pair that has died"]
+  expect not tab.has_text(css("aside"), "old")
+}

@@ -15,7 +15,7 @@ import ./shore_laws
 pub const founding_pairs = 240
 pub const fewest_pairs = 120
 
-// The coasts can't keep more pairs than this, so beyond it the oldest die sooner.
+// The coasts can't keep more pairs than this, so beyond it the grown ones die sooner.
 pub const most_pairs = 540
 const lifespan = 6 * hours_per_year
 
@@ -194,14 +194,19 @@ fn Flock.add_young(edit self, parents: Pair, nest: Nest, now: Hour) {
   @next_id += 1
 }
 
-// A pair only dies on the coast, so that no nest is left without its owners.
+// A pair only dies on the coast, so that no nest is left without its owners. The young are spared.
 fn Flock.lose_oldest(edit self, now: Hour) {
   claim every pair in @pairs {
     any was in old @pairs { identical(was, pair) }
   }
 
   claim every was in old @pairs {
-    was.activity is :resting(_) or any pair in @pairs { identical(was, pair) }
+    flock_laws.may_die(was, now) or any pair in @pairs { identical(was, pair) }
+  }
+
+  // The flock stays over 540 only for as long as there's none that may die.
+  claim if old @pairs.size > 540 and (old @pairs).any(was => flock_laws.may_die(was, now)) {
+    @pairs.size == old @pairs.size - 1
   }
 
   claim every lake: Lake {
@@ -210,7 +215,8 @@ fn Flock.lose_oldest(edit self, now: Hour) {
 
   claim old @pairs.size - 1 <= @pairs.size <= old @pairs.size
 
-  oldest = @pairs.find_where(pair => pair.activity is :resting(_)) else return
+  oldest = @pairs.find_where(pair => pair.activity is :resting(_) and now >= pair.comes_of_age())
+    else return
   is_old = now - @pairs[oldest].fledged >= lifespan
   if @pairs.size > most_pairs or (is_old and @pairs.size > fewest_pairs) {
     _ = @pairs.remove(oldest)

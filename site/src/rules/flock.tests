@@ -1,4 +1,4 @@
-import ./activity { Activity, Errand }
+import ./activity { Activity, Errand, Flight }
 import ./calendar { hours_per_day }
 
 // The flock beside two lakes that fall 10 mm a day. Only Frome has the water for chicks.
@@ -80,6 +80,37 @@ test "a flock of over 540 pairs loses its oldest, one an hour" {
   season.flock.next_id = 543
   for _ in 0..5 { season.pass_hour() }
   expect season.flock.pairs.size == 540 and season.flock.pairs[0].id == 3
+}
+
+// 541 pairs. Those that aren't doing one of these things are on the coast, and fledged in this
+// hour.
+fn one_too_many(activities: [Activity], fledged: Hour) -> Season {
+  var season = Season { ..Season(), flock: flock_doing(activities, fledged) }
+  for id in founding_pairs..541 {
+    season.flock.pairs.push(Pair.on_coast(id, :coorong, 100, fledged))
+  }
+
+  season.flock.next_id = 541
+  season
+}
+
+test "of 541 pairs, none of the young on the coast dies, and an older one does as it lands" {
+  flight = Flight { from: :lake(:frome), to: :coast(:coorong), left: 0, errand: :moving_on }
+  var season = one_too_many([:flying(flight)], 0)
+  while season.now < flight.lands() {
+    expect season.flock.pairs.size == 541
+    season.pass_hour()
+  }
+
+  expect season.flock.pairs.map(pair => Int(pair.id)) == List.filled_by(540, at => at + 1)
+}
+
+test "a young pair is spared until the hour that it's 180 days old" {
+  var season = one_too_many([], 2 - 180 * hours_per_day)
+  season.pass_hour()
+  expect season.flock.pairs.size == 541
+  season.pass_hour()
+  expect season.flock.pairs.size == 540
 }
 
 // A pair for each of these activities, and the rest too young to come and join them.

@@ -53,7 +53,8 @@ pub spec fn is_young_of(parents: Pair, young: Pair, now: Hour, waters: [Water]) 
     and young.past_visits.is_empty()
 }
 
-// No pair vanishes from a lake or from the air. It can only die once it's back by the sea.
+// No pair vanishes from a lake or from the air. It can only die once it's back by the sea, and
+// at least 180 days old.
 pub spec fn loses_no_pair_inland(
   before: [Pair],
   after: [Pair],
@@ -62,9 +63,13 @@ pub spec fn loses_no_pair_inland(
   news: [News],
 ) -> Bool {
   every was in before {
-    is_by_the_sea(was, now)
+    (is_by_the_sea(was, now) and now - was.fledged >= 180 * 24)
       or any pair in after { laws.all_hold(was, pair, now, true_sight(was, waters), news) }
   }
+}
+
+pub spec fn may_die(pair: Pair, now: Hour) -> Bool {
+  pair.activity is :resting(_) and now - pair.fledged >= 180 * 24
 }
 
 pub spec fn is_by_the_sea(pair: Pair, now: Hour) -> Bool {
