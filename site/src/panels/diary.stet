@@ -2,19 +2,16 @@
 import ../rules/activity { Flight, Nest, Visit }
 import ../rules/basin { microns_per_mm }
 import ../rules/calendar { Hour, hours_per_day }
+import ../rules/census
 import ../rules/forecast { Ending }
-import ../rules/judgment { Optimism, incubation }
+import ../rules/judgment { incubation }
 import ../rules/lessons { Outcome, PastVisit }
 import ../rules/pair { Pair }
 import ../rules/wetland
 import ./reasons
 import ./survey { days_until }
 
-pub table temperament(optimism: Optimism) -> Str {
-  70..=89  => "A wary pair"
-  90..=112 => "A steady pair"
-  else     => "A bold pair"
-}
+pub fn title(pair: Pair) -> Text { "A {census.temperament(pair.optimism).name} pair" }
 
 // What a pair's card says of it.
 pub fn entry(pair: Pair, now: Hour, ending_of: fn(Nest) -> Ending) -> Text {

@@ -76,12 +76,12 @@ test "a pair that has lost its nest says why, and by how much its optimism reall
 
 test "a pair at 110% that raises young turns from steady to bold" {
   var pair = nesting_at_frome(optimism: 110)
-  expect temperament(pair.optimism) == "A steady pair"
+  expect title(pair) == "A steady pair"
   for now in 1..=1200 {
     _ = pair.pass_hour(now, Sight { depth: 900_000, ration: 300 }, [])
   }
 
-  expect temperament(pair.optimism) == "A bold pair"
+  expect title(pair) == "A bold pair"
   expect pair.past_visits.map(recollection) == ["Raised 3 young. Optimism rose by 3 points."]
 }
 

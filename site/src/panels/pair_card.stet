@@ -12,7 +12,7 @@ pub view PairCard(id: Int) {
 
   if @followed is some(pair) {
     <Spotlight id={id}/>
-    <Card title={diary.temperament(pair.optimism)}>
+    <Card title={diary.title(pair)}>
       <p class="situation">
         {diary.entry(pair, game.world.now, nest => game.forecast.ending_of(nest))}
       </p>

@@ -4,7 +4,8 @@ pub type Hour = Int
 
 pub const hours_per_day = 24
 const days_per_month = 30
-pub const hours_per_year = 12 * days_per_month * hours_per_day
+pub const hours_per_month = days_per_month * hours_per_day
+pub const hours_per_year = 12 * hours_per_month
 
 // `evaporation` is how far deep water falls in an hour, in microns. This is the southern
 // hemisphere, so it falls fastest in January.
@@ -23,9 +24,7 @@ pub table Month | title: Str  | evaporation: Int {
   february      | "February"  | 560
 }
 
-pub fn month_of(hour: Hour) -> Month {
-  Month.all[hour.floor_div(days_per_month * hours_per_day).floor_mod(12)]
-}
+pub fn month_of(hour: Hour) -> Month { Month.all[hour.floor_div(hours_per_month).floor_mod(12)] }
 
 // The years are counted from March, when the world begins.
 pub fn year_of(hour: Hour) -> Int { hour.floor_div(hours_per_year) + 1 }

@@ -2,6 +2,7 @@
 import ./atlas { Lake }
 import ./basin
 import ./calendar { Hour }
+import ./census { Almanac }
 import ./colony { Shore }
 import ./departures { Departures }
 import ./flock { Flock, Water }
@@ -23,6 +24,7 @@ pub type World {
   pub readonly flock: Flock,
   pub readonly tally: Tally = Tally {},
   pub readonly departures: Departures = Departures(),
+  pub readonly almanac: Almanac,
 } where wetlands.size == Lake.all.size
   claim every index, wetland in @wetlands { Int(wetland.basin.lake) == index }
   // No stilt is ever at a lake, or on its way to one, before rain has fallen there or on its
@@ -45,16 +47,21 @@ pub type World {
   claim every pair in @flock.pairs {
     if pair.activity is :flying(flight) { flight.left <= @now }
   }
+  // The almanac misses no month.
+  claim @almanac.is_up_to_date(@now)
 
 pub fn World.new(seed: Int) -> World {
   claim every wetland in result.wetlands { wetland.basin.rained == 0 }
   claim result.tally == Tally { young_raised: 0, nests_abandoned: 0 }
   claim every shore in result.shores { shore.founded_count == 0 }
+  claim every month in result.almanac.months { month.is_true_of(result.flock.pairs) }
 
+  founders = Flock(seed)
   World {
     wetlands: Lake.all.map(lake => Wetland(lake)),
     shores: Lake.all.map(lake => Shore(lake)),
-    flock: Flock(seed),
+    almanac: Almanac(founders.pairs),
+    flock: founders,
   }
 }
 
@@ -78,6 +85,7 @@ pub fn World.pass_hour(edit self, storms: [Storm]) {
 
   claim world_laws.birds_see_the_real_lakes(old self, self)
   claim world_laws.no_pair_knows_too_soon(old self, self)
+  claim census.is_kept_truly(old @almanac, @almanac, @now, @flock.pairs)
 
   // The viewer's forecast knows the creeks and the seasons, so it's kept from the birds.
   claim never uses basin.Basin.dries
@@ -93,6 +101,7 @@ pub fn World.pass_hour(edit self, storms: [Storm]) {
   events = @flock.pass_hour(@now, waters, news, edit @shores)
   @tally.add(events)
   @departures.pass_hour(@now, events)
+  @almanac.pass_hour(@now, @flock.pairs)
 
   proof world_laws.lawful_flights_follow_news(old @flock.pairs, @flock.pairs, @now, waters, news)
   prove every item in news {

@@ -1,5 +1,6 @@
 import ./activity { Activity, Nest, Visit }
 import ./calendar { hours_per_day }
+import ./census { Census }
 import ./colony { Colony }
 import ./creeks
 import ./fat
@@ -187,6 +188,42 @@ test "30 days after a short rain, 156 have moved on from Kumpupintil, and at 60 
   (days, counts) = each((30, [123, 26, 7]), (60, [0, 0, 0]))
   world = after_rain_on_kumpupintil(days)
   expect Reason.all.map(reason => world.departures.count(:kumpupintil, reason)) == counts
+}
+
+test "four years of rain on three lakes make the flock bold, and kill no pair under 180 days old" {
+  set_time_limit(4m)
+  var world = World(1), sky = Weather(1), months = [Census.of(world.flock.pairs, 0)].list()
+  sky.is_wild = false
+  var deaths = 0, most_pairs = 0
+  for hour in 0..4 * 360 * hours_per_day {
+    if hour % 720 == 0 {
+      for lake in [Lake.kati_thanda, Lake.amadeus, Lake.ballard] {
+        sky.pour(lake.spot(), if hour == 0 { 56 } else { 20 })
+      }
+    }
+
+    before = world.flock.pairs.map(pair => (pair.id, pair.fledged))
+    sky.pass_hour()
+    world.pass_hour(sky.storms())
+    if world.now % 720 == 0 { months.push(Census.of(world.flock.pairs, world.now)) }
+    most_pairs = max(most_pairs, world.flock.pairs.size)
+
+    // Pairs keep their order, so those that don't turn up in it have died.
+    var at = 0
+    for (id, fledged) in before {
+      if world.flock.pairs.get(at)?.id == id {
+        at += 1
+      } else {
+        expect world.now - fledged >= 180 * hours_per_day
+        deaths += 1
+      }
+    }
+  }
+
+  expect deaths > 200 and most_pairs > 540
+  expect world.almanac.months == months and months.size == 49
+  expect (months[0].wary, months[0].steady, months[0].bold) == (76, 83, 81)
+  expect months[0].average_optimism().round() == 103.0 and months[48].average_optimism() > 115.0
 }
 
 test "a long drought thins the flock" {
