@@ -24,6 +24,7 @@ canvas { position: fixed; inset: 0; width: 100%; height: 100%; cursor: crosshair
 dialog { --background: var(--sea); --card: var(--sea); --popover: var(--sea); border: 1px solid var(--edge); background: var(--sea); user-select: text; }
 dialog h2 { font: italic 400 1.5rem/1.2 var(--font-heading); }
 dialog.record { width: 52rem; max-width: 94vw; }
+dialog.flock { width: 36rem; max-width: 94vw; }
 dialog.guide { width: 42rem; max-width: 94vw; }
 dialog.guide h2 { outline: none; }
 dialog.guide p { color: inherit; }

@@ -4,6 +4,7 @@ import widgets/toasts { ToastList }
 import widgets/tooltips { Tooltips }
 import ./game
 import ./panels/controls { Controls, Hint }
+import ./panels/flock_sheet { FlockSheet }
 import ./panels/guide { Guide }
 import ./panels/labels { Labels }
 import ./panels/lake_card { LakeCard }
@@ -41,6 +42,7 @@ view Page() {
       <Controls/>
       match controls.open_sheet {
         some(:record) => <Record on.close={controls.close_sheet()}/>
+        some(:flock) => <FlockSheet on.close={controls.close_sheet()}/>
         some(:guide) => <Guide on.close={controls.close_sheet()}/>
         none => {}
       }

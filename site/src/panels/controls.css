@@ -8,6 +8,6 @@ button[aria-pressed="true"] { background: var(--salt); color: var(--sea); }
 @media (max-width: 900px) and (min-height: 521px) { .hint { bottom: 11.5rem; } }
 @media (max-width: 700px) {
   .toolbar { bottom: .5rem; gap: 0; }
-  button { width: 2.25rem; min-width: 0; height: 2.25rem; min-height: 0; }
+  button { width: min(2.25rem, 9vw); min-width: 0; height: min(2.25rem, 9vw); min-height: 0; }
   hr { margin: 0 2px; }
 }

@@ -16,7 +16,7 @@ pub type Order =
   | follow
   | open(Sheet)
 
-pub type Sheet = record | guide
+pub type Sheet = record | flock | guide
 
 pub var open_sheet: Sheet? = none
 
@@ -40,6 +40,7 @@ pub const commands: List<Command<Order>> = [
   Command { id: :whole_map, label: "Show the whole map", keys: "0" },
   Command { id: :follow, label: "Follow a pair", keys: "f" },
   Command { id: :open(:record), label: "The colonies", keys: "c" },
+  Command { id: :open(:flock), label: "The flock", keys: "b" },
   Command { id: :open(:guide), label: "Field guide", keys: "?" },
 ]
 
@@ -95,6 +96,7 @@ pub view Controls() {
     <Tool label="Follow a pair" icon={icons.binoculars} order={:follow}/>
     <hr/>
     <Tool label="The colonies" icon={icons.notebook_text} order={:open(:record)}/>
+    <Tool label="The flock" icon={icons.chart_line} order={:open(:flock)}/>
     <Tool label="Field guide" icon={icons.circle_question_mark} order={:open(:guide)}/>
   </nav>
 }
