@@ -23,7 +23,8 @@ canvas { position: fixed; inset: 0; width: 100%; height: 100%; cursor: crosshair
 
 dialog { --background: var(--sea); --card: var(--sea); --popover: var(--sea); border: 1px solid var(--edge); background: var(--sea); user-select: text; }
 dialog h2 { font: italic 400 1.5rem/1.2 var(--font-heading); }
-dialog.record { width: 52rem; max-width: 94vw; }
+dialog.record { width: 55rem; max-width: 94vw; }
+dialog.record th * { white-space: normal; text-align: inherit; }
 dialog.flock { width: 36rem; max-width: 94vw; }
 dialog.guide { width: 42rem; max-width: 94vw; }
 dialog.guide h2 { outline: none; }
@@ -36,4 +37,15 @@ dialog.guide dl.shortcuts > * { break-inside: avoid; }
 @media (max-width: 700px) {
   .toasts { --toasts-inset: 7.2rem .4rem auto .4rem; }
   dialog.guide dl.shortcuts { display: none; }
+}
+
+/* Notices keep clear of a card and of the flock's sheet: to their left, or on a phone above them. */
+@media (min-width: 701px), (orientation: landscape) {
+  :root:has(aside):not(:has(dialog)) .toasts, :root:has(dialog.flock) .toasts { --toasts-inset: min(9.2rem, 28dvh) auto auto 1rem; max-width: calc(100vw - 21.5rem); }
+  dialog.flock { margin-left: max(min(22.5rem, 100vw - 37rem), 50vw - 18rem, 3vw); }
+}
+@media (max-width: 700px) and (orientation: portrait) {
+  :root:has(aside) .toasts { max-height: calc(62dvh - 11.2rem); overflow: hidden; }
+  :root:has(dialog.flock) .toasts { --toasts-inset: .4rem .4rem auto .4rem; }
+  dialog.flock { margin-bottom: .5rem; }
 }

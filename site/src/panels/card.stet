@@ -2,13 +2,15 @@
 import icons { Icon }
 import ../viewpoint
 
-pub view Card(title: Str, children: view()) {
+// Only its `children` scroll, so that its title and its `buttons` are always in reach.
+pub view Card(title: Str, children: view(), buttons: view() = view() {}) {
   <aside class="sheet" aria-label="Close look">
     <h2>{title}</h2>
     <button class="ghost icon small close" aria-label="Close" on.click={viewpoint.show_whole_map()}>
       <Icon name={icons.x}/>
     </button>
-    children()
+    <div class="body">children()</div>
+    <div class="row buttons">buttons()</div>
   </aside>
 }
 

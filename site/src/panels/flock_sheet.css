@@ -1,6 +1,6 @@
 h2 { outline: none; }
-.today { margin: 0; min-height: 2.9em; color: inherit; font-variant-numeric: tabular-nums; }
-svg[role="img"] { display: block; width: 100%; height: auto; max-height: max(100dvh - 16.5rem, 12rem); color: var(--faint); }
+.today { margin: 0 0 .6rem; min-height: 2.9em; color: inherit; font-variant-numeric: tabular-nums; }
+svg[role="img"] { display: block; width: 100%; height: auto; max-height: max(100dvh - 17rem, 12rem); color: var(--faint); }
 text { font-size: 10.5px; fill: currentColor; }
 line { stroke: var(--edge); }
 polyline { fill: none; stroke: currentColor; stroke-width: 1.6; stroke-linejoin: round; }

@@ -10,6 +10,3 @@ path { stroke: var(--edge); }
 .need { fill: var(--gold); }
 .need.late { fill: #ff5d62; }
 .moved-on :global(.fact + .fact) { padding-left: .8rem; }
-
-/* On a phone the card scrolls, so the figures go below the buttons. */
-@media (max-width: 700px) { dl { order: 1; } }

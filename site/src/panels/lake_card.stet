@@ -26,7 +26,7 @@ pub view LakeCard(lake: Lake) {
       <Fact name="Chicks" value="{@survey.chicks}"/>
     </dl>
     <MovedOn lake={lake}/>
-    <div class="row">
+    view buttons() {
       <button class="primary" on.click={game.rain_at(Pan.dry(lake).center)}>
         <Icon name={icons.cloud_rain}/>"Rain here"
       </button>
@@ -36,7 +36,7 @@ pub view LakeCard(lake: Lake) {
       >
         "Follow one pair"
       </button>
-    </div>
+    }
   </Card>
 }
 

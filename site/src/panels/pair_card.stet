@@ -29,7 +29,9 @@ pub view PairCard(id: Int) {
         "They come from {pair.home.title}, and expect {pair.optimism}% of the days that a falling waterline suggests."
       </p>
       if not pair.past_visits.is_empty() { <PastVisits pair={pair}/> }
-      <div class="row"><button on.click={viewpoint.follow_a_pair()}>"Follow another"</button></div>
+      view buttons() {
+        <button on.click={viewpoint.follow_a_pair()}>"Follow another"</button>
+      }
     </Card>
   } else {
     <Card title="A pair that has died">

@@ -70,13 +70,13 @@ fn Entry.of(colony: Colony) -> Entry {
 pub view Record(on.close) {
   live entries = game.world.shores.flat_map(shore => shore.colonies).map(colony => Entry.of(colony))
   live columns = [
-    column("lake", "Lake"),
+    column("lake", "Lake", width: 130),
     column("founded", "First eggs", width: 170),
-    column("bet", "Days bet on", numeric: true),
-    column("nests", "Nests", numeric: true),
-    column("dried", "Lost: lake dried", numeric: true),
-    column("starved", "Lost: shrimp gave out", numeric: true),
-    column("young", "Young raised", numeric: true),
+    column("bet", "Days bet on", width: 100, numeric: true),
+    column("nests", "Nests", width: 85, numeric: true),
+    column("dried", "Lost: lake dried", width: 110, numeric: true),
+    column("starved", "Lost: shrimp gave out", width: 130, numeric: true),
+    column("young", "Young raised", width: 100, numeric: true),
   ]
   live table = data_table.table(
     @entries,

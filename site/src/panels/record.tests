@@ -85,6 +85,7 @@ test "a lake that's kept full has a row for each colony, and its card counts the
   in_use = tab.texts(css("aside dd"))[4].replace(" of 52", "").to_int()
   tab.click("The colonies")
   rings = tab.texts(css("tbody td")).chunks(7).filter(row => row[0] == "Woods").map(row => row[3])
+  expect not tab.overflows_horizontally(css("dialog div:has(> table)"))
   [newest, "52", "52"] = rings else panic("Woods should have three rows")
 
   // The second colony's last nests are still in use beside the third's.
