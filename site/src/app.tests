@@ -68,7 +68,9 @@ test "a storm's cloud hangs over the pointer, and leaves the desert green" {
 test "white stilts wade off the coast, until news of a flood empties it" {
   set_time_limit(8m)
   tab = open_world()
-  off_the_coorong = vec2(2675, 2905)
+
+  // None of the young pairs, which stay behind, roosts here.
+  off_the_coorong = vec2(2555, 2860)
   look_after(tab, 0s)
   expect colors_near(tab, off_the_coorong).count(color => color.r > 170) >= 4
 
@@ -146,4 +148,29 @@ fn shrimp_in_view(tab: BrowserTab) -> Int {
   spacings: List<F32> = [7, 11, 17, 23]
   colors = spacings.flat_map(apart => colors_near(tab, whole_map.center, apart: apart))
   colors.count(color => color.r > color.g and color.r < 220 and color.b > 130)
+}
+
+// How many separate gold lines are crossed on the way out from a lake, at this angle.
+fn rings_crossed(tab: BrowserTab, lake: Lake, angle: F32) -> Int {
+  pan = Pan.dry(lake)
+  golds = colors_along(tab, pan.point(angle, 1), pan.on_ridge(angle, 3)).map(is_gold)
+  List.filled_by(39, k => golds[k + 1] and not golds[k]).count(is_edge => is_edge)
+}
+
+test "with the whole map showing, three gold rings can be counted" {
+  set_time_limit(8m)
+  tab = open_world()
+  tab.click("Woods")
+  for _ in 0..3 { tab.click("Rain here") }
+  tab.click("Fast")
+  for _ in 0..7 {
+    wait(3s)
+    tab.press("r")
+  }
+
+  tab.press("0")
+  look_after(tab, 35s)
+  expect List.filled_by(6, k => rings_crossed(tab, :woods, F32(k) + 0.3)) == [3, 3, 3, 3, 3, 3]
+  tab.press("c")
+  expect tab.texts(css("tbody td")).count(cell => cell == "Woods") == 3
 }

@@ -59,7 +59,7 @@ pub fn show_whole_map() {
 
 pub fn visit(lake: Lake) {
   @subject = :lake(lake)
-  @goal.close_in(vec2(F32(lake.x), F32(lake.y)), F32(lake.radius) * 2.6 + 230)
+  @goal.close_in(vec2(F32(lake.x), F32(lake.y)), F32(lake.radius) * 2.6 + 300)
 }
 
 // Picks a new pair at random. It's one of those at this lake if there are any, and otherwise one

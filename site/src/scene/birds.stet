@@ -8,13 +8,24 @@ import ../rules/judgment { incubation, time_for_chicks }
 import ../rules/pair { Pair }
 import ./figure { Figure, Pose }
 import ./flight_path { Journey }
+import ./haunts
 import ./instant { Instant }
 import ./paint { Lens, chance }
 import ./pan { Pan }
 import ./troupe { Couple, Troupe }
 
-// The figures of one frame, and what it takes to pose them.
-data Crowd { pans: [Pan], now: Instant, lens: Lens, figures: List<Figure> = [] }
+// The figures of one frame, and what it takes to pose them. `roosts` are those of the birds that
+// have been picked to stand for the coasts' flocks.
+data Crowd {
+  pans: [Pan],
+  now: Instant,
+  lens: Lens,
+  figures: List<Figure> = [],
+  roosts: List<Vec2> = [],
+}
+
+// From further than this, in kilometers to a point, a coast has too many birds to show them all.
+const too_far_for_all: F32 = 1.5
 
 pub fn draw(
   edit pass: g.RenderPass,
@@ -41,7 +52,12 @@ pub fn draw(
 
 fn Crowd.add_family(edit self, pair: Pair, couple: Couple) {
   size = @size_on_ground(pair)
-  for mate, bird in couple.birds {
+  var mates = 2
+  if pair.activity is :resting(coast) and @lens.point > too_far_for_all {
+    mates = if @make_room(haunts.roost(coast, pair.id), size) { 1 } else { 0 }
+  }
+
+  for mate, bird in couple.birds[..mates] {
     figure = Figure {
       pose: :standing,
       at: bird.at,
@@ -63,10 +79,20 @@ fn Crowd.add_family(edit self, pair: Pair, couple: Couple) {
 }
 
 // The birds grow more slowly than the map as the camera comes down, so a crowd opens up. Off the
-// coast they have no lake to hide, and can be larger from far away.
+// coast they have no lake to hide, so from far away they stay large enough to be told for stilts.
 fn Crowd.size_on_ground(self, pair: Pair) -> F32 {
   size = 15.5 * @lens.point.pow(0.17)
-  if pair.activity is :resting(_) { size * (1 + 0.5 * smoothstep(1, 4, @lens.point)) } else { size }
+  if pair.activity is not :resting(_) { return size }
+  mix(size, 29 * @lens.point.pow(0.7), smoothstep(too_far_for_all, 2.2, @lens.point))
+}
+
+// Takes this roost for a bird of this size, unless it would be heaped on one that's already there.
+// The gap goes up in steps, so that the same birds are picked through most of a zoom.
+fn Crowd.make_room(edit self, roost: Vec2, size: F32) -> Bool {
+  gap = (size * 0.8 / 10).round() * 10
+  if @roosts.any(other => (other - roost).length() < gap) { return false }
+  @roosts.push(roost)
+  true
 }
 
 fn Crowd.is_in_water(self, pair: Pair, at: Vec2) -> Bool {

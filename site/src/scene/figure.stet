@@ -42,7 +42,10 @@ pub fn Figure.color_at(self, at: Vec2, lens: Lens) -> Rgba {
   ripple = if is_mirrored { sin(offset.y * 30 - lens.time * 3) * 0.02 } else { 0 }
   height = if is_mirrored { offset.y } else { -offset.y }
   body = @side_view(look, vec2(offset.x * @heading.x + ripple, height), lens.time)
-  if is_mirrored { return body * 0.3 * smoothstep(0.3, 0.1, look.pixel) }
+
+  // From far away, reflections would only fill the gaps in a flock with gray.
+  clarity = min(smoothstep(0.3, 0.1, look.pixel), smoothstep(2.4, 1.4, lens.point))
+  if is_mirrored { return body * 0.3 * clarity }
   if @is_wading { return body }
   shadow = smoothstep(0.05, -0.05, outside_ellipse(offset, vec2(0.32, 0.08))) * 0.3
   body + shade.opaque() * (shadow * (1 - body.a))

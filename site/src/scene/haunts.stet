@@ -24,12 +24,17 @@ fn wander(bird: Int, axis: Int, now: Instant) -> F32 {
     - 1
 }
 
+// The spot off this coast that a pair never strays far from.
+pub fn roost(coast: Coast, pair: Int) -> Vec2 {
+  along = (chance(pair, 10) * 2 - 1) * 240
+  out = 30 + chance(pair, 12) * 160 * (1 - along.abs() / 400)
+  vec2(F32(coast.x), F32(coast.y)) + vec2(out, along).rotate(direction(seaward(coast)))
+}
+
 // Birds are numbered so that pair n has birds 2n and 2n + 1, and mates keep near each other.
 pub fn on_coast(coast: Coast, bird: Int, now: Instant) -> Vec2 {
-  pair = bird / 2
-  along = (chance(pair, 10) + chance(pair, 11) - 1) * 210 + wander(bird, 0, now) * 22
-  out = 26 + chance(pair, 12) * 130 * (1 - along.abs() / 260) + wander(bird, 1, now) * 9
-  vec2(F32(coast.x), F32(coast.y)) + vec2(out, along).rotate(direction(seaward(coast)))
+  stroll = vec2(wander(bird, 1, now) * 9, wander(bird, 0, now) * 22)
+  roost(coast, bird / 2) + stroll.rotate(direction(seaward(coast)))
 }
 
 pub fn wading(pan: Pan, bird: Int, now: Instant) -> Vec2 {
@@ -55,6 +60,13 @@ pub fn nest_site(lake: Lake, site: Site) -> Vec2 {
   nest = site.place + site.colony * 100
   untidiness = (vec2(chance(nest, 16), chance(nest, 17)) - 0.5) * 5
   Pan.dry(lake).on_ridge(nest_angle(lake, site.place), site.colony % ridges) + untidiness
+}
+
+// The way along a site's ring, from halfway to the place before it to halfway to the one after.
+pub fn along_ring(lake: Lake, site: Site) -> Vec2 {
+  (pan, angle, half) = (Pan.dry(lake), nest_angle(lake, site.place), tau / F32(2 * lake.room))
+  pan.on_ridge(angle + half, site.colony % ridges)
+    - pan.on_ridge(angle - half, site.colony % ridges)
 }
 
 // Families gather into a few creches in the shallows, and follow the water as it shrinks.

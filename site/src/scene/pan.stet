@@ -57,10 +57,17 @@ pub fn Pan.level_of(self, at: Vec2) -> F32 {
 
 // A point on one of the old beach ridges that lie around the pan, where 0 is the innermost.
 pub fn Pan.on_ridge(self, angle: F32, ridge: Int) -> Vec2 {
-  @center + direction(angle) * (@rim(angle) + 20 + F32(ridge) * 16)
+  @center + direction(angle) * (@rim(angle) + 20 + F32(ridge) * 25)
 }
 
 test "a point's level is the one that it was placed at" (lake: Lake, turn: u8) {
   pan = Pan.dry(lake)
   expect pan.level_of(pan.point(F32(turn) / 40, 0.6)).is_near(0.6, 0.001)
+}
+
+test "the outermost rings of two lakes never cross" (lake: Lake, other: Lake, turn: u8) {
+  if lake == other { return }
+  (nest, pan) = (Pan.dry(lake).on_ridge(F32(turn) / 40, 4), Pan.dry(other))
+  way = nest - pan.center
+  expect way.length() > (pan.on_ridge(way.y.atan2(way.x), 4) - pan.center).length()
 }

@@ -8,28 +8,30 @@ import ../rules/colony { Colony, Scrape, Shore }
 import ../rules/judgment { incubation }
 import ./haunts
 import ./instant { Instant }
-import ./paint { Lens, cover, outside_ellipse }
+import ./paint { Lens, cover, distance_to_line, outside_ellipse }
 import ./threads { gold, ink }
 
 const sand = srgb(0xf6e7cb)
 const hollow = srgb(0x7d4d2c)
+const bare_earth = srgb(0xa4552a)
 const eggshell = srgb(0xf4fbf6)
 
 type Kind = in_use | raised | abandoned
 
 // `eggs` are those that have yet to hatch, and `age` is the hours since it became this kind.
-data Mark { kind: Kind, at: Vec2, outward: Vec2, eggs: Int = 0, age: F32 }
+// `to_next` is the way along its ring to the next place.
+data Mark { kind: Kind, at: Vec2, outward: Vec2, to_next: Vec2, eggs: Int = 0, age: F32 }
 
 fn Mark.of(colony: Colony, place: Size, scrape: Scrape, now: Instant) -> Mark {
-  at = haunts.nest_site(colony.lake, Site { colony: colony.number, place })
+  site = Site { colony: colony.number, place }
+  at = haunts.nest_site(colony.lake, site)
   outward = direction(haunts.nest_angle(colony.lake, place))
+  to_next = haunts.along_ring(colony.lake, site)
+  mark = Mark { kind: :in_use, at, outward, to_next, age: now.hours_since(scrape.laid) }
   match scrape.fate {
-    :in_use => {
-      age = now.hours_since(scrape.laid)
-      Mark { kind: :in_use, at, outward, eggs: if age < incubation { scrape.eggs } else { 0 }, age }
-    }
-    :raised(hour) => Mark { kind: :raised, at, outward, age: now.hours_since(hour) }
-    :abandoned(hour, _) => Mark { kind: :abandoned, at, outward, age: now.hours_since(hour) }
+    :in_use => Mark { ..mark, eggs: if mark.age < incubation { scrape.eggs } else { 0 } }
+    :raised(hour) => Mark { ..mark, kind: :raised, age: now.hours_since(hour) }
+    :abandoned(hour, _) => Mark { ..mark, kind: :abandoned, age: now.hours_since(hour) }
   }
 }
 
@@ -42,13 +44,37 @@ pub fn draw(edit pass: g.RenderPass, shores: [Shore], now: Instant, lens: Lens) 
   }
 
   if marks.is_empty() { return }
-  radius = 5 * lens.point.pow(0.28)
+
+  // From far away the nests grow no wider, or their rings would merge. They're drawn out along each
+  // ring instead, until it's a line that the eye can follow.
+  radius = min(5 * lens.point.pow(0.28), 6)
+  farness = smoothstep(1.5, 3, lens.point)
+  stretch = farness * 0.45 / radius
+  buffer = gpu.Buffer.of(marks)
+
+  // Bare earth keeps the gold threads from filling the gaps between those lines.
   pass.draw_quads(
-    gpu.Buffer.of(marks),
+    buffer,
+    :alpha,
+    mark => Quad.square(mark.at, 32),
+    (pixel, mark) => {
+      bare_earth.with_alpha(mark.earth_at(pixel.position_2d() - mark.at, lens.pixel) * farness)
+    },
+  )
+
+  pass.draw_quads(
+    buffer,
     :premultiplied,
     mark => mark.quad(radius),
-    (pixel, mark) => mark.color_at((pixel.position_2d() - mark.at) / radius, lens.pixel / radius),
+    (pixel, mark) => {
+      mark.color_at((pixel.position_2d() - mark.at) / radius, lens.pixel / radius, stretch)
+    },
   )
+}
+
+// `at` is measured from the nest's center, in kilometers.
+fn Mark.earth_at(self, at: Vec2, pixel: F32) -> F32 {
+  cover(distance_to_line(at, @to_next * -0.3, @to_next * 0.3) - 14, pixel)
 }
 
 // The footprints are measured in the nest's radii, and blow away in two months.
@@ -58,16 +84,18 @@ const trail_hours: F32 = 1400
 fn Mark.quad(self, radius: F32) -> Quad {
   has_trail = @kind is :abandoned and @age < trail_hours
   reach = if has_trail { trail_length } else { 0.01 }
-  Quad.stroke(@at, @at + @outward * (radius * reach), radius * 3)
+  Quad.stroke(@at, @at + @outward * (radius * reach), radius * 4)
 }
 
-// `at` is measured from the nest's center, in its radii.
-fn Mark.color_at(self, at: Vec2, pixel: F32) -> Rgba {
+// `at` is measured from the nest's center, in its radii. It reaches `stretch` times `to_next` each
+// way.
+fn Mark.color_at(self, at: Vec2, pixel: F32, stretch: F32) -> Rgba {
   // From far away a nest is a plain dot, since its details would only muddy its color. From close
   // by it's a rough scrape with a rim of grit.
   detail = smoothstep(0.6, 0.2, pixel)
   grit = (shading.noise(at * 3.2 + @at) - 0.5) * detail
-  distance = at.length() / smoothstep(-4, 14, @age) + grit * 0.42
+  reach = @to_next * stretch
+  distance = distance_to_line(at, -reach, reach) / smoothstep(-4, 14, @age) + grit * 0.42
   disk = cover(distance - 1, pixel)
   match @kind {
     :in_use => {

@@ -7,7 +7,7 @@ fn mark_of(fate: Fate, hour: Int) -> Mark {
 }
 
 // The middle of a nest, seen from far above.
-fn color_of(fate: Fate, hour: Int) -> Rgba { mark_of(fate, hour).color_at(vec2(0, 0), 0.6) }
+fn color_of(fate: Fate, hour: Int) -> Rgba { mark_of(fate, hour).color_at(vec2(0, 0), 0.6, 0) }
 
 test "a nest that raised its young stays gold for years, and one that was given up stays black" {
   hour = each(1300, 5 * 360 * 24)
