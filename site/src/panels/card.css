@@ -1,6 +1,6 @@
 .sheet { position: fixed; top: 1rem; right: 1rem; display: flex; flex-direction: column; width: 19rem; max-height: calc(100dvh - 5.5rem); box-sizing: border-box; padding: .9rem 1rem .8rem; border: 1px solid var(--edge); border-radius: var(--radius); background: var(--glass); }
 h2 { margin: 0; font: italic 400 1.35rem/1.2 var(--font-heading); }
-.body { display: grid; gap: .7rem; margin: .6rem -1rem 0; padding: 0 1rem 1rem; overflow: auto; scrollbar-width: thin; mask: linear-gradient(to top, transparent .2rem, black 1.2rem); }
+.body { display: grid; grid-auto-rows: max-content; gap: .7rem; margin: .6rem -1rem 0; padding: 0 1rem 1rem; overflow: auto; scrollbar-width: thin; mask: linear-gradient(to top, transparent .2rem, black 1.2rem); }
 .buttons { flex: none; }
 .close { position: absolute; top: .6rem; right: .6rem; }
 .sheet :global(p), .sheet :global(dl) { display: block; margin: 0; }

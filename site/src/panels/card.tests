@@ -46,6 +46,8 @@ test "under three notices, the cards, the flock's sheet and the toolbar can all 
   // This lake has water, so its card is at its longest.
   tab.press_in("Kati Thanda", "enter")
   expect are_clear(tab, "aside, aside button") and can_scroll_to(tab, ".moved-on .fact")
+  chart = tab.bounding_box(css("aside svg[role=img]"))
+  expect not tab.bounding_boxes(css("aside dl")).any(facts => facts.overlaps(chart))
 
   tab.click("The flock")
   wait(400ms)
