@@ -1,6 +1,7 @@
 // The pairs that have lately moved on, and why. This is for the viewer, and no bird sees it.
 import ./atlas { Lake }
 import ./calendar { Hour, hours_per_day }
+import ./flock_laws
 import ./judgment { Reason }
 import ./pair { Event }
 
@@ -13,8 +14,19 @@ pub type Departures { pub readonly recent: List<Departure> = [] }
 
 pub fn Departures.new() -> Departures { Departures {} }
 
+// How many pairs it has as leaving that lake in that hour, for that reason.
+pub spec fn Departures.times(self, departure: Departure) -> Int {
+  @recent.count(other => other == departure)
+}
+
 // `events` are those of this hour.
 pub fn Departures.pass_hour(edit self, now: Hour, events: [Event]) {
+  claim every departure: Departure {
+    kept = if now - departure.hour < 30 * 24 { (old self).times(departure) } else { 0 }
+    fresh = flock_laws.times_reported(events, departure.lake, departure.reason)
+    @times(departure) == kept + if departure.hour == now { fresh } else { 0 }
+  }
+
   @recent.retain(departure => now - departure.hour < days_counted * hours_per_day)
   for event in events {
     if event is :passed_over(lake, reason) { @recent.push(Departure { lake, hour: now, reason }) }

@@ -6,7 +6,7 @@ import ./calendar { Hour, hours_per_year }
 import ./colony { Shore }
 import ./fat
 import ./flock_laws
-import ./judgment { Optimism }
+import ./judgment { Optimism, Reason }
 import ./laws
 import ./news { News }
 import ./pair { Event, Pair, Sight }
@@ -54,6 +54,7 @@ pub fn Flock.pass_hour(
   edit shores: List<Shore>,
 ) -> List<Event> {
   proved require shore_laws.rings_match_pairs(@pairs, shores)
+  proved require every pair in @pairs { flock_laws.took_off_before(pair, now) }
   claim shore_laws.rings_match_pairs(@pairs, shores)
   claim shore_laws.keep_their_rings(old shores, shores)
   claim every pair in old @pairs { shore_laws.marks_its_fate(pair, shores, now, waters) }
@@ -69,6 +70,7 @@ pub fn Flock.pass_hour(
   claim flock_laws.loses_no_pair_inland(old @pairs, @pairs, now, waters, news)
   claim flock_laws.grows_only_by_its_nests(old @pairs, @pairs, now, waters)
   claim flock_laws.are_reported(old @pairs, result, now, waters)
+  claim flock_laws.departures_are_reported(@pairs, result, now)
 
   spec before = @pairs
   var events = List<Event>()
@@ -86,6 +88,7 @@ pub fn Flock.pass_hour(
     }
 
     invariant flock_laws.are_reported(before[..index], events, now, waters)
+    invariant flock_laws.departures_are_reported(@pairs, events, now)
     invariant @pairs.size - before.size
       <= before[..index].count(pair => flock_laws.raises_young(pair, now, waters))
 
@@ -125,6 +128,7 @@ fn live_an_hour(
   edit shores: List<Shore>,
 ) -> Event? {
   proved require shore_laws.are_in_order(shores) and shore_laws.has_its_scrape(pair, shores)
+  proved require flock_laws.took_off_before(pair, now)
   claim shore_laws.are_in_order(shores) and shore_laws.has_its_scrape(pair, shores)
   claim shore_laws.keep_their_rings(old shores, shores)
   claim shore_laws.marks_its_fate(old pair, shores, now, waters)
@@ -148,8 +152,20 @@ fn live_an_hour(
     laws.takes_a_good_chance(old pair, pair, now, Sight { ..sight, free_site: first_site })
   }
 
-  // No pair is turned away as crowded from a lake that isn't.
+  // No pair is turned away as crowded from a lake that isn't, or blames the shrimp for one that is.
   claim if result is some(:passed_over(lake, :crowded)) { (old shores)[Int(lake)].is_crowded() }
+  claim if (old pair).activity.place() is :lake(lake) {
+    free_site = if (old shores)[Int(lake)].is_crowded() { none } else { some(first_site) }
+    laws.leaves_for_true_reasons(old pair, pair, now, Sight { ..sight, free_site })
+  }
+
+  // It's reported as moving on just when it does, and for the reason that it will give.
+  claim every lake: Lake {
+    every reason: Reason {
+      flock_laws.has_just_moved_on(pair, now, lake, reason)
+        == (result == some(:passed_over(lake, reason)))
+    }
+  }
 
   claim (result is some(:raised(_))) == flock_laws.raises_young(old pair, now, waters)
   claim (result is some(:walked_away(_, _))) == flock_laws.walks_away(old pair, now, waters)
@@ -211,6 +227,13 @@ fn Flock.lose_oldest(edit self, now: Hour) {
 
   claim every lake: Lake {
     shore_laws.pairs_nesting_at(@pairs, lake) == shore_laws.pairs_nesting_at(old @pairs, lake)
+  }
+
+  claim every lake: Lake {
+    every reason: Reason {
+      flock_laws.pairs_moving_on(@pairs, now, lake, reason)
+        == flock_laws.pairs_moving_on(old @pairs, now, lake, reason)
+    }
   }
 
   claim old @pairs.size - 1 <= @pairs.size <= old @pairs.size

@@ -1,8 +1,10 @@
 // The laws that every hour of the whole flock obeys, so that nothing can go around a pair's laws.
 // `waters` has what each lake offers in that hour. None of this code ever runs.
+import ./atlas { Lake }
 import ./calendar { Hour }
 import ./fat
 import ./flock { Water }
+import ./judgment { Reason }
 import ./laws
 import ./news { News }
 import ./pair { Event, Pair, Sight }
@@ -49,6 +51,7 @@ pub spec fn is_young_of(parents: Pair, young: Pair, now: Hour, waters: [Water]) 
     and young.reserve.left + fat.fare(flight.from, flight.to)
       == laws.fat_of_chicks(nest, now, sight)
     and -10 <= young.optimism - laws.optimism_learned(parents, now, sight) <= 10
+    and young.fledged == now
     and young.letdown is none
     and young.past_visits.is_empty()
 }
@@ -108,4 +111,34 @@ pub spec fn are_reported(pairs: [Pair], events: [Event], now: Hour, waters: [Wat
 
 pub spec fn young_in(event: Event) -> Int {
   if event is :raised(nest) { nest.eggs } else { 0 }
+}
+
+// The events tell of every pair that has moved on in this hour, once, and for the pair's own
+// reason.
+pub spec fn departures_are_reported(pairs: [Pair], events: [Event], now: Hour) -> Bool {
+  every lake: Lake {
+    every reason: Reason {
+      times_reported(events, lake, reason) == pairs_moving_on(pairs, now, lake, reason)
+    }
+  }
+}
+
+pub spec fn times_reported(events: [Event], lake: Lake, reason: Reason) -> Int {
+  events.count(event => event == :passed_over(lake, reason))
+}
+
+pub spec fn pairs_moving_on(pairs: [Pair], now: Hour, lake: Lake, reason: Reason) -> Int {
+  pairs.count(pair => has_just_moved_on(pair, now, lake, reason))
+}
+
+pub spec fn has_just_moved_on(pair: Pair, now: Hour, lake: Lake, reason: Reason) -> Bool {
+  opaque
+
+  pair.activity is :flying(flight)
+    and (flight.from, flight.left, flight.errand) == (:lake(lake), now, :moving_on)
+    and pair.past_visits.first()?.outcome == some(:moved_on(reason))
+}
+
+pub spec fn took_off_before(pair: Pair, now: Hour) -> Bool {
+  pair.activity is not :flying(flight) or flight.left < now
 }

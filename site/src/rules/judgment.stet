@@ -45,9 +45,20 @@ pub fn estimate_life(depth_before: Size, depth_now: Size, optimism: Optimism) ->
       > (depth_now - 40_000) * 72 * optimism
   }
 
+  claim if result is some(hours) {
+    (hours < 50 * 24) == looks_too_brief(depth_before, depth_now, optimism)
+  }
+
   if depth_now >= depth_before { return none }
   fall = max(depth_before - depth_now, slowest_fall)
   max(depth_now - too_shallow, 0) * look_interval * optimism / (fall * 100)
+}
+
+// Whether a pair that has seen this fall in three days gives the water less than 50 days.
+pub spec fn looks_too_brief(depth_before: Int, depth_now: Int, optimism: Int) -> Bool {
+  opaque
+
+  (depth_now - 40_000) * 3 * optimism < 50 * max(depth_before - depth_now, 300 * 72) * 100
 }
 
 // What a pair knows when it makes up its mind. `spare_fat` is what it has beyond its fare to the

@@ -70,9 +70,11 @@ pub spec fn reason_to_move_on(pair: Pair, now: Hour, sight: Sight) -> Reason? {
   own_fat = min(pair.reserve.left + sight.ration, 160_000) - 50
   if sight.depth < 40_000 { return :water_too_brief }
   if own_fat < fat.fare_to_sea(visit.lake) { return :food_scarce }
-  if visit.looked != now - 3 * 24 { return none }
-  hours = judgment.estimate_life(visit.depth_seen, sight.depth, pair.optimism) else return none
-  if hours < 50 * 24 { return :water_too_brief }
+  if visit.looked != now - 3 * 24 or sight.depth >= visit.depth_seen { return none }
+  if judgment.looks_too_brief(visit.depth_seen, sight.depth, pair.optimism) {
+    return :water_too_brief
+  }
+
   if sight.free_site is none { return :crowded }
   if sight.ration < 170 and now - visit.arrived >= 14 * 24 { :food_scarce } else { none }
 }

@@ -47,6 +47,8 @@ pub type World {
   claim every pair in @flock.pairs {
     if pair.activity is :flying(flight) { flight.left <= @now }
   }
+  // Nor is any departure.
+  claim every departure in @departures.recent { departure.hour <= @now }
   // The almanac misses no month.
   claim @almanac.is_up_to_date(@now)
 
@@ -85,6 +87,7 @@ pub fn World.pass_hour(edit self, storms: [Storm]) {
 
   claim world_laws.birds_see_the_real_lakes(old self, self)
   claim world_laws.no_pair_knows_too_soon(old self, self)
+  claim world_laws.counts_every_departure(old self, self)
   claim census.is_kept_truly(old @almanac, @almanac, @now, @flock.pairs)
 
   // The viewer's forecast knows the creeks and the seasons, so it's kept from the birds.

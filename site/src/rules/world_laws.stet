@@ -1,6 +1,7 @@
 // What ties the birds to the real lakes. None of this code ever runs.
 import ./atlas { Lake }
 import ./calendar { Hour }
+import ./departures { Departure }
 import ./flock { Water }
 import ./flock_laws
 import ./laws
@@ -35,6 +36,21 @@ spec fn keeps_a_true_record(before: World, after: World, waters: [Water]) -> Boo
         + pairs.count(pair => flock_laws.walks_away(pair, now, waters))
     and shore_laws.keep_their_rings(before.shores, after.shores)
     and every pair in pairs { shore_laws.marks_its_fate(pair, after.shores, now, waters) }
+}
+
+// Each pair that moves on is counted once, at its lake and for its own reason, until that's 30 days
+// ago. Nothing else is counted.
+pub spec fn counts_every_departure(before: World, after: World) -> Bool {
+  every departure: Departure {
+    after.departures.times(departure)
+      == if departure.hour == after.now {
+        flock_laws.pairs_moving_on(after.flock.pairs, after.now, departure.lake, departure.reason)
+      } else if after.now - departure.hour < 30 * 24 {
+        before.departures.times(departure)
+      } else {
+        0
+      }
+  }
 }
 
 pub spec fn are_real_waters(
