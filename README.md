@@ -15,8 +15,10 @@ It's written in Stet, and needs a browser that has WebGPU.
 
 - **Press and drag** to make rain, on a salt pan or far up one of its creeks. A day takes a second.
 - **Press a lake's name** to go there, and see each pair's guess beside how long the water will
-  really last. More rain can save a colony that has guessed wrong.
-- **Follow a pair,** and watch its fat go on flights and eggs.
+  really last. More rain can save a colony that has guessed wrong. The card also says why pairs
+  have moved on.
+- **Follow a pair,** watch its fat go on flights and eggs, and read what it has learned.
+- **Open "The flock",** or press `B`, to see whether your rain has made the stilts wary or bold.
 - Scroll or pinch to zoom. Drag with two fingers, the right button or Shift to move the map.
   The fingers may land on a lake's name or its badge, as anywhere else on the map.
   Once you've zoomed in, the arrow keys move it too, and `R` makes rain in the middle of the view.
@@ -26,6 +28,9 @@ The first storm is made for you, and wild ones blow in until you make one of you
 switch them back on, until your next. A finger's storm begins after a quarter of a second, or when
 it's lifted, so that a pinch makes no rain, even if its other finger lands on a panel. Gold and
 black threads fade over 540 days and the others over 30, and only the newest 3,000 are kept.
+
+From far away, a coast shows only as many of its stilts as can stand apart, and each nest is drawn
+out along its ring so that the rings can be counted. Zoom in to see every bird and nest.
 
 The map is loosely Australia, with its lakes enlarged and moved apart. The numbers are chosen for
 play.
@@ -78,6 +83,10 @@ These are proved, for every hour of the world and any storms:
   comes from two real waterlines of its own lake, three days apart. It's never more than their fall
   suggests, scaled by that pair's optimism of 70% to 135%. Even the boldest never nests on less
   than 30 cm of water, on too little food or on a full shore.
+- **A pair learns only from what has happened to it.** Its optimism changes only in the hour that its
+  own nest ends, and by just that lesson. It remembers the real depth and hour of the last water
+  that it found too brief, and nothing else changes that. The young begin with no memories, and
+  within 10 points of their parents' new optimism.
 - **Eggs and flights are paid for from counted fat.** A kilometer costs 25 mg and an egg 12 g. All
   that a pair has eaten is either still there, or was spent on flights, eggs or living. It gets to a
   new place only by flying, at 11 km an hour. At a lake it eats no more than its ration, and the
@@ -86,9 +95,10 @@ These are proved, for every hour of the world and any storms:
 - **No pair is stranded.** At a lake, or on the way to one, it has the fat to reach the sea.
 - **Birds don't know of rain that hasn't fallen.** News sets out in an hour in which the lake rose or
   was at least 80 cm deep, and bears that hour and the real depth. A pair leaves for a lake only on
-  such news, when it's under 24 days old and has had time to come at 24 km an hour. No stilt is at a
-  lake, or bound for one, before it has rained there or on its creeks, and only a storm within 190
-  km of those brings rain. The page never runs the weather ahead of the world.
+  such news, when it's under 24 days old and has had time to come at 24 km an hour, and never on
+  news that it's ignoring. No stilt is at a lake, or bound for one, before it has rained there or on
+  its creeks, and only a storm within 190 km of those brings rain. The page never runs the weather
+  ahead of the world.
 - **No pair is at a lake, or bound for one, until 180 days after it fledged.**
 - **No lake has more nests in use than its room,** in all its rings together.
 - **A nest ends for a real reason.** No eggs or chicks are kept on a lake that has dried. A pair
@@ -98,8 +108,15 @@ These are proved, for every hour of the world and any storms:
   other place is in use. When the nest ends, that place, the pair's flight and the totals all say
   how. The place then stays as it is until there have been five newer colonies, which may be at once
   if a ring was due. Drawing them is only tested.
+- **Every reason that's recorded is what happened.** A lost nest's place has its one true reason. A
+  pair's last five visits have their real lakes, hours, outcomes and lessons. Each moving on is
+  recorded once, at its lake and with the pair's own reason, until it's 30 days old. Whether the
+  shore was really full is proved only for each pair's turn, as below.
+- **The census misses no month.** It has the real flock's figures for the first hour of each of the
+  last 240 months.
 - **Nothing goes around these rules.** Each pair is one from the hour before that has kept them, or
-  has just flown from a nest. Pairs only die by the sea, and there are never fewer than 120.
+  has just flown from a nest. Pairs only die by the sea, and never under 180 days old. There are
+  never fewer than 120.
 - Every drop of rain on a lake or its creeks is in the lake, in a creek, evaporated or spilled.
 
 The laws are in site/src/rules: [laws.stet](site/src/rules/laws.stet) for one pair,
@@ -115,9 +132,10 @@ This is where the proofs stop:
 - Some things are proved where they're worked out, and aren't carried up to the whole world's hour:
   that a ration or an estimate is no smaller than it should be, that a pair which finds enough water,
   food and room nests if it has the fat, and that a young pair's account shows its first flight.
-- So are these: that a pair is turned away as crowded only if its lake is full or the ring that's
-  due is in use, which colony it joins, and that a lake sends news whenever it should. Pairs take
-  turns within an hour, and each finds the shore as those before it left it.
+- So are these: that a pair which likes the water is turned away as crowded just when its lake is
+  full or the ring that's due is in use, which colony it joins, that a lake sends news whenever it
+  should, and that a flock of over 540 loses a pair whenever one may die. Pairs take turns within an
+  hour, and each finds the shore as those before it left it.
 - The flock gains no more pairs in an hour than there are nests that fledged. That they come from
   different nests isn't proved.
 - They say nothing of an hour that panics. Overflow and some indexes are checked at run time.
@@ -126,10 +144,12 @@ This is where the proofs stop:
 
 These are only tested:
 
-- That pairs do come when there's news, which lake they choose, and when they move on. News that
-  hasn't reached a pair has no say in its choice. Young can be raised at each of the ten lakes, a
-  lake that's kept full keeps its birds, and a pair that has come of age leaves as others do.
-- That a crowded flock thins, and that the rings have no finished nest that no pair laid.
+- That pairs do come when there's news that they aren't ignoring, and which lake they choose. News
+  that hasn't reached a pair has no say in its choice. Young can be raised at each of the ten lakes,
+  a lake that's kept full keeps its birds, and a pair that has come of age leaves as others do.
+- That it's the oldest pair that dies, and that the rings have no finished nest that no pair laid.
+- Turning the reasons, the visits and the census into the words, counts and lines on the cards, the
+  notices, the table and the chart.
 - That each flight leaves one thread of the right color, even at the fastest pace on a slow screen,
   that nests are drawn gold or black to match, and that the table of colonies adds up. Where
   colonies overlap, each has its own row and notices, and each family is drawn at its own nest.
@@ -139,8 +159,10 @@ These are only tested:
   will eat and lay.
 - The picture and the page. Tests open it on a software GPU, and look for the land, lakes, creeks,
   clouds, grass, shrimp, news, birds, chicks, nests and threads. It hasn't been run on a real GPU.
-  Pinches are tested with Chromium's simulated fingers, and haven't been tried on a phone.
-  Rain streaks, lightning, reflections and footprints have only been looked at.
+  They count three rings with the whole map showing, and check that notices leave the cards and the
+  flock's sheet clear at 960 by 600 and at 390 by 780. Pinches are tested with Chromium's simulated
+  fingers, and haven't been tried on a phone. Rain streaks, lightning, reflections and footprints
+  have only been looked at.
 
 ## The code
 
@@ -149,6 +171,7 @@ It's all in site/src.
 - **rules/** is the world, in whole numbers and an hour at a time. Start with world.stet and
   pair.stet, and read the laws beside them. A new law of a pair also goes in `laws.all_hold`, or the
   flock isn't held to it. forecast.stet looks ahead for the viewer, and the birds may not use it.
+  departures.stet and census.stet look back for the viewer.
 - **scene/** draws it, and changes nothing in it. Start with scene.stet. There are no images, since
   a shader cuts out each shape.
 - **panels/** is the text and the controls. game.stet, viewpoint.stet and stage.stet join these up.

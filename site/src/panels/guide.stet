@@ -22,12 +22,25 @@ pub view Guide(on.close) {
       "Each colony has its own ring of nests. A nest that ends turns gold or black and makes room for "
       "another, so the next colony may begin its ring while older ones finish."
     </p>
+    <p>
+      "Pairs learn. A lost nest, whether the lake dried or the shrimp gave out, costs 15 points of "
+      "optimism, and raising young adds 3. A pair moves on if the water looks too brief, the shore is "
+      "crowded or there are too few shrimp. After water that looked too brief, it ignores news of that "
+      "depth or less for 180 days, though 80 cm always tempts it."
+    </p>
+    <p>
+      "The coasts can keep 540 pairs. Beyond that the oldest there die, but never the young. From far "
+      "away, each stilt that you see on a coast stands for those around it."
+    </p>
     <h3>"What you can do"</h3>
     <ul>
       <li>
         "Hold a storm over a pan, or over a creek that leads to one. A lake turns pink as it runs out."
       </li>
       <li>"Press a lake's name to see what its pairs have bet, and save them if you like."</li>
+      <li>
+        "Follow a pair to read its last five visits, or open The flock to see how bold they all are."
+      </li>
       <li>
         "Scroll or pinch to zoom. Drag with two fingers, the right button or Shift to move the map."
       </li>
