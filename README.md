@@ -18,6 +18,7 @@ It's written in Stet, and needs a browser that has WebGPU.
   really last. More rain can save a colony that has guessed wrong. The card also says why pairs
   have moved on.
 - **Follow a pair,** watch its fat go on flights and eggs, and read what it has learned.
+- **Send that pair to a lake** of your choice, from its card, and watch it bet on that one.
 - **Open "The flock",** or press `B`, to see whether your rain has made the stilts wary or bold.
 - Scroll or pinch to zoom. Drag with two fingers, the right button or Shift to move the map.
   The fingers may land on a lake's name or its badge, as anywhere else on the map.
@@ -74,6 +75,24 @@ play.
   and the average optimism of them all, at the start of each of the last 240 months and now.
 - **The young are spared.** Above 540 pairs, the oldest pair on the coast dies, one an hour, but only
   if it's at least 180 days old. Until there's such a pair, the flock stays over 540.
+
+## Sending a pair
+
+- **The lake that you choose is the next that the pair flies to.** "Send to a lake" lists every lake
+  but the one that the pair is at or bound for. While your choice stands, the pair sets out for no
+  other. You can choose another or take it back, and closing the card doesn't end it.
+- **A pair on the coast sets out in the first hour that it can,** whatever the time of day. One
+  that's flying or at a lake finishes that first. If it moves on, it goes straight to your lake if
+  it can, and otherwise to the coast. After a nest it always goes to the coast.
+- **It can't go against the rules below.** So it waits, and its card says why, until it's 180 days
+  old, has had news of your lake that it isn't ignoring, and has the fat to fly there and on to the
+  sea. Send it to a dry pan, and it waits until you make rain there, or it dies.
+- **Nothing else holds it back.** A pair that chooses for itself also wants 12 g to spare, and news
+  that's newer than its last visit to that lake. One that you send needs neither, so a well-fed pair
+  can reach any lake from any coast.
+- **Setting out uses up the choice,** and at the lake the pair makes up its own mind. The choice is
+  for that pair alone, and its young don't inherit it. A world in which you send no pair runs just
+  as it would without the control.
 
 ## The rules that it keeps
 
