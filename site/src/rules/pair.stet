@@ -28,8 +28,12 @@ pub data Sight { depth: Size = 0, ration: Size = 0, free_site: Site? = none }
 
 pub type Event = laid(Nest) | raised(Nest) | walked_away(Nest, Loss) | passed_over(Lake, Reason)
 
+// What keeps a pair from setting out for the lake that it has been sent to.
+pub type Holdup = too_young | no_news | ignoring_news | too_thin
+
 // `past_visits` has the last five that the pair has finished, newest first.
 // `letdown` is the last water that the pair found too brief, however long ago that was.
+// `sent_to` is the lake that the viewer has chosen for it, until it sets out.
 // `last_left` has the hour at which the pair last left each lake. Older news of it is no news.
 pub type Pair {
   pub readonly id: Size,
@@ -40,6 +44,7 @@ pub type Pair {
   pub readonly activity: Activity,
   pub readonly past_visits: List<PastVisit> = [],
   pub readonly letdown: Letdown? = none,
+  pub readonly sent_to: Lake? = none,
   last_left: Map<Lake, Hour> = Map(),
 }
   // No pair is ever stranded. At a lake, or on the way to one, it has the fat to reach the sea.
@@ -76,6 +81,26 @@ pub fn Pair.fledge(id: Size, home: Coast, optimism: Optimism, nest: Nest, now: H
 
 // The first hour in which the pair is old enough to breed.
 pub fn Pair.comes_of_age(self) -> Hour { @fledged + breeding_age }
+
+pub fn Pair.can_be_sent_to(self, lake: Lake) -> Bool { @activity.place() != :lake(lake) }
+
+// Chooses the next lake that the pair flies to, or with none takes that choice back. The lake that
+// it's at or bound for can't be chosen.
+pub fn Pair.send_to(edit self, choice: Lake?) {
+  if choice is not some(lake) or @can_be_sent_to(lake) { @sent_to = choice }
+}
+
+// Only what no pair may ever do holds back one that has been sent to this lake. Unlike a pair that
+// chooses for itself, it will go without provisions, and on news from before its last visit.
+pub fn Pair.holdup(self, lake: Lake, now: Hour, news: [News]) -> Holdup? {
+  if now < @comes_of_age() { return :too_young }
+  from = @activity.place()
+  heard = news.filter(item => item.lake == lake and item.has_reached(from, now))
+  if heard.is_empty() { return :no_news }
+  if heard.all(item => @ignores(item, now)) { return :ignoring_news }
+  if @reserve.left < fat.fare(from, :lake(lake)) + fat.fare_to_sea(lake) { return :too_thin }
+  none
+}
 
 pub fn Pair.pass_hour(edit self, now: Hour, sight: Sight, news: [News]) -> Event? {
   claim laws.nests_on_its_own_estimate(old self, self, now, sight)
@@ -119,9 +144,8 @@ fn Pair.rest(edit self, coast: Coast, now: Hour, news: [News]) {
   @reserve.pay_upkeep()
 
   // Stilts leave in flocks at dusk, and a third of them are restless on any one evening.
-  if now.floor_mod(3 * hours_per_day) == @id % 3 * hours_per_day + 17 + @id % 4 {
-    _ = @follow_news(:chasing_rain, now, news)
-  }
+  is_restless = now.floor_mod(3 * hours_per_day) == @id % 3 * hours_per_day + 17 + @id % 4
+  if is_restless or @sent_to is not none { _ = @follow_news(:chasing_rain, now, news) }
 }
 
 fn Pair.land(edit self, flight: Flight, now: Hour, sight: Sight) {
@@ -231,22 +255,35 @@ fn Pair.end_visit(edit self, lake: Lake, outcome: Outcome, now: Hour) {
   @last_left[lake] = now
 }
 
-// Sets out for a lake, and returns true, if the pair is old enough and has heard of one that's
-// worth the flight.
+// Sets out for a lake, and returns true, if there's one that the pair can go to now.
 fn Pair.follow_news(edit self, errand: Errand, now: Hour, news: [News]) -> Bool {
-  if now < @comes_of_age() { return false }
+  lake = @next_lake(now, news) else return false
   from = @activity.place()
-  heeded = news.filter(item => @heeds(item, now))
-  traveler = Traveler { place: from, fat: @reserve.left, whim: @id *% 7919 +% now }
-  lake = route.choose_lake(traveler, heeded, now) else return false
   @reserve.pay_for_flight(from, :lake(lake))
   @activity = :flying(Flight { from, to: :lake(lake), left: now, errand })
+  @sent_to = none
   true
 }
 
+// A pair that has been sent to a lake goes there or nowhere. Any other that's old enough goes to
+// the best that it has heard of.
+fn Pair.next_lake(self, now: Hour, news: [News]) -> Lake? {
+  if @sent_to is some(lake) {
+    return if @holdup(lake, now, news) is none { lake } else { none }
+  }
+
+  if now < @comes_of_age() { return none }
+  traveler = Traveler { place: @activity.place(), fat: @reserve.left, whim: @id *% 7919 +% now }
+  route.choose_lake(traveler, news.filter(item => @heeds(item, now)), now)
+}
+
 fn Pair.heeds(self, item: News, now: Hour) -> Bool {
-  if @letdown is some(letdown) and letdown.rules_out(item, now) { return false }
+  if @ignores(item, now) { return false }
   @last_left.get(item.lake) is not some(left) or left < item.sent
+}
+
+fn Pair.ignores(self, item: News, now: Hour) -> Bool {
+  @letdown is some(letdown) and letdown.rules_out(item, now)
 }
 
 fn Pair.fly_to_sea(edit self, lake: Lake, errand: Errand, now: Hour) {

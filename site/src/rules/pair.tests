@@ -247,3 +247,113 @@ test "a pair stays on the coast at 179 days, and from 180 leaves as any other wo
 pub fn grown_pair(id: Size, activity: Activity) -> Pair {
   Pair { ..from_coorong(100), id, activity, reserve: Reserve.of(fat.most_fat) }
 }
+
+// A three-year-old pair from the Coorong, which has finished no visits.
+pub fn three_year_old(activity: Activity, mg: Size, now: Hour = 0) -> Pair {
+  Pair { ..Pair.on_coast(0, :coorong, 100, now - 3 * 360 * 24), activity, reserve: Reserve.of(mg) }
+}
+
+pub fn sent(take pair: Pair, lake: Lake) -> Pair {
+  pair.send_to(lake)
+  pair
+}
+
+// The hour from 1 on in which a pair on the coast sets out, which has to be for its chosen lake.
+fn sets_out(take pair: Pair, news: [News]) -> Hour? {
+  lake = pair.sent_to else panic("it should have been sent somewhere")
+  for now in 1..200 * hours_per_day {
+    _ = pair.pass_hour(now, Sight {}, news)
+    if pair.activity is :flying(flight) {
+      expect (flight.to, flight.errand, pair.sent_to) == (:lake(lake), :chasing_rain, none)
+      return now
+    }
+  }
+
+  expect pair.sent_to == lake
+  none
+}
+
+const woods_flooded = News { lake: :woods, sent: -200, depth: 1_100_000 }
+
+test "a pair that's sent to Frome leaves as its news comes, and for no other lake if none does" {
+  pair = sent(from_coorong(100), :frome)
+  expect sets_out(pair, [woods_flooded, frome_flooded]) == 26
+  expect sets_out(pair, [woods_flooded]) is none
+}
+
+test "a young pair that's sent to a lake leaves in the hour that it's 180 days old" {
+  pair = sent(Pair.on_coast(0, :coorong, 100, 100 - 180 * 24), :frome)
+  expect sets_out(pair, [frome_flooded]) == 100
+}
+
+test "a pair that's sent to a lake whose news it's ignoring waits for deeper news, or 180 days" {
+  var pair = from_coorong(95)
+  let_down(edit pair, 520_000, 0, [])
+  pair = sent(Pair { ..pair, activity: :resting(:coorong) }, :woods)
+  expect [520_000, 521_000].map(depth => sets_out(pair, [News { ..woods_flooded, depth }]))
+    == [180 * 24, 1]
+}
+
+test "a thin pair that's sent to Frome leaves once it has the 30.5 g to get there and back" {
+  // It gains 90 mg in an hour.
+  (mg, hour) = each((30_410, 1), (30_409, 2), (0, 339))
+  pair = sent(three_year_old(:resting(:coorong), mg), :frome)
+  expect sets_out(pair, [News { ..frome_flooded, sent: -90 }]) == hour
+}
+
+test "the fat that a coast gives will take a pair to any lake that it's sent to" {
+  (coast, lake) = (each(Coast.all), each(Lake.all))
+  pair = sent(Pair.on_coast(0, coast, 100, -360 * 24), lake)
+  expect sets_out(pair, [News { ..woods_flooded, lake }]) == 1
+}
+
+test "a pair can be sent back to a lake on the news that first took it there" {
+  var pair = from_coorong(100)
+  expect visit_frome(edit pair, 1100, ration: 100) is [(_, :passed_over(:frome, _))]
+  expect sets_out(sent(pair, :frome), [frome_flooded]) == 26
+}
+
+test "a pair can't be sent to the lake that it's at or bound for, and keeps the earlier choice" {
+  flight = Flight { from: :coast(:coorong), to: :lake(:frome), left: 0, errand: :chasing_rain }
+  pair = each(nesting_at_frome(), watching_frome(100, 1), grown_pair(0, :flying(flight)))
+  expect sent(pair, :frome).sent_to is none
+  expect sent(sent(pair, :woods), :frome).sent_to == Lake.woods
+}
+
+test "a pair that's sent elsewhere while it flies to Frome nests there, and goes home first" {
+  flight = Flight { from: :coast(:coorong), to: :lake(:frome), left: 0, errand: :chasing_rain }
+  var pair = sent(grown_pair(0, :flying(flight)), :woods)
+  expect visit_frome(edit pair, 900) is [(128, :laid(_)), (1328, :raised(_))]
+  expect (pair.activity, pair.sent_to) == (:resting(:coorong), Lake.woods)
+}
+
+test "a pair that moves on and can't yet go to its lake makes for the coast, and keeps the choice" {
+  // Gairdner has sent no news, the pair now ignores Amadeus's, and Woods takes 75 g there and back.
+  lake = each(Lake.gairdner, Lake.amadeus, Lake.woods)
+  news = [(Lake.yamma_yamma, 900_000), (Lake.amadeus, 520_000), (Lake.woods, 900_000)].map(
+    ((flooded, depth)) => News { lake: flooded, sent: -200, depth }
+  )
+  var own = Pair { ..watching_frome(95, 550_000), reserve: Reserve.of(72_000) }
+  var pair = sent(own, lake)
+  sight = Sight { depth: 520_000, ration: 300 }
+  expect pair.pass_hour(0, sight, news) == own.pass_hour(0, sight, news)
+  expect own.activity.place() == :lake(:yamma_yamma)
+  expect (pair.activity.place(), pair.sent_to) == (:coast(:coorong), lake)
+}
+
+test "a pair at 95% that was sent to a lake finds it too brief, and then chooses its own again" {
+  var pair = sent(Pair { ..three_year_old(:resting(:coorong), 112_000), optimism: 95 }, :frome)
+  news = [News { ..frome_flooded, sent: -90 }, News { ..woods_flooded, lake: :gairdner }]
+
+  // It lands in hour 56, and looks again in hour 128.
+  for now in 0..128 {
+    expect pair.pass_hour(now, Sight { depth: 550_000, ration: 300 }, news) is none
+  }
+
+  sight = Sight { depth: 520_000, ration: 300, free_site: first_site }
+  expect pair.activity is :judging(visit)
+    and judgment.estimate_life(visit.depth_seen, sight.depth, pair.optimism) is some(hours)
+    and hours / 24 == 45
+  expect pair.pass_hour(128, sight, news) == some(:passed_over(:frome, :water_too_brief))
+  expect (pair.activity.place(), pair.sent_to) == (:lake(:gairdner), none)
+}
