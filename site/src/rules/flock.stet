@@ -45,6 +45,12 @@ pub fn Flock.new(seed: Int) -> Flock {
   Flock { pairs, next_id: founding_pairs, rng }
 }
 
+// Does nothing if that pair has died.
+pub fn Flock.send_pair(edit self, id: Int, choice: Lake?) {
+  at = @pairs.find_where(pair => pair.id == id) else return
+  @pairs[at].send_to(choice)
+}
+
 // `waters` and `shores` have an item for each lake.
 pub fn Flock.pass_hour(
   edit self,

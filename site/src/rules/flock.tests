@@ -122,3 +122,10 @@ pub fn flock_doing(activities: [Activity], now: Hour) -> Flock {
 
   Flock { ..Flock(1), pairs }
 }
+
+// These pairs come first, and the rest are too young to leave the coast.
+pub fn flock_led_by(leaders: [Pair], now: Hour, seed: Int = 1) -> Flock {
+  var flock = Flock { ..flock_doing([], now), rng: random.new(seed) }
+  for pair in leaders { flock.pairs[pair.id] = pair }
+  flock
+}

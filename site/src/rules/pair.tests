@@ -357,3 +357,5 @@ test "a pair at 95% that was sent to a lake finds it too brief, and then chooses
   expect pair.pass_hour(128, sight, news) == some(:passed_over(:frome, :water_too_brief))
   expect (pair.activity.place(), pair.sent_to) == (:lake(:gairdner), none)
 }
+
+pub fn with_fat(pair: Pair, mg: Size) -> Pair { Pair { ..pair, reserve: Reserve.of(mg) } }

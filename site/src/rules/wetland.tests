@@ -104,3 +104,8 @@ test "a pan that has just dried isn't called full of shrimp" {
   wetland.shrimp = 500
   expect wetland.shrimp_percent() == 0
 }
+
+// Brings the lake to this depth at once, so that its news sets out in the next hour.
+pub fn raise_to(edit wetland: Wetland, cm: Size) {
+  wetland.basin.rain_on_lake(cm * 10_000 - wetland.basin.depth)
+}

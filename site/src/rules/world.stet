@@ -1,4 +1,5 @@
-// The whole continent, an hour at a time. Storms are the only way that anything gets into it.
+// The whole continent, an hour at a time. Nothing gets into it but storms, and the viewer's choice
+// of a lake for a pair.
 import ./atlas { Lake }
 import ./basin
 import ./calendar { Hour }
@@ -70,6 +71,9 @@ pub fn World.new(seed: Int) -> World {
 pub fn World.wetland(self, lake: Lake) -> read Wetland { @wetlands[Int(lake)] }
 
 pub fn World.shore(self, lake: Lake) -> read Shore { @shores[Int(lake)] }
+
+// Chooses the next lake that this pair flies to, or with none takes that choice back.
+pub fn World.send_pair(edit self, id: Int, choice: Lake?) { @flock.send_pair(id, choice) }
 
 // `storms` are those that are raining in this hour. The world is never told of any that are to
 // come.

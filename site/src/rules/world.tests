@@ -1,10 +1,11 @@
-import ./activity { Activity, Nest, Visit }
+import ./activity { Activity, Flight, Nest, Visit }
 import ./calendar { hours_per_day }
 import ./census { Census }
 import ./colony { Colony }
 import ./creeks
 import ./fat
 import ./judgment { Reason }
+import ./pair { three_year_old }
 import ./weather { Weather }
 
 pub fn rain(edit world: World, lake: Lake, hours: Int) {
@@ -283,4 +284,200 @@ test "left to wild storms for five years, some colonies thrive and some fail" {
 
   expect world.tally.young_raised > 1500 and world.tally.nests_abandoned > 300
   expect flock.founding_pairs < world.flock.pairs.size <= flock.most_pairs + 100
+}
+
+// A number that depends on where every pair is in this hour, and on its fat.
+fn fingerprint(world: World, so_far: Int) -> Int {
+  var mark = so_far
+  for pair in world.flock.pairs {
+    spot = pair.activity.place().spot()
+    for part in [pair.id, spot.x, spot.y, pair.reserve.left, pair.optimism] {
+      mark = (mark * 31 + part) % 1_000_000_007
+    }
+  }
+
+  mark
+}
+
+// These figures were taken before a pair could be sent anywhere.
+test "with no pair sent, three years of wild storms go hour for hour as they always have" {
+  set_time_limit(4m)
+  var world = World(1), sky = Weather(1), mark = 0
+  for _ in 0..3 * 360 * hours_per_day {
+    sky.pass_hour()
+    world.pass_hour(sky.storms())
+    mark = fingerprint(world, mark)
+  }
+
+  expect (world.tally.young_raised, world.tally.nests_abandoned, mark) == (3167, 418, 907_899_130)
+}
+
+fn flood(edit world: World, lake: Lake, cm: Size) {
+  wetland.raise_to(edit world.wetlands[Int(lake)], cm)
+}
+
+// It's 9 in the morning, two days after Frome and Kati Thanda rose to 60 cm. Pair 0 rests at the
+// Coorong with 112 g.
+pub fn two_days_after_two_floods() -> World {
+  var world = World { ..World(1), flock: flock.flock_doing([], 0) }
+  for _ in 0..8 { world.pass_hour([]) }
+  for lake in [Lake.frome, Lake.kati_thanda] { flood(edit world, lake, 60) }
+  for _ in 0..49 { world.pass_hour([]) }
+  world.flock = flock.flock_led_by([three_year_old(:resting(:coorong), 112_000, now: 57)], 57)
+  world
+}
+
+// The flights that pair 0 begins in this many hours, each with the fat that it's then left with.
+fn flights_in(edit world: World, hours: Int) -> List<(Flight, Size)> {
+  var flights = List<(Flight, Size)>()
+  for _ in 0..hours {
+    world.pass_hour([])
+    pair = world.flock.pairs[0]
+    if pair.activity is :flying(flight) and flight.left == world.now {
+      flights.push((flight, pair.reserve.left))
+    }
+  }
+
+  flights
+}
+
+fn from_the_coorong(lake: Lake, left: Hour) -> Flight {
+  Flight { from: :coast(:coorong), to: :lake(lake), left, errand: :chasing_rain }
+}
+
+test "a pair sent to Kati Thanda sets out in the next hour with 84.9 g, and lands 99 hours later" {
+  var world = two_days_after_two_floods()
+  world.send_pair(0, :kati_thanda)
+  expect world.now % 24 == 9 and world.flock.pairs[0].activity == :resting(:coorong)
+  expect flights_in(edit world, 100) == [(from_the_coorong(:kati_thanda, 58), 84_900)]
+  pair = world.flock.pairs[0]
+  expect pair.activity is :judging(visit) and visit.arrived == 58 + 99
+  expect (pair.reserve.on_flights, pair.sent_to) == (27_100, none)
+}
+
+test "a pair sent to Kati Thanda and then to Frome makes one flight, of 15.25 g and 56 hours" {
+  var world = two_days_after_two_floods()
+  world.send_pair(0, :kati_thanda)
+  world.send_pair(0, :frome)
+  expect flights_in(edit world, 100) == [(from_the_coorong(:frome, 58), 112_000 - 15_250)]
+  expect world.flock.pairs[0].activity is :judging(visit) and visit.arrived == 58 + 56
+}
+
+// This compares all but the flock's dice, which show in the young that it has raised.
+fn are_alike(one: World, other: World) -> Bool {
+  (one.now, one.tally, one.departures, one.almanac)
+      == (other.now, other.tally, other.departures, other.almanac)
+    and (one.wetlands, one.shores, one.flock.pairs)
+      == (other.wetlands, other.shores, other.flock.pairs)
+}
+
+test "a year after a choice was taken back, the world is as if it had never been made" {
+  set_time_limit(2m)
+  var world = two_days_after_two_floods(), untouched = two_days_after_two_floods()
+  world.send_pair(0, :frome)
+  expect not are_alike(world, untouched)
+  world.send_pair(0, none)
+  var sky = Weather(1), same_sky = Weather(1)
+  pass_days_under(edit world, edit sky, 360)
+  pass_days_under(edit untouched, edit same_sky, 360)
+  expect are_alike(world, untouched) and world.tally.young_raised > 0
+}
+
+test "a pair that's crowded out of Frome goes straight to the lake that it was sent to" {
+  var world = World { ..World(1), flock: flock.flock_doing([], 0) }
+  flood(edit world, :frome, 120)
+  pass_days(edit world, 15)
+  flood(edit world, :kati_thanda, 120)
+  flood(edit world, :yamma_yamma, 60)
+  pass_days(edit world, 4)
+  (looked, depth_seen) = (world.now, world.wetland(:frome).basin.depth)
+  pass_days(edit world, 1)
+
+  // Sixty other pairs fill the shore.
+  visit = Visit { lake: :frome, arrived: looked, looked, depth_seen }
+  var pairs = [three_year_old(:judging(visit), 120_000, now: world.now)].list()
+  for place in 0..60 {
+    site = activity.Site { colony: 0, place }
+    nest = Nest { lake: :frome, site, laid: world.now, eggs: 2, estimate: 1200 }
+    world.shores[Int(Lake.frome)].add_nest(nest)
+    pairs.push(pair.grown_pair(place + 1, :nesting(nest)))
+  }
+
+  world.flock = flock.flock_led_by(pairs, world.now)
+  var unsent = copy world
+  expect flights_in(edit unsent, 48) is [(own, _)] and own.to == :lake(:kati_thanda)
+
+  world.send_pair(0, :yamma_yamma)
+  [(flight, _)] = flights_in(edit world, 100) else panic("it should make one flight")
+  expect flight == Flight {
+    from: :lake(:frome),
+    to: :lake(:yamma_yamma),
+    left: looked + 72,
+    errand: :moving_on,
+  }
+
+  expect atlas.km_between(flight.from, flight.to) == 788
+  expect world.flock.pairs[0].reserve.on_flights == 19_700
+  expect Reason.all.map(reason => world.departures.count(:frome, reason)) == [0, 1, 0]
+}
+
+test "a pair that's sent from its nest raises its young, goes home, and leaves an hour later" {
+  var world = World { ..World(1), flock: flock.flock_doing([], 0) }
+  flood(edit world, :frome, 120)
+  pass_days(edit world, 15)
+  nest = Nest { lake: :frome, site: activity.first_site, laid: 360, eggs: 4, estimate: 1200 }
+  world.shores[Int(Lake.frome)].add_nest(nest)
+
+  // With this seed, two of the chicks live to join the flock.
+  parents = three_year_old(:nesting(nest), 60_000, now: 360)
+  world.flock = flock.flock_led_by([parents], 360, seed: 2)
+  world.send_pair(0, :kati_thanda)
+
+  // The chicks fly in hour 1560, and their parents land 56 hours later.
+  expect flights_in(edit world, 1616 - 240 - 1 - 360).is_empty()
+  flood(edit world, :kati_thanda, 60)
+  [(home, _)] = flights_in(edit world, 241) else panic("it should make one flight")
+  expect home
+    == Flight { from: :lake(:frome), to: :coast(:coorong), left: 1560, errand: :raised_young }
+  expect world.flock.pairs[0].activity == :resting(:coorong)
+
+  var pairs = copy world.flock.pairs
+  expect pairs.size == 241 and pairs[240].fledged == 1560 and pairs[240].sent_to is none
+
+  // They had this lake's shrimp to themselves, and a crowd would have left them with less.
+  pairs[0] = pair.with_fat(pairs[0], 130_000)
+  world.flock = flock.flock_led_by(pairs[..1], world.now)
+  expect flights_in(edit world, 1) == [(from_the_coorong(:kati_thanda, 1617), 130_000 - 27_100)]
+}
+
+data Sending { id: u8, lake: Lake?, hours: u8 }
+
+test "whoever is sent wherever, each pair's next lake is the last one chosen for it" (
+  sendings: [Sending; 8],
+) {
+  set_time_limit(2m)
+  var world = World(2), chosen = Map<Int, Lake>()
+  for lake in [Lake.frome, Lake.woods, Lake.ballard, Lake.amadeus] { flood(edit world, lake, 50) }
+  for sending in sendings {
+    // A few pairs get them all, so that one choice often replaces another.
+    id = Int(sending.id) % 3
+    world.send_pair(id, sending.lake)
+    match sending.lake {
+      some(lake) => if world.flock.pairs[id].activity.place() != :lake(lake) { chosen[id] = lake }
+      none => _ = chosen.swap_remove(id)
+    }
+
+    for _ in 0..sending.hours {
+      world.pass_hour([])
+      for pair in world.flock.pairs[..4] {
+        if pair.activity is :flying(flight)
+            and flight.left == world.now
+            and flight.to is :lake(to) {
+          expect chosen.swap_remove(pair.id) is not some(lake) or lake == to
+        }
+
+        expect pair.sent_to == chosen.get(pair.id)
+      }
+    }
+  }
 }
