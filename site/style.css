@@ -31,6 +31,7 @@ dialog.guide h2 { outline: none; }
 dialog.guide p { color: inherit; }
 dialog.guide dl.shortcuts { display: block; columns: 2; column-gap: 2rem; font-size: .85rem; }
 dialog.guide dl.shortcuts > * { break-inside: avoid; }
+[role="menu"] { --popover: var(--sea); }
 .toast { border-color: var(--edge); background: var(--glass); }
 
 @media (max-width: 1100px) { .toasts { --toasts-inset: auto .4rem 4.2rem auto; } }

@@ -74,6 +74,8 @@ pub fn rain_at(at: Vec2) {
 
 pub fn let_go_of_storm() { @weather.let_go() }
 
+pub fn send_pair(id: Int, choice: Lake?) { @world.send_pair(id, choice) }
+
 pub fn set_pace(chosen: Pace) { @pace = chosen }
 
 pub fn toggle_wild_storms() { @weather.is_wild = not @weather.is_wild }

@@ -1,12 +1,14 @@
 // A pair's situation and its past, in words.
 import ../rules/activity { Flight, Nest, Visit }
+import ../rules/atlas { Lake }
 import ../rules/basin { microns_per_mm }
 import ../rules/calendar { Hour, hours_per_day }
 import ../rules/census
 import ../rules/forecast { Ending }
 import ../rules/judgment { incubation }
 import ../rules/lessons { Outcome, PastVisit }
-import ../rules/pair { Pair }
+import ../rules/news { News }
+import ../rules/pair { Holdup, Pair }
 import ../rules/wetland
 import ./reasons
 import ./survey { days_until }
@@ -26,6 +28,7 @@ pub fn entry(pair: Pair, now: Hour, ending_of: fn(Nest) -> Ending) -> Text {
 
 fn situation(pair: Pair, now: Hour, ending_of: fn(Nest) -> Ending) -> Text {
   match pair.activity {
+    :resting(coast) if pair.sent_to is not none => "Feeding at {coast.title}."
     :resting(coast) => "Feeding at {coast.title}, and waiting for news of rain."
     :flying(flight) => in_flight(flight, pair.past_visits)
     :judging(visit) => on_visit(visit)
@@ -73,6 +76,26 @@ fn why(outcome: Outcome) -> Str {
     :moved_on(reason) => reasons.for_moving_on(reason)
     :raised(_) => panic("a pair that raised its young needs no reason to leave")
   }
+}
+
+// Names the lake that a pair has been sent to, and says why it has yet to set out.
+pub fn orders(pair: Pair, lake: Lake, now: Hour, news: [News]) -> Text {
+  delay: Text = match pair.activity {
+    :resting(_) => waiting_for(pair.holdup(lake, now, news))
+    :flying(flight) => "They'll go to {flight.to.title()} first."
+    :judging(_) => "They'll make up their minds here first."
+    :nesting(_) => "They'll finish this nest and go to the coast first."
+  }
+
+  "You've sent them to {lake.title}. {delay}"
+}
+
+table waiting_for(holdup: Holdup?) -> Str {
+  none                 => "They're ready to set out."
+  some(:too_young)     => "They'll wait until they're old enough."
+  some(:no_news)       => "They're waiting for fresh news of rain there."
+  some(:ignoring_news) => "They're ignoring its news, and waiting for news of deeper water."
+  some(:too_thin)      => "They need more fat to get there and on to the sea."
 }
 
 // What came of a visit.

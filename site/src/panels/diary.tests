@@ -1,6 +1,8 @@
 import ../rules/activity { first_site }
 import ../rules/fat { Reserve }
-import ../rules/pair { Sight, grown_pair, let_down, nesting_at_frome, watching_frome }
+import ../rules/pair {
+  Sight, grown_pair, let_down, nesting_at_frome, sent, watching_frome, with_fat,
+}
 
 test "a nesting pair's bet and its countdown are told in days" {
   nest = Nest { lake: :frome, site: first_site, laid: 24, eggs: 3, estimate: 1500 }
@@ -105,4 +107,27 @@ test "a pair never claims to be ignoring news that it would follow" {
   var pair = watching_frome(95, 0)
   let_down(edit pair, depth, 0, [])
   expect news_ignored(pair, 0) == "They're ignoring news of {words}"
+}
+
+test "a pair that has been sent to a lake names it, and says what it's waiting for" {
+  rested = Pair.on_coast(0, :coorong, 100, -360 * 24)
+  var wary = copy rested
+  let_down(edit wary, 520_000, 0, [])
+  _ = wary.pass_hour(56, Sight {}, [])
+  flight = Flight { from: :coast(:coorong), to: :lake(:frome), left: 0, errand: :chasing_rain }
+
+  // News from Woods takes 83 hours to reach the Coorong.
+  (pair, now, delay) = each(
+    (rested, 83, "They're ready to set out."),
+    (rested, 82, "They're waiting for fresh news of rain there."),
+    (Pair.on_coast(0, :coorong, 100, 0), 83, "They'll wait until they're old enough."),
+    (wary, 83, "They're ignoring its news, and waiting for news of deeper water."),
+    (with_fat(rested, 60_000), 83, "They need more fat to get there and on to the sea."),
+    (grown_pair(0, :flying(flight)), 83, "They'll go to Frome first."),
+    (watching_frome(95, 550_000), 83, "They'll make up their minds here first."),
+    (nesting_at_frome(), 83, "They'll finish this nest and go to the coast first."),
+  )
+  expect orders(pair, :woods, now, [News { lake: :woods, sent: 0, depth: 500_000 }])
+    == "You've sent them to Woods. {delay}"
+  expect entry(sent(rested, :woods), now, _ => panic("it has no nest")) == "Feeding at the Coorong."
 }

@@ -1,6 +1,8 @@
 .situation { min-height: 2.8em; line-height: 1.4; }
 .note { font-size: .78rem; line-height: 1.4; color: var(--faint); }
 .ignoring { font-size: .85rem; line-height: 1.4; color: var(--water); }
+.orders { display: flex; justify-content: space-between; align-items: center; gap: .5rem; width: 100%; font-size: .85rem; line-height: 1.4; color: var(--gold); }
+.orders button { flex: none; }
 h3 { margin: 0 0 .2rem; font: italic 400 1.05rem/1.2 var(--font-heading); }
 .visits { margin: 0; padding: 0; list-style: none; }
 .visits li { margin: 0; padding: .25rem 0; border-top: 1px solid #ffffff12; }

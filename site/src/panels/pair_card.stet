@@ -1,5 +1,7 @@
 // A close look at one pair, with the account of its fat.
+import widgets/menus { Menu, RadioItem }
 import ../game
+import ../rules/atlas { Lake }
 import ../rules/calendar
 import ../rules/fat
 import ../rules/pair { Pair }
@@ -30,6 +32,8 @@ pub view PairCard(id: Int) {
       </p>
       if not pair.past_visits.is_empty() { <PastVisits pair={pair}/> }
       view buttons() {
+        if pair.sent_to is some(lake) { <Orders pair={pair} lake={lake}/> }
+        <SendMenu key={id} pair={pair}/>
         <button on.click={viewpoint.follow_a_pair()}>"Follow another"</button>
       }
     </Card>
@@ -38,6 +42,34 @@ pub view PairCard(id: Int) {
       <p>"They've come to the end of their days, by the sea."</p>
     </Card>
   }
+}
+
+const lakes_by_name = Lake.all.sorted_by(lake => lake.title)
+
+view SendMenu(pair: Pair) {
+  <Menu id="send" class="primary" popup_label="Lakes">
+    view label() { "Send to a lake" }
+    for lake in lakes_by_name.filter(lake => pair.can_be_sent_to(lake)) {
+      <RadioItem checked={pair.sent_to == lake} on.click={game.send_pair(pair.id, lake)}>
+        {lake.title}
+      </RadioItem>
+    }
+  </Menu>
+}
+
+view Orders(pair: Pair, lake: Lake) {
+  <div class="orders">
+    <p>{diary.orders(pair, lake, game.world.now, game.world.wetland(lake).news)}</p>
+    <button
+      class="small"
+      on.click={
+        game.send_pair(pair.id, none)
+        Window.focus("send")
+      }
+    >
+      "Take back"
+    </button>
+  </div>
 }
 
 view PastVisits(pair: Pair) {

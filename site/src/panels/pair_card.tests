@@ -123,4 +123,117 @@ test "the card of a pair that has died doesn't call it old" {
   wait(91s)
   expect tab.texts(css("aside h2")) == ["A pair that has died"]
   expect not tab.has_text(css("aside"), "old")
+  expect not tab.is_visible("Send to a lake")
+}
+
+fn follow_until(tab: BrowserTab, words: Str) {
+  for _ in 0..3000 {
+    tab.press("f")
+    if tab.has_text(css("aside"), words) { return }
+  }
+
+  panic("no pair's card says: {words}")
+}
+
+const listed_lakes = css("[role=menuitemradio]")
+
+fn send_to(tab: BrowserTab, lake: Str) {
+  tab.click("Send to a lake")
+  tab.click(css("[role=menuitemradio]", text: lake))
+}
+
+fn orders(tab: BrowserTab) -> List<Text> { tab.texts(css(".orders p")) }
+
+test "a pair waits for its lake while others leave, and sets out for a new choice on Play" {
+  set_time_limit(8m)
+  (first, last, fare, left) =
+    each(("Frome", "Kati Thanda", 27.1, 84.9), ("Kati Thanda", "Frome", 15.25, 96.75))
+  tab = open_world()
+  tab.click("Pause")
+  tab.press_in("Frome", "enter")
+  tab.click("Rain here")
+  follow_until(tab, "Feeding at the Coorong, and waiting")
+  send_to(tab, "Woods")
+  tab.click("Play")
+  wait(7s)
+  tab.click("Pause")
+  expect orders(tab) == ["You've sent them to Woods. They're waiting for fresh news of rain there."]
+
+  send_to(tab, first)
+  send_to(tab, last)
+  wait(2s)
+  expect orders(tab) == ["You've sent them to {last}. They're ready to set out."]
+  expect tab.texts(css(".situation")) == ["Feeding at the Coorong."] and account(tab)[4] == 112.0
+
+  // At this pace a frame takes just over an hour.
+  tab.click("Slow")
+  wait(200ms)
+  tab.click("Pause")
+  expect tab.texts(css(".situation"))
+    == ["They've had news of a flood at {last}, and are flying there from the Coorong."]
+  expect orders(tab).is_empty()
+  expect account(tab)[1].is_near(fare, 0.051) and account(tab)[4].is_near(left, 0.051)
+  tab.click("Send to a lake")
+  expect tab.count(listed_lakes) == 9 and not tab.texts(listed_lakes).has(last)
+}
+
+test "a choice is for one pair, and lasts after its card is closed until it's taken back" {
+  set_time_limit(4m)
+  tab = test_tabs.open_tab("/")
+  follow_until(tab, "Shark Bay, and expect 104%")
+  tab.click("Send to a lake")
+  expect tab.texts(listed_lakes).join(", ")
+    == "Amadeus, Ballard, Carnegie, Frome, Gairdner, Kati Thanda, Kumpupintil, Wilkinkarra, Woods, Yamma Yamma"
+  tab.press("escape")
+  send_to(tab, "Frome")
+  tab.click("Close")
+  follow_until(tab, "You've sent them to Frome.")
+  expect tab.has_text(css("aside"), "Shark Bay, and expect 104%")
+  tab.click("Take back")
+  expect orders(tab).is_empty() and tab.has_text(css(".situation"), "waiting for news of rain")
+}
+
+test "keys alone send a pair and take that back, and in the list they do nothing else" {
+  set_time_limit(8m)
+  (width, height) = each((960, 600), (390, 780))
+  tab = open_world()
+  tab.resize(width, height)
+  tab.press("p")
+  follow_until(tab, "Feeding at the Coorong, and waiting")
+  whose = tab.texts(css("aside .note"))
+  for _ in 0..20 {
+    if not tab.is_focused("Send to a lake") { tab.press("tab") }
+  }
+
+  // Each of these letters is also a shortcut, and so are the arrows.
+  for (key, lake) in [("f", "Frome"), ("b", "Ballard"), ("c", "Carnegie"), ("w", "Wilkinkarra")] {
+    tab.press("enter")
+    wait(400ms)
+    expect tab.bounding_boxes(listed_lakes)
+      .all(box => box.y >= 0.0 and box.y + box.height <= F64(height))
+    for pressed in ["down", "left", "right", "up", key, "enter"] { tab.press(pressed) }
+    expect tab.has_text(css(".orders"), "You've sent them to {lake}.")
+  }
+
+  expect tab.texts(css("aside .note")) == whose and tab.count(css("dialog")) == 0
+  expect tab.attribute("Wild storms", "aria-pressed") == "true"
+  tab.press("shift+tab")
+  tab.press("enter")
+  expect orders(tab).is_empty() and tab.is_focused("Send to a lake")
+}
+
+test "a press on the map that closes the list makes no rain" {
+  set_time_limit(8m)
+  tab = open_world()
+  tab.click("Follow a pair")
+  tab.point_at(css("canvas"), 20.0, 300.0)
+  tab.press_in("Send to a lake", "enter")
+  expect tab.count(listed_lakes) == 10
+  tab.pointer_down()
+  wait(400ms)
+  tab.pointer_up()
+  expect tab.count(listed_lakes) == 0 and tab.attribute("Wild storms", "aria-pressed") == "true"
+  tab.pointer_down()
+  tab.pointer_up()
+  expect tab.attribute("Wild storms", "aria-pressed") == "false"
 }

@@ -2,7 +2,7 @@ import ../game { Pace }
 import ../rules/activity { Errand, Flight }
 import ../rules/atlas { Coast, Lake, Place }
 import ../rules/storm { Storm }
-import ../rules/world { woods_with_three_nests }
+import ../rules/world { two_days_after_two_floods, woods_with_three_nests }
 
 // Floods Kati Thanda, and calls `check` with the troupe before and after each hour.
 fn watch(days: Int, check: fn(World, Troupe, Troupe)) {
@@ -100,4 +100,17 @@ test "at the fastest pace on a slow screen, each flight leaves one thread with i
   expect errands.size == Errand.all.size
   expect troupe.journeys.count(journey => journey.errand is :walked_away)
     == world.tally.nests_abandoned
+}
+
+test "a pair that's sent to a lake leaves the usual thread there" {
+  var world = two_days_after_two_floods(), troupe = Troupe()
+  world.send_pair(0, :kati_thanda)
+  for _ in 0..100 {
+    troupe.follow(world, Instant { hour: world.now }, 1)
+    world.pass_hour([])
+  }
+
+  [journey] = troupe.journeys else panic("there should be one thread")
+  expect (journey.errand, journey.left, journey.lands) == (:chasing_rain, 58, 58 + 99)
+  expect pan.pans_of(world)[Int(Lake.kati_thanda)].level_of(journey.path.point(1)) < 1
 }
