@@ -1,5 +1,8 @@
 import shading { vec2 }
-import test_tabs { css, wait }
+import test_tabs { BoundingBox, css, wait }
+import ../rules/atlas { Coast }
+import ../scene/camera { Camera }
+import ../scene/haunts
 import ../tabs { open_world, rain_at }
 
 with test_tabs
@@ -29,6 +32,27 @@ test "making rain ends the hint and the wild storms, which can be switched back 
   expect tab.count(css(".hint")) == 0 and tab.attribute("Wild storms", "aria-pressed") == "false"
   tab.click("Wild storms")
   expect tab.attribute("Wild storms", "aria-pressed") == "true"
+}
+
+test "the hint covers no coast's birds, no lake's name and no other panel" {
+  set_time_limit(4m)
+  (width, height) = each((1280, 800), (960, 600), (667, 375), (390, 780))
+  tab = open_world()
+  tab.resize(width, height)
+  wait(400ms)
+  hint = tab.bounding_box(css(".hint"))
+  expect not tab.bounding_boxes(css(".label, header, nav, main ul")).any(box => box.overlaps(hint))
+
+  // From this far away a stilt stands about 100 km tall, and strays a little from its roost.
+  camera = Camera { window: vec2(F32(width), F32(height)) }
+  km = 1.0 / F64(camera.km_per_point())
+  for coast in Coast.all {
+    for pair in 0..240 {
+      at = camera.to_window(haunts.roost(coast, pair) - vec2(70, 120))
+      bird = BoundingBox { x: F64(at.x), y: F64(at.y), width: 140.0 * km, height: 145.0 * km }
+      expect not hint.overlaps(bird)
+    }
+  }
 }
 
 test "the field guide opens by its key, and lists the others" {
