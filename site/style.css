@@ -50,3 +50,18 @@ dialog.guide dl.shortcuts > * { break-inside: avoid; }
   :root:has(dialog.flock) .toasts { --toasts-inset: .4rem .4rem auto .4rem; }
   dialog.flock { margin-bottom: .5rem; }
 }
+
+/* "The colonies" fills the window, so it leaves a strip at the top for notices. Its table gives way. */
+:root:has(dialog.record) { --notice-strip: 6.5rem; }
+:root:has(dialog.record) .toasts { --toasts-inset: .4rem .4rem auto .4rem; display: flex; flex-direction: row; justify-content: center; align-items: start; gap: .25rem; width: auto; max-width: none; max-height: calc(var(--notice-strip) - .8rem); overflow: hidden; }
+:root:has(dialog.record) .toast { flex: 0 1 24rem; margin: 0; padding-block: .3rem; font-size: .8rem; line-height: 1.25; background: var(--sea); }
+dialog.record { top: var(--notice-strip); bottom: .5rem; max-height: calc(100dvh - var(--notice-strip) - .5rem); }
+@media (min-height: 521px) {
+  dialog.record { display: flex; flex-direction: column; }
+  dialog.record footer { margin-top: 0; }
+}
+@media (max-width: 700px) and (orientation: portrait) {
+  :root:has(dialog.record) { --notice-strip: 13rem; }
+  :root:has(dialog.record) .toasts { flex-direction: column; justify-content: flex-end; align-items: stretch; }
+  :root:has(dialog.record) .toast { flex: none; }
+}

@@ -58,3 +58,27 @@ test "under three notices, the cards, the flock's sheet and the toolbar can all 
   tab.click(css("dialog footer button"))
   expect tab.count(css("dialog")) == 0
 }
+
+test "notices that come while \"The colonies\" is open cover none of it, however long its table" {
+  set_time_limit(8m)
+  (width, height) = each((1280, 800), (960, 600), (390, 780), (667, 375))
+  tab = open_world()
+  tab.resize(width, height)
+  tab.click("Fast")
+  for lake in ["Amadeus", "Gairdner", "Frome", "Woods", "Ballard", "Carnegie", "Kumpupintil"] {
+    tab.press_in(lake, "enter")
+    tab.click("Rain here")
+  }
+
+  tab.click("The colonies")
+  expect tab.count(css(".toast")) == 0
+  expect becomes_true(25s, () => tab.count(css(".toast", showing: "walk away")) == 3)
+  wait(400ms)
+  expect tab.count(css("tbody tr")) >= 6 and are_clear(tab, "dialog")
+
+  // No notice is cut short, and only a very low window has to be scrolled to reach Close.
+  strip = tab.bounding_box(css(".toasts"))
+  expect tab.bounding_boxes(css(".toast")).all(notice => is_within(notice, strip))
+  close = tab.bounding_box(css("dialog footer button"))
+  expect height < 600 or is_within(close, tab.bounding_box(css("dialog")))
+}
