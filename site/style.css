@@ -46,7 +46,6 @@ dialog.guide dl.shortcuts > * { break-inside: avoid; }
   dialog.flock { margin-left: max(min(22.5rem, 100vw - 37rem), 50vw - 18rem, 3vw); }
 }
 @media (max-width: 700px) and (orientation: portrait) {
-  :root:has(aside) .toasts { max-height: calc(62dvh - 11.2rem); overflow: hidden; }
   :root:has(dialog.flock) .toasts { --toasts-inset: .4rem .4rem auto .4rem; }
   dialog.flock { margin-bottom: .5rem; }
 }
@@ -60,8 +59,11 @@ dialog.record { top: var(--notice-strip); bottom: .5rem; max-height: calc(100dvh
   dialog.record { display: flex; flex-direction: column; }
   dialog.record footer { margin-top: 0; }
 }
+
+/* On a phone they're stacked in that strip, and a card has one too. viewpoint.stet fits a lake below it. */
 @media (max-width: 700px) and (orientation: portrait) {
+  :root:has(aside) { --notice-strip: 152px; }
   :root:has(dialog.record) { --notice-strip: 13rem; }
-  :root:has(dialog.record) .toasts { flex-direction: column; justify-content: flex-end; align-items: stretch; }
-  :root:has(dialog.record) .toast { flex: none; }
+  :root:has(aside, dialog.record) .toasts { --toasts-inset: .4rem .4rem auto .4rem; display: flex; flex-direction: column; justify-content: flex-end; align-items: stretch; gap: .25rem; width: auto; max-width: none; max-height: calc(var(--notice-strip) - .8rem); overflow: hidden; }
+  :root:has(aside, dialog.record) .toast { flex: none; margin: 0; padding-block: .3rem; font-size: .8rem; line-height: 1.25; background: var(--sea); }
 }

@@ -15,9 +15,18 @@ pub var camera = Camera {}
 // The camera glides toward this.
 var goal = Camera {}
 
-pub fn pass_seconds(seconds: F32) {
+// On an upright phone, a lake has to fit between the strip of notices and its card. Their sizes are
+// those in style.css and card.css.
+fn fit_window() {
   (width, height) = Window.size()
   @goal.window = vec2(F32(max(width, 1)), F32(max(height, 1)))
+  is_squeezed = @subject is some(:lake(_)) and width <= 700 and width <= height
+  @goal.top_margin = if is_squeezed { 152 } else { 0 }
+  @goal.bottom_margin = if is_squeezed { @goal.window.y * 0.38 + 60 } else { 0 }
+}
+
+pub fn pass_seconds(seconds: F32) {
+  fit_window()
   @camera.window = @goal.window
   if @subject is some(:pair(id)) and game.troupe.couples.get(id) is some(couple) {
     // The camera moves along with the bird, or a glide would always lag behind it.
@@ -39,7 +48,7 @@ pub fn drag(motion: Motion) {
 
 pub fn turn_wheel(event: PointerEvent) { drag(gestures.wheel(event, always_zooms: true)) }
 
-pub fn zoom_by(scale: F32) { @goal.drag(@goal.window / 2, @goal.window / 2, scale) }
+pub fn zoom_by(scale: F32) { @goal.drag(@goal.focus(), @goal.focus(), scale) }
 
 // Takes one step across the map, of which there are five to the window's shorter side.
 pub fn step(east: F32, south: F32) {
@@ -59,6 +68,7 @@ pub fn show_whole_map() {
 
 pub fn visit(lake: Lake) {
   @subject = :lake(lake)
+  fit_window()
   @goal.close_in(vec2(F32(lake.x), F32(lake.y)), F32(lake.radius) * 2.6 + 300)
 }
 
@@ -76,6 +86,7 @@ pub fn follow_a_pair(near: Lake? = none) {
   if choices.is_empty() { choices = pairs }
   id = choices[Random.below(choices.size)].id
   @subject = :pair(id)
+  fit_window()
 
   // No bird has a place on the map until the first frame.
   if game.troupe.couples.get(id) is some(couple) { @goal.close_in(couple.birds[0].at, 520) }

@@ -1,8 +1,10 @@
-import test_tabs { BrowserTab, wait }
+import test_tabs { BrowserTab, css, wait }
+import ./rules/activity { Site }
 import ./rules/creeks
 import ./scene/camera { most_zoom }
+import ./scene/haunts
 import ./scene/pan { Pan }
-import ./tabs { open_world, whole_map }
+import ./tabs { is_gold, look_after, open_world, whole_map }
 
 with test_tabs
 
@@ -69,4 +71,86 @@ test "the wheel zooms in on a lake's name, as it does on the map around it" {
   wait(400ms)
   expect place_of(tab, :ballard).x < ballard.x - 40
   expect (place_of(tab, :woods) - woods).length() < 10
+}
+
+// Where each place in this ring is in the window, going by the names of two lakes with no nests.
+fn ring_in_window(tab: BrowserTab, lake: Lake, colony: Size) -> List<shading.Vec2> {
+  (woods, ballard) = (Pan.dry(:woods).on_ridge(1.5708, 0), Pan.dry(:ballard).on_ridge(1.5708, 0))
+  origin = place_of(tab, :woods)
+  scale = (place_of(tab, :ballard) - origin).length() / (ballard - woods).length()
+  List.filled_by(
+    lake.room,
+    place => origin + (haunts.nest_site(lake, Site { colony, place }) - woods) * scale,
+  )
+}
+
+// Whether these places are all in a phone's window, below this line and above the card.
+fn are_above_card(tab: BrowserTab, places: [shading.Vec2], top: F64) -> Bool {
+  card = tab.bounding_box(css("aside"))
+  places.all(at => 3 < at.x < 387 and top + 3.0 < F64(at.y) < card.y - 3.0)
+}
+
+test "on a phone, Kumpupintil's nests are all in view above its card, and the legend is gone" {
+  set_time_limit(8m)
+  tab = open_world()
+  tab.resize(390, 780)
+  wait(1s)
+  expect tab.is_visible("Chasing the rain")
+  tab.click("Kumpupintil")
+  tab.click("Rain here")
+  wait(1s)
+  tab.click("Rain here")
+  wait(12s)
+  ring = ring_in_window(tab, :kumpupintil, 0)
+  notices = tab.bounding_box(css(".toasts"))
+  expect tab.count(css(".toast")) > 0 and are_above_card(tab, ring, notices.y + notices.height)
+  expect not tab.is_visible("Chasing the rain")
+
+  // The picture has them in those places too, as is plain once they've turned gold. A few have a
+  // fleck of white shell in the middle.
+  tab.click("Fast")
+  look_after(tab, 16s)
+  colors = ring.map(at => tab.color_at(css("canvas"), at.x, at.y))
+  expect colors.all(color => color.r > 215 and color.g > 180) and colors.count(is_gold) > 56
+}
+
+test "on a phone, all five rings of every lake fit between three notices and its card" {
+  set_time_limit(8m)
+  tab = open_world()
+  tab.resize(390, 780)
+  tab.click("Fast")
+  for lake in ["Amadeus", "Gairdner", "Frome"] {
+    tab.press_in(lake, "enter")
+    tab.click("Rain here")
+  }
+
+  expect test_tabs.becomes_true(20s, () => tab.count(css(".toast", showing: "walk away")) == 3)
+  tab.press("p")
+  wait(400ms)
+  bottom = tab.bounding_boxes(css("header, .toast")).map(box => box.y + box.height).max() else 0.0
+  expect tab.bounding_boxes(css(".toast")).all(notice => notice.y >= 0.0)
+  for lake in Lake.all {
+    tab.press_in(lake.title, "enter")
+    wait(2s)
+    for colony in 0..5 {
+      expect are_above_card(tab, ring_in_window(tab, lake, colony), bottom)
+    }
+  }
+}
+
+test "on a phone, R and zooming still go by the lake whose card is open" {
+  set_time_limit(8m)
+  tab = open_world()
+  tab.resize(390, 780)
+  tab.press_in("Gairdner", "enter")
+  wait(2s)
+  before = ring_in_window(tab, :gairdner, 0)
+  tab.press("+")
+  wait(2s)
+
+  // These two places are on opposite sides of the lake.
+  after = ring_in_window(tab, :gairdner, 0)
+  expect (after[0].mix(after[26], 0.5) - before[0].mix(before[26], 0.5)).length() < 10
+  tab.press("r")
+  expect test_tabs.becomes_true(2s, () => tab.has_text("Gairdner", "water"))
 }

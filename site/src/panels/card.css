@@ -8,6 +8,7 @@ h2 { margin: 0; font: italic 400 1.35rem/1.2 var(--font-heading); }
 dt { margin: 0; font-weight: 400; font-size: inherit; color: var(--faint); }
 dd { margin: 0; font-variant-numeric: tabular-nums; }
 
+/* viewpoint.stet fits a lake above this. */
 @media (max-width: 700px) and (orientation: portrait) {
   .sheet { inset: auto .4rem 3.7rem; width: auto; max-height: 38dvh; }
 }

@@ -11,4 +11,5 @@ li { display: flex; align-items: center; gap: .55rem; margin: 0; }
 .walked { color: #24101f; }
 
 @media (max-width: 900px) { ul { bottom: 4.2rem; left: .4rem; } }
+@media (max-width: 700px) and (orientation: portrait) { :global(:root:has(aside)) ul { display: none; } }
 @media (max-height: 520px) { ul { display: none; } }

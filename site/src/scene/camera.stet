@@ -7,23 +7,29 @@ pub const most_zoom: F32 = 9
 const middle = vec2(2070, 1730)
 const whole_map = vec2(4100, 3380)
 
-// `window` is in CSS pixels.
-pub data Camera { center: Vec2 = middle, zoom: F32 = 1, window: Vec2 = vec2(1280, 800) }
+// `window` is in CSS pixels, and so are the margins, which are left to panels.
+pub data Camera {
+  center: Vec2 = middle,
+  zoom: F32 = 1,
+  window: Vec2 = vec2(1280, 800),
+  top_margin: F32 = 0,
+  bottom_margin: F32 = 0,
+}
+
+// Where in the window `center` is shown, which is halfway between the margins.
+pub fn Camera.focus(self) -> Vec2 { (@window + vec2(0, @top_margin - @bottom_margin)) / 2 }
 
 pub fn Camera.km_per_point(self) -> F32 {
   max(whole_map.x / @window.x, whole_map.y / @window.y) / @zoom
 }
 
 pub fn Camera.view(self) -> Camera2d {
-  size = @window * @km_per_point()
-  Camera2d { top_left: @center - size / 2, size }
+  Camera2d { top_left: @to_map(Vec2.zero()), size: @window * @km_per_point() }
 }
 
-pub fn Camera.to_map(self, point: Vec2) -> Vec2 {
-  @center + (point - @window / 2) * @km_per_point()
-}
+pub fn Camera.to_map(self, point: Vec2) -> Vec2 { @center + (point - @focus()) * @km_per_point() }
 
-pub fn Camera.to_window(self, at: Vec2) -> Vec2 { (at - @center) / @km_per_point() + @window / 2 }
+pub fn Camera.to_window(self, at: Vec2) -> Vec2 { (at - @center) / @km_per_point() + @focus() }
 
 // Zooms by `scale`, and moves the map so that what was at `from` in the window is now at `to`.
 pub fn Camera.drag(edit self, from: Vec2, to: Vec2, scale: F32) {
@@ -32,9 +38,10 @@ pub fn Camera.drag(edit self, from: Vec2, to: Vec2, scale: F32) {
   @look_at(@center + held - @to_map(to))
 }
 
-// Zooms until this many kilometers just fit in the window, and centers them.
+// Zooms until this many kilometers just fit between the margins, and centers them.
 pub fn Camera.close_in(edit self, at: Vec2, km: F32) {
-  @zoom = clamp(@zoom * @km_per_point() * min(@window.x, @window.y) / km, 1, most_zoom)
+  room = min(@window.x, @window.y - @top_margin - @bottom_margin)
+  @zoom = clamp(@zoom * @km_per_point() * room / km, 1, most_zoom)
   @look_at(at)
 }
 
@@ -49,6 +56,8 @@ pub fn Camera.glide_toward(edit self, goal: Camera, seconds: F32) {
   progress = 1 - exp(-5 * seconds)
   @center = @center.mix(goal.center, progress)
   @zoom = 1 / shading.mix(1 / @zoom, 1 / goal.zoom, progress)
+  @top_margin = shading.mix(@top_margin, goal.top_margin, progress)
+  @bottom_margin = shading.mix(@bottom_margin, goal.bottom_margin, progress)
 }
 
 test "zooming keeps the place under the pointer where it is" {
