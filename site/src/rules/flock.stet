@@ -33,7 +33,7 @@ pub type Flock { pub readonly pairs: List<Pair>, next_id: Size, rng: random.Rng 
   claim every pair in @pairs { pair.id < @next_id }
 
 pub fn Flock.new(seed: Int) -> Flock {
-  claim every pair in result.pairs { pair.activity is :resting(_) }
+  claim every pair in result.pairs { pair.activity is :resting(_) and pair.sent_to is none }
 
   var rng = random.new(seed), pairs = List<Pair>()
   for id in 0..founding_pairs {
@@ -47,6 +47,9 @@ pub fn Flock.new(seed: Int) -> Flock {
 
 // Does nothing if that pair has died.
 pub fn Flock.send_pair(edit self, id: Int, choice: Lake?) {
+  claim identical(self, Flock { ..old self, pairs: @pairs })
+  claim flock_laws.sends_just_one(old @pairs, @pairs, id, choice)
+
   at = @pairs.find_where(pair => pair.id == id) else return
   @pairs[at].send_to(choice)
 }

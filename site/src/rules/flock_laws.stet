@@ -38,7 +38,8 @@ pub spec fn accounts_for(was: Pair, pair: Pair, now: Hour, waters: [Water], news
 }
 
 // The young set out from their own lake, and pay for that flight with the fat that they caught.
-// They take after their parents' new optimism, give or take 10, and inherit no memories.
+// They take after their parents' new optimism, give or take 10, and inherit no memories
+// and no choice of lake.
 pub spec fn is_young_of(parents: Pair, young: Pair, now: Hour, waters: [Water]) -> Bool {
   opaque
 
@@ -54,6 +55,14 @@ pub spec fn is_young_of(parents: Pair, young: Pair, now: Hour, waters: [Water]) 
     and young.fledged == now
     and young.letdown is none
     and young.past_visits.is_empty()
+    and young.sent_to is none
+}
+
+// The viewer's choice is for the pair with this id, and every other is left just as it was.
+pub spec fn sends_just_one(before: [Pair], after: [Pair], id: Int, choice: Lake?) -> Bool {
+  after.size == before.size and every at, was in before {
+    identical(after[at], if was.id == id { was.once_sent_to(choice) } else { was })
+  }
 }
 
 // No pair vanishes from a lake or from the air. It can only die once it's back by the sea, and

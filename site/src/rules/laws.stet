@@ -224,6 +224,41 @@ pub spec fn waits_until_grown(before: Pair, after: Pair, now: Hour) -> Bool {
   flight.to is :coast(_) or now - before.fledged >= 180 * 24
 }
 
+// While the viewer's choice stands, a pair sets out for no other lake. Setting out uses it up, and
+// nothing else in a pair's life makes, changes or ends one.
+pub spec fn keeps_to_the_choice(before: Pair, after: Pair) -> Bool {
+  if new_flight(before, after) is some(flight) and flight.to is :lake(lake) {
+    (before.sent_to is none or before.sent_to == lake) and after.sent_to is none
+  } else {
+    after.sent_to == before.sent_to
+  }
+}
+
+// A pair that has been sent to a lake, and is on the coast or moving on, sets out in the first hour
+// that it's grown, has news that it isn't ignoring, and has the fat to get there and on to the sea.
+pub spec fn goes_as_soon_as_it_can(before: Pair, after: Pair, now: Hour, news: [News]) -> Bool {
+  lake = before.sent_to else return true
+  if before.activity is not :resting(_) and not leaves_as(before, after, :moving_on) { return true }
+  from = before.activity.place()
+  fat_at_takeoff = after.reserve.left + after.reserve.on_flights - before.reserve.on_flights
+  can_go = now - before.fledged >= 180 * 24
+    and fat_at_takeoff >= atlas.km_between(from, :lake(lake)) * 25 + fat.fare_to_sea(lake)
+    and any item in news {
+      item.lake == lake
+        and atlas.km_between(:lake(lake), from) < (now - item.sent) * 24
+        and not is_ignoring(after, item, now)
+    }
+
+  not can_go or after.activity.flight()?.to == some(:lake(lake))
+}
+
+// A pair that nobody has sent anywhere leaves the coast only at dusk, on one evening in three.
+pub spec fn keeps_its_own_hours(before: Pair, after: Pair, now: Hour) -> Bool {
+  before.sent_to is not none
+    or not leaves_as(before, after, :chasing_rain)
+    or now.floor_mod(72) == before.id % 3 * 24 + 17 + before.id % 4
+}
+
 // A nest keeps the place, the laying date, the eggs and the estimate that it began with.
 pub spec fn keeps_its_bet(before: Pair, after: Pair) -> Bool {
   if before.activity is :nesting(was) and after.activity is :nesting(nest) {
@@ -358,6 +393,9 @@ pub spec fn all_hold(before: Pair, after: Pair, now: Hour, sight: Sight, news: [
     and eats_only_its_share(before, after, sight)
     and follows_only_past_rain(before, after, now, news)
     and waits_until_grown(before, after, now)
+    and keeps_to_the_choice(before, after)
+    and goes_as_soon_as_it_can(before, after, now, news)
+    and keeps_its_own_hours(before, after, now)
     and keeps_its_bet(before, after)
     and chicks_earn_their_fat(before, after, now, sight)
     and keeps_no_nest_on_salt(after, sight)

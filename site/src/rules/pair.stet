@@ -87,7 +87,15 @@ pub fn Pair.can_be_sent_to(self, lake: Lake) -> Bool { @activity.place() != :lak
 // Chooses the next lake that the pair flies to, or with none takes that choice back. The lake that
 // it's at or bound for can't be chosen.
 pub fn Pair.send_to(edit self, choice: Lake?) {
+  claim identical(self, (old self).once_sent_to(choice))
+
   if choice is not some(lake) or @can_be_sent_to(lake) { @sent_to = choice }
+}
+
+// Nothing else of the pair changes, so a choice that's taken back leaves no trace.
+pub spec fn Pair.once_sent_to(self, choice: Lake?) -> Pair {
+  is_refused = choice is some(lake) and @activity.place() == :lake(lake)
+  if is_refused { self } else { Pair { ..self, sent_to: choice } }
 }
 
 // Only what no pair may ever do holds back one that has been sent to this lake. Unlike a pair that
@@ -119,6 +127,9 @@ pub fn Pair.pass_hour(edit self, now: Hour, sight: Sight, news: [News]) -> Event
   claim laws.eats_only_its_share(old self, self, sight)
   claim laws.follows_only_past_rain(old self, self, now, news)
   claim laws.waits_until_grown(old self, self, now)
+  claim laws.keeps_to_the_choice(old self, self)
+  claim laws.goes_as_soon_as_it_can(old self, self, now, news)
+  claim laws.keeps_its_own_hours(old self, self, now)
   claim laws.keeps_its_bet(old self, self)
   claim laws.chicks_earn_their_fat(old self, self, now, sight)
   claim laws.keeps_no_nest_on_salt(self, sight)

@@ -57,6 +57,7 @@ pub fn World.new(seed: Int) -> World {
   claim every wetland in result.wetlands { wetland.basin.rained == 0 }
   claim result.tally == Tally { young_raised: 0, nests_abandoned: 0 }
   claim every shore in result.shores { shore.founded_count == 0 }
+  claim every pair in result.flock.pairs { pair.sent_to is none }
   claim every month in result.almanac.months { month.is_true_of(result.flock.pairs) }
 
   founders = Flock(seed)
@@ -73,7 +74,12 @@ pub fn World.wetland(self, lake: Lake) -> read Wetland { @wetlands[Int(lake)] }
 pub fn World.shore(self, lake: Lake) -> read Shore { @shores[Int(lake)] }
 
 // Chooses the next lake that this pair flies to, or with none takes that choice back.
-pub fn World.send_pair(edit self, id: Int, choice: Lake?) { @flock.send_pair(id, choice) }
+pub fn World.send_pair(edit self, id: Int, choice: Lake?) {
+  claim identical(self, World { ..old self, flock: @flock })
+  claim flock_laws.sends_just_one(old @flock.pairs, @flock.pairs, id, choice)
+
+  @flock.send_pair(id, choice)
+}
 
 // `storms` are those that are raining in this hour. The world is never told of any that are to
 // come.
@@ -91,6 +97,7 @@ pub fn World.pass_hour(edit self, storms: [Storm]) {
 
   claim world_laws.birds_see_the_real_lakes(old self, self)
   claim world_laws.no_pair_knows_too_soon(old self, self)
+  claim world_laws.no_pair_strays(old self, self)
   claim world_laws.counts_every_departure(old self, self)
   claim census.is_kept_truly(old @almanac, @almanac, @now, @flock.pairs)
 

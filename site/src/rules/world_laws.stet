@@ -11,13 +11,14 @@ import ./shore_laws
 import ./wetland { Wetland }
 import ./world { World }
 
-// The flock keeps its laws by the lakes' real water, and by news that the lakes really sent.
+// The flock keeps its laws by the lakes' real water, and by just the news that the lakes have sent.
 pub spec fn birds_see_the_real_lakes(before: World, after: World) -> Bool {
   (was, pairs, now) = (before.flock.pairs, after.flock.pairs, after.now)
   any waters: List<Water> {
     any news: List<News> {
       are_real_waters(waters, after.wetlands, was, now)
         and is_real_news(news, after.wetlands)
+        and is_all_the_news(news, after.wetlands)
         and flock_laws.accounts_for_every_pair(was, pairs, now, waters, news)
         and flock_laws.loses_no_pair_inland(was, pairs, now, waters, news)
         and flock_laws.grows_only_by_its_nests(was, pairs, now, waters)
@@ -87,6 +88,12 @@ pub spec fn is_real_news(news: [News], wetlands: [Wetland]) -> Bool {
   }
 }
 
+pub spec fn is_all_the_news(news: [News], wetlands: [Wetland]) -> Bool {
+  every wetland in wetlands {
+    every item in wetland.news { news.has(item) }
+  }
+}
+
 // Whatever the pairs are told, none leaves for a lake except on a flood that was already known
 // there before this hour, and whose news has had time to come at 24 km an hour. Nor is it news
 // that the pair is ignoring.
@@ -99,6 +106,24 @@ pub spec fn no_pair_knows_too_soon(before: World, after: World) -> Bool {
           and not laws.is_ignoring(pair, item, after.now)
       }
     }
+  }
+}
+
+// The viewer never finds a pair at or bound for a new lake other than the one chosen for it, and
+// never finds that it has forgotten the choice without setting out. Only the young have no past.
+pub spec fn no_pair_strays(before: World, after: World) -> Bool {
+  every pair in after.flock.pairs {
+    (pair.fledged == after.now and pair.sent_to is none)
+      or any was in before.flock.pairs { stays_on_course(was, pair) }
+  }
+}
+
+pub spec fn stays_on_course(was: Pair, pair: Pair) -> Bool {
+  place = pair.activity.place()
+  pair.id == was.id and match was.sent_to {
+    some(lake) if pair.sent_to == lake => place is :coast(_) or place == was.activity.place()
+    some(lake) => pair.sent_to is none and place == :lake(lake)
+    none => pair.sent_to is none
   }
 }
 
