@@ -33,6 +33,11 @@ black threads fade over 540 days and the others over 30, and only the newest 3,0
 From far away, a coast shows only as many of its stilts as can stand apart, and each nest is drawn
 out along its ring so that the rings can be counted. Zoom in to see every bird and nest.
 
+Notices keep to a strip at the top while "The colonies" is open, and on an upright phone while a
+card is. There they lie over the title, and three long ones above a card cut off the oldest. On such
+a phone, a lake's rings are fitted between that strip and its card, and that's then the middle of
+the view. The legend is hidden while a card is open.
+
 The map is loosely Australia, with its lakes enlarged and moved apart. The numbers are chosen for
 play.
 
@@ -84,15 +89,15 @@ play.
 - **A pair on the coast sets out in the first hour that it can,** whatever the time of day. One
   that's flying or at a lake finishes that first. If it moves on, it goes straight to your lake if
   it can, and otherwise to the coast. After a nest it always goes to the coast.
-- **It can't go against the rules below.** So it waits, and its card says why, until it's 180 days
-  old, has had news of your lake that it isn't ignoring, and has the fat to fly there and on to the
-  sea. Send it to a dry pan, and it waits until you make rain there, or it dies.
+- **It can't go against the rules below.** So it waits on the coast, and its card says why, until
+  it's 180 days old, has news of your lake that's under 24 days old and that it isn't ignoring, and
+  has the fat to fly there and on to the sea. If no such news comes, it waits for the rest of its
+  life, or until you choose again.
 - **Nothing else holds it back.** A pair that chooses for itself also wants 12 g to spare, and news
   that's newer than its last visit to that lake. One that you send needs neither, so a well-fed pair
   can reach any lake from any coast.
 - **Setting out uses up the choice,** and at the lake the pair makes up its own mind. The choice is
-  for that pair alone, and its young don't inherit it. A world in which you send no pair runs just
-  as it would without the control.
+  for that pair alone, and its young don't inherit it.
 
 ## The rules that it keeps
 
@@ -119,6 +124,13 @@ These are proved, for every hour of the world and any storms:
   its creeks, and only a storm within 190 km of those brings rain. The page never runs the weather
   ahead of the world.
 - **No pair is at a lake, or bound for one, until 180 days after it fledged.**
+- **A pair that you've sent to a lake sets out for no other.** From the coast, or as it moves on, it
+  sets out in the first hour that it's grown, has news of that lake that it isn't ignoring, and has
+  the fat to get there and on to the sea. That uses up the choice, and only you or the pair's death
+  can end it sooner. Every other rule here holds for it too.
+- **Your choice is for that pair alone.** Making it or taking it back changes nothing else in the
+  world. No pair begins with a choice or comes by one itself, and a pair without one leaves the
+  coast only on its usual evening.
 - **No lake has more nests in use than its room,** in all its rings together.
 - **A nest ends for a real reason.** No eggs or chicks are kept on a lake that has dried. A pair
   walks away when the water or its food gives out, and at no other time. Otherwise it stays until
@@ -166,6 +178,10 @@ These are only tested:
 - That pairs do come when there's news that they aren't ignoring, and which lake they choose. News
   that hasn't reached a pair has no say in its choice. Young can be raised at each of the ten lakes,
   a lake that's kept full keeps its birds, and a pair that has come of age leaves as others do.
+- That a world in which no pair is sent runs as it always has. Three years of wild storms are
+  compared, hour by hour, with figures from before a pair could be sent.
+- That the card's list and "Take back" pass on your choice, by pointer and by keys, and that the card
+  gives the right reason for a wait.
 - That it's the oldest pair that dies, and that the rings have no finished nest that no pair laid.
 - Turning the reasons, the visits and the census into the words, counts and lines on the cards, the
   notices, the table and the chart.
@@ -178,10 +194,11 @@ These are only tested:
   will eat and lay.
 - The picture and the page. Tests open it on a software GPU, and look for the land, lakes, creeks,
   clouds, grass, shrimp, news, birds, chicks, nests and threads. It hasn't been run on a real GPU.
-  They count three rings with the whole map showing, and check that notices leave the cards and the
-  flock's sheet clear at 960 by 600 and at 390 by 780. Pinches are tested with Chromium's simulated
-  fingers, and haven't been tried on a phone. Rain streaks, lightning, reflections and footprints
-  have only been looked at.
+  They count three rings with the whole map showing, and check that notices leave the cards, "The
+  colonies" and the flock's sheet clear at 960 by 600 and at 390 by 780. They check that the hint
+  covers no coast's birds, and that at 390 by 780 all five rings of each lake are above its card.
+  Pinches are tested with Chromium's simulated fingers, and haven't been tried on a phone. Rain
+  streaks, lightning, reflections and footprints have only been looked at.
 
 ## The code
 
@@ -196,6 +213,7 @@ It's all in site/src.
 - **panels/** is the text and the controls. game.stet, viewpoint.stet and stage.stet join these up.
   Whatever lies over the map goes inside stage.stet's `Stage` or `Panels`, or it hides a finger.
 
-The page uses Stet's look, icons, dialog, toasts, tooltips, shortcuts, data table and gestures. It
-leaves out extra/zoomable, which scales a finished picture and takes a drag for panning. Here a drag
-makes rain, and the GPU draws the map afresh at each zoom, so it uses extra/gestures directly.
+The page uses Stet's look, icons, dialog, menus, toasts, tooltips, shortcuts, data table and
+gestures. It leaves out extra/zoomable, which scales a finished picture and takes a drag for
+panning. Here a drag makes rain, and the GPU draws the map afresh at each zoom, so it uses
+extra/gestures directly.

@@ -42,6 +42,11 @@ pub view Guide(on.close) {
         "Follow a pair to read its last five visits, or open The flock to see how bold they all are."
       </li>
       <li>
+        "Send a pair to a lake, from its card. It finishes what it's doing, and then goes there "
+        "and to no other, once it's old enough, has news that it isn't ignoring, and has the fat. "
+        "Until it sets out you can take that back. At the lake it makes up its own mind."
+      </li>
+      <li>
         "Scroll or pinch to zoom. Drag with two fingers, the right button or Shift to move the map."
       </li>
     </ul>
