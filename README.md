@@ -109,8 +109,8 @@ These are proved, for every hour of the world and any storms:
   than 30 cm of water, on too little food or on a full shore.
 - **A pair learns only from what has happened to it.** Its optimism changes only in the hour that its
   own nest ends, and by just that lesson. It remembers the real depth and hour of the last water
-  that it found too brief, and nothing else changes that. The young begin with no memories, and
-  within 10 points of their parents' new optimism.
+  that it found too brief, and nothing else changes that. The young begin with no such memory and no
+  past visits, and within 10 points of their parents' new optimism.
 - **Eggs and flights are paid for from counted fat.** A kilometer costs 25 mg and an egg 12 g. All
   that a pair has eaten is either still there, or was spent on flights, eggs or living. It gets to a
   new place only by flying, at 11 km an hour. At a lake it eats no more than its ration, and the
@@ -130,19 +130,19 @@ These are proved, for every hour of the world and any storms:
   can end it sooner. Every other rule here holds for it too.
 - **Your choice is for that pair alone.** Making it or taking it back changes nothing else in the
   world. No pair begins with a choice or comes by one itself, and a pair without one leaves the
-  coast only on its usual evening.
+  coast only at dusk, on one evening in three.
 - **No lake has more nests in use than its room,** in all its rings together.
 - **A nest ends for a real reason.** No eggs or chicks are kept on a lake that has dried. A pair
   walks away when the water or its food gives out, and at no other time. Otherwise it stays until
   its chicks are 50 days from the egg and have the fat to reach the sea.
 - **The record is true.** Each pair on a nest has its own place in its own colony's ring, and no
   other place is in use. When the nest ends, that place, the pair's flight and the totals all say
-  how. The place then stays as it is until there have been five newer colonies, which may be at once
-  if a ring was due. Drawing them is only tested.
+  how. The place then stays as it is until its lake has had five newer colonies. The fifth can begin
+  in that same hour.
 - **Every reason that's recorded is what happened.** A lost nest's place has its one true reason. A
   pair's last five visits have their real lakes, hours, outcomes and lessons. Each moving on is
-  recorded once, at its lake and with the pair's own reason, until it's 30 days old. Whether the
-  shore was really full is proved only for each pair's turn, as below.
+  recorded once, at its lake and with the pair's own reason, until it's 30 days old. For
+  "crowded", see where the proofs stop, below.
 - **The census misses no month.** It has the real flock's figures for the first hour of each of the
   last 240 months.
 - **Nothing goes around these rules.** Each pair is one from the hour before that has kept them, or
@@ -158,31 +158,38 @@ stand beside the code that keeps them.
 
 This is where the proofs stop:
 
-- They take the map as given, and use the code's own `km_between` and `Activity.place`. Those have
-  tests.
-- Some things are proved where they're worked out, and aren't carried up to the whole world's hour:
-  that a ration or an estimate is no smaller than it should be, that a pair which finds enough water,
-  food and room nests if it has the fat, and that a young pair's account shows its first flight.
-- So are these: that a pair which likes the water is turned away as crowded just when its lake is
-  full or the ring that's due is in use, which colony it joins, that a lake sends news whenever it
-  should, and that a flock of over 540 loses a pair whenever one may die. Pairs take turns within an
-  hour, and each finds the shore as those before it left it.
+- They take some things as given: the map, its distances, each lake's nearest coast, and the code's
+  answer to where a pair is. Those have tests.
+- They would let any grown pair on the coast die, even one that you've sent, if 120 are left.
+- The rules in this list are proved for the step that works them out, but it's only tested that the
+  world's hour joins those steps up rightly. Pairs take turns within an hour, and each finds the
+  shore as those before it left it.
+  - A pair's ration and its estimate are no smaller than they should be.
+  - A pair does nest if it finds enough water, food and room, and has the fat.
+  - A pair that likes the water is turned away as crowded just when its lake is full, or the next
+    ring is needed and still has a nest in use. One that nests joins the right colony.
+  - A lake sends news whenever it should, and keeps it for 24 days.
+  - A flock of over 540 loses a pair whenever one may die.
+  - A young pair's account of its fat shows its first flight.
 - The flock gains no more pairs in an hour than there are nests that fledged. That they come from
   different nests isn't proved.
-- They say nothing of an hour that panics. Overflow and some indexes are checked at run time.
-- The claims about the page rest on Stet's experimental model of a page. They count the weather's
-  hours and the world's, and don't say where a storm goes in them.
+- They say nothing of an hour that stops with an error, as it would if a number grew too large.
+- Of the page, they say only that it keeps the weather in step with the world, and that "Follow
+  another" picks another pair. That rests on Stet's model of a page, which is experimental.
 
 These are only tested:
 
-- That pairs do come when there's news that they aren't ignoring, and which lake they choose. News
-  that hasn't reached a pair has no say in its choice. Young can be raised at each of the ten lakes,
-  a lake that's kept full keeps its birds, and a pair that has come of age leaves as others do.
+- That pairs which you haven't sent do come when there's news, and which lake they choose. News that
+  hasn't reached a pair, or is from before it last left that lake, has no say in its choice. Young
+  can be raised at each of the ten lakes, a lake that's kept full keeps its birds, and a pair that
+  has come of age leaves as others do.
 - That a world in which no pair is sent runs as it always has. Three years of wild storms are
   compared, hour by hour, with figures from before a pair could be sent.
-- That the card's list and "Take back" pass on your choice, by pointer and by keys, and that the card
-  gives the right reason for a wait.
-- That it's the oldest pair that dies, and that the rings have no finished nest that no pair laid.
+- That the card's list and "Take back" pass on your choice, by pointer and by keys, that closing
+  the card leaves it standing, and that the card gives the right reason for a wait.
+- That a storm falls where and when you make it.
+- That some of the young join the flock, that old pairs die, and that the oldest dies first.
+- That every gold or black place in a ring was a real pair's nest.
 - Turning the reasons, the visits and the census into the words, counts and lines on the cards, the
   notices, the table and the chart.
 - That each flight leaves one thread of the right color, even at the fastest pace on a slow screen,
