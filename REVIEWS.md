@@ -54,3 +54,57 @@ Neither SPEC.md nor README.md rules these out.
 7. **Is rain on a large colony fast enough?** Holding a storm over Kati Thanda's 96 nests for 15 days
    added 15 s to a page test, or about 40 ms for each of the world's hours. That's one run, with
    drawing off, but at a day a second it would leave no time to spare.
+
+## 9 January 2027, a second look, at bfb4ffb
+
+I found two small bugs, one in the rules and one in the notices. No code has changed since the
+review above, so its bug and its questions still stand.
+
+### What I tried
+
+- **The rules:** a storm held over the turn of each of the twelve months, and one held for 170 days;
+  droughts of 7 and 21 years, and the rain after them; more rain on eight colonies, which saved every
+  nest that was at risk and cost none; and rain at the head of each of the 30 creeks, after which
+  each lake dried in the very hour that was forecast.
+- **The page,** in Chromium on a software GPU: losing the GPU and hiding the tab while holding a
+  storm, a storm dragged while paused, `R` held down, a double click, three fingers, a canceled
+  touch, a touch that closes the list of lakes, a reload, and rain on all ten lakes in one hour. I
+  looked at it on small and sideways phones, at 1700 by 480, and with no GPU. Nothing panicked. I had
+  no real GPU or phone.
+
+### The bugs
+
+**1. Pairs stop waiting and nest under a held storm, as each month from August to January begins.**
+
+- Input: in a new world, turn wild storms off. On 11 July, press on the middle of Kati Thanda, and
+  hold the storm there for 26 seconds at the usual pace.
+- Right answer: no pair nests until you let go. README.md says "Pairs wait for the water to fall,
+  however long a storm is held", and the lake is spilling over its brim from 17 July on.
+- What it did: 230 pairs were waiting on 29 July. By 5 August, still under the storm, 96 had nested
+  and 134 had moved on as crowded. The card read "149 cm of 150" all that time, and the depth had
+  changed by only 0.05 mm. In the rules alone, the same storm gave 96 nests in each of those six
+  months, and none in the other six.
+
+**2. When several colonies begin together, one's notice may never be shown.**
+
+- Input: pause a new world in its first few hours, use "Rain here" once on each of the ten lakes,
+  and press Fast.
+- Right answer: five colonies begin on 9 and 10 March, so there are five notices of first eggs.
+  README.md says that each colony has "its own notices".
+- What it did: it showed Frome's, and half a second later Ballard's, Kumpupintil's and Carnegie's in
+  its place. I read the notices ten times a second, and Kati Thanda's never appeared, though its
+  colony was the largest. "The colonies" had all five rows.
+
+### For the owner to decide
+
+1. **Should a double click on a lake's name make rain?** With two clicks on "Amadeus", 150 ms apart,
+   the first opens its card and the name slides away. The second lands on the map, makes a storm
+   that can't be taken back, and turns the wild storms off.
+2. **Should the arrow keys scroll a pair's card?** Click its text and press Down, and the card closes.
+   As the review above says, there's then no way back to that pair.
+3. **Should good rain lift the flock sooner after a long drought?** After seven years with only the
+   opening storm, I filled Kati Thanda every 180 days. In two years 1,168 young were raised, and at
+   each half year there were still just 120 pairs. Nothing on the page says why.
+4. **Should the smallest phones be fitted?** At 568 by 320 a pair's card hides the pair that you're
+   following, and at 640 by 360 half of its circle. At 320 by 568 the opening hint covers the south
+   coast's birds and Frome's name.
