@@ -1,5 +1,5 @@
 import ./activity { Activity, Flight, Nest, Visit }
-import ./calendar { hours_per_day }
+import ./calendar { Month, hours_per_day }
 import ./census { Census }
 import ./colony { Colony }
 import ./creeks
@@ -480,4 +480,34 @@ test "whoever is sent wherever, each pair's next lake is the last one chosen for
       }
     }
   }
+}
+
+// The page's world, with wild storms off, this many days after it and its opening storm began.
+fn after_the_opening_storm(days: Int) -> (World, Weather) {
+  var world = World(1), sky = Weather(1)
+  sky.is_wild = false
+  sky.pour(atlas.Spot { x: Lake.kati_thanda.x - 20, y: Lake.kati_thanda.y - 30 }, 56)
+  pass_days_under(edit world, edit sky, days)
+  (world, sky)
+}
+
+test "no pair nests or moves on under a storm held over the turn of a month, and then 96 nest" {
+  set_time_limit(2m)
+  month = each(Month.july, :august, :september, :october, :november, :december)
+  var (world, sky) = after_the_opening_storm(Int(month) * 30 + 10)
+  sky.hold(Lake.kati_thanda.spot())
+  pass_days_under(edit world, edit sky, 26)
+  expect world.shore(:kati_thanda).nests_in_use == 0
+  expect world.departures.recent.is_empty()
+  expect world.flock.pairs.count(pair => pair.activity is :judging(_)) > 96
+
+  sky.let_go()
+  pass_days_under(edit world, edit sky, 30)
+  expect world.shore(:kati_thanda).nests_in_use == 96
+}
+
+test "with only the opening storm, Kati Thanda has 96 nests and raises 306 young" {
+  (world, _) = after_the_opening_storm(120)
+  [colony] = world.shore(:kati_thanda).colonies else panic("there should be one colony")
+  expect (colony.scrapes.size, colony.young_raised()) == (96, 306)
 }
