@@ -21,7 +21,7 @@ pub type Basin {
   pub readonly reaches: List<Size>,
   pub readonly rained: Size = 0,
   evaporated: Size = 0,
-  spilled: Size = 0,
+  pub readonly spilled: Size = 0,
 } where reaches.size == reaches_per_lake
   // Every drop that has rained is in the lake, in a creek, in the air or over the brim.
   claim @rained == @depth + @reaches.sum() + @evaporated + @spilled
@@ -34,6 +34,10 @@ pub fn Basin.new(lake: Lake) -> Basin {
 }
 
 pub fn brim(lake: Lake) -> Size { lake.brim * microns_per_mm }
+
+pub spec fn Basin.is_full(self) -> Bool { @depth == brim(@lake) }
+
+pub spec fn Basin.is_nearly_full(self) -> Bool { brim(@lake) - @depth < microns_per_mm }
 
 pub fn Basin.rain_on_lake(edit self, amount: Size) {
   claim @rained == old @rained + amount
@@ -54,6 +58,7 @@ pub fn Basin.rain_on_creek(edit self, reach: Reach, amount: Size) {
 
 pub fn Basin.pass_hour(edit self, now: Hour) {
   claim @rained == old @rained and @evaporated >= old @evaporated and @spilled >= old @spilled
+  claim if @spilled > old @spilled or (old self).is_full() { @is_nearly_full() }
 
   for reach in 0..reaches_per_lake {
     if @reaches[reach] > 0 { @run_downstream(reach) }

@@ -30,6 +30,7 @@ pub fn Storm.is_over(self) -> Bool { not @is_held and @strength == 0 }
 pub fn Storm.rain_on(self, edit basin: Basin) {
   claim basin.lake == old basin.lake and basin.rained >= old basin.rained
   claim basin.rained == old basin.rained or @can_wet(basin.lake)
+  claim basin.depth >= old basin.depth and (basin.spilled == old basin.spilled or basin.is_full())
 
   lake = basin.lake
   basin.rain_on_lake(@share_of(rain_on_lake, lake.spot(), lake.radius))

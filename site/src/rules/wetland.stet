@@ -55,12 +55,20 @@ pub fn Wetland.pass_hour(edit self, now: Hour, storms: [Storm]) {
 
   claim tells_the_truth(old self, self, now)
 
+  // A lake that spills ends the hour less than a millimeter under its brim, in any season.
+  claim @basin.spilled == old @basin.spilled or @basin.is_nearly_full()
+
   // No water comes from nowhere, to be taken for a flood.
   claim if storms.is_empty() {
     @basin.depth + @basin.reaches.sum() <= old (@basin.depth + @basin.reaches.sum())
   }
 
-  for storm in storms { storm.rain_on(edit @basin) }
+  for storm in storms {
+    invariant @basin.spilled == old @basin.spilled or @basin.is_full()
+
+    storm.rain_on(edit @basin)
+  }
+
   @basin.pass_hour(now)
 
   @news.retain(item => now - item.sent < news.shelf_life)

@@ -50,6 +50,7 @@ pub type World {
   }
   // Nor is any departure.
   claim every departure in @departures.recent { departure.hour <= @now }
+  claim every pair in @flock.pairs { world_laws.has_a_possible_past(pair, @now) }
   // The almanac misses no month.
   claim @almanac.is_up_to_date(@now)
 
@@ -98,6 +99,7 @@ pub fn World.pass_hour(edit self, storms: [Storm]) {
   claim world_laws.birds_see_the_real_lakes(old self, self)
   claim world_laws.no_pair_knows_too_soon(old self, self)
   claim world_laws.no_pair_strays(old self, self)
+  claim world_laws.no_pair_nests_at_a_spilling_lake(old self, self)
   claim world_laws.counts_every_departure(old self, self)
   claim census.is_kept_truly(old @almanac, @almanac, @now, @flock.pairs)
 
@@ -117,6 +119,13 @@ pub fn World.pass_hour(edit self, storms: [Storm]) {
   @departures.pass_hour(@now, events)
   @almanac.pass_hour(@now, @flock.pairs)
 
+  proof world_laws.lawful_nests_are_below_the_brim(
+    old @flock.pairs,
+    @flock.pairs,
+    @now,
+    waters,
+    news,
+  )
   proof world_laws.lawful_flights_follow_news(old @flock.pairs, @flock.pairs, @now, waters, news)
   prove every item in news {
     @now - item.sent < 24 * 24
@@ -139,6 +148,7 @@ fn pass_hour_at_lakes(
       and (after.basin.rained == before.basin.rained
         or any storm in storms { storm.can_wet(after.basin.lake) })
       and wetland.tells_the_truth(before, after, now)
+      and (after.basin.spilled == before.basin.spilled or after.basin.is_nearly_full())
       and mouths.get(index) is some(birds)
       and world_laws.is_real_water(result[index], after, birds)
   }

@@ -1,5 +1,6 @@
 // What ties the birds to the real lakes. None of this code ever runs.
 import ./atlas { Lake }
+import ./basin
 import ./calendar { Hour }
 import ./departures { Departure }
 import ./flock { Water }
@@ -127,6 +128,16 @@ pub spec fn stays_on_course(was: Pair, pair: Pair) -> Bool {
   }
 }
 
+// No pair nests at a lake in an hour that it spills, so none does at one that has spilled in every
+// hour since its last look.
+pub spec fn no_pair_nests_at_a_spilling_lake(before: World, after: World) -> Bool {
+  every pair in after.flock.pairs {
+    if pair.activity is :nesting(nest) and nest.laid == after.now {
+      after.wetlands[Int(nest.lake)].basin.spilled == before.wetlands[Int(nest.lake)].basin.spilled
+    }
+  }
+}
+
 // If the pair has just set out for a lake, it's on one of these items of news.
 pub spec fn left_on_news(pair: Pair, now: Hour, news: [News]) -> Bool {
   if pair.activity is :flying(flight) and flight.to is :lake(lake) and flight.left == now {
@@ -150,4 +161,40 @@ pub proof fn lawful_flights_follow_news(
   require every was in before { was.activity is not :flying(flight) or flight.left < now }
   require flock_laws.accounts_for_every_pair(before, after, now, waters, news)
   claim every pair in after { left_on_news(pair, now, news) }
+}
+
+// No pair remembers a waterline that's over its lake's brim, or has a nest that's dated ahead.
+pub spec fn has_a_possible_past(pair: Pair, now: Hour) -> Bool {
+  match pair.activity {
+    :judging(visit) => visit.depth_seen <= basin.brim(visit.lake)
+    :nesting(nest) => nest.laid <= now
+    else => true
+  }
+}
+
+// If the pair has just nested, its lake is at least a millimeter under the brim.
+pub spec fn nested_below_the_brim(pair: Pair, now: Hour, waters: [Water]) -> Bool {
+  if pair.activity is :nesting(nest) and nest.laid == now {
+    waters.get(Int(nest.lake)) is some(water) and basin.brim(nest.lake) - water.depth >= 1000
+  } else {
+    true
+  }
+}
+
+pub proof fn lawful_nests_are_below_the_brim(
+  before: [Pair],
+  after: [Pair],
+  now: Hour,
+  waters: [Water],
+  news: [News],
+) {
+  require every was in before { has_a_possible_past(was, now - 1) }
+  require every lake: Lake {
+    waters.get(Int(lake)) is some(water) and water.depth <= basin.brim(lake)
+  }
+
+  require flock_laws.accounts_for_every_pair(before, after, now, waters, news)
+  claim every pair in after {
+    has_a_possible_past(pair, now) and nested_below_the_brim(pair, now, waters)
+  }
 }
