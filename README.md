@@ -55,7 +55,8 @@ play.
   since the last such rise. It sends one item in an hour at most.
 - **Young birds wait half a year.** After its first flight, a pair stays on the coast until 180 days
   after it fledged, and so do the young pairs that the world begins with. Its card counts the days.
-- **Pairs wait for the water to fall,** however long a storm is held.
+- **Pairs wait for the water to fall,** however long a storm is held. Less than 1 mm between a
+  pair's two looks counts as no fall, and it waits for its next look.
 - **A reload starts the world afresh.** Nothing is saved.
 
 ## Reasons and lessons
@@ -107,6 +108,8 @@ These are proved, for every hour of the world and any storms:
   comes from two real waterlines of its own lake, three days apart. It's never more than their fall
   suggests, scaled by that pair's optimism of 70% to 135%. Even the boldest never nests on less
   than 30 cm of water, on too little food or on a full shore.
+- **No pair nests at a lake in an hour that it spills,** so none does at one that has spilled in
+  every hour since its last look.
 - **A pair learns only from what has happened to it.** Its optimism changes only in the hour that its
   own nest ends, and by just that lesson. It remembers the real depth and hour of the last water
   that it found too brief, and nothing else changes that. The young begin with no such memory and no

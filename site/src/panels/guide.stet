@@ -14,7 +14,8 @@ pub view Guide(on.close) {
     </p>
     <p>
       "Chicks need 50 days. Each pair watches the waterline for three, makes its own guess, and nests "
-      "only if that's long enough and there's food and room. Some are bolder than others, and their "
+      "only if that's long enough and there's food and room. If the water hasn't fallen by a "
+      "millimeter, it watches for three more. Some are bolder than others, and their "
       "young take after them. None knows that summer is coming, or that you might send more rain. "
       "Young birds stay on the coast for 180 days, until they have their chestnut band."
     </p>

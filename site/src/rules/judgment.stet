@@ -1,6 +1,6 @@
 // How a pair decides whether to nest. It goes only by what it has seen for itself: two waterlines,
 // the food that it's catching and the room on the shore.
-import ./basin { too_shallow }
+import ./basin { microns_per_mm, too_shallow }
 import ./calendar { hours_per_day }
 import ./fat
 
@@ -11,6 +11,10 @@ pub const time_for_chicks = 50 * hours_per_day
 
 // The time between a pair's looks at the waterline.
 pub const look_interval = 3 * hours_per_day
+
+// Anything less than this between two looks is no fall. Even a lake that's spilling stands a little
+// lower in a hotter month.
+const least_fall = microns_per_mm
 
 // However slowly a lake seems to be falling, a pair reckons on at least this many microns between
 // looks, which is the rate in midwinter. Anything slower is the work of rain or creeks, and a pair
@@ -27,7 +31,7 @@ pub type Clutch = Int where 2 <= it <= 4
 
 // How many more hours a pair thinks that the water will last, or none if it hasn't seen it fall.
 pub fn estimate_life(depth_before: Size, depth_now: Size, optimism: Optimism) -> Size? {
-  claim (result is none) == (depth_now >= depth_before)
+  claim (result is none) == (depth_before - depth_now < 1000)
 
   // It's no more than the fall that the pair saw suggests, scaled by its optimism.
   claim if result is some(hours) {
@@ -49,7 +53,7 @@ pub fn estimate_life(depth_before: Size, depth_now: Size, optimism: Optimism) ->
     (hours < 50 * 24) == looks_too_brief(depth_before, depth_now, optimism)
   }
 
-  if depth_now >= depth_before { return none }
+  if depth_before - depth_now < least_fall { return none }
   fall = max(depth_before - depth_now, slowest_fall)
   max(depth_now - too_shallow, 0) * look_interval * optimism / (fall * 100)
 }

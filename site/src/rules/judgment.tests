@@ -6,7 +6,11 @@ expect estimate_life(670_000, 640_000, 70) == 42 * 24
 expect estimate_life(670_000, 640_000, 135) == 81 * 24
 
 test "a lake that a creek is holding up is judged as if it fell at the winter's rate" {
-  expect estimate_life(340_001, 340_000, 100) == 1000
+  expect estimate_life(341_000, 340_000, 100) == 1000
+}
+
+test "a fall of less than a millimeter is no fall" {
+  expect estimate_life(340_999, 340_000, 100) is none
 }
 
 test "fifty days are enough, and an hour less is not" {

@@ -70,7 +70,7 @@ pub spec fn reason_to_move_on(pair: Pair, now: Hour, sight: Sight) -> Reason? {
   own_fat = min(pair.reserve.left + sight.ration, 160_000) - 50
   if sight.depth < 40_000 { return :water_too_brief }
   if own_fat < fat.fare_to_sea(visit.lake) { return :food_scarce }
-  if visit.looked != now - 3 * 24 or sight.depth >= visit.depth_seen { return none }
+  if visit.looked != now - 3 * 24 or visit.depth_seen - sight.depth < 1000 { return none }
   if judgment.looks_too_brief(visit.depth_seen, sight.depth, pair.optimism) {
     return :water_too_brief
   }

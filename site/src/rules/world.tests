@@ -33,7 +33,7 @@ pub fn woods_with_three_nests(days: Int, newcomers: Int) -> World {
   }
 
   // They've seen the water fall so little that they expect it to last.
-  depth_seen = world.wetland(:woods).basin.depth + 1
+  depth_seen = world.wetland(:woods).basin.depth + 1000
   visit = Visit { lake: :woods, arrived: world.now - 71, looked: world.now - 71, depth_seen }
   activities.extend(List.filled(newcomers, Activity.judging(visit)))
   world.flock = flock.flock_doing(activities, world.now)
