@@ -109,6 +109,43 @@ test "a tap on a name opens its lake's card, and makes no rain" {
   expect tab.texts(css("aside dd"))[0] == "0 cm of 120"
 }
 
+type Pointer = mouse | finger
+
+// Presses whatever lies at this point of the window.
+fn press_at(tab: BrowserTab, pointer: Pointer, x: F64, y: F64, held_for: Duration = 0s) {
+  if pointer == :mouse {
+    tab.point_at(css("body"), x, y)
+    tab.pointer_down()
+  } else {
+    tab.finger_down(css("body"), x, y)
+  }
+
+  wait(held_for)
+  if pointer == :mouse { tab.pointer_up() } else { tab.finger_up() }
+}
+
+fn has_made_rain(tab: BrowserTab) -> Bool {
+  tab.attribute("Wild storms", "aria-pressed") == "false"
+}
+
+test "a double click or tap on a name opens its card and makes no rain, but a later press does" {
+  set_time_limit(8m)
+  (pointer, width, height) = each((Pointer.mouse, 1280, 800), (Pointer.finger, 390, 780))
+  tab = open_on_touch_screen()
+  tab.resize(width, height)
+  wait(100ms)
+  name = middle_of(tab, "Amadeus")
+  press_at(tab, pointer, name.x, name.y)
+  wait(200ms)
+  press_at(tab, pointer, name.x, name.y)
+  wait(1s)
+  expect tab.texts(css("aside h2")) == ["Amadeus"]
+  expect not has_made_rain(tab) and tab.texts(css("aside dd"))[0] == "0 cm of 120"
+
+  press_at(tab, pointer, name.x, name.y)
+  expect has_made_rain(tab)
+}
+
 test "a finger or the mouse that's dragged off a name by itself does nothing" {
   set_time_limit(8m)
   tab = open_on_touch_screen()
