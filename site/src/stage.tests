@@ -146,6 +146,84 @@ test "a double click or tap on a name opens its card and makes no rain, but a la
   expect has_made_rain(tab)
 }
 
+// Zooms in, and drags the map until the name Amadeus is at this point of the window.
+fn bring_name_to(tab: BrowserTab, x: F64, y: F64) {
+  for key in ["0", "+", "+", "+"] { tab.press(key) }
+  wait(2s)
+  name = middle_of(tab, "Amadeus")
+  tab.key_down("shift")
+  tab.point_at(css("canvas"), name.x, name.y - 60.0)
+  tab.pointer_down()
+  tab.point_at(css("canvas"), x, y - 60.0)
+  tab.pointer_up()
+  tab.key_up("shift")
+}
+
+test "whatever comes to lie where a name was pressed, a second press there does nothing" {
+  set_time_limit(20m)
+  pointer = each(Pointer.mouse, Pointer.finger)
+  tab = open_on_touch_screen()
+  tab.set_frame_rate(5)
+  tab.press("3")
+  expect becomes_true(5s, () => tab.count(css(".toast")) == 1)
+  tab.press("p")
+
+  // A notice moves when a card opens.
+  tab.press_in("Amadeus", "enter")
+  dismiss = middle_of(tab, css(".toast button"))
+  (rain, close) = (middle_of(tab, "Rain here"), middle_of(tab, "Close"))
+  for (spot, held_for) in [(dismiss, 0s), (rain, 0s), (rain, 800ms), (close, 0s), (on_pan, 800ms)] {
+    bring_name_to(tab, spot.x, spot.y)
+    press_at(tab, pointer, spot.x, spot.y)
+    wait(200ms)
+    press_at(tab, pointer, spot.x, spot.y, held_for: held_for)
+    expect tab.texts(css("aside h2")) == ["Amadeus"] and not has_made_rain(tab)
+    if spot == dismiss { expect tab.count(css(".toast")) == 1 }
+  }
+}
+
+test "only a press within half a second and 30 pixels of a click or a tap on a name is ignored" {
+  set_time_limit(20m)
+  pointer = each(Pointer.mouse, Pointer.finger)
+  tab = open_on_touch_screen()
+  tab.press("p")
+  for (delay, east, north, makes_rain) in [
+    (450ms, 20.0, 20.0, false),
+    (550ms, 0.0, 0.0, true),
+    (200ms, 23.0, 23.0, true),
+    (200ms, -29.0, 0.0, false),
+  ] {
+    name = middle_of(tab, "Woods")
+    press_at(tab, pointer, name.x, name.y)
+    wait(delay)
+    press_at(tab, pointer, name.x + east, name.y - north)
+    expect has_made_rain(tab) == makes_rain
+    if makes_rain { tab.press("w") }
+    tab.press("0")
+    wait(1s)
+  }
+}
+
+test "just after a tap on a name, a pinch from that spot still zooms, and keys still work" {
+  set_time_limit(8m)
+  is_first = each(true, false)
+  tab = open_on_touch_screen()
+  spot = Touch { ..middle_of(tab, "Amadeus"), target: css("body") }
+  other = Touch { ..spot, x: spot.x - 100.0 }
+  width = map_width(tab)
+
+  // This stops the map from gliding, so that it's only the pinch that zooms.
+  press_at(tab, :finger, spot.x, spot.y)
+  tab.press("0")
+  spread = if is_first { pinch(tab, spot, other, 100ms) } else { pinch(tab, other, spot, 100ms) }
+  expect is_untouched(tab) and (map_width(tab) / width).is_near(spread, 0.02)
+
+  name = middle_of(tab, "Amadeus")
+  for _ in 0..2 { press_at(tab, :mouse, name.x, name.y) }
+  tab.press_in("Rain here", "enter")
+  expect has_made_rain(tab)
+}
+
 test "a finger or the mouse that's dragged off a name by itself does nothing" {
   set_time_limit(8m)
   tab = open_on_touch_screen()

@@ -3,6 +3,7 @@ import shading { vec2 }
 import extra/gestures { Motion }
 import ./game
 import ./rules/atlas { Lake }
+import ./rules/world { World }
 import ./scene/camera { Camera }
 
 pub type Subject = lake(Lake) | pair(id: Int)
@@ -67,6 +68,11 @@ pub fn show_whole_map() {
 }
 
 pub fn visit(lake: Lake) {
+  // Looking changes nothing in the weather, and does neither of the things that change the world.
+  claim identical(game.weather, old game.weather)
+  claim never uses World.pass_hour
+  claim never uses World.send_pair
+
   @subject = :lake(lake)
   fit_window()
   @goal.close_in(vec2(F32(lake.x), F32(lake.y)), F32(lake.radius) * 2.6 + 300)
@@ -76,6 +82,9 @@ pub fn visit(lake: Lake) {
 // that's away from the coast if any is.
 pub fn follow_a_pair(near: Lake? = none) {
   claim @subject is some(:pair(_)) and @subject != old @subject
+  claim identical(game.weather, old game.weather)
+  claim never uses World.pass_hour
+  claim never uses World.send_pair
 
   pairs = game.world.flock.pairs.filter(pair => @subject != some(:pair(pair.id)))
   var choices = pairs.filter(pair => pair.activity.place() is :lake(lake) and lake == near)
