@@ -30,6 +30,9 @@ switch them back on, until your next. A finger's storm begins after a quarter of
 it's lifted, so that a pinch makes no rain, even if its other finger lands on a panel. Gold and
 black threads fade over 540 days and the others over 30, and only the newest 3,000 are kept.
 
+For half a second after you click or tap a lake's name, a press within 30 pixels of that spot is
+ignored, whatever lies there and however long it's held. It can still be half of a pinch.
+
 From far away, a coast shows only as many of its stilts as can stand apart, and each nest is drawn
 out along its ring so that the rings can be counted. Zoom in to see every bird and nest.
 

@@ -1,4 +1,5 @@
 // The page: the map fills the window, and the panels lie over its sea.
+import browser
 import widgets/shortcuts
 import widgets/toasts { ToastList }
 import widgets/tooltips { Tooltips }
@@ -27,6 +28,7 @@ var keys = shortcuts.Listener()
 view Page() {
   <main
     class="dark"
+    on.mount={stage.ignore_double_clicks(element)}
     on.keydown={if @keys.press(event, controls.commands) is some(order) { controls.obey(order) }}
   >
     <Stage><Labels/></Stage>

@@ -15,8 +15,13 @@ var pointers = gestures.Pointers.new()
 // Where in the window the viewer is pressing to make rain.
 var hand: shading.Vec2? = none
 
-// One finger by itself on a lake's name neither makes rain nor moves the map.
-var is_pressing_name = false
+// One finger by itself neither makes rain nor moves the map, if it's on a lake's name or its press
+// is ignored. It may still be half of a pinch.
+var is_finger_idle = false
+
+// Where in the window a name was clicked or tapped, if that was in the last half second.
+var name_click: (F64, F64)? = none
+var is_press_ignored = false
 
 // A browser may take its GPU away, as after a long sleep, and then have none for a while.
 task find_gpu {
@@ -58,10 +63,39 @@ action wait_for_pinch() {
   await sleep(250ms)
 }
 
+action note_name_click(x: F64, y: F64) {
+  restart if running
+
+  @name_click = (x, y)
+  await sleep(500ms)
+  @name_click = none
+}
+
+// A name slides away once it's clicked, so the second half of a double click would land on
+// something else. These listeners hear a press, and the click that ends it, before that does.
+pub fn ignore_double_clicks(page: HTMLElement) {
+  page.on_pointerdown(
+    event => @is_press_ignored =
+      @name_click is some((x, y)) and (event.client_x - x).hypot(event.client_y - y) <= 30.0,
+    capture: true,
+  )
+
+  // A click that's made by a key has a `detail` of 0.
+  page.on_click(
+    event => if @is_press_ignored and event.detail > 0 { event.stop_propagation() },
+    capture: true,
+  )
+}
+
 // The main button or one finger makes rain. Any other button, or two fingers, moves the map.
 fn press(event: PointerEvent) {
+  if @is_press_ignored {
+    if event.touch { touch_idly(event) }
+    return
+  }
+
   @pointers.press(event)
-  @is_pressing_name = false
+  @is_finger_idle = false
   is_alone = @pointers.count() == 1 and not wait_for_pinch.running
   if is_alone and event.button == 0 and not event.shift {
     if event.touch { wait_for_pinch() }
@@ -71,9 +105,9 @@ fn press(event: PointerEvent) {
   }
 }
 
-fn touch_name(event: PointerEvent) {
+fn touch_idly(event: PointerEvent) {
   @pointers.press(event)
-  @is_pressing_name = @pointers.count() == 1
+  @is_finger_idle = @pointers.count() == 1
   let_go()
 }
 
@@ -87,7 +121,7 @@ fn touch_panel() {
 
 fn move(event: PointerEvent) {
   motion = @pointers.move(event) else return
-  if @is_pressing_name { return }
+  if @is_finger_idle { return }
   if @hand is none { viewpoint.drag(motion) } else { move_hand(event) }
 }
 
@@ -136,7 +170,11 @@ pub view Stage(children: view()) {
       on.pointermove={}
       on.contextmenu.prevent={}
     ></canvas>
-    <div on.pointerdown={if event.touch { touch_name(event) }}>
+    <div
+      role="presentation"
+      on.pointerdown={if event.touch { touch_idly(event) }}
+      on.click={if event.click_count > 0 { note_name_click(event.client_x, event.client_y) }}
+    >
       children()
     </div>
   </div>

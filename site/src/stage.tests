@@ -152,9 +152,9 @@ fn bring_name_to(tab: BrowserTab, x: F64, y: F64) {
   wait(2s)
   name = middle_of(tab, "Amadeus")
   tab.key_down("shift")
-  tab.point_at(css("canvas"), name.x, name.y - 60.0)
+  tab.point_at(css("canvas"), name.x - 80.0, name.y)
   tab.pointer_down()
-  tab.point_at(css("canvas"), x, y - 60.0)
+  tab.point_at(css("canvas"), x - 80.0, y)
   tab.pointer_up()
   tab.key_up("shift")
 }
