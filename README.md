@@ -36,6 +36,10 @@ ignored, whatever lies there and however long it's held. It can still be half of
 From far away, a coast shows only as many of its stilts as can stand apart, and each nest is drawn
 out along its ring so that the rings can be counted. Zoom in to see every bird and nest.
 
+A lake's badge never overlaps another badge or another lake's name. It slides a little along its
+own name or goes above it, and if there's no room it's hidden whole. Warnings of nests at risk get
+their places first.
+
 Notices keep to a strip at the top while "The colonies" is open, and on an upright phone while a
 card is. There they lie over the title, and three long ones above a card cut off the oldest. On such
 a phone, a lake's rings are fitted between that strip and its card, and that's then the middle of

@@ -1,7 +1,9 @@
-.label { position: fixed; translate: -50%; display: grid; justify-items: center; gap: 1px; width: max-content; min-height: 0; padding: 0 4px; background: none; white-space: nowrap; cursor: pointer; }
+.label { position: fixed; translate: -50%; display: grid; width: max-content; min-height: 0; padding: 0 4px; background: none; white-space: nowrap; cursor: pointer; }
 .name { font: italic .95rem/1.1 var(--font-heading); color: #fffaf0; text-shadow: 0 0 3px #4a1c08, 0 1px 5px #4a1c08; }
 .label:hover .name { text-decoration: underline; }
-.headline { padding: 0 .45rem; border-radius: 1rem; background: #0c2233d0; font-size: .7rem; line-height: 1.5; color: var(--salt); }
+.headline { position: absolute; top: calc(100% + 1px); left: 50%; translate: -50%; padding: 0 .45rem; border-radius: 1rem; background: #0c2233d0; font-size: .7rem; line-height: 1.5; color: var(--salt); }
+.above { top: auto; bottom: calc(100% + 1px); }
+.no-room { visibility: hidden; }
 .at-risk { background: #a3122c; }
 
 @media (max-width: 700px), (max-height: 520px) {
