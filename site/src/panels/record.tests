@@ -1,4 +1,4 @@
-import test_tabs { becomes_true, css, wait }
+import test_tabs { BrowserTab, becomes_true, css, wait }
 import ../rules/colony { Fate, Scrape, nest_on }
 import ../rules/world { after_rain_on_kumpupintil, pass_days, woods_with_three_nests }
 import ../tabs { open_world }
@@ -111,4 +111,31 @@ test "the opening storm's colony is announced, recorded and counted" with test_t
     tab.texts(css("tbody td")) else panic("there should be one row")
   expect (lake, nests, dried_up, hungry) == ("Kati Thanda", "96", "0", "0")
   expect tab.texts(css(".raised dd")) == [young] and young.to_int() is some(192..=384)
+}
+
+fn rain_on_every_lake(tab: BrowserTab) {
+  for lake in Lake.all {
+    tab.press_in(lake.title, "enter")
+    tab.click("Rain here")
+  }
+}
+
+test "five colonies that begin together each have a notice for three seconds" with test_tabs {
+  set_time_limit(8m)
+  pause = each(0ms, 200ms, 400ms)
+  tab = open_world()
+  tab.press("p")
+  rain_on_every_lake(tab)
+  wait(pause)
+  tab.press("3")
+  var sightings = List<Text>()
+  for _ in 0..50 {
+    wait(250ms)
+    sightings.extend(tab.texts(css(".toast")))
+  }
+
+  // Thirteen looks in a row span three seconds.
+  for lake in ["Kati Thanda", "Ballard", "Kumpupintil", "Frome", "Carnegie"] {
+    expect sightings.count(notice => notice.contains("The first eggs are laid at {lake}.")) >= 13
+  }
 }
