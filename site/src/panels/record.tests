@@ -1,6 +1,9 @@
 import test_tabs { BrowserTab, becomes_true, css, wait }
 import ../rules/colony { Fate, Scrape, nest_on }
-import ../rules/world { after_rain_on_kumpupintil, pass_days, woods_with_three_nests }
+import ../rules/world {
+  World, after_rain_on_kumpupintil, after_the_opening_storm, pass_days, pass_days_under,
+  woods_with_three_nests,
+}
 import ../tabs { open_world }
 
 const dried = Fate.abandoned(9, :lake_dried)
@@ -138,4 +141,90 @@ test "five colonies that begin together each have a notice for three seconds" wi
   for lake in ["Kati Thanda", "Ballard", "Kumpupintil", "Frome", "Carnegie"] {
     expect sightings.count(notice => notice.contains("The first eggs are laid at {lake}.")) >= 13
   }
+}
+
+// What a notice has to say of a colony, and the day on which that became true.
+data Debt { lake: Lake, word: Text, day: Int }
+
+// Adds what has happened in this world to `debts`, unless it's already in `known`.
+fn note_debts(world: World, day: Int, edit known: Set<(Lake, Int, Text)>, edit debts: List<Debt>) {
+  for colony in world.shores.flat_map(shore => shore.colonies) {
+    var words: List<Text> = ["eggs"]
+    if colony.nests_in_use() == 0 {
+      words.push(if colony.nests_raised() > 0 { "young" } else { "failed" })
+    }
+
+    for word in words {
+      if known.add((colony.lake, colony.number, word)) {
+        debts.push(Debt { lake: colony.lake, word, day })
+      }
+    }
+  }
+}
+
+// The page's world is mirrored here, a day to each frame and four frames to a second.
+test "with all ten lakes kept full, each colony's beginning and end is told once, in time and whole"
+    with test_tabs {
+  set_time_limit(20m)
+  tab = open_world()
+  tab.resize(390, 780)
+  tab.press("p")
+  tab.set_frame_rate(4)
+  wait(1s)
+  tab.press("3")
+  var (world, sky) = after_the_opening_storm(0)
+  var known = Set<(Lake, Int, Text)>(), debts = List<Debt>(), showing = List<(Text, Int)>()
+  for day in 0..400 {
+    if day % 20 == 0 and day < 360 {
+      for _ in 0..if day == 0 { 3 } else { 1 } {
+        rain_on_every_lake(tab)
+        for lake in Lake.all { sky.pour(lake.spot(), 20) }
+      }
+    }
+
+    wait(250ms)
+    pass_days_under(edit world, edit sky, 1)
+    note_debts(world, day, edit known, edit debts)
+
+    // The page lists the newest first, and the oldest is the first to go.
+    notices = tab.texts(css(".toast")).reversed()
+    while showing.size > notices.size or showing.map(seen => seen.0) != notices[..showing.size] {
+      expect day - showing.remove(0).1 > 12
+    }
+
+    for notice in notices[showing.size..] {
+      showing.push((notice, day))
+      strip = tab.bounding_box(css(".toasts"))
+      expect tab.bounding_boxes(css(".toast"))
+        .all(box => strip.y - 0.5 <= box.y <= strip.y + strip.height - box.height + 0.5)
+      for sentence in notice.split('.') {
+        lake = Lake.all.first_where(lake => sentence.contains(lake.title)) else continue
+        paid = debts.find_where(debt => debt.lake == lake and sentence.contains(debt.word))
+        _ = debts.remove(paid else panic("this is untrue, or was told before: {sentence}"))
+      }
+    }
+
+    expect debts.all(debt => day - debt.day < 40)
+  }
+
+  expect known.size > 80
+    and tab.texts(css(".raised dd")) == [world.tally.young_raised.with_commas()]
+}
+
+test "a notice that's kept by the pointer costs no other its three seconds" with test_tabs {
+  set_time_limit(8m)
+  tab = open_world()
+  tab.press("p")
+  rain_on_every_lake(tab)
+  tab.press("2")
+  expect becomes_true(15s, () => tab.count(css(".toast")) > 0)
+  var sightings = List<Text>()
+  for _ in 0..52 {
+    tab.hover(css(".toast", text: tab.texts(css(".toast")).last()))
+    sightings.extend(tab.texts(css(".toast")))
+    wait(250ms)
+  }
+
+  notices = Set.of(sightings).keys()
+  expect notices.size == 5 and notices.all(notice => sightings.count(seen => seen == notice) >= 13)
 }

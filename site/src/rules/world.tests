@@ -483,7 +483,7 @@ test "whoever is sent wherever, each pair's next lake is the last one chosen for
 }
 
 // The page's world, with wild storms off, this many days after it and its opening storm began.
-fn after_the_opening_storm(days: Int) -> (World, Weather) {
+pub fn after_the_opening_storm(days: Int) -> (World, Weather) {
   var world = World(1), sky = Weather(1)
   sky.is_wild = false
   sky.pour(atlas.Spot { x: Lake.kati_thanda.x - 20, y: Lake.kati_thanda.y - 30 }, 56)
