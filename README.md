@@ -40,10 +40,16 @@ A lake's badge never overlaps another badge or another lake's name. It slides a 
 own name or goes above it, and if there's no room it's hidden whole. Warnings of nests at risk get
 their places first.
 
+Each colony's beginning and its end is told once, within ten seconds, in a notice that stays for at
+least three unless you dismiss it. Three notices show at a time, and the rest wait their turn. Those
+that have waited five seconds and still find no room share one, which names each lake and says
+whether it has its first eggs, has raised young or has failed.
+
 Notices keep to a strip at the top while "The colonies" is open, and on an upright phone while a
-card is. There they lie over the title, and three long ones above a card cut off the oldest. On such
-a phone, a lake's rings are fitted between that strip and its card, and that's then the middle of
-the view. The legend is hidden while a card is open.
+card is. There they lie over the title, and long ones reach below the strip rather than be cut off.
+On such a phone, a lake's rings are fitted between that strip and its card, and that's then the
+middle of the view. The legend is hidden while a card is open. In a small or tablet-sized window, a
+card may cover a lake or a pair.
 
 The map is loosely Australia, with its lakes enlarged and moved apart. The numbers are chosen for
 play.

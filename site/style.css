@@ -52,7 +52,7 @@ dialog.guide dl.shortcuts > * { break-inside: avoid; }
 
 /* "The colonies" fills the window, so it leaves a strip at the top for notices. Its table gives way. */
 :root:has(dialog.record) { --notice-strip: 6.5rem; }
-:root:has(dialog.record) .toasts { --toasts-inset: .4rem .4rem auto .4rem; display: flex; flex-direction: row; justify-content: center; align-items: start; gap: .25rem; width: auto; max-width: none; max-height: calc(var(--notice-strip) - .8rem); overflow: hidden; }
+:root:has(dialog.record) .toasts { --toasts-inset: .4rem .4rem auto .4rem; display: flex; flex-direction: row; justify-content: center; align-items: start; gap: .25rem; width: auto; max-width: none; }
 :root:has(dialog.record) .toast { flex: 0 1 24rem; margin: 0; padding-block: .3rem; font-size: .8rem; line-height: 1.25; background: var(--sea); }
 dialog.record { top: var(--notice-strip); bottom: .5rem; max-height: calc(100dvh - var(--notice-strip) - .5rem); }
 @media (min-height: 521px) {
@@ -60,10 +60,9 @@ dialog.record { top: var(--notice-strip); bottom: .5rem; max-height: calc(100dvh
   dialog.record footer { margin-top: 0; }
 }
 
-/* On a phone they're stacked in that strip, and a card has one too. viewpoint.stet fits a lake below it. */
+/* On a phone they're stacked in that strip, as they are over a card. viewpoint.stet fits a lake below three of two lines. */
 @media (max-width: 700px) and (orientation: portrait) {
-  :root:has(aside) { --notice-strip: 152px; }
   :root:has(dialog.record) { --notice-strip: 13rem; }
-  :root:has(aside, dialog.record) .toasts { --toasts-inset: .4rem .4rem auto .4rem; display: flex; flex-direction: column; justify-content: flex-end; align-items: stretch; gap: .25rem; width: auto; max-width: none; max-height: calc(var(--notice-strip) - .8rem); overflow: hidden; }
+  :root:has(aside, dialog.record) .toasts { --toasts-inset: .4rem .4rem auto .4rem; display: flex; flex-direction: column; align-items: stretch; gap: .25rem; width: auto; max-width: none; }
   :root:has(aside, dialog.record) .toast { flex: none; margin: 0; padding-block: .3rem; font-size: .8rem; line-height: 1.25; background: var(--sea); }
 }

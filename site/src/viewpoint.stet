@@ -16,8 +16,8 @@ pub var camera = Camera {}
 // The camera glides toward this.
 var goal = Camera {}
 
-// On an upright phone, a lake has to fit between the strip of notices and its card. Their sizes are
-// those in style.css and card.css.
+// On an upright phone, a lake has to fit between the strip of notices and its card. Their sizes
+// follow from style.css and card.css.
 fn fit_window() {
   (width, height) = Window.size()
   @goal.window = vec2(F32(max(width, 1)), F32(max(height, 1)))

@@ -8,37 +8,55 @@ import ../rules/activity { Loss }
 import ../rules/atlas { Lake }
 import ../rules/calendar { Hour, hours_per_day }
 import ../rules/colony { Colony, Shore }
+import ./notice_queue { Bulletin, Kept, NoticeQueue }
 import ./reasons
 
-// The colonies that have been announced, and whether each had ended.
+// The colonies whose beginnings (false) and ends (true) have been announced.
 type Crier { announced: Set<(Lake, Int, Bool)> = Set() }
 
-var crier = Crier {}
-
 task announce_colonies {
+  var crier = Crier {}, queue = NoticeQueue()
+  start = Clock.monotonic()
   loop {
     await sleep(500ms)
-    for notice in @crier.fresh_notices(game.world.shores) { toasts.show(notice, duration: 6s) }
+    now = (Clock.monotonic() - start).ms()
+    for bulletin in crier.fresh_bulletins(game.world.shores) { queue.add(bulletin, now) }
+    kept = Kept(min(Window.find(".toast:is(:hover, :active, :focus-within)", "").size, 2))
+    while queue.next(now, kept) is some(notice) { toasts.show(notice, duration: 6s) }
   }
 }
 
-fn Crier.fresh_notices(edit self, shores: [Shore]) -> List<Text> {
-  var notices = List<Text>()
+fn Crier.fresh_bulletins(edit self, shores: [Shore]) -> List<Bulletin> {
+  var bulletins = List<Bulletin>()
   colonies = shores.filter_map(shore => shore.displaced) + shores.flat_map(shore => shore.colonies)
   for colony in colonies {
-    is_over = colony.nests_in_use() == 0
-    if @announced.add((colony.lake, colony.number, is_over)) { notices.push(bulletin(colony)) }
+    if @announced.add((colony.lake, colony.number, false)) { bulletins.push(beginning(colony)) }
+    if colony.nests_in_use() == 0 and @announced.add((colony.lake, colony.number, true)) {
+      bulletins.push(ending(colony))
+    }
   }
 
-  notices
+  bulletins
 }
 
-fn bulletin(colony: Colony) -> Text {
+fn beginning(colony: Colony) -> Bulletin {
+  lake = colony.lake.title
+  Bulletin { full: "The first eggs are laid at {lake}.", brief: "First eggs at {lake}." }
+}
+
+fn ending(colony: Colony) -> Bulletin {
   (lake, young) = (colony.lake.title, colony.young_raised())
-  if colony.nests_in_use() > 0 { return "The first eggs are laid at {lake}." }
-  if young == 0 { return "{lake} has failed. {losses(colony)}." }
-  if colony.nests_abandoned() == 0 { return "{young} young stilts have flown from {lake}." }
-  "{young} young have flown from {lake}, but {losses(colony)}."
+  if young == 0 {
+    return Bulletin { full: "{lake} has failed. {losses(colony)}.", brief: "{lake} has failed." }
+  }
+
+  full = if colony.nests_abandoned() == 0 {
+    "{young} young stilts have flown from {lake}."
+  } else {
+    "{young} young have flown from {lake}, but {losses(colony)}."
+  }
+
+  Bulletin { full, brief: "{lake} has raised young." }
 }
 
 // How many pairs had to walk away, and why.

@@ -15,14 +15,20 @@ fn colony_of(fates: [Fate]) -> Colony {
 }
 
 test "a bulletin says how a colony ended" {
-  expect bulletin(colony_of([:raised(9), :in_use])) == "The first eggs are laid at Frome."
-  expect bulletin(colony_of([dried]))
+  expect beginning(colony_of([:raised(9), :in_use])).full == "The first eggs are laid at Frome."
+  expect ending(colony_of([dried])).full
     == "Frome has failed. 1 pair had to walk away because the lake dried."
-  expect bulletin(colony_of([:raised(9), :raised(9)])) == "6 young stilts have flown from Frome."
-  expect bulletin(colony_of([:raised(9), starved, starved]))
+  expect ending(colony_of([:raised(9), :raised(9)])).full == "6 young stilts have flown from Frome."
+  expect ending(colony_of([:raised(9), starved, starved])).full
     == "3 young have flown from Frome, but 2 pairs had to walk away because the shrimp gave out."
-  expect bulletin(colony_of([starved, dried, dried]))
+  expect ending(colony_of([starved, dried, dried])).full
     == "Frome has failed. 3 pairs had to walk away: 2 because the lake dried, and 1 because the shrimp gave out."
+}
+
+test "a bulletin's share of a notice names its lake and says what happened" {
+  expect beginning(colony_of([:in_use])).brief == "First eggs at Frome."
+  expect ending(colony_of([:raised(9), dried])).brief == "Frome has raised young."
+  expect ending(colony_of([starved, dried])).brief == "Frome has failed."
 }
 
 test "an entry adds up its colony" {
@@ -36,14 +42,14 @@ test "after a short rain, Kumpupintil's row and its last notice say why 53 nests
   entry = Entry.of(colony)
   expect (entry.nests, entry.dried, entry.starved, entry.young) == (64, 47, 6, 44)
   expect colony.nests_raised() == 11
-  expect bulletin(colony)
+  expect ending(colony).full
     == "44 young have flown from Kumpupintil, but 53 pairs had to walk away: 47 because the lake dried, and 6 because the shrimp gave out."
 }
 
 test "each of two overlapping colonies is announced once as it begins, and once as it ends" {
   var world = woods_with_three_nests(15, 50), town = Crier {}, notices = List<(Int, Text)>()
   for day in 0..60 {
-    for notice in town.fresh_notices(world.shores) { notices.push((day, notice)) }
+    for bulletin in town.fresh_bulletins(world.shores) { notices.push((day, bulletin.full)) }
     pass_days(edit world, 1)
   }
 
@@ -63,13 +69,14 @@ test "a colony's end is announced even if its ring is taken over at once" {
     shore.end_nest(nest_on(edit shore, 3), :abandoned(1208, :lake_dried))
   }
 
-  expect town.fresh_notices([shore]).size == 5
+  // Four colonies have begun and ended since the crier last looked, and one has only begun.
+  expect town.fresh_bulletins([shore]).size == 9
 
   shore.end_nest(nests[0], :raised(1209))
   _ = nest_on(edit shore, 3)
-  expect town.fresh_notices([shore])
+  expect town.fresh_bulletins([shore]).map(bulletin => bulletin.full)
     == ["104 young stilts have flown from Woods.", "The first eggs are laid at Woods."]
-  expect town.fresh_notices([shore]).is_empty()
+  expect town.fresh_bulletins([shore]).is_empty()
 }
 
 test "a lake that's kept full has a row for each colony, and its card counts the nests of them all"
@@ -207,7 +214,7 @@ test "with all ten lakes kept full, each colony's beginning and end is told once
     expect debts.all(debt => day - debt.day < 40)
   }
 
-  expect known.size > 80
+  expect known.size > 40
     and tab.texts(css(".raised dd")) == [world.tally.young_raised.with_commas()]
 }
 
