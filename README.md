@@ -19,6 +19,7 @@ It's written in Stet, and needs a browser that has WebGPU.
   have moved on.
 - **Follow a pair,** watch its fat go on flights and eggs, and read what it has learned.
 - **Send that pair to a lake** of your choice, from its card, and watch it bet on that one.
+- **Follow a sent pair,** from the toolbar or by pressing `S`, to get back to one that you've sent.
 - **Open "The flock",** or press `B`, to see whether your rain has made the stilts wary or bold.
 - Scroll or pinch to zoom. Drag with two fingers, the right button or Shift to move the map.
   The fingers may land on a lake's name or its badge, as anywhere else on the map.
@@ -112,6 +113,10 @@ play.
   can reach any lake from any coast.
 - **Setting out uses up the choice,** and at the lake the pair makes up its own mind. The choice is
   for that pair alone, and its young don't inherit it.
+- **"Follow a sent pair" opens the card of the pair that you sent last.** From a sent pair it goes to
+  the one sent before that, and so round. Sending a pair again makes it the last. A pair stays in
+  this round until it leaves the lake that you sent it to with no new choice standing, or dies, or
+  you take its choice back. With none in the round, the control isn't offered.
 
 ## The rules that it keeps
 

@@ -34,7 +34,7 @@ dialog.guide dl.shortcuts > * { break-inside: avoid; }
 [role="menu"] { --popover: var(--sea); }
 .toast { border-color: var(--edge); background: var(--glass); }
 
-@media (max-width: 1100px) { .toasts { --toasts-inset: auto .4rem 4.2rem auto; } }
+@media (max-width: 1200px) { .toasts { --toasts-inset: auto .4rem 4.2rem auto; } }
 @media (max-width: 700px) {
   .toasts { --toasts-inset: 7.2rem .4rem auto .4rem; }
   dialog.guide dl.shortcuts { display: none; }

@@ -2,6 +2,7 @@
 import shading { Vec2 }
 import ./rules/atlas { Lake, Spot }
 import ./rules/forecast { Forecast }
+import ./rules/round { Round }
 import ./rules/weather { Weather }
 import ./rules/world { World }
 import ./scene/instant { Instant }
@@ -21,6 +22,7 @@ pub var world = World(seed)
 pub var weather = opening_weather()
 pub var forecast = Forecast.of(@world)
 pub var troupe = Troupe()
+pub var sent_pairs = Round()
 pub var pace = Pace.usual
 pub var has_made_rain = false
 
@@ -51,6 +53,7 @@ pub fn pass_seconds(seconds: F32) -> F32 {
   while @part_hour >= 1 {
     @weather.pass_hour()
     @world.pass_hour(@weather.storms())
+    @sent_pairs.follow(@world.flock.pairs)
     @part_hour -= 1
   }
 
@@ -74,7 +77,11 @@ pub fn rain_at(at: Vec2) {
 
 pub fn let_go_of_storm() { @weather.let_go() }
 
-pub fn send_pair(id: Int, choice: Lake?) { @world.send_pair(id, choice) }
+pub fn send_pair(id: Int, choice: Lake?) {
+  pair = @world.flock.pairs.first_where(pair => pair.id == id) else return
+  @sent_pairs.note_choice(pair, choice)
+  @world.send_pair(id, choice)
+}
 
 pub fn set_pace(chosen: Pace) { @pace = chosen }
 

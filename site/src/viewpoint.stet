@@ -93,7 +93,22 @@ pub fn follow_a_pair(near: Lake? = none) {
   }
 
   if choices.is_empty() { choices = pairs }
-  id = choices[Random.below(choices.size)].id
+  follow(choices[Random.below(choices.size)].id)
+}
+
+// Goes to the pair that was sent last, or from one sent pair to the one that was sent before it.
+pub fn follow_a_sent_pair() {
+  claim identical(game.weather, old game.weather)
+  claim never uses World.pass_hour
+  claim never uses World.send_pair
+
+  followed = if @subject is some(:pair(id)) { id } else { none }
+  if game.sent_pairs.next_after(followed) is some(id) { follow(id) }
+}
+
+fn follow(id: Int) {
+  claim @subject == some(:pair(id)) and identical(game.weather, old game.weather)
+
   @subject = :pair(id)
   fit_window()
 

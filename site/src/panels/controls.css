@@ -11,5 +11,6 @@ button[aria-pressed="true"] { background: var(--salt); color: var(--sea); }
 @media (max-width: 700px) {
   .toolbar { bottom: .5rem; gap: 0; }
   button { width: min(2.25rem, 9vw); min-width: 0; height: min(2.25rem, 9vw); min-height: 0; }
+  .longer button { width: min(2.25rem, 8.2vw); height: min(2.25rem, 8.2vw); }
   hr { margin: 0 2px; }
 }

@@ -14,6 +14,7 @@ pub type Order =
   | zoom_out
   | whole_map
   | follow
+  | follow_sent
   | open(Sheet)
 
 pub type Sheet = record | flock | guide
@@ -39,6 +40,7 @@ pub const commands: List<Command<Order>> = [
   Command { id: :zoom_out, label: "Zoom out", keys: "-" },
   Command { id: :whole_map, label: "Show the whole map", keys: "0" },
   Command { id: :follow, label: "Follow a pair", keys: "f" },
+  Command { id: :follow_sent, label: "Follow a sent pair", keys: "s" },
   Command { id: :open(:record), label: "The colonies", keys: "c" },
   Command { id: :open(:flock), label: "The flock", keys: "b" },
   Command { id: :open(:guide), label: "Field guide", keys: "?" },
@@ -57,6 +59,7 @@ pub fn obey(order: Order) {
     :zoom_out => viewpoint.zoom_by(1 / 1.7)
     :whole_map => viewpoint.show_whole_map()
     :follow => viewpoint.follow_a_pair()
+    :follow_sent => viewpoint.follow_a_sent_pair()
     :open(sheet) => @open_sheet = sheet
   }
 }
@@ -72,8 +75,9 @@ table icon_of(pace: Pace) -> icons.Drawing {
 
 pub view Controls() {
   live is_wild = game.weather.is_wild
+  live has_sent_pairs = not game.sent_pairs.sendings.is_empty()
 
-  <nav class="toolbar" aria-label="Controls">
+  <nav class="toolbar" class.longer={@has_sent_pairs} aria-label="Controls">
     for pace in Pace.all {
       <Tool
         label={pace.label}
@@ -94,6 +98,9 @@ pub view Controls() {
     <Tool label="Zoom out" icon={icons.zoom_out} order={:zoom_out} class="wide-only"/>
     <Tool label="Whole map" icon={icons.map} order={:whole_map}/>
     <Tool label="Follow a pair" icon={icons.binoculars} order={:follow}/>
+    if @has_sent_pairs {
+      <Tool label="Follow a sent pair" icon={icons.send} order={:follow_sent}/>
+    }
     <hr/>
     <Tool label="The colonies" icon={icons.notebook_text} order={:open(:record)}/>
     <Tool label="The flock" icon={icons.chart_line} order={:open(:flock)}/>

@@ -61,6 +61,7 @@ test "the field guide opens by its key, and lists the others" {
   expect tab.has_text(css("dialog"), "Chicks need 50 days.")
   expect tab.has_text(css("dialog"), "Send a pair to a lake, from its card.")
   expect tab.has_text(css("dl.shortcuts"), "Follow a pair")
+  expect tab.has_text(css("dl.shortcuts"), "Follow a sent pair")
   tab.click("Close")
   expect tab.count(css("dialog")) == 0
 }

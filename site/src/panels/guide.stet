@@ -48,6 +48,11 @@ pub view Guide(on.close) {
         "Until it sets out you can take that back. At the lake it makes up its own mind."
       </li>
       <li>
+        "Follow a sent pair, in the toolbar, takes you back to each pair that you've sent, the last "
+        "one first. It finds a pair until that leaves your lake with no new choice, or dies, or you "
+        "take the choice back."
+      </li>
+      <li>
         "Scroll or pinch to zoom. Drag with two fingers, the right button or Shift to move the map."
       </li>
     </ul>

@@ -237,3 +237,84 @@ test "a press on the map that closes the list makes no rain" {
   tab.pointer_up()
   expect tab.attribute("Wild storms", "aria-pressed") == "false"
 }
+
+const find_sent = test_tabs.role(:button, "Follow a sent pair")
+
+test "Follow a sent pair goes round the sent pairs from the last, and is offered only for them" {
+  set_time_limit(8m)
+  (way, width, height) = each(("pointer", 960, 600), ("touch", 390, 780), ("key", 960, 600))
+  tab = open_world()
+  tab.resize(width, height)
+  tab.press("p")
+  tab.press("s")
+  expect not tab.is_visible(find_sent) and tab.count(css("aside")) == 0
+  for lake in ["Woods", "Frome"] {
+    tab.press("f")
+    send_to(tab, lake)
+  }
+
+  tab.press_in("Amadeus", "enter")
+  for (lake, takes_back) in [
+    ("Frome", false), ("Woods", false), ("Frome", true), ("Woods", false), ("Woods", true),
+  ] {
+    match way {
+      "pointer" => tab.click(find_sent)
+      "touch" => tab.tap(find_sent)
+      else => tab.press("s")
+    }
+
+    expect tab.has_text(css(".orders"), "You've sent them to {lake}.")
+    if takes_back { tab.click("Take back") }
+  }
+
+  expect not tab.is_visible(find_sent)
+  expect tab.attribute("Wild storms", "aria-pressed") == "true"
+}
+
+test "with Follow a sent pair in it, the toolbar fits the window and is clear of the other panels" {
+  set_time_limit(8m)
+  tab = open_world()
+  tab.press("f")
+  send_to(tab, "Woods")
+  expect test_tabs.becomes_true(15s, () => tab.count(css(".toast")) > 0)
+  for (width, height) in [
+    (390, 780), (960, 600), (320, 568), (901, 600), (667, 375), (1180, 700), (1201, 800),
+  ] {
+    tab.resize(width, height)
+    for key in ["s", "0"] {
+      tab.press(key)
+      toolbar = tab.bounding_box(css("nav"))
+      expect tab.is_visible(find_sent) and not tab.overflows_horizontally(css("nav"))
+      expect 0.0 <= toolbar.x <= F64(width) - toolbar.width
+      panels = tab.bounding_boxes(css("header, aside, main ul, .toast, .hint"))
+      expect not panels.any(panel => panel.overlaps(toolbar))
+    }
+  }
+}
+
+test "a sent pair can be found while it waits, flies and nests, until it has left its lake" {
+  set_time_limit(8m)
+  tab = open_world()
+  tab.press("p")
+  follow_until(tab, "Feeding at Eighty Mile Beach, and waiting")
+  whose = tab.texts(css("aside .note"))[1]
+  send_to(tab, "Woods")
+  tab.click("Close")
+  tab.press_in("Woods", "enter")
+  for _ in 0..3 { tab.click("Rain here") }
+  tab.press("3")
+  for stage in [
+    "sent them to Woods", "flood at Woods", "Watching Woods", "bet that Woods", "chicks",
+  ] {
+    expect test_tabs.becomes_true(8s, () => {
+      tab.press("0")
+      tab.click(find_sent)
+      tab.has_text(css("aside"), stage)
+    })
+
+    expect tab.texts(css("aside .note"))[1] == whose
+  }
+
+  expect test_tabs.becomes_true(10s, () => not tab.is_visible(find_sent))
+  expect tab.has_text(css(".situation"), "Their chicks have flown. They're going from Woods")
+}
