@@ -195,8 +195,21 @@ This is where the proofs stop:
 - The flock gains no more pairs in an hour than there are nests that fledged. That they come from
   different nests isn't proved.
 - They say nothing of an hour that stops with an error, as it would if a number grew too large.
-- Of the page, they say only that it keeps the weather in step with the world, and that "Follow
-  another" picks another pair. That rests on Stet's model of a page, which is experimental.
+- Of the page, they say only what follows. The first two rest on Stet's model of a page, which is
+  experimental.
+  - It keeps the weather in step with the world, and "Follow another" picks another pair.
+  - Opening a lake's card or following a pair changes nothing in the weather, passes no time and
+    sends no pair.
+  - Given where the names are and how large they and the badges are, no badge is placed over another
+    or over another lake's name. One is hidden only if other badges are in every place that would
+    suit it, and only warnings can keep out a warning. Measuring them, and which places suit, are
+    only tested.
+  - What's waiting to be announced is told once each, in order, and never sooner than 3.5 seconds
+    after the notice that it would replace. Finding what to announce, its words, which notice would
+    be replaced, and the ten seconds are only tested.
+  - Sending a pair makes it the last of the round, taking its choice back takes it out, and the
+    round is gone through from last to first. That it drops out when it leaves its lake or dies,
+    and at no other time, is only tested.
 
 These are only tested:
 
@@ -208,7 +221,12 @@ These are only tested:
   compared, hour by hour, with figures from before a pair could be sent.
 - That the card's list and "Take back" pass on your choice, by pointer and by keys, that closing
   the card leaves it standing, and that the card gives the right reason for a wait.
-- That a storm falls where and when you make it.
+- That a storm falls where and when you make it, and that a second press just after one on a name
+  does nothing, by mouse or finger.
+- That no pair moves on from Kati Thanda under a storm that's held over the turn of a month.
+- That "Follow a sent pair" works by pointer, touch and key, and fits the toolbar.
+- That every colony's beginning and end is announced once, in time and for long enough. A year with
+  all ten lakes kept full is read back from the page, at the fast pace.
 - That some of the young join the flock, that old pairs die, and that the oldest dies first.
 - That every gold or black place in a ring was a real pair's nest.
 - Turning the reasons, the visits and the census into the words, counts and lines on the cards, the
@@ -235,7 +253,7 @@ It's all in site/src.
 - **rules/** is the world, in whole numbers and an hour at a time. Start with world.stet and
   pair.stet, and read the laws beside them. A new law of a pair also goes in `laws.all_hold`, or the
   flock isn't held to it. forecast.stet looks ahead for the viewer, and the birds may not use it.
-  departures.stet and census.stet look back for the viewer.
+  departures.stet, census.stet and round.stet look back for the viewer.
 - **scene/** draws it, and changes nothing in it. Start with scene.stet. There are no images, since
   a shader cuts out each shape.
 - **panels/** is the text and the controls. game.stet, viewpoint.stet and stage.stet join these up.

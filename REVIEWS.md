@@ -108,3 +108,9 @@ review above, so its bug and its questions still stand.
 4. **Should the smallest phones be fitted?** At 568 by 320 a pair's card hides the pair that you're
    following, and at 640 by 360 half of its circle. At 320 by 568 the opening hint covers the south
    coast's birds and Frome's name.
+
+## Since then
+
+The three bugs above are fixed. A double click on a name now makes no rain, and "Follow a sent pair"
+leads back to a pair that you've sent. On the other questions, the owner chose to keep the program
+as it was built.
