@@ -84,26 +84,35 @@ pub fn Flock.pass_hour(
   spec before = @pairs
   var events = List<Event>()
   for index in 0..@pairs.size {
-    // The pairs before this one have lived their hour, the rest haven't, and the young come last.
     invariant before.size <= @pairs.size
+
+    // The pairs before this one have lived their hour, and the rest haven't.
     invariant every done in 0..index {
       sight = flock_laws.true_sight(before[done], waters)
       laws.all_hold(before[done], @pairs[done], now, sight, news)
     }
 
     invariant every waiting in index..before.size { identical(@pairs[waiting], before[waiting]) }
+
+    // The young come last.
     invariant every young in before.size..@pairs.size {
       any parents in before { flock_laws.is_young_of(parents, @pairs[young], now, waters) }
     }
 
     invariant flock_laws.are_reported(before[..index], events, now, waters)
     invariant flock_laws.departures_are_reported(@pairs, events, now)
+
+    // No nest adds more than one pair.
     invariant @pairs.size - before.size
       <= before[..index].count(pair => flock_laws.raises_young(pair, now, waters))
 
     // The shores are kept up as it goes.
     invariant shore_laws.rings_match_pairs(@pairs, shores)
+
+    // Finished places stay as they are.
     invariant shore_laws.keep_their_rings(old shores, shores)
+
+    // Each nest that has ended is marked.
     invariant every done in 0..index {
       shore_laws.marks_its_fate(before[done], shores, now, waters)
     }
