@@ -153,7 +153,10 @@ fn shrimp_in_view(tab: BrowserTab) -> Int {
 // How many separate gold lines are crossed on the way out from a lake, at this angle.
 fn rings_crossed(tab: BrowserTab, lake: Lake, angle: F32) -> Int {
   pan = Pan.dry(lake)
-  golds = colors_along(tab, pan.point(angle, 1), pan.on_ridge(angle, 3)).map(is_gold)
+
+  // A bundle of threads can be gold too, but not as bright as a nest.
+  golds = colors_along(tab, pan.point(angle, 1), pan.on_ridge(angle, 3))
+    .map(color => is_gold(color) and color.r > 240)
   List.filled_by(39, k => golds[k + 1] and not golds[k]).count(is_edge => is_edge)
 }
 
