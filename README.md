@@ -44,7 +44,8 @@ their places first.
 Each colony's beginning and its end is told once, within ten seconds, in a notice that stays for at
 least three unless you dismiss it. Three notices show at a time, and the rest wait their turn. Those
 that have waited five seconds and still find no room share one, which names each lake and says
-whether it has its first eggs, has raised young or has failed.
+whether it has its first eggs, has raised young or has failed. Notices time out even while the tab is
+hidden.
 
 Notices keep to a strip at the top while "The colonies" is open, and on an upright phone while a
 card is. There they lie over the title, and long ones reach below the strip rather than be cut off.
@@ -116,7 +117,8 @@ play.
 - **"Follow a sent pair" opens the card of the pair that you sent last.** From a sent pair it goes to
   the one sent before that, and so round. Sending a pair again makes it the last. A pair stays in
   this round until it leaves the lake that you sent it to with no new choice standing, or dies, or
-  you take its choice back. With none in the round, the control isn't offered.
+  you take its choice back. Taking back a second choice takes it out too, even if it's still at the
+  first lake that you sent it to. With none in the round, the control isn't offered.
 
 ## The rules that it keeps
 
