@@ -7,8 +7,8 @@ import ./rules/creeks
 import ./scene/haunts
 import ./scene/pan { Pan }
 import ./tabs {
-  color_at, colors_around, colors_near, is_blue, is_dark, is_gold, is_ocher, is_white, look_after,
-  open_world, point_at, rain_at, whole_map,
+  color_at, colors_around, colors_near, fact, is_blue, is_dark, is_gold, is_ocher, is_white,
+  look_after, open_world, point_at, press_rain_here, rain_at, whole_map,
 }
 
 with test_tabs
@@ -130,16 +130,14 @@ test "news of a flood crosses the desert as a pale ring, and then shrimp bloom i
 
   // By now the stilts are all bound for Kati Thanda.
   look_after(tab, 4s)
-  tab.click("Woods")
-  tab.click("Rain here")
-  tab.click("Rain here")
+  press_rain_here(tab, [:woods], times: 2)
   tab.click("Zoom in")
   look_after(tab, 3s)
   expect shrimp_in_view(tab) == 0
 
   // No stilts have come yet, so no pink legs can be taken for shrimp.
   look_after(tab, 5s)
-  expect tab.texts(css("aside dd"))[3..5] == ["0", "0 of 52"]
+  expect fact(tab, "Pairs making up their minds") == "0" and fact(tab, "Nests in use") == "0 of 52"
   expect shrimp_in_view(tab) > 0
 }
 
@@ -163,8 +161,7 @@ fn rings_crossed(tab: BrowserTab, lake: Lake, angle: F32) -> Int {
 test "with the whole map showing, three gold rings can be counted" {
   set_time_limit(8m)
   tab = open_world()
-  tab.click("Woods")
-  for _ in 0..3 { tab.click("Rain here") }
+  press_rain_here(tab, [:woods], times: 3)
   tab.click("Fast")
   for _ in 0..7 {
     wait(3s)

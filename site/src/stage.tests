@@ -1,16 +1,19 @@
-import test_tabs { BrowserTab, becomes_true, css, open_blank_tab, open_tab, wait }
+import test_tabs { BrowserTab, becomes_true, css, open_tab, wait }
 import ./scene/pan { Pan }
-import ./tabs { colors_near, is_blue, is_white, look_after, open_world, whole_map }
+import ./tabs {
+  colors_near, fact, has_made_rain, is_blue, is_white, look_after, open_on_touch_screen, open_world,
+  whole_map,
+}
 
 with test_tabs
 
+const amadeus = whole_map.to_window(Pan.dry(:amadeus).center).to_f64()
+
 test "two fingers zoom the map, and make no rain" {
   set_time_limit(8m)
-  tab = open_blank_tab()
-  tab.add_touch_screen()
-  tabs.show_world_in(tab)
-  canvas = css("canvas")
-  at = whole_map.to_window(Pan.dry(:amadeus).center).to_f64()
+  tab = open_on_touch_screen()
+  tab.set_frame_rate(5)
+  (canvas, at) = (css("canvas"), amadeus)
   tab.finger_down(canvas, at.x - 10.0, at.y, finger: 1)
   tab.finger_down(canvas, at.x + 10.0, at.y, finger: 2)
   tab.finger_move(canvas, at.x - 60.0, at.y, finger: 1)
@@ -22,17 +25,6 @@ test "two fingers zoom the map, and make no rain" {
     and is_white(tab.color_at(canvas, at.x, at.y))
   expect not tab.has_text("Amadeus", "water")
 }
-
-fn open_on_touch_screen() -> BrowserTab {
-  tab = open_blank_tab()
-  tab.add_touch_screen()
-  tabs.show_world_in(tab)
-  tab.set_frame_rate(20)
-  wait(100ms)
-  tab
-}
-
-const amadeus = whole_map.to_window(Pan.dry(:amadeus).center).to_f64()
 
 test "a pinch whose fingers land a moment apart leaves the lake dry and the hint up" {
   set_time_limit(8m)
@@ -85,7 +77,7 @@ fn map_width(tab: BrowserTab) -> F64 { middle_of(tab, "Frome").x - middle_of(tab
 fn is_untouched(tab: BrowserTab) -> Bool {
   not tab.has_text("Amadeus", "water")
     and tab.count(css(".hint")) == 1
-    and tab.attribute("Wild storms", "aria-pressed") == "true"
+    and not has_made_rain(tab)
     and tab.count(css("aside")) == 0
 }
 
@@ -106,7 +98,7 @@ test "a tap on a name opens its lake's card, and makes no rain" {
   tab.tap("Amadeus")
   wait(500ms)
   expect tab.texts(css("aside h2")) == ["Amadeus"]
-  expect tab.texts(css("aside dd"))[0] == "0 cm of 120"
+  expect fact(tab, "Depth") == "0 cm of 120"
 }
 
 type Pointer = mouse | finger
@@ -124,10 +116,6 @@ fn press_at(tab: BrowserTab, pointer: Pointer, x: F64, y: F64, held_for: Duratio
   if pointer == :mouse { tab.pointer_up() } else { tab.finger_up() }
 }
 
-fn has_made_rain(tab: BrowserTab) -> Bool {
-  tab.attribute("Wild storms", "aria-pressed") == "false"
-}
-
 test "a double click or tap on a name opens its card and makes no rain, but a later press does" {
   set_time_limit(8m)
   (pointer, width, height) = each((Pointer.mouse, 1280, 800), (Pointer.finger, 390, 780))
@@ -140,7 +128,7 @@ test "a double click or tap on a name opens its card and makes no rain, but a la
   press_at(tab, pointer, name.x, name.y)
   wait(1s)
   expect tab.texts(css("aside h2")) == ["Amadeus"]
-  expect not has_made_rain(tab) and tab.texts(css("aside dd"))[0] == "0 cm of 120"
+  expect not has_made_rain(tab) and fact(tab, "Depth") == "0 cm of 120"
 
   press_at(tab, pointer, name.x, name.y)
   expect has_made_rain(tab)
@@ -331,14 +319,14 @@ test "a pinch that has one finger on a panel makes no rain" {
   }
 
   _ = pinch(tab, on_pan, touch_on(tab, panel, 2), 100ms)
-  expect tab.attribute("Wild storms", "aria-pressed") == "true"
+  expect not has_made_rain(tab)
   _ = pinch(tab, touch_on(tab, panel, 1), on_pan, 100ms)
-  expect tab.attribute("Wild storms", "aria-pressed") == "true"
+  expect not has_made_rain(tab)
 
   // With those fingers gone, one alone makes rain again.
   tab.finger_down(css("canvas"), 100.0, 300.0)
   tab.finger_up()
-  expect tab.attribute("Wild storms", "aria-pressed") == "false"
+  expect has_made_rain(tab)
 }
 
 table Gesture     | makes_rain: Bool {
@@ -380,10 +368,10 @@ test "a gesture wets the lake, ends the hint and stops the wild storms, or does 
   make(tab, gesture)
   wait(400ms)
   is_hint_gone = tab.count(css(".hint")) == 0
-  is_tame = tab.attribute("Wild storms", "aria-pressed") == "false"
+  is_tame = has_made_rain(tab)
 
   tab.press_in("Amadeus", "enter")
-  is_wet = tab.texts(css("aside dd"))[0] != "0 cm of 120"
+  is_wet = fact(tab, "Depth") != "0 cm of 120"
   expect [is_wet, is_hint_gone, is_tame] == [gesture.makes_rain; 3]
 }
 

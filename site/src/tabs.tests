@@ -1,6 +1,7 @@
-// Helpers for the tests that open the page.
+// Helpers for the tests that open the page. They open it, use it, read it, and look at its picture.
 import shading { Vec2, vec2 }
 import test_tabs { BrowserTab, TestColor, css, open_blank_tab, wait }
+import ./rules/atlas { Lake }
 import ./scene/camera { Camera }
 
 pub const whole_map = Camera { window: vec2(960, 600) }
@@ -11,13 +12,74 @@ pub fn open_world() -> BrowserTab {
   tab
 }
 
+// Frames come often enough here to tell a tap from a finger that's held.
+pub fn open_on_touch_screen() -> BrowserTab {
+  tab = open_blank_tab()
+  tab.add_touch_screen()
+  show_world_in(tab)
+  tab.set_frame_rate(20)
+  wait(100ms)
+  tab
+}
+
 // The GPU is slow in a test, so nothing is drawn until `look_after` is called.
-pub fn show_world_in(tab: BrowserTab) {
+fn show_world_in(tab: BrowserTab) {
   tab.add_gpu()
   tab.resize(960, 600)
   tab.set_gpu_drawing(false)
   tab.set_frame_rate(5)
   tab.visit("/")
+}
+
+pub fn point_at(tab: BrowserTab, at: Vec2) {
+  point = whole_map.to_window(at)
+  tab.point_at(css("canvas"), point.x, point.y)
+}
+
+pub fn rain_at(tab: BrowserTab, at: Vec2, time: Duration) {
+  tab.set_gpu_drawing(false)
+  point_at(tab, at)
+  tab.pointer_down()
+  wait(time)
+  tab.pointer_up()
+}
+
+// Opens each lake's card in turn and presses "Rain here". The last card is left open.
+pub fn press_rain_here(tab: BrowserTab, lakes: [Lake], times: Int = 1) {
+  for lake in lakes {
+    tab.press_in(lake.title, "enter")
+    for _ in 0..times { tab.click("Rain here") }
+  }
+}
+
+// Follows one pair after another, until it finds one whose card has these words.
+pub fn follow_until(tab: BrowserTab, words: Str) {
+  for _ in 0..3000 {
+    tab.press("f")
+    if tab.has_text(css("aside"), words) { return }
+  }
+
+  panic("no pair's card says: {words}")
+}
+
+pub fn are_wild_storms_on(tab: BrowserTab) -> Bool {
+  pressed = tab.attribute("Wild storms", "aria-pressed")
+  expect pressed == "true" or pressed == "false"
+  pressed == "true"
+}
+
+// Any rain of the viewer's turns the wild storms off, even while the world is paused.
+pub fn has_made_rain(tab: BrowserTab) -> Bool { not are_wild_storms_on(tab) }
+
+// The name and value of each fact on the open card.
+pub fn facts(tab: BrowserTab) -> List<(Text, Text)> {
+  (names, values) = (tab.texts(css("aside dt")), tab.texts(css("aside dd")))
+  List.filled_by(values.size, at => (names[at], values[at]))
+}
+
+pub fn fact(tab: BrowserTab, name: Str) -> Text {
+  (_, value) = facts(tab).first_where(row => row.0 == name) else panic("the card has no {name}")
+  value
 }
 
 pub fn look_after(tab: BrowserTab, time: Duration) {
@@ -41,19 +103,6 @@ pub fn colors_around(tab: BrowserTab, center: Vec2, km: F32) -> List<TestColor> 
 pub fn colors_near(tab: BrowserTab, center: Vec2, apart: F32 = 2) -> List<TestColor> {
   step = whole_map.km_per_point() * apart
   List.filled_by(64, k => color_at(tab, center + (vec2(F32(k % 8), F32(k / 8)) - 3.5) * step))
-}
-
-pub fn point_at(tab: BrowserTab, at: Vec2) {
-  point = whole_map.to_window(at)
-  tab.point_at(css("canvas"), point.x, point.y)
-}
-
-pub fn rain_at(tab: BrowserTab, at: Vec2, time: Duration) {
-  tab.set_gpu_drawing(false)
-  point_at(tab, at)
-  tab.pointer_down()
-  wait(time)
-  tab.pointer_up()
 }
 
 pub fn is_white(color: TestColor) -> Bool { min(color.r, min(color.g, color.b)) > 190 }

@@ -4,7 +4,7 @@ import ./rules/creeks
 import ./scene/camera { most_zoom }
 import ./scene/haunts
 import ./scene/pan { Pan }
-import ./tabs { is_gold, look_after, open_world, whole_map }
+import ./tabs { is_gold, look_after, open_world, press_rain_here, whole_map }
 
 with test_tabs
 
@@ -96,8 +96,7 @@ test "on a phone, Kumpupintil's nests are all in view above its card, and the le
   tab.resize(390, 780)
   wait(1s)
   expect tab.is_visible("Chasing the rain")
-  tab.click("Kumpupintil")
-  tab.click("Rain here")
+  press_rain_here(tab, [:kumpupintil])
   wait(1s)
   tab.click("Rain here")
   wait(12s)
@@ -119,11 +118,7 @@ test "on a phone, all five rings of every lake fit between three notices and its
   tab = open_world()
   tab.resize(390, 780)
   tab.click("Fast")
-  for lake in ["Amadeus", "Gairdner", "Frome"] {
-    tab.press_in(lake, "enter")
-    tab.click("Rain here")
-  }
-
+  press_rain_here(tab, [:amadeus, :gairdner, :frome])
   expect test_tabs.becomes_true(20s, () => tab.count(css(".toast", showing: "walk away")) == 3)
   tab.press("p")
   wait(400ms)

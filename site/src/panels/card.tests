@@ -1,5 +1,5 @@
 import test_tabs { BoundingBox, BrowserTab, becomes_true, css, wait }
-import ../tabs { open_world }
+import ../tabs { open_world, press_rain_here }
 
 with test_tabs
 
@@ -32,11 +32,7 @@ test "under three notices, the cards, the flock's sheet and the toolbar can all 
   tab = open_world()
   tab.resize(width, height)
   tab.click("Fast")
-  for lake in ["Amadeus", "Gairdner", "Frome"] {
-    tab.press_in(lake, "enter")
-    tab.click("Rain here")
-  }
-
+  press_rain_here(tab, [:amadeus, :gairdner, :frome])
   wait(1s)
   tab.click("Follow one pair")
   expect becomes_true(15s, () => tab.count(css(".toast", showing: "walk away")) == 3)
@@ -65,11 +61,7 @@ test "notices that come while \"The colonies\" is open cover none of it, however
   tab = open_world()
   tab.resize(width, height)
   tab.click("Fast")
-  for lake in ["Amadeus", "Gairdner", "Frome", "Woods", "Ballard", "Carnegie", "Kumpupintil"] {
-    tab.press_in(lake, "enter")
-    tab.click("Rain here")
-  }
-
+  press_rain_here(tab, [:amadeus, :gairdner, :frome, :woods, :ballard, :carnegie, :kumpupintil])
   tab.click("The colonies")
   expect tab.count(css(".toast")) == 0
   expect becomes_true(25s, () => tab.count(css(".toast", showing: "walk away")) == 3)

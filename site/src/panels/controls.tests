@@ -3,7 +3,7 @@ import test_tabs { BoundingBox, css, wait }
 import ../rules/atlas { Coast }
 import ../scene/camera { Camera }
 import ../scene/haunts
-import ../tabs { open_world, rain_at }
+import ../tabs { are_wild_storms_on, open_world, rain_at }
 
 with test_tabs
 
@@ -27,11 +27,11 @@ test "a day takes a second, and the pace can be changed" {
 test "making rain ends the hint and the wild storms, which can be switched back on" {
   set_time_limit(4m)
   tab = open_world()
-  expect tab.count(css(".hint")) == 1 and tab.attribute("Wild storms", "aria-pressed") == "true"
+  expect tab.count(css(".hint")) == 1 and are_wild_storms_on(tab)
   rain_at(tab, vec2(2000, 1200), 400ms)
-  expect tab.count(css(".hint")) == 0 and tab.attribute("Wild storms", "aria-pressed") == "false"
+  expect tab.count(css(".hint")) == 0 and not are_wild_storms_on(tab)
   tab.click("Wild storms")
-  expect tab.attribute("Wild storms", "aria-pressed") == "true"
+  expect are_wild_storms_on(tab)
 }
 
 test "the hint covers no coast's birds, no lake's name and no other panel" {

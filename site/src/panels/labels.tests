@@ -1,5 +1,5 @@
 import test_tabs { BoundingBox, BrowserTab, css, wait }
-import ../tabs { open_world }
+import ../tabs { open_world, press_rain_here }
 
 with test_tabs
 
@@ -17,14 +17,12 @@ test "on a phone, Gairdner's badge and Kati Thanda's are both shown whole" {
   tab = open_world()
   tab.resize(390, 780)
   tab.click("Fast")
-  tab.click("Kati Thanda")
   for _ in 0..8 {
-    tab.click("Rain here")
+    press_rain_here(tab, [:kati_thanda])
     wait(9s)
   }
 
-  tab.press_in("Gairdner", "enter")
-  tab.click("Rain here")
+  press_rain_here(tab, [:gairdner])
   tab.click("Whole map")
   wait(1s)
   tab.click("Pause")
@@ -55,10 +53,7 @@ test "at any size and zoom, each badge is clear of the rest, and is nearest to i
   set_time_limit(20m)
   tab = open_world()
   tab.press("p")
-  for lake in Lake.all {
-    tab.press_in(lake.title, "enter")
-    tab.click("Rain here")
-  }
+  press_rain_here(tab, Lake.all)
 
   // The badges first tell of water, and then of nests too, some of which are at risk.
   for time in [1s, 4s] {

@@ -1,7 +1,7 @@
 import shading
 import test_tabs { css, wait }
 import ../scene/pan { Pan }
-import ../tabs { color_at, is_blue, is_white, look_after, open_world, whole_map }
+import ../tabs { color_at, facts, is_blue, is_white, look_after, open_world, whole_map }
 
 with test_tabs
 
@@ -11,18 +11,18 @@ test "a lake's label goes to it, and its card can fill it" {
   tab.click("Woods")
   look_after(tab, 2s)
   expect tab.texts(css("aside h2")) == ["Woods"]
-  expect tab.texts(css("aside dd")) == [
-    "0 cm of 110",
-    "0% of what it could hold",
-    "0",
-    "0",
-    "0 of 52",
-    "0",
-    "0",
-    "0",
-    "0",
-    "0",
-    "0",
+  expect facts(tab) == [
+    ("Depth", "0 cm of 110"),
+    ("Shrimp", "0% of what it could hold"),
+    ("Pairs on the way", "0"),
+    ("Pairs making up their minds", "0"),
+    ("Nests in use", "0 of 52"),
+    ("Eggs", "0"),
+    ("Chicks", "0"),
+    ("Moved on in the last 30 days", "0"),
+    ("because the water looked too brief", "0"),
+    ("because the shore was crowded", "0"),
+    ("because there were too few shrimp", "0"),
   ]
 
   // The pan now fills the middle of the window, where there was desert.

@@ -1,11 +1,21 @@
 import test_tabs { BrowserTab, css, wait }
-import ../tabs { colors_near, is_dark, is_white, look_after, open_world, whole_map }
+import ../tabs {
+  are_wild_storms_on, colors_near, fact, facts, follow_until, has_made_rain, is_dark, is_white,
+  look_after, open_world, press_rain_here, whole_map,
+}
 
 with test_tabs
 
-// Eaten, flights, eggs, living and left.
-fn account(tab: BrowserTab) -> List<F64> {
-  tab.texts(css("aside dd")).filter_map(text => text.replace(" g", "").to_float())
+// A figure from the account of a pair's fat.
+fn grams_of(tab: BrowserTab, name: Str) -> F64 {
+  fact(tab, name).replace(" g", "").to_float() else panic("{name} should be in grams")
+}
+
+// Its home and its optimism tell one pair from most others.
+fn whose_card(tab: BrowserTab) -> Text {
+  [note] =
+    tab.texts(css("aside .note", showing: "They come from")) else panic("no pair's card is open")
+  note
 }
 
 test "the camera keeps up with a pair, whose flight and eggs come out of its fat" {
@@ -22,9 +32,10 @@ test "the camera keeps up with a pair, whose flight and eggs come out of its fat
 
   look_after(tab, 15s)
   expect tab.has_text(css(".situation"), "They bet that Kati Thanda would last")
-  [eaten, flights, eggs, living, left] = account(tab) else panic("there should be five figures")
-  expect flights > 20.0 and [24.0, 36.0, 48.0].has(eggs)
-  expect (flights + eggs + living + left).is_near(eaten, 0.25)
+  (flights, eggs) = (grams_of(tab, "Spent on flights"), grams_of(tab, "Spent on eggs"))
+  expect facts(tab).size == 5 and flights > 20.0 and [24.0, 36.0, 48.0].has(eggs)
+  accounted_for = flights + eggs + grams_of(tab, "Spent on living") + grams_of(tab, "Left")
+  expect accounted_for.is_near(grams_of(tab, "Fat eaten in their lives"), 0.25)
 
   // Once the eggs have hatched, there are cream-colored chicks at the bird's feet.
   tab.click("Zoom in")
@@ -39,7 +50,7 @@ test "Follow another picks another, even when only the first few pairs have set 
   tab = open_world()
   tab.click("Slow")
   tab.click("Kati Thanda")
-  expect test_tabs.becomes_true(20s, () => tab.texts(css("aside dd"))[2] != "0")
+  expect test_tabs.becomes_true(20s, () => fact(tab, "Pairs on the way") != "0")
   tab.click("Pause")
   tab.click("Follow one pair")
   for _ in 0..12 {
@@ -51,10 +62,7 @@ test "Follow another picks another, even when only the first few pairs have set 
 
 test "the card of a young pair that the world begins with says how long it has to wait" {
   tab = test_tabs.open_tab("/")
-  tab.click("Follow a pair")
-  for _ in 0..100 {
-    if not tab.has_text(css(".situation"), "too young") { tab.click("Follow another") }
-  }
+  follow_until(tab, "too young")
 
   // They fledged seven and a half days apart, and the youngest has 173 days to go.
   waits = List.filled_by(
@@ -68,11 +76,7 @@ test "a pair's card lists its visits newest first, and says what news it's ignor
   set_time_limit(8m)
   tab = open_world()
   tab.click("Fast")
-  for lake in ["Amadeus", "Gairdner", "Frome"] {
-    tab.press_in(lake, "enter")
-    tab.click("Rain here")
-  }
-
+  press_rain_here(tab, [:amadeus, :gairdner, :frome])
   wait(1s)
   tab.click("Follow one pair")
   wait(9s)
@@ -114,25 +118,12 @@ test "the card of a pair that has died doesn't call it old" {
   tab.click("Wild storms")
 
   // The oldest pair of all has a year to live.
-  for _ in 0..2000 {
-    if tab.has_text(css("main"), "Shark Bay, and expect 104%") { break }
-    tab.press("f")
-  }
-
+  follow_until(tab, "Shark Bay, and expect 104%")
   tab.click("Fast")
   wait(91s)
   expect tab.texts(css("aside h2")) == ["A pair that has died"]
   expect not tab.has_text(css("aside"), "old")
   expect not tab.is_visible("Send to a lake")
-}
-
-fn follow_until(tab: BrowserTab, words: Str) {
-  for _ in 0..3000 {
-    tab.press("f")
-    if tab.has_text(css("aside"), words) { return }
-  }
-
-  panic("no pair's card says: {words}")
 }
 
 const listed_lakes = css("[role=menuitemradio]")
@@ -150,8 +141,7 @@ test "a pair waits for its lake while others leave, and sets out for a new choic
     each(("Frome", "Kati Thanda", 27.1, 84.9), ("Kati Thanda", "Frome", 15.25, 96.75))
   tab = open_world()
   tab.click("Pause")
-  tab.press_in("Frome", "enter")
-  tab.click("Rain here")
+  press_rain_here(tab, [:frome])
   follow_until(tab, "Feeding at the Coorong, and waiting")
   send_to(tab, "Woods")
   tab.click("Play")
@@ -163,7 +153,8 @@ test "a pair waits for its lake while others leave, and sets out for a new choic
   send_to(tab, last)
   wait(2s)
   expect orders(tab) == ["You've sent them to {last}. They're ready to set out."]
-  expect tab.texts(css(".situation")) == ["Feeding at the Coorong."] and account(tab)[4] == 112.0
+  expect tab.texts(css(".situation")) == ["Feeding at the Coorong."]
+    and grams_of(tab, "Left") == 112.0
 
   // At this pace a frame takes just over an hour.
   tab.click("Slow")
@@ -172,7 +163,8 @@ test "a pair waits for its lake while others leave, and sets out for a new choic
   expect tab.texts(css(".situation"))
     == ["They've had news of a flood at {last}, and are flying there from the Coorong."]
   expect orders(tab).is_empty()
-  expect account(tab)[1].is_near(fare, 0.051) and account(tab)[4].is_near(left, 0.051)
+  expect grams_of(tab, "Spent on flights").is_near(fare, 0.051)
+    and grams_of(tab, "Left").is_near(left, 0.051)
   tab.click("Send to a lake")
   expect tab.count(listed_lakes) == 9 and not tab.texts(listed_lakes).has(last)
 }
@@ -216,7 +208,7 @@ test "keys alone send a pair and take that back, and in the list they do nothing
   }
 
   expect tab.texts(css("aside .note")) == whose and tab.count(css("dialog")) == 0
-  expect tab.attribute("Wild storms", "aria-pressed") == "true"
+  expect are_wild_storms_on(tab)
   tab.press("shift+tab")
   tab.press("enter")
   expect orders(tab).is_empty() and tab.is_focused("Send to a lake")
@@ -232,10 +224,10 @@ test "a press on the map that closes the list makes no rain" {
   tab.pointer_down()
   wait(400ms)
   tab.pointer_up()
-  expect tab.count(listed_lakes) == 0 and tab.attribute("Wild storms", "aria-pressed") == "true"
+  expect tab.count(listed_lakes) == 0 and not has_made_rain(tab)
   tab.pointer_down()
   tab.pointer_up()
-  expect tab.attribute("Wild storms", "aria-pressed") == "false"
+  expect has_made_rain(tab)
 }
 
 const find_sent = test_tabs.role(:button, "Follow a sent pair")
@@ -268,7 +260,7 @@ test "Follow a sent pair goes round the sent pairs from the last, and is offered
   }
 
   expect not tab.is_visible(find_sent)
-  expect tab.attribute("Wild storms", "aria-pressed") == "true"
+  expect not has_made_rain(tab)
 }
 
 test "with Follow a sent pair in it, the toolbar fits the window and is clear of the other panels" {
@@ -297,11 +289,10 @@ test "a sent pair can be found while it waits, flies and nests, until it has lef
   tab = open_world()
   tab.press("p")
   follow_until(tab, "Feeding at Eighty Mile Beach, and waiting")
-  whose = tab.texts(css("aside .note"))[1]
+  whose = whose_card(tab)
   send_to(tab, "Woods")
   tab.click("Close")
-  tab.press_in("Woods", "enter")
-  for _ in 0..3 { tab.click("Rain here") }
+  press_rain_here(tab, [:woods], times: 3)
   tab.press("3")
   for stage in [
     "sent them to Woods", "flood at Woods", "Watching Woods", "bet that Woods", "chicks",
@@ -312,7 +303,7 @@ test "a sent pair can be found while it waits, flies and nests, until it has lef
       tab.has_text(css("aside"), stage)
     })
 
-    expect tab.texts(css("aside .note"))[1] == whose
+    expect whose_card(tab) == whose
   }
 
   expect test_tabs.becomes_true(10s, () => not tab.is_visible(find_sent))

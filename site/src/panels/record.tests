@@ -4,7 +4,7 @@ import ../rules/world {
   World, after_rain_on_kumpupintil, after_the_opening_storm, pass_days, pass_days_under,
   woods_with_three_nests,
 }
-import ../tabs { open_world }
+import ../tabs { fact, open_world, press_rain_here }
 
 const dried = Fate.abandoned(9, :lake_dried)
 const starved = Fate.abandoned(9, :shrimp_gave_out)
@@ -83,8 +83,7 @@ test "a lake that's kept full has a row for each colony, and its card counts the
     with test_tabs {
   set_time_limit(8m)
   tab = open_world()
-  tab.click("Woods")
-  for _ in 0..3 { tab.click("Rain here") }
+  press_rain_here(tab, [:woods], times: 3)
   tab.click("Fast")
   for _ in 0..11 {
     wait(3s)
@@ -92,7 +91,7 @@ test "a lake that's kept full has a row for each colony, and its card counts the
   }
 
   tab.click("Pause")
-  in_use = tab.texts(css("aside dd"))[4].replace(" of 52", "").to_int()
+  in_use = fact(tab, "Nests in use").replace(" of 52", "").to_int()
   tab.click("The colonies")
   rings = tab.texts(css("tbody td")).chunks(7).filter(row => row[0] == "Woods").map(row => row[3])
   expect not tab.overflows_horizontally(css("dialog div:has(> table)"))
@@ -123,19 +122,12 @@ test "the opening storm's colony is announced, recorded and counted" with test_t
   expect tab.texts(css(".raised dd")) == [young] and young.to_int() is some(192..=384)
 }
 
-fn rain_on_every_lake(tab: BrowserTab) {
-  for lake in Lake.all {
-    tab.press_in(lake.title, "enter")
-    tab.click("Rain here")
-  }
-}
-
 test "five colonies that begin together each have a notice for three seconds" with test_tabs {
   set_time_limit(8m)
   pause = each(0ms, 200ms, 400ms)
   tab = open_world()
   tab.press("p")
-  rain_on_every_lake(tab)
+  press_rain_here(tab, Lake.all)
   wait(pause)
   tab.press("3")
   var sightings = List<Text>()
@@ -184,7 +176,7 @@ test "with all ten lakes kept full, each colony's beginning and end is told once
   for day in 0..400 {
     if day % 20 == 0 and day < 360 {
       for _ in 0..if day == 0 { 3 } else { 1 } {
-        rain_on_every_lake(tab)
+        press_rain_here(tab, Lake.all)
         for lake in Lake.all { sky.pour(lake.spot(), 20) }
       }
     }
@@ -222,7 +214,7 @@ test "a notice that's kept by the pointer costs no other its three seconds" with
   set_time_limit(8m)
   tab = open_world()
   tab.press("p")
-  rain_on_every_lake(tab)
+  press_rain_here(tab, Lake.all)
   tab.press("2")
   expect becomes_true(15s, () => tab.count(css(".toast")) > 0)
   var sightings = List<Text>()
