@@ -2,7 +2,7 @@ import test_tabs { BrowserTab, becomes_true, css, open_tab, wait }
 import ./scene/pan { Pan }
 import ./tabs {
   colors_near, fact, has_made_rain, is_blue, is_white, look_after, open_on_touch_screen, open_world,
-  whole_map,
+  shift_drag, whole_map,
 }
 
 with test_tabs
@@ -139,12 +139,7 @@ fn bring_name_to(tab: BrowserTab, x: F64, y: F64) {
   for key in ["0", "+", "+", "+"] { tab.press(key) }
   wait(2s)
   name = middle_of(tab, "Amadeus")
-  tab.key_down("shift")
-  tab.point_at(css("canvas"), name.x - 80.0, name.y)
-  tab.pointer_down()
-  tab.point_at(css("canvas"), x - 80.0, y)
-  tab.pointer_up()
-  tab.key_up("shift")
+  shift_drag(tab, (name.x - 80.0, name.y), (x - 80.0, y))
 }
 
 test "whatever comes to lie where a name was pressed, a second press there does nothing" {

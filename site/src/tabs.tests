@@ -44,6 +44,16 @@ pub fn rain_at(tab: BrowserTab, at: Vec2, time: Duration) {
   tab.pointer_up()
 }
 
+// Drags the map from one point of the window to another, by the mouse with Shift held.
+pub fn shift_drag(tab: BrowserTab, from: (F64, F64), to: (F64, F64)) {
+  tab.key_down("shift")
+  tab.point_at(css("canvas"), from.0, from.1)
+  tab.pointer_down()
+  tab.point_at(css("canvas"), to.0, to.1)
+  tab.pointer_up()
+  tab.key_up("shift")
+}
+
 // Opens each lake's card in turn and presses "Rain here". The last card is left open.
 pub fn press_rain_here(tab: BrowserTab, lakes: [Lake], times: Int = 1) {
   for lake in lakes {

@@ -4,7 +4,9 @@ import ./rules/creeks
 import ./scene/camera { most_zoom }
 import ./scene/haunts
 import ./scene/pan { Pan }
-import ./tabs { is_gold, look_after, open_world, press_rain_here, whole_map }
+import ./tabs {
+  are_wild_storms_on, is_gold, look_after, open_world, press_rain_here, shift_drag, whole_map,
+}
 
 with test_tabs
 
@@ -24,6 +26,38 @@ test "an arrow key moves the view" {
   wait(2s)
   moved = place_of(tab, :woods) - before
   expect moved.x > 20 and moved.y.abs() < 1
+}
+
+test "a pair's card stays open as the map is zoomed, and closes when it's moved" {
+  set_time_limit(8m)
+  tab = open_world()
+  tab.click("Pause")
+  tab.click("Follow a pair")
+  tab.scroll_by(css("canvas"), 0.0, -100.0)
+  tab.press("-")
+  wait(1s)
+  expect tab.is_visible("Follow another")
+  shift_drag(tab, (300.0, 300.0), (360.0, 300.0))
+  expect tab.count(css("aside")) == 0
+
+  tab.click("Follow a pair")
+  expect tab.is_visible("Follow another")
+  tab.press("left")
+  expect tab.count(css("aside")) == 0 and are_wild_storms_on(tab)
+}
+
+test "a lake's card stays open as the map is moved, and its name keeps up with a drag" {
+  set_time_limit(8m)
+  tab = open_world()
+  tab.click("Pause")
+  tab.click("Woods")
+  wait(3s)
+  before = place_of(tab, :woods)
+  shift_drag(tab, (300.0, 300.0), (360.0, 300.0))
+  wait(400ms)
+  expect (place_of(tab, :woods) - before - vec2(60, 0)).length() < 0.5
+  tab.press("left")
+  expect tab.texts(css("aside h2")) == ["Woods"] and are_wild_storms_on(tab)
 }
 
 // The way from the middle of the view to this place, in kilometers, once it's zoomed right in.

@@ -3,7 +3,8 @@ import test_tabs { BoundingBox, css, wait }
 import ../rules/atlas { Coast }
 import ../scene/camera { Camera }
 import ../scene/haunts
-import ../tabs { are_wild_storms_on, open_world, rain_at }
+import ../scene/pan { Pan }
+import ../tabs { are_wild_storms_on, fact, open_world, rain_at }
 
 with test_tabs
 
@@ -32,6 +33,26 @@ test "making rain ends the hint and the wild storms, which can be switched back 
   expect tab.count(css(".hint")) == 0 and not are_wild_storms_on(tab)
   tab.click("Wild storms")
   expect are_wild_storms_on(tab)
+}
+
+test "P pauses at any pace, and then plays at the usual one" {
+  tab = test_tabs.open_tab("/")
+  tab.click("Fast")
+  for pace in ["Pause", "Play"] {
+    tab.press("p")
+    expect tab.attribute(pace, "aria-pressed") == "true"
+  }
+}
+
+test "a storm that's held while paused ends the hint and the wild storms, but no rain falls" {
+  set_time_limit(4m)
+  tab = open_world()
+  tab.click("Pause")
+  date = tab.texts(css(".date"))
+  rain_at(tab, Pan.dry(:amadeus).center, 2s)
+  expect tab.count(css(".hint")) == 0 and not are_wild_storms_on(tab)
+  tab.click("Amadeus")
+  expect tab.texts(css(".date")) == date and fact(tab, "Depth") == "0 cm of 120"
 }
 
 test "the hint covers no coast's birds, no lake's name and no other panel" {

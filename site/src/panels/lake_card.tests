@@ -1,5 +1,5 @@
 import shading
-import test_tabs { css, wait }
+import test_tabs { becomes_true, css, wait }
 import ../scene/pan { Pan }
 import ../tabs { color_at, facts, is_blue, is_white, look_after, open_world, whole_map }
 
@@ -78,4 +78,22 @@ test "a lake's card counts those that moved on by reason, and forgets them after
   // A straggler moves on at about 35 days.
   wait(11s)
   expect tab.texts(css(".moved-on dd")) == ["0", "0", "0", "0"]
+}
+
+test "a card's advice follows the opening storm, and only a lake with pairs has one to follow" {
+  set_time_limit(8m)
+  tab = open_world()
+  tab.press_in("Woods", "enter")
+  expect tab.is_disabled("Follow one pair")
+  tab.press_in("Kati Thanda", "enter")
+  for (day, advice) in [
+    (9, "The stilts are waiting to see how fast the water falls."),
+    (12, "So far, the water looks enough for every nest."),
+  ] {
+    expect becomes_true(10s, () => tab.texts(css(".date")) == ["{day} March, year 1"])
+    expect tab.texts(css(".advice")) == [advice]
+  }
+
+  expect becomes_true(20s, () => tab.texts(css(".date")) == ["30 March, year 1"])
+  expect tab.is_enabled("Follow one pair")
 }

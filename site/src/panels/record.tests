@@ -79,6 +79,10 @@ test "a colony's end is announced even if its ring is taken over at once" {
   expect town.fresh_bulletins([shore]).is_empty()
 }
 
+fn rows_of(tab: BrowserTab) -> List<List<Text>> {
+  tab.texts(css("tbody td")).chunks(7).map(row => row.list())
+}
+
 test "a lake that's kept full has a row for each colony, and its card counts the nests of them all"
     with test_tabs {
   set_time_limit(8m)
@@ -93,7 +97,7 @@ test "a lake that's kept full has a row for each colony, and its card counts the
   tab.click("Pause")
   in_use = fact(tab, "Nests in use").replace(" of 52", "").to_int()
   tab.click("The colonies")
-  rings = tab.texts(css("tbody td")).chunks(7).filter(row => row[0] == "Woods").map(row => row[3])
+  rings = rows_of(tab).filter(row => row[0] == "Woods").map(row => row[3])
   expect not tab.overflows_horizontally(css("dialog div:has(> table)"))
   [newest, "52", "52"] = rings else panic("Woods should have three rows")
 
@@ -120,6 +124,25 @@ test "the opening storm's colony is announced, recorded and counted" with test_t
     tab.texts(css("tbody td")) else panic("there should be one row")
   expect (lake, nests, dried_up, hungry) == ("Kati Thanda", "96", "0", "0")
   expect tab.texts(css(".raised dd")) == [young] and young.to_int() is some(192..=384)
+}
+
+test "the table begins with the newest colony, and can be sorted by its nests" with test_tabs {
+  set_time_limit(8m)
+  tab = open_world()
+  tab.press("p")
+  press_rain_here(tab, Lake.all)
+  tab.click("Fast")
+  wait(24s)
+  expect becomes_true(2s, () => tab.texts(css(".date")) == ["11 June, year 1"])
+  tab.click("Pause")
+  tab.click("The colonies")
+  rows = rows_of(tab)
+  expect rows.size == 6 and rows[0][..4] == ["Kati Thanda", "3 May, year 1", "98", "86"]
+  expect rows.map(row => row[1].replace(", year 1", ""))
+    == ["3 May", "10 March", "10 March", "10 March", "9 March", "9 March"]
+
+  tab.click("Nests")
+  expect rows_of(tab).map(row => row[3]) == ["4", "6", "7", "38", "86", "96"]
 }
 
 test "five colonies that begin together each have a notice for three seconds" with test_tabs {

@@ -511,3 +511,15 @@ test "with only the opening storm, Kati Thanda has 96 nests and raises 306 young
   [colony] = world.shore(:kati_thanda).colonies else panic("there should be one colony")
   expect (colony.scrapes.size, colony.young_raised()) == (96, 306)
 }
+
+test "with every pair sent to Frome as it fills, 60 nests raise young there and 95 at Kati Thanda" {
+  var (world, sky) = after_the_opening_storm(0)
+  sky.pour(Lake.frome.spot(), 56)
+  for id in 0..240 { world.send_pair(id, :frome) }
+  pass_days_under(edit world, edit sky, 120)
+  expect world.flock.pairs.size == 295
+  expect world.tally == Tally { young_raised: 488, nests_abandoned: 0 }
+  expect [Lake.frome, Lake.kati_thanda].map(
+    lake => world.shore(lake).colonies.sum(colony => colony.nests_raised())
+  ) == [60, 95]
+}
