@@ -3,6 +3,7 @@ import browser
 import widgets/shortcuts
 import widgets/toasts { ToastList }
 import widgets/tooltips { Tooltips }
+import ./double_clicks
 import ./game
 import ./panels/controls { Controls, Hint }
 import ./panels/flock_sheet { FlockSheet }
@@ -28,7 +29,7 @@ var keys = shortcuts.Listener()
 view Page() {
   <main
     class="dark"
-    on.mount={stage.ignore_double_clicks(element)}
+    on.mount={double_clicks.listen(element)}
     on.keydown={if @keys.press(event, controls.commands) is some(order) { controls.obey(order) }}
   >
     <Stage><Labels/></Stage>

@@ -174,3 +174,16 @@ test "with the whole map showing, three gold rings can be counted" {
   tab.press("c")
   expect tab.texts(css("tbody td")).count(cell => cell == "Woods") == 3
 }
+
+test "the panels fit a phone without overlapping" {
+  set_time_limit(8m)
+  tab = open_world()
+  tab.resize(360, 740)
+  wait(400ms)
+  tab.click("Frome")
+  boxes = ["header", "aside", "nav"].map(panel => tab.bounding_box(css(panel)))
+  expect boxes.all(
+    box => box.x >= 0.0 and box.x + box.width <= 360.0 and box.y + box.height <= 740.0
+  )
+  expect not boxes[0].overlaps(boxes[1]) and not boxes[1].overlaps(boxes[2])
+}

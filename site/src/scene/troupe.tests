@@ -54,7 +54,7 @@ test "where two colonies are going, each bird sits in its own ring" {
   }
 }
 
-// The stage counts no frame as longer than a quarter of a second.
+// frames.stet counts no frame as longer than a quarter of a second.
 fn hours_in_longest_frame() -> Int { (Pace.fast.hours_per_second / 4).to_int_clamped() + 1 }
 
 test "no flight is short enough to fall between two frames" (lake: Lake, to: Place) {

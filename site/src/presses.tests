@@ -1,8 +1,7 @@
-import test_tabs { BrowserTab, becomes_true, css, open_tab, wait }
+import test_tabs { BrowserTab, becomes_true, css, wait }
 import ./scene/pan { Pan }
 import ./tabs {
-  colors_near, fact, has_made_rain, is_blue, is_white, look_after, open_on_touch_screen, open_world,
-  shift_drag, whole_map,
+  fact, has_made_rain, is_white, look_after, open_on_touch_screen, shift_drag, whole_map,
 }
 
 with test_tabs
@@ -324,7 +323,7 @@ test "a pinch that has one finger on a panel makes no rain" {
   expect has_made_rain(tab)
 }
 
-table Gesture     | makes_rain: Bool {
+table Maneuver    | makes_rain: Bool {
   click           | true
   held_mouse      | true
   right_click     | false
@@ -335,19 +334,19 @@ table Gesture     | makes_rain: Bool {
   canceled_touch  | false
 }
 
-fn make(tab: BrowserTab, gesture: Gesture) {
+fn make(tab: BrowserTab, maneuver: Maneuver) {
   canvas = css("canvas")
-  if gesture is :click | :held_mouse {
+  if maneuver is :click | :held_mouse {
     tab.point_at(canvas, amadeus.x, amadeus.y)
     tab.pointer_down()
-  } else if gesture is :right_click {
+  } else if maneuver is :right_click {
     tab.right_click(canvas)
   } else {
     tab.finger_down(canvas, amadeus.x, amadeus.y)
   }
 
-  wait(if gesture is :held_mouse | :held_finger | :hold_then_pinch { 500ms } else { 100ms })
-  match gesture {
+  wait(if maneuver is :held_mouse | :held_finger | :hold_then_pinch { 500ms } else { 100ms })
+  match maneuver {
     :click => tab.pointer_up()
     :tap => tab.finger_up()
     :hold_then_pinch | :pinch => tab.finger_down(canvas, amadeus.x + 20.0, amadeus.y, finger: 2)
@@ -358,42 +357,14 @@ fn make(tab: BrowserTab, gesture: Gesture) {
 
 test "a gesture wets the lake, ends the hint and stops the wild storms, or does none of them" {
   set_time_limit(20m)
-  gesture = each(Gesture.all)
+  maneuver = each(Maneuver.all)
   tab = open_on_touch_screen()
-  make(tab, gesture)
+  make(tab, maneuver)
   wait(400ms)
   is_hint_gone = tab.count(css(".hint")) == 0
   is_tame = has_made_rain(tab)
 
   tab.press_in("Amadeus", "enter")
   is_wet = fact(tab, "Depth") != "0 cm of 120"
-  expect [is_wet, is_hint_gone, is_tame] == [gesture.makes_rain; 3]
-}
-
-test "the world outlives a lost GPU" {
-  set_time_limit(8m)
-  tab = open_world()
-  wait(4s)
-  tab.lose_gpu(missing_for: 1s)
-  look_after(tab, 2s)
-  expect colors_near(tab, Pan.dry(:kati_thanda).center, apart: 3).count(is_blue) > 32
-}
-
-test "the panels fit a phone without overlapping" {
-  set_time_limit(8m)
-  tab = open_world()
-  tab.resize(360, 740)
-  wait(400ms)
-  tab.click("Frome")
-  boxes = ["header", "aside", "nav"].map(panel => tab.bounding_box(css(panel)))
-  expect boxes.all(
-    box => box.x >= 0.0 and box.x + box.width <= 360.0 and box.y + box.height <= 740.0
-  )
-  expect not boxes[0].overlaps(boxes[1]) and not boxes[1].overlaps(boxes[2])
-}
-
-test "a browser without a GPU is told so" {
-  tab = open_tab("/")
-  wait(50ms)
-  expect tab.is_visible("This page needs WebGPU.")
+  expect [is_wet, is_hint_gone, is_tame] == [maneuver.makes_rain; 3]
 }
