@@ -1,10 +1,10 @@
 // The page: the map fills the window, and the panels lie over its sea.
 import browser
 import widgets/shortcuts
-import widgets/toasts { ToastList }
 import widgets/tooltips { Tooltips }
 import ./double_clicks
 import ./game
+import ./notices/notices { Notices }
 import ./panels/controls { Controls, Hint }
 import ./panels/flock_sheet { FlockSheet }
 import ./panels/guide { Guide }
@@ -49,7 +49,7 @@ view Page() {
         some(:guide) => <Guide on.close={controls.close_sheet()}/>
         none => {}
       }
-      <ToastList/>
+      <Notices/>
     </Panels>
     <Tooltips/>
   </main>

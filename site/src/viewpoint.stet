@@ -16,13 +16,17 @@ pub var camera = Camera {}
 // The camera glides toward this.
 var goal = Camera {}
 
-// On an upright phone, a lake has to fit between the strip of notices and its card. Their sizes
-// follow from style.css and card.css.
+// No style sheet has this height. It's a little more than three notices of two lines each come to
+// in the strip, and a test checks that a lake's rings clear those.
+const pixels_for_notices: F32 = 152
+
+// On an upright phone, a lake has to fit between the strip of notices and its card. In card.css
+// that's at most 38% of the window high, and just under 60 pixels from the bottom.
 fn fit_window() {
   (width, height) = Window.size()
   @goal.window = vec2(F32(max(width, 1)), F32(max(height, 1)))
   is_squeezed = @subject is some(:lake(_)) and width <= 700 and width <= height
-  @goal.top_margin = if is_squeezed { 152 } else { 0 }
+  @goal.top_margin = if is_squeezed { pixels_for_notices } else { 0 }
   @goal.bottom_margin = if is_squeezed { @goal.window.y * 0.38 + 60 } else { 0 }
 }
 
