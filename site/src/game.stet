@@ -53,7 +53,7 @@ pub fn pass_seconds(seconds: F32) -> F32 {
   while @part_hour >= 1 {
     @weather.pass_hour()
     @world.pass_hour(@weather.storms())
-    @sent_pairs.follow(@world.flock.pairs)
+    @sent_pairs.drop_finished(@world.flock.pairs)
     @part_hour -= 1
   }
 

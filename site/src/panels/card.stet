@@ -4,7 +4,7 @@ import ../viewpoint
 
 // Only its `children` scroll, so that its title and its `buttons` are always in reach.
 pub view Card(title: Str, children: view(), buttons: view() = view() {}) {
-  <aside class="sheet" aria-label="Close look">
+  <aside class="close-look" aria-label="Close look">
     <h2>{title}</h2>
     <button class="ghost icon small close" aria-label="Close" on.click={viewpoint.show_whole_map()}>
       <Icon name={icons.x}/>

@@ -14,8 +14,8 @@ type Outlook { basis: Basis, dries: Hour, endings: Map<Site, Ending> }
 
 // Looking ahead is too slow for every frame, so an outlook is kept until its lake dries or one of
 // these changes. Each new nest changes `colonies` or `in_newest_ring`. Pairs that have yet to make
-// up their minds eat shrimp too, so `crowded_day` counts while there are any.
-data Basis { crowded_day: Int?, rained: Size, colonies: Size, in_newest_ring: Size? }
+// up their minds eat shrimp too, so `judging_day` counts while there are any.
+data Basis { judging_day: Int?, rained: Size, colonies: Size, in_newest_ring: Size? }
 
 // `outlooks` has an item for each lake.
 pub type Forecast { outlooks: List<Outlook> }
@@ -43,10 +43,10 @@ pub fn Forecast.ending_of(self, nest: Nest) -> Ending {
 
 fn Basis.of(world: World, lake: Lake) -> Basis {
   shore = world.shore(lake)
-  is_crowded =
+  is_any_pair_judging =
     world.flock.pairs.any(pair => pair.activity is :judging(visit) and visit.lake == lake)
   Basis {
-    crowded_day: if is_crowded { world.now / hours_per_day } else { none },
+    judging_day: if is_any_pair_judging { world.now / hours_per_day } else { none },
     rained: world.wetland(lake).basin.rained,
     colonies: shore.founded_count,
     in_newest_ring: shore.colonies.last()?.scrapes.size,

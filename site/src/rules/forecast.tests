@@ -20,11 +20,11 @@ test "a forecast that follows the world is as good as a new one" (showers: [Show
       fresh = Outlook.of(world, :woods)
       expect forecast.dries(:woods) == fresh.dries
 
-      // What a crowd has eaten may take a day to show.
-      is_crowded = world.flock.pairs.any(pair => pair.activity is :judging(_))
+      // What the pairs that are judging have eaten may take a day to show.
+      is_any_pair_judging = world.flock.pairs.any(pair => pair.activity is :judging(_))
       for nest in world.flock.pairs.filter_map(pair => pair.activity.nest()) {
         ending = forecast.ending_of(nest)
-        if not is_crowded { expect ending == fresh.endings[nest.site] }
+        if not is_any_pair_judging { expect ending == fresh.endings[nest.site] }
       }
     }
   }

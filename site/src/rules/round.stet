@@ -35,7 +35,7 @@ pub fn Round.note_choice(edit self, pair: Pair, choice: Lake?) {
 
 // Call this after each of the world's hours. A pair stays while it's alive, and either a choice
 // stands or it's at its lake or bound for it.
-pub fn Round.follow(edit self, pairs: [Pair]) {
+pub fn Round.drop_finished(edit self, pairs: [Pair]) {
   @sendings.retain(sending => pairs.any(pair => {
     pair.id == sending.id
       and (pair.sent_to is not none or pair.activity.place() == :lake(sending.lake))

@@ -22,7 +22,7 @@ test "the round goes from the pair that was sent last to the one before, and so 
 
 test "a pair that dies leaves the round" {
   var round = round_of([4, 5])
-  round.follow([sent(grown_pair(4, :resting(:coorong)), :woods)])
+  round.drop_finished([sent(grown_pair(4, :resting(:coorong)), :woods)])
   expect ids(round) == [4]
 }
 
@@ -65,7 +65,7 @@ test "a pair is in the round until it leaves its lake with no new choice, or tha
 
     for _ in 0..2 * Int(turn.hours) {
       world.pass_hour([])
-      round.follow(world.flock.pairs)
+      round.drop_finished(world.flock.pairs)
       model.retain(sending => {
         sent_pair = world.flock.pairs[sending.id]
         flight = sent_pair.activity.flight() else return true
