@@ -231,7 +231,7 @@ test "a finger isn't lost when the badge that it's on goes" {
   tab.finger_down(css("canvas"), amadeus.x, amadeus.y)
   expect becomes_true(2s, () => tab.has_text("Amadeus", "water"))
   tab.finger_up()
-  put_down(tab, middle_of(tab, css("[aria-label=Amadeus] .headline")), 1)
+  put_down(tab, middle_of(tab, css("[aria-label=Amadeus] .lake-badge")), 1)
   tab.set_frame_rate(5)
   tab.press("3")
   expect becomes_true(15s, () => not tab.has_text("Amadeus", "water"))
@@ -268,7 +268,7 @@ fn touch_on(tab: BrowserTab, surface: Surface, finger: Int) -> Touch {
     :ground => ground
     :lake_name => middle_of(tab, css(".name", text: name))
     :badge => {
-      badge = middle_of(tab, css("[aria-label='Kati Thanda'] .headline"))
+      badge = middle_of(tab, css("[aria-label='Kati Thanda'] .lake-badge"))
       Touch { ..badge, x: badge.x + if finger == 1 { -15.0 } else { 15.0 } }
     }
     :masthead => Touch { ..middle_of(tab, css("header")), target: css("canvas") }

@@ -9,16 +9,16 @@ const warning = Badge { ..news, is_warning: true }
 
 test "a badge stays under its name if it can, and otherwise slides no further than it must" {
   expect arrange([label_at(100, 300, badge: news), label_at(172, 300, badge: news)], phone)
-    == [some(Place {}), some(Place {})]
+    == [some(Slot {}), some(Slot {})]
   expect arrange([label_at(100, 300, badge: news), label_at(160, 300, badge: news)], phone)
-    == [some(Place {}), some(Place { shift: 12 })]
+    == [some(Slot {}), some(Slot { shift: 12 })]
 }
 
 test "a badge goes over its name rather than onto another, or out of the window" {
   expect arrange([label_at(100, 300, badge: news), label_at(100, 320)], phone)
-    == [some(Place { is_above: true }), none]
+    == [some(Slot { is_above: true }), none]
   expect arrange([label_at(100, 300, badge: news), label_at(40, 300, badge: news)], phone)
-    == [some(Place {}), some(Place { is_above: true })]
+    == [some(Slot {}), some(Slot { is_above: true })]
 }
 
 test "where there's room for only one of two badges, a warning gets it" {
@@ -32,6 +32,6 @@ test "where there's room for only one of two badges, a warning gets it" {
     label_at(100, 352),
   ]
 
-  expect arrange(labels, phone)[..2].map(place => place is not none)
+  expect arrange(labels, phone)[..2].map(slot => slot is not none)
     == [first.is_warning, second.is_warning]
 }

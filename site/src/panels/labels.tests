@@ -3,13 +3,13 @@ import ../tabs { open_world, press_rain_here }
 
 with test_tabs
 
-fn badge_of(lake: Lake) -> Text { css("[aria-label='{lake.title}'] .headline") }
+fn badge_of(lake: Lake) -> Text { css("[aria-label='{lake.title}'] .lake-badge") }
 
 // Whether this lake's badge shows, all within the window, and overlaps no name and no other badge.
 fn is_shown_whole(tab: BrowserTab, lake: Lake) -> Bool {
   (badge, window) = (tab.bounding_box(badge_of(lake)), tab.bounding_box(css("canvas")))
   0.0 <= badge.x <= window.width - badge.width
-    and tab.bounding_boxes(css(".name, .headline")).count(box => box.overlaps(badge)) == 1
+    and tab.bounding_boxes(css(".name, .lake-badge")).count(box => box.overlaps(badge)) == 1
 }
 
 test "on a phone, Gairdner's badge and Kati Thanda's are both shown whole" {
@@ -27,7 +27,7 @@ test "on a phone, Gairdner's badge and Kati Thanda's are both shown whole" {
   wait(1s)
   tab.click("Pause")
   wait(2s)
-  expect tab.texts(css(".headline")) == ["276 chicks", "38 days of water"]
+  expect tab.texts(css(".lake-badge")) == ["276 chicks", "38 days of water"]
   expect is_shown_whole(tab, :kati_thanda) and is_shown_whole(tab, :gairdner)
 }
 
@@ -39,7 +39,7 @@ fn gap_between(one: BoundingBox, other: BoundingBox) -> F64 {
 
 // Returns how many badges show.
 fn check_badges(tab: BrowserTab) -> Int {
-  (names, badges) = (tab.bounding_boxes(css(".name")), tab.bounding_boxes(css(".headline")))
+  (names, badges) = (tab.bounding_boxes(css(".name")), tab.bounding_boxes(css(".lake-badge")))
   owners = Lake.all.filter(lake => tab.is_visible(badge_of(lake)))
   for at, badge in badges {
     expect (names + badges).count(box => box.overlaps(badge)) == 1

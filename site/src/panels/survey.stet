@@ -67,8 +67,8 @@ pub fn Survey.nests(self) -> Int { @in_time.size + @too_late.size }
 
 pub fn Survey.nests_at_risk(self) -> Int { @too_late.size }
 
-// A few words to go under the lake's name on the map.
-pub fn Survey.headline(self) -> Text {
+// A few words for the badge by the lake's name on the map.
+pub fn Survey.badge_text(self) -> Text {
   if @nests_at_risk() > 0 {
     return "{@nests_at_risk().with_noun("nest", "nests")} at risk"
   }

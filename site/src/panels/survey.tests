@@ -43,12 +43,12 @@ test "underfed chicks are expected to fly late" {
   expect survey.in_time == [40]
 }
 
-test "the headline gives the most pressing thing" {
-  expect lake_with(0, []).headline() == ""
-  expect lake_with(1, []).headline() == "1 day of water"
-  expect lake_with(48, [nest(5, 3), nest(6, 3)]).headline() == "2 nests"
-  expect lake_with(48, [nest(5, 3), nest(20, 4)]).headline() == "4 chicks"
-  expect lake_with(45, [nest(5, 3), nest(20, 4)]).headline() == "1 nest at risk"
+test "the badge gives the most pressing thing" {
+  expect lake_with(0, []).badge_text() == ""
+  expect lake_with(1, []).badge_text() == "1 day of water"
+  expect lake_with(48, [nest(5, 3), nest(6, 3)]).badge_text() == "2 nests"
+  expect lake_with(48, [nest(5, 3), nest(20, 4)]).badge_text() == "4 chicks"
+  expect lake_with(45, [nest(5, 3), nest(20, 4)]).badge_text() == "1 nest at risk"
 }
 
 test "the advice follows the lake's story" {
@@ -98,7 +98,7 @@ test "a survey counts the nests of every ring" {
 test "two nests in the first places of two rings each have their own forecast and their own end" {
   var world = woods_with_three_nests(66, 1)
   world.pass_hour([])
-  expect survey_of(world, :woods).headline() == "1 nest at risk"
+  expect survey_of(world, :woods).badge_text() == "1 nest at risk"
 
   pass_days(edit world, 21)
   forecast = Forecast.of(world)
