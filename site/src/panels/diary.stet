@@ -1,6 +1,6 @@
 // A pair's situation and its past, in words.
 import ../rules/activity { Flight, Nest, Visit }
-import ../rules/atlas { Lake }
+import ../rules/atlas { Coast, Lake }
 import ../rules/basin { microns_per_mm }
 import ../rules/calendar { Hour, hours_per_day }
 import ../rules/census
@@ -10,41 +10,46 @@ import ../rules/lessons { Outcome, PastVisit }
 import ../rules/news { News }
 import ../rules/pair { Holdup, Pair }
 import ../rules/wetland
+import ./days
 import ./reasons
-import ./survey { days_until }
 
 pub fn title(pair: Pair) -> Text { "A {census.temperament(pair.optimism).name} pair" }
 
 // What a pair's card says of it.
 pub fn entry(pair: Pair, now: Hour, ending_of: fn(Nest) -> Ending) -> Text {
-  doing = situation(pair, now, ending_of)
-  if now >= pair.comes_of_age() { return doing }
-  wait = days_until(pair.comes_of_age(), now).with_noun("more day", "more days")
-
-  // A young pair isn't waiting for news.
-  lead = if pair.activity is :resting(coast) { "Feeding at {coast.title}." } else { doing }
-  "{lead} They're too young to breed for {wait}."
-}
-
-fn situation(pair: Pair, now: Hour, ending_of: fn(Nest) -> Ending) -> Text {
-  match pair.activity {
-    :resting(coast) if pair.sent_to is not none => "Feeding at {coast.title}."
-    :resting(coast) => "Feeding at {coast.title}, and waiting for news of rain."
+  is_grown = now >= pair.comes_of_age()
+  doing = match pair.activity {
+    :resting(coast) => on_coast(coast, is_grown and pair.sent_to is none)
     :flying(flight) => in_flight(flight, pair.past_visits)
     :judging(visit) => on_visit(visit)
     :nesting(nest) => on_nest(nest, now, ending_of(nest))
   }
+
+  if is_grown { return doing }
+  wait = days.more_in_words(days.until(pair.comes_of_age(), now))
+  "{doing} They're too young to breed for {wait}."
+}
+
+fn on_coast(coast: Coast, is_free_to_go: Bool) -> Text {
+  aside = if is_free_to_go { ", and waiting for news of rain" } else { "" }
+  "Feeding at {coast.title}{aside}."
 }
 
 fn in_flight(flight: Flight, past_visits: [PastVisit]) -> Text {
   (from, to) = (flight.from.title(), flight.to.title())
   match flight.errand {
     :chasing_rain => "They've had news of a flood at {to}, and are flying there from {from}."
-    :moving_on =>
-      "{from} wouldn't do, because {why(past_visits[0].outcome)}. They're flying on to {to}."
-    :raised_young => "Their chicks have flown. They're going from {from} to {to}."
-    :walked_away => "They had to give up their nest at {from}, because {why(past_visits[0].outcome)}. They're making for {to}."
     :first_flight => "They hatched at {from}, and are making their first flight, to {to}."
+    :moving_on | :raised_young | :walked_away => after_visit(past_visits[0].outcome, from, to)
+  }
+}
+
+fn after_visit(outcome: Outcome, from: Str, to: Str) -> Text {
+  match outcome {
+    :raised(_) => "Their chicks have flown. They're going from {from} to {to}."
+    :lost_nest(loss) => "They had to give up their nest at {from}, because {reasons.for_loss(loss)}. They're making for {to}."
+    :moved_on(reason) =>
+      "{from} wouldn't do, because {reasons.for_moving_on(reason)}. They're flying on to {to}."
   }
 }
 
@@ -56,25 +61,17 @@ fn on_visit(visit: Visit) -> Text {
     "there aren't enough shrimp yet"
   }
 
-  "They give {visit.lake.title} {hours / hours_per_day} days, but {trouble}."
+  "They give {visit.lake.title} {days.in_words(hours / hours_per_day)}, but {trouble}."
 }
 
 fn on_nest(nest: Nest, now: Hour, ending: Ending) -> Text {
-  bet = "They bet that {nest.lake.title} would last {nest.estimate / hours_per_day} days."
+  bet = "They bet that {nest.lake.title} would last {days.in_words(nest.estimate / hours_per_day)}."
   if not nest.has_hatched(now) {
-    "{bet} Their {nest.eggs} eggs hatch in {days(days_until(nest.laid + incubation, now))}."
+    "{bet} Their {nest.eggs} eggs hatch in {days.in_words(days.until(nest.laid + incubation, now))}."
   } else if ending.raises_young {
-    "{bet} Their {nest.eggs} chicks should fly in {days(days_until(ending.hour, now))}."
+    "{bet} Their {nest.eggs} chicks should fly in {days.in_words(days.until(ending.hour, now))}."
   } else {
     "{bet} Their {nest.eggs} chicks won't fly without more rain."
-  }
-}
-
-fn why(outcome: Outcome) -> Str {
-  match outcome {
-    :lost_nest(loss) => reasons.for_loss(loss)
-    :moved_on(reason) => reasons.for_moving_on(reason)
-    :raised(_) => panic("a pair that raised its young needs no reason to leave")
   }
 }
 
@@ -102,8 +99,8 @@ table waiting_for(holdup: Holdup?) -> Str {
 pub fn recollection(visit: PastVisit) -> Text {
   outcome = match visit.outcome {
     :raised(young) => "Raised {young} young."
-    :lost_nest(_) => "Lost their nest because {why(visit.outcome)}."
-    :moved_on(_) => "Moved on because {why(visit.outcome)}."
+    :lost_nest(loss) => "Lost their nest because {reasons.for_loss(loss)}."
+    :moved_on(reason) => "Moved on because {reasons.for_moving_on(reason)}."
   }
 
   if visit.lesson == 0 { return outcome }
@@ -121,7 +118,7 @@ pub fn news_ignored(pair: Pair, now: Hour) -> Text? {
     "under {centimeters(lessons.always_tempting)}"
   }
 
-  wait = days_until(letdown.wears_off(), now).with_noun("more day", "more days")
+  wait = days.more_in_words(days.until(letdown.wears_off(), now))
   aside = if letdown.depth < wetland.newsworthy_rise {
     ", though no news is of so little"
   } else {
@@ -136,5 +133,3 @@ fn centimeters(microns: Size) -> Text {
   mm = microns / microns_per_mm
   if mm % 10 == 0 { "{mm / 10} cm" } else { "{mm / 10}.{mm % 10} cm" }
 }
-
-fn days(count: Int) -> Text { count.with_noun("day", "days") }

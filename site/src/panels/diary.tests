@@ -8,19 +8,19 @@ test "a nesting pair's bet and its countdown are told in days" {
   nest = Nest { lake: :frome, site: first_site, laid: 24, eggs: 3, estimate: 1500 }
   pair = grown_pair(0, :nesting(nest))
   ending = Ending { hour: 24 * 51, raises_young: true }
-  expect situation(pair, 24 * 20, _ => ending)
+  expect entry(pair, 24 * 20, _ => ending)
     == "They bet that Frome would last 62 days. Their 3 eggs hatch in 1 day."
-  expect situation(pair, 24 * 21, _ => ending)
+  expect entry(pair, 24 * 21, _ => ending)
     == "They bet that Frome would last 62 days. Their 3 chicks should fly in 30 days."
-  expect situation(pair, 24 * 21, _ => Ending { ..ending, raises_young: false })
+  expect entry(pair, 24 * 21, _ => Ending { ..ending, raises_young: false })
     == "They bet that Frome would last 62 days. Their 3 chicks won't fly without more rain."
 }
 
 test "a pair that's waiting says why" {
   visit = Visit { lake: :woods, arrived: 0, looked: 0, depth_seen: 9 }
-  expect situation(grown_pair(0, :judging(visit)), 0, _ => panic("it has no nest"))
+  expect entry(grown_pair(0, :judging(visit)), 0, _ => panic("it has no nest"))
     == "Watching Woods to see how fast it falls."
-  expect situation(
+  expect entry(
     grown_pair(0, :judging(Visit { ..visit, estimate: 1440, doubt: :too_thin })),
     0,
     _ => panic("it has no nest"),
@@ -84,6 +84,8 @@ test "a pair at 110% that raises young turns from steady to bold" {
   }
 
   expect title(pair) == "A bold pair"
+  expect entry(pair, 1200, _ => panic("it has no nest"))
+    == "Their chicks have flown. They're going from Frome to the Coorong."
   expect pair.past_visits.map(recollection) == ["Raised 3 young. Optimism rose by 3 points."]
 }
 

@@ -7,6 +7,7 @@ import ../rules/judgment { Reason }
 import ../scene/pan { Pan }
 import ../viewpoint
 import ./card { Card, Fact }
+import ./days
 import ./reasons
 import ./survey { Survey }
 
@@ -44,7 +45,10 @@ view MovedOn(lake: Lake) {
   live counts = Reason.all.map(reason => game.world.departures.count(lake, reason))
 
   <dl class="moved-on">
-    <Fact name="Moved on in the last {departures.days_counted} days" value="{@counts.sum()}"/>
+    <Fact
+      name="Moved on in the last {days.in_words(departures.days_counted)}"
+      value="{@counts.sum()}"
+    />
     for reason in Reason.all {
       <Fact name="because {reasons.for_moving_on(reason)}" value="{@counts[Int(reason)]}"/>
     }
@@ -54,7 +58,7 @@ view MovedOn(lake: Lake) {
 // The chart is two units wide for each day, and longer guesses pile up at its right.
 const most_days = 130
 
-fn x_of(days: Int) -> Int { 2 * min(days, most_days) }
+fn x_of(day: Int) -> Int { 2 * min(day, most_days) }
 
 // Sets what the pairs expect, and what their chicks need, against what the water will really do.
 view Wager(survey: Survey) {
@@ -64,9 +68,7 @@ view Wager(survey: Survey) {
     aria-label="The pairs' guesses and their chicks' needs, against the water's life"
   >
     <rect class="lifetime" x="0" y="16" width={x_of(survey.days_left)} height="96"/>
-    <text y="10" class="truth">
-      "Without rain, it lasts {survey.days_left.with_noun("day", "days")}"
-    </text>
+    <text y="10" class="truth">"Without rain, it lasts {days.in_words(survey.days_left)}"</text>
     <rect class="water" x="0" y="16" width={x_of(survey.days_left)} height="5"/>
     <text x="4" y="36">"How long each pair thinks it will last"</text>
     for day, height in columns(survey.guesses) key day {
@@ -81,16 +83,16 @@ view Wager(survey: Survey) {
     }
     <path d="M0 66.5H262M0 112.5H262"/>
     <text y="125" class="axis">"now"</text>
-    for days in [50, 100] {
-      <text x={x_of(days)} y="125" class="axis" text-anchor="middle">"{days} days"</text>
+    for day in [50, 100] {
+      <text x={x_of(day)} y="125" class="axis" text-anchor="middle">{days.in_words(day)}</text>
     }
   </svg>
 }
 
 // The height of a column for each day that's in the list, which grows with the day's count.
-fn columns(days: [Int]) -> Map<Int, Int> {
+fn columns(marked_days: [Int]) -> Map<Int, Int> {
   var heights = Map<Int, Int>()
-  for day in days {
+  for day in marked_days {
     edit height = heights.get_or_insert(min(day, most_days), 2)
     height = min(height + 2, 25)
   }

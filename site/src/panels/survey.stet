@@ -6,6 +6,7 @@ import ../rules/calendar { Hour, hours_per_day }
 import ../rules/forecast { Ending, Forecast }
 import ../rules/judgment { time_for_chicks }
 import ../rules/world { World }
+import ./days
 
 // The shrimp give out a little before the water does, so a nest needs this many days to spare.
 const safety_days = 3
@@ -30,7 +31,7 @@ pub fn Survey.of(world: World, forecast: Forecast, lake: Lake) -> Survey {
   wetland = world.wetland(lake)
   var survey = Survey {
     depth_mm: wetland.basin.depth / microns_per_mm,
-    days_left: days_until(forecast.dries(lake), world.now),
+    days_left: days.until(forecast.dries(lake), world.now),
     shrimp_percent: wetland.shrimp_percent(),
   }
 
@@ -49,19 +50,17 @@ fn Survey.count(edit self, activity: Activity, now: Hour, ending_of: fn(Nest) ->
     :flying(_) => @on_the_way += 1
     :judging(visit) => {
       @judging += 1
-      if visit.estimate is some(hours) { @guesses.push(days_until(visit.looked + hours, now)) }
+      if visit.estimate is some(hours) { @guesses.push(days.until(visit.looked + hours, now)) }
     }
     :nesting(nest) => {
       if nest.has_hatched(now) { @chicks += nest.eggs } else { @eggs += nest.eggs }
       ending = ending_of(nest)
-      days = days_until(max(ending.hour, nest.laid + time_for_chicks), now)
-      if ending.raises_young { @in_time.push(days) } else { @too_late.push(days) }
-      @guesses.push(days_until(nest.laid + nest.estimate, now))
+      needed = days.until(max(ending.hour, nest.laid + time_for_chicks), now)
+      if ending.raises_young { @in_time.push(needed) } else { @too_late.push(needed) }
+      @guesses.push(days.until(nest.laid + nest.estimate, now))
     }
   }
 }
-
-pub fn days_until(hour: Hour, now: Hour) -> Int { max(hour - now, 0).ceil_div(hours_per_day) }
 
 pub fn Survey.nests(self) -> Int { @in_time.size + @too_late.size }
 
@@ -75,7 +74,7 @@ pub fn Survey.badge_text(self) -> Text {
 
   if @chicks > 0 { return "{@chicks} chicks" }
   if @eggs > 0 { return @nests().with_noun("nest", "nests") }
-  if @days_left > 0 { return "{@days_left.with_noun("day", "days")} of water" }
+  if @days_left > 0 { return "{days.in_words(@days_left)} of water" }
   ""
 }
 
