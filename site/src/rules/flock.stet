@@ -1,6 +1,6 @@
 // All of the continent's stilts, and how their number rises and falls.
 import random
-import ./activity { Nest, first_site }
+import ./activity { Nest }
 import ./atlas { Coast, Lake }
 import ./calendar { Hour, hours_per_year }
 import ./colony { Shore }
@@ -167,14 +167,15 @@ fn live_an_hour(
   spec sight = flock_laws.true_sight(old pair, waters)
   claim laws.all_hold(old pair, pair, now, sight, news)
   claim if (old pair).activity.place() is :lake(lake) and not (old shores)[Int(lake)].is_crowded() {
-    laws.takes_a_good_chance(old pair, pair, now, Sight { ..sight, free_site: first_site })
+    laws.takes_a_good_chance(old pair, pair, now, laws.with_room(sight))
   }
 
   // No pair is turned away as crowded from a lake that isn't, or blames the shrimp for one that is.
   claim if result is some(:passed_over(lake, :crowded)) { (old shores)[Int(lake)].is_crowded() }
   claim if (old pair).activity.place() is :lake(lake) {
-    free_site = if (old shores)[Int(lake)].is_crowded() { none } else { some(first_site) }
-    laws.leaves_for_true_reasons(old pair, pair, now, Sight { ..sight, free_site })
+    is_crowded = (old shores)[Int(lake)].is_crowded()
+    seen = if is_crowded { laws.without_room(sight) } else { laws.with_room(sight) }
+    laws.leaves_for_true_reasons(old pair, pair, now, seen)
   }
 
   // It's reported as moving on just when it does, and for the reason that it will give.

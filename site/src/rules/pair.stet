@@ -111,31 +111,18 @@ pub fn Pair.holdup(self, lake: Lake, now: Hour, news: [News]) -> Holdup? {
 }
 
 pub fn Pair.pass_hour(edit self, now: Hour, sight: Sight, news: [News]) -> Event? {
-  claim laws.nests_on_its_own_estimate(old self, self, now, sight)
-  claim laws.remembers_truly(old self, self, now, sight)
+  claim laws.judging_laws_hold(old self, self, now, sight)
+  claim laws.nest_laws_hold(old self, self, now, sight)
+  claim laws.fat_laws_hold(old self, self, sight)
+  claim laws.flight_laws_hold(old self, self, now)
+  claim laws.setting_out_laws_hold(old self, self, now, news)
+  claim laws.learning_laws_hold(old self, self, now, sight)
+
+  // The flock is held to these only in part, as `laws.all_hold` explains.
   claim laws.never_nests_hopelessly(old self, self, sight)
   claim laws.takes_a_good_chance(old self, self, now, sight)
   claim laws.moves_on_only_for_a_reason(old self, self, now, sight)
-  claim laws.pays_its_way(old self, self)
-  claim laws.moves_only_by_flying(old self, self, now)
-  claim laws.flies_the_whole_way(old self, self, now)
-  claim laws.stays_itself(old self, self)
-  claim laws.learns_only_from_its_nest(old self, self, now, sight)
-  claim laws.remembers_brief_water(old self, self, now, sight)
   claim laws.keeps_a_true_diary(old self, self, now, sight)
-  claim laws.pays_for_living(old self, self)
-  claim laws.eats_only_its_share(old self, self, sight)
-  claim laws.follows_only_past_rain(old self, self, now, news)
-  claim laws.waits_until_grown(old self, self, now)
-  claim laws.keeps_to_the_choice(old self, self)
-  claim laws.goes_as_soon_as_it_can(old self, self, now, news)
-  claim laws.keeps_its_own_hours(old self, self, now)
-  claim laws.keeps_its_bet(old self, self)
-  claim laws.chicks_earn_their_fat(old self, self, now, sight)
-  claim laws.keeps_no_nest_on_salt(self, sight)
-  claim laws.sees_its_nest_through(old self, self, now, sight)
-  claim laws.raises_young_honestly(old self, result, now, sight)
-  claim laws.leaves_a_true_thread(old self, self)
   claim laws.reports_truly(old self, self, result, now, sight)
 
   match copy @activity {
