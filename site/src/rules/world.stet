@@ -14,6 +14,7 @@ import ./shore_laws
 import ./storm { Storm }
 import ./wetland { Wetland }
 import ./world_laws
+import ./world_proofs
 
 pub data Tally { young_raised: Int = 0, nests_abandoned: Int = 0 }
 
@@ -50,7 +51,7 @@ pub type World {
   }
   // Nor is any departure.
   claim every departure in @departures.recent { departure.hour <= @now }
-  claim every pair in @flock.pairs { world_laws.has_a_possible_past(pair, @now) }
+  claim every pair in @flock.pairs { world_proofs.has_a_possible_past(pair, @now) }
   // The almanac misses no month.
   claim @almanac.is_up_to_date(@now)
 
@@ -119,14 +120,14 @@ pub fn World.pass_hour(edit self, storms: [Storm]) {
   @departures.pass_hour(@now, events)
   @almanac.pass_hour(@now, @flock.pairs)
 
-  proof world_laws.lawful_nests_are_below_the_brim(
+  proof world_proofs.lawful_nests_are_below_the_brim(
     old @flock.pairs,
     @flock.pairs,
     @now,
     waters,
     news,
   )
-  proof world_laws.lawful_flights_follow_news(old @flock.pairs, @flock.pairs, @now, waters, news)
+  proof world_proofs.lawful_flights_follow_news(old @flock.pairs, @flock.pairs, @now, waters, news)
   prove every item in news {
     @now - item.sent < 24 * 24
       and (item.sent == @now or (old @wetlands)[Int(item.lake)].news.has(item))

@@ -1,6 +1,6 @@
-// What ties the birds to the real lakes. None of this code ever runs.
+// What ties the birds to the real lakes. The steps that prove it are in world_proofs.stet. None of
+// this code ever runs.
 import ./atlas { Lake }
-import ./basin
 import ./calendar { Hour }
 import ./departures { Departure }
 import ./flock { Water }
@@ -11,6 +11,8 @@ import ./pair { Pair }
 import ./shore_laws
 import ./wetland { Wetland }
 import ./world { World }
+
+// ---- The promises, which `World.pass_hour` claims ----
 
 // The flock keeps its laws by the lakes' real water, and by just the news that the lakes have sent.
 pub spec fn birds_see_the_real_lakes(before: World, after: World) -> Bool {
@@ -28,18 +30,6 @@ pub spec fn birds_see_the_real_lakes(before: World, after: World) -> Bool {
   }
 }
 
-// The rings and the totals take in every nest that ends, as it really ended.
-spec fn keeps_a_true_record(before: World, after: World, waters: [Water]) -> Bool {
-  (pairs, now) = (before.flock.pairs, after.now)
-  after.tally.young_raised
-      == before.tally.young_raised + pairs.sum(pair => flock_laws.young_raised(pair, now, waters))
-    and after.tally.nests_abandoned
-      == before.tally.nests_abandoned
-        + pairs.count(pair => flock_laws.walks_away(pair, now, waters))
-    and shore_laws.keep_their_rings(before.shores, after.shores)
-    and every pair in pairs { shore_laws.marks_its_fate(pair, after.shores, now, waters) }
-}
-
 // Each pair that moves on is counted once, at its lake and for its own reason, until that's 30 days
 // ago. Nothing else is counted.
 pub spec fn counts_every_departure(before: World, after: World) -> Bool {
@@ -53,6 +43,54 @@ pub spec fn counts_every_departure(before: World, after: World) -> Bool {
         0
       }
   }
+}
+
+// Whatever the pairs are told, none leaves for a lake except on a flood that was already known
+// there before this hour, and whose news has had time to come at 24 km an hour. Nor is it news
+// that the pair is ignoring.
+pub spec fn no_pair_knows_too_soon(before: World, after: World) -> Bool {
+  every pair in after.flock.pairs {
+    if pair.activity is :flying(flight) and flight.to is :lake(lake) and flight.left == after.now {
+      any item in before.wetlands[Int(lake)].news {
+        atlas.km_between(:lake(lake), flight.from) < (after.now - item.sent) * 24
+          and after.now - item.sent < 24 * 24
+          and not laws.is_ignoring(pair, item, after.now)
+      }
+    }
+  }
+}
+
+// The viewer never finds a pair at or bound for a new lake other than the one chosen for it, and
+// never finds that it has forgotten the choice without setting out. Only the young have no past.
+pub spec fn no_pair_strays(before: World, after: World) -> Bool {
+  every pair in after.flock.pairs {
+    (pair.fledged == after.now and pair.sent_to is none)
+      or any was in before.flock.pairs { stays_on_course(was, pair) }
+  }
+}
+
+// No pair nests at a lake in an hour that it spills, so none does at one that has spilled in every
+// hour since its last look.
+pub spec fn no_pair_nests_at_a_spilling_lake(before: World, after: World) -> Bool {
+  every pair in after.flock.pairs {
+    if pair.activity is :nesting(nest) and nest.laid == after.now {
+      after.wetlands[Int(nest.lake)].basin.spilled == before.wetlands[Int(nest.lake)].basin.spilled
+    }
+  }
+}
+
+// ---- The terms that they use ----
+
+// The rings and the totals take in every nest that ends, as it really ended.
+spec fn keeps_a_true_record(before: World, after: World, waters: [Water]) -> Bool {
+  (pairs, now) = (before.flock.pairs, after.now)
+  after.tally.young_raised
+      == before.tally.young_raised + pairs.sum(pair => flock_laws.young_raised(pair, now, waters))
+    and after.tally.nests_abandoned
+      == before.tally.nests_abandoned
+        + pairs.count(pair => flock_laws.walks_away(pair, now, waters))
+    and shore_laws.keep_their_rings(before.shores, after.shores)
+    and every pair in pairs { shore_laws.marks_its_fate(pair, after.shores, now, waters) }
 }
 
 pub spec fn are_real_waters(
@@ -95,106 +133,11 @@ pub spec fn is_all_the_news(news: [News], wetlands: [Wetland]) -> Bool {
   }
 }
 
-// Whatever the pairs are told, none leaves for a lake except on a flood that was already known
-// there before this hour, and whose news has had time to come at 24 km an hour. Nor is it news
-// that the pair is ignoring.
-pub spec fn no_pair_knows_too_soon(before: World, after: World) -> Bool {
-  every pair in after.flock.pairs {
-    if pair.activity is :flying(flight) and flight.to is :lake(lake) and flight.left == after.now {
-      any item in before.wetlands[Int(lake)].news {
-        atlas.km_between(:lake(lake), flight.from) < (after.now - item.sent) * 24
-          and after.now - item.sent < 24 * 24
-          and not laws.is_ignoring(pair, item, after.now)
-      }
-    }
-  }
-}
-
-// The viewer never finds a pair at or bound for a new lake other than the one chosen for it, and
-// never finds that it has forgotten the choice without setting out. Only the young have no past.
-pub spec fn no_pair_strays(before: World, after: World) -> Bool {
-  every pair in after.flock.pairs {
-    (pair.fledged == after.now and pair.sent_to is none)
-      or any was in before.flock.pairs { stays_on_course(was, pair) }
-  }
-}
-
 pub spec fn stays_on_course(was: Pair, pair: Pair) -> Bool {
   place = pair.activity.place()
   pair.id == was.id and match was.sent_to {
     some(lake) if pair.sent_to == lake => place is :coast(_) or place == was.activity.place()
     some(lake) => pair.sent_to is none and place == :lake(lake)
     none => pair.sent_to is none
-  }
-}
-
-// No pair nests at a lake in an hour that it spills, so none does at one that has spilled in every
-// hour since its last look.
-pub spec fn no_pair_nests_at_a_spilling_lake(before: World, after: World) -> Bool {
-  every pair in after.flock.pairs {
-    if pair.activity is :nesting(nest) and nest.laid == after.now {
-      after.wetlands[Int(nest.lake)].basin.spilled == before.wetlands[Int(nest.lake)].basin.spilled
-    }
-  }
-}
-
-// If the pair has just set out for a lake, it's on one of these items of news.
-pub spec fn left_on_news(pair: Pair, now: Hour, news: [News]) -> Bool {
-  if pair.activity is :flying(flight) and flight.to is :lake(lake) and flight.left == now {
-    any item in news {
-      item.lake == lake
-        and atlas.km_between(:lake(lake), flight.from) < (now - item.sent) * 24
-        and not laws.is_ignoring(pair, item, now)
-    }
-  } else {
-    true
-  }
-}
-
-pub proof fn lawful_flights_follow_news(
-  before: [Pair],
-  after: [Pair],
-  now: Hour,
-  waters: [Water],
-  news: [News],
-) {
-  require every was in before { was.activity is not :flying(flight) or flight.left < now }
-  require flock_laws.accounts_for_every_pair(before, after, now, waters, news)
-  claim every pair in after { left_on_news(pair, now, news) }
-}
-
-// No pair remembers a waterline that's over its lake's brim, or has a nest that's dated ahead.
-pub spec fn has_a_possible_past(pair: Pair, now: Hour) -> Bool {
-  match pair.activity {
-    :judging(visit) => visit.depth_seen <= basin.brim(visit.lake)
-    :nesting(nest) => nest.laid <= now
-    else => true
-  }
-}
-
-// If the pair has just nested, its lake is at least a millimeter under the brim.
-pub spec fn nested_below_the_brim(pair: Pair, now: Hour, waters: [Water]) -> Bool {
-  if pair.activity is :nesting(nest) and nest.laid == now {
-    waters.get(Int(nest.lake)) is some(water) and basin.brim(nest.lake) - water.depth >= 1000
-  } else {
-    true
-  }
-}
-
-pub proof fn lawful_nests_are_below_the_brim(
-  before: [Pair],
-  after: [Pair],
-  now: Hour,
-  waters: [Water],
-  news: [News],
-) {
-  require every was in before { has_a_possible_past(was, now - 1) }
-  require every lake: Lake {
-    waters.get(Int(lake)) is some(water) and water.depth <= basin.brim(lake)
-  }
-
-  require flock_laws.accounts_for_every_pair(before, after, now, waters, news)
-  claim every pair in after {
-    has_a_possible_past(pair, now) and nested_below_the_brim(pair, now, waters)
   }
 }
