@@ -1,5 +1,6 @@
-import ../rules/colony { colony_of, dried, nest_on, starved }
-import ../rules/world { after_rain_on_kumpupintil, pass_days, woods_with_three_nests }
+import ../rules/fixtures {
+  after_rain_on_kumpupintil, colony_of, dried, nest_on, pass_days, starved, woods_with_three_nests,
+}
 
 test "a bulletin says how a colony ended" {
   expect beginning(colony_of([:raised(9), :in_use])).full == "The first eggs are laid at Frome."

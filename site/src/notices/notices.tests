@@ -1,6 +1,7 @@
 import test_tabs { BrowserTab, becomes_true, css, wait }
 import ../rules/atlas { Lake }
-import ../rules/world { World, after_the_opening_storm, pass_days_under }
+import ../rules/fixtures { after_the_opening_storm, pass_days_under }
+import ../rules/world { World }
 import ../tabs { open_world, press_rain_here }
 
 with test_tabs

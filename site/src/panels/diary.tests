@@ -1,12 +1,11 @@
 import ../rules/activity { first_site }
 import ../rules/fat { Reserve }
-import ../rules/pair {
-  Sight, grown_pair, let_down, nesting_at_frome, sent, watching_frome, with_fat,
-}
+import ../rules/fixtures { a_pair, let_down, nesting_at_frome, sent, watching_frome }
+import ../rules/pair { Sight }
 
 test "a nesting pair's bet and its countdown are told in days" {
   nest = Nest { lake: :frome, site: first_site, laid: 24, eggs: 3, estimate: 1500 }
-  pair = grown_pair(0, :nesting(nest))
+  pair = a_pair(activity: :nesting(nest))
   ending = Ending { hour: 24 * 51, raises_young: true }
   expect entry(pair, 24 * 20, _ => ending)
     == "They bet that Frome would last 62 days. Their 3 eggs hatch in 1 day."
@@ -18,17 +17,17 @@ test "a nesting pair's bet and its countdown are told in days" {
 
 test "a pair that's waiting says why" {
   visit = Visit { lake: :woods, arrived: 0, looked: 0, depth_seen: 9 }
-  expect entry(grown_pair(0, :judging(visit)), 0, _ => panic("it has no nest"))
+  expect entry(a_pair(activity: :judging(visit)), 0, _ => panic("it has no nest"))
     == "Watching Woods to see how fast it falls."
   expect entry(
-    grown_pair(0, :judging(Visit { ..visit, estimate: 1440, doubt: :too_thin })),
+    a_pair(activity: :judging(Visit { ..visit, estimate: 1440, doubt: :too_thin })),
     0,
     _ => panic("it has no nest"),
   ) == "They give Woods 60 days, but they're too thin to lay yet."
 }
 
 test "a young pair counts the days until it can breed, from its first flight on" {
-  pair = Pair.on_coast(0, :coorong, 100, 0)
+  pair = a_pair(fledged: 0)
   expect entry(pair, each(179 * 24, 180 * 24 - 1), _ => panic("it has no nest"))
     == "Feeding at the Coorong. They're too young to breed for 1 more day."
   expect entry(pair, 180 * 24, _ => panic("it has no nest"))
@@ -112,7 +111,7 @@ test "a pair never claims to be ignoring news that it would follow" {
 }
 
 test "a pair that has been sent to a lake names it, and says what it's waiting for" {
-  rested = Pair.on_coast(0, :coorong, 100, -360 * 24)
+  rested = a_pair()
   var wary = copy rested
   let_down(edit wary, 520_000, 0, [])
   _ = wary.pass_hour(56, Sight {}, [])
@@ -122,10 +121,10 @@ test "a pair that has been sent to a lake names it, and says what it's waiting f
   (pair, now, delay) = each(
     (rested, 83, "They're ready to set out."),
     (rested, 82, "They're waiting for fresh news of rain there."),
-    (Pair.on_coast(0, :coorong, 100, 0), 83, "They'll wait until they're old enough."),
+    (a_pair(fledged: 0), 83, "They'll wait until they're old enough."),
     (wary, 83, "They're ignoring its news, and waiting for news of deeper water."),
-    (with_fat(rested, 60_000), 83, "They need more fat to get there and on to the sea."),
-    (grown_pair(0, :flying(flight)), 83, "They'll go to Frome first."),
+    (a_pair(mg: 60_000), 83, "They need more fat to get there and on to the sea."),
+    (a_pair(activity: :flying(flight)), 83, "They'll go to Frome first."),
     (watching_frome(95, 550_000), 83, "They'll make up their minds here first."),
     (nesting_at_frome(), 83, "They'll finish this nest and go to the coast first."),
   )

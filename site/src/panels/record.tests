@@ -1,7 +1,6 @@
 import test_tabs { BrowserTab, becomes_true, css, wait }
 import ../rules/atlas { Lake }
-import ../rules/colony { colony_of, dried, starved }
-import ../rules/world { after_rain_on_kumpupintil }
+import ../rules/fixtures { after_rain_on_kumpupintil, colony_of, dried, starved }
 import ../tabs { fact, open_world, press_rain_here }
 
 test "an entry adds up its colony" {

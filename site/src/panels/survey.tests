@@ -1,5 +1,5 @@
 import ../rules/activity { Flight, Visit, first_site }
-import ../rules/world { pass_days, rain, woods_with_three_nests }
+import ../rules/fixtures { pass_days, rain, woods_with_three_nests }
 import ./diary
 
 const now = 1000

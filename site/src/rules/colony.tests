@@ -1,18 +1,4 @@
-pub const dried = Fate.abandoned(9, :lake_dried)
-pub const starved = Fate.abandoned(9, :shrimp_gave_out)
-
-// A colony at Frome whose nests each have three eggs, and a bet of 60 days.
-pub fn colony_of(fates: [Fate]) -> Colony {
-  scrapes = fates.map(fate => Scrape { laid: 0, eggs: 3, estimate: 1440, fate })
-  Colony { lake: :frome, number: 0, founded: 0, scrapes }
-}
-
-pub fn nest_on(edit shore: Shore, eggs: Int) -> Nest {
-  site = shore.free_site() else panic("the shore is full")
-  nest = Nest { lake: shore.lake, site, laid: 7, eggs, estimate: 1300 }
-  shore.add_nest(nest)
-  nest
-}
+import ./fixtures { nest_on }
 
 test "a colony lasts until its last nest ends, and remembers each one's fate" {
   var shore = Shore(:woods)

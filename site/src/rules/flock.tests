@@ -1,5 +1,12 @@
-import ./activity { Activity, Errand, Flight }
+import ./activity { Errand, Flight }
 import ./calendar { hours_per_day }
+import ./fat { most_fat }
+import ./fixtures { a_flock, a_pair }
+
+// This is for fixtures.tests, which can't set a flock's fields.
+pub fn flock_of(take pairs: List<Pair>, seed: Int) -> Flock {
+  Flock { next_id: pairs.size, pairs, rng: random.new(seed) }
+}
 
 // The flock beside two lakes that fall 10 mm a day. Only Frome has the water for chicks.
 data Season { flock: Flock, shores: List<Shore>, now: Hour = 0 }
@@ -82,10 +89,9 @@ test "a flock of over 540 pairs loses its oldest, one an hour" {
   expect season.flock.pairs.size == 540 and season.flock.pairs[0].id == 3
 }
 
-// 541 pairs. Those that aren't doing one of these things are on the coast, and fledged in this
-// hour.
-fn one_too_many(activities: [Activity], fledged: Hour) -> Season {
-  var season = Season { ..Season(), flock: flock_doing(activities, fledged) }
+// 541 pairs. All but the leaders are on the coast, and fledged in this hour.
+fn one_too_many(leaders: [Pair], fledged: Hour) -> Season {
+  var season = Season { ..Season(), flock: a_flock(leaders, fledged) }
   for id in founding_pairs..541 {
     season.flock.pairs.push(Pair.on_coast(id, :coorong, 100, fledged))
   }
@@ -96,7 +102,7 @@ fn one_too_many(activities: [Activity], fledged: Hour) -> Season {
 
 test "of 541 pairs, none of the young on the coast dies, and an older one does as it lands" {
   flight = Flight { from: :lake(:frome), to: :coast(:coorong), left: 0, errand: :moving_on }
-  var season = one_too_many([:flying(flight)], 0)
+  var season = one_too_many([a_pair(activity: :flying(flight), mg: most_fat)], 0)
   while season.now < flight.lands() {
     expect season.flock.pairs.size == 541
     season.pass_hour()
@@ -111,21 +117,4 @@ test "a young pair is spared until the hour that it's 180 days old" {
   expect season.flock.pairs.size == 541
   season.pass_hour()
   expect season.flock.pairs.size == 540
-}
-
-// A pair for each of these activities, and the rest too young to come and join them.
-pub fn flock_doing(activities: [Activity], now: Hour) -> Flock {
-  pairs = List.filled_by(founding_pairs, id => match activities.get(id) {
-    some(activity) => pair.grown_pair(id, activity)
-    none => Pair.on_coast(id, :coorong, 100, now)
-  })
-
-  Flock { ..Flock(1), pairs }
-}
-
-// These pairs come first, and the rest are too young to leave the coast.
-pub fn flock_led_by(leaders: [Pair], now: Hour, seed: Int = 1) -> Flock {
-  var flock = Flock { ..flock_doing([], now), rng: random.new(seed) }
-  for pair in leaders { flock.pairs[pair.id] = pair }
-  flock
 }

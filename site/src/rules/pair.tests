@@ -1,4 +1,11 @@
 import ./activity { first_site }
+import ./fat { most_fat }
+import ./fixtures { a_pair, let_down, nesting_at_frome, sent, watching_frome }
+
+// This is for fixtures.tests, which can't set a pair's fields.
+pub fn restage(edit pair: Pair, activity: Activity, mg: Size) {
+  pair = Pair { ..pair, activity, reserve: Reserve.of(mg) }
+}
 
 const frome_flooded = News { lake: :frome, sent: 0, depth: 900_000 }
 
@@ -14,10 +21,8 @@ fn visit_frome(edit pair: Pair, mm: Size, ration: Size = 300) -> List<(Hour, Eve
   events
 }
 
-fn from_coorong(optimism: Optimism) -> Pair { Pair.on_coast(0, :coorong, optimism, -360 * 24) }
-
 test "a pair flies to a deep lake, raises its chicks in fifty days, and goes home" {
-  var pair = from_coorong(100)
+  var pair = a_pair()
   [(laid_at, :laid(nest)), (raised_at, :raised(_))] =
     visit_frome(edit pair, 900) else panic("no chicks")
 
@@ -28,7 +33,7 @@ test "a pair flies to a deep lake, raises its chicks in fifty days, and goes hom
 }
 
 test "a pair is in the air for 56 hours on its way to Frome, and neither eats nor burns any more" {
-  var pair = from_coorong(100), hours_aloft = 0
+  var pair = a_pair(), hours_aloft = 0
   for now in 0..200 {
     before = copy pair
     _ = pair.pass_hour(now, Sight { depth: 900_000, ration: 300 }, [frome_flooded])
@@ -42,20 +47,20 @@ test "a pair is in the air for 56 hours on its way to Frome, and neither eats no
 }
 
 test "at a doubtful lake, a wary pair moves on, while a bold one nests and has to walk away" {
-  var wary = from_coorong(100), bold = from_coorong(135)
+  var wary = a_pair(), bold = a_pair(optimism: 135)
   expect visit_frome(edit wary, 560) is [(_, :passed_over(:frome, :water_too_brief))]
   expect visit_frome(edit bold, 560) is [(_, :laid(_)), (1249, :walked_away(_, :lake_dried))]
   expect wary.reserve.on_eggs == 0 and bold.reserve.on_eggs == 48_000
 }
 
 test "a pair that finds the lake dry leaves at once, and doesn't heed the same news again" {
-  var pair = from_coorong(135)
+  var pair = a_pair(optimism: 135)
   expect visit_frome(edit pair, 0) is [(146, :passed_over(:frome, :water_too_brief))]
 }
 
 test "news that set out before a pair left a lake is no news, but an hour later it is" {
   sent = each(146, 147)
-  var pair = from_coorong(135)
+  var pair = a_pair(optimism: 135)
   expect visit_frome(edit pair, 0) is [(146, :passed_over(:frome, _))]
 
   // Hour 305 is one of its restless evenings.
@@ -67,15 +72,8 @@ test "news that set out before a pair left a lake is no news, but an hour later 
 }
 
 test "a pair gives up on a lake that has too few shrimp" {
-  var pair = from_coorong(100)
+  var pair = a_pair()
   expect visit_frome(edit pair, 1100, ration: 100) is [(_, :passed_over(:frome, :food_scarce))]
-}
-
-pub fn nesting_at_frome(optimism: Optimism = 100) -> Pair {
-  var pair = from_coorong(optimism)
-  pair.activity =
-    :nesting(Nest { lake: :frome, site: first_site, laid: 0, eggs: 3, estimate: 2000 })
-  pair
 }
 
 test "chicks that can't find food are given up, though the water lasts" {
@@ -123,15 +121,9 @@ test "raising young adds 3 points of optimism, up to 135%" {
 
 test "moving on leaves a pair's optimism as it was" {
   (mm, ration) = each((0, 300), (400, 300), (1100, 100))
-  var pair = from_coorong(110)
+  var pair = a_pair(optimism: 110)
   expect visit_frome(edit pair, mm, ration: ration) is [(_, :passed_over(_, _))]
   expect pair.optimism == 110
-}
-
-// A well-fed pair that saw this depth at Frome three days before hour 0.
-pub fn watching_frome(optimism: Optimism, depth_seen: Size) -> Pair {
-  visit = Visit { lake: :frome, arrived: -72, looked: -72, depth_seen }
-  Pair { ..grown_pair(0, :judging(visit)), optimism }
 }
 
 test "at a lake that falls from 55 cm to 52, a pair at 110% nests and one at 95% moves on" {
@@ -146,30 +138,22 @@ test "at a lake that falls from 55 cm to 52, a pair at 110% nests and one at 95%
     == some(:passed_over(:frome, :water_too_brief))
 }
 
-// Has a well-fed pair watch Frome fall by 10 cm to this depth, and make up its mind in this hour.
-pub fn let_down(edit pair: Pair, depth: Size, now: Hour, news: [News]) {
-  visit = Visit { lake: :frome, arrived: now - 72, looked: now - 72, depth_seen: depth + 100_000 }
-  pair = Pair { ..pair, activity: :judging(visit), reserve: Reserve.of(fat.most_fat) }
-  expect pair.pass_hour(now, Sight { depth, ration: 300 }, news)
-    == some(:passed_over(:frome, :water_too_brief))
-}
-
 // Whether the pair would leave the coast on fresh news of this depth, in this hour.
 fn would_follow(pair: Pair, lake: Lake, mm: Size, now: Hour) -> Bool {
-  var rested = Pair { ..pair, activity: :resting(:coorong), reserve: Reserve.of(fat.most_fat) }
+  var rested = Pair { ..pair, activity: :resting(:coorong), reserve: Reserve.of(most_fat) }
   rested.follow_news(:chasing_rain, now, [News { lake, sent: now - 90, depth: mm * 1000 }])
 }
 
 test "a pair that finds 52 cm too brief ignores news of 52 cm as it leaves, and follows 52.1" {
   depth = each(520_000, 521_000)
-  var pair = from_coorong(95)
+  var pair = a_pair(optimism: 95)
   let_down(edit pair, 520_000, 0, [News { lake: :gairdner, sent: -90, depth }])
   expect pair.activity.place() == if depth == 521_000 { :lake(:gairdner) } else { :coast(:coorong) }
 }
 
 test "it ignores such news from any lake, until the very hour that 180 days have passed" {
   lake = each(Lake.frome, Lake.woods)
-  var pair = from_coorong(95)
+  var pair = a_pair(optimism: 95)
   let_down(edit pair, 520_000, 0, [])
   expect [160, 520, 521].map(mm => would_follow(pair, lake, mm, 180 * 24 - 1))
     == [false, false, true]
@@ -178,7 +162,7 @@ test "it ignores such news from any lake, until the very hour that 180 days have
 
 test "being crowded out, going hungry or nesting leaves the memory of brief water as it was" {
   (ration, free_site) = each((300, none), (100, some(first_site)), (300, some(first_site)))
-  var pair = from_coorong(95)
+  var pair = a_pair(optimism: 95)
   let_down(edit pair, 520_000, 0, [])
   for now in 1..170 * 24 {
     sight = Sight { depth: max(1_400_000 - now * 300, 0), ration, free_site }
@@ -189,7 +173,7 @@ test "being crowded out, going hungry or nesting leaves the memory of brief wate
 }
 
 test "news of 80 cm always counts, and a later letdown replaces the first and starts the count again" {
-  var pair = from_coorong(95)
+  var pair = a_pair(optimism: 95)
   let_down(edit pair, 850_000, 0, [])
   expect [799, 800].map(mm => would_follow(pair, :woods, mm, 200)) == [false, true]
 
@@ -199,34 +183,34 @@ test "news of 80 cm always counts, and a later letdown replaces the first and st
 }
 
 test "a dry lake replaces the memory too" {
-  var pair = from_coorong(95)
+  var pair = a_pair(optimism: 95)
   let_down(edit pair, 520_000, 0, [])
   let_down(edit pair, 0, 500, [])
   expect would_follow(pair, :woods, 160, 700)
 }
 
 test "news that a pair is ignoring doesn't keep it from a lake that has since sent deeper news" {
-  var pair = from_coorong(95)
+  var pair = a_pair(optimism: 95)
   news = [160_000, 640_000, 320_000].map(depth => News { lake: :woods, sent: -90, depth })
   let_down(edit pair, 520_000, 0, news)
   expect pair.activity.place() == :lake(:woods)
 }
 
 test "a pair that has finished six visits remembers the last five, newest first" {
-  var pair = from_coorong(95)
+  var pair = a_pair(optimism: 95)
   for now in 1..=6 { let_down(edit pair, 300_000, now * 100, []) }
   expect pair.past_visits.map(visit => visit.left) == [600, 500, 400, 300, 200]
 }
 
 test "without news, a pair stays on its coast" {
-  var pair = from_coorong(135)
+  var pair = a_pair(optimism: 135)
   for now in 0..2000 { expect pair.pass_hour(now, Sight {}, []) is none }
   expect pair.activity == :resting(:coorong) and pair.reserve.left == coastal_fat
 }
 
 // The hour in which a well-fed pair leaves for a full lake, whose news reaches it before hour 100.
 fn departure(fledged: Hour) -> Hour? {
-  var pair = Pair.on_coast(0, :coorong, 100, fledged)
+  var pair = a_pair(fledged: fledged)
   for now in 100..300 {
     _ = pair.pass_hour(now, Sight {}, [frome_flooded])
     if pair.activity is not :resting(_) { return now }
@@ -241,21 +225,6 @@ test "a pair stays on the coast at 179 days, and from 180 leaves as any other wo
   expect departure(161 - 179 * 24) == 233
   expect departure(162 - 180 * 24) == 233
   expect departure(161 - 180 * 24) == 161
-}
-
-// A grown pair that has all the fat that it can carry.
-pub fn grown_pair(id: Size, activity: Activity) -> Pair {
-  Pair { ..from_coorong(100), id, activity, reserve: Reserve.of(fat.most_fat) }
-}
-
-// A three-year-old pair from the Coorong, which has finished no visits.
-pub fn three_year_old(activity: Activity, mg: Size, now: Hour = 0) -> Pair {
-  Pair { ..Pair.on_coast(0, :coorong, 100, now - 3 * 360 * 24), activity, reserve: Reserve.of(mg) }
-}
-
-pub fn sent(take pair: Pair, lake: Lake) -> Pair {
-  pair.send_to(lake)
-  pair
 }
 
 // The hour from 1 on in which a pair on the coast sets out, which has to be for its chosen lake.
@@ -276,18 +245,18 @@ fn sets_out(take pair: Pair, news: [News]) -> Hour? {
 const woods_flooded = News { lake: :woods, sent: -200, depth: 1_100_000 }
 
 test "a pair that's sent to Frome leaves as its news comes, and for no other lake if none does" {
-  pair = sent(from_coorong(100), :frome)
+  pair = sent(a_pair(), :frome)
   expect sets_out(pair, [woods_flooded, frome_flooded]) == 26
   expect sets_out(pair, [woods_flooded]) is none
 }
 
 test "a young pair that's sent to a lake leaves in the hour that it's 180 days old" {
-  pair = sent(Pair.on_coast(0, :coorong, 100, 100 - 180 * 24), :frome)
+  pair = sent(a_pair(fledged: 100 - 180 * 24), :frome)
   expect sets_out(pair, [frome_flooded]) == 100
 }
 
 test "a pair that's sent to a lake whose news it's ignoring waits for deeper news, or 180 days" {
-  var pair = from_coorong(95)
+  var pair = a_pair(optimism: 95)
   let_down(edit pair, 520_000, 0, [])
   pair = sent(Pair { ..pair, activity: :resting(:coorong) }, :woods)
   expect [520_000, 521_000].map(depth => sets_out(pair, [News { ..woods_flooded, depth }]))
@@ -297,7 +266,7 @@ test "a pair that's sent to a lake whose news it's ignoring waits for deeper new
 test "a thin pair that's sent to Frome leaves once it has the 30.5 g to get there and back" {
   // It gains 90 mg in an hour.
   (mg, hour) = each((30_410, 1), (30_409, 2), (0, 339))
-  pair = sent(three_year_old(:resting(:coorong), mg), :frome)
+  pair = sent(a_pair(mg: mg), :frome)
   expect sets_out(pair, [News { ..frome_flooded, sent: -90 }]) == hour
 }
 
@@ -308,21 +277,25 @@ test "the fat that a coast gives will take a pair to any lake that it's sent to"
 }
 
 test "a pair can be sent back to a lake on the news that first took it there" {
-  var pair = from_coorong(100)
+  var pair = a_pair()
   expect visit_frome(edit pair, 1100, ration: 100) is [(_, :passed_over(:frome, _))]
   expect sets_out(sent(pair, :frome), [frome_flooded]) == 26
 }
 
 test "a pair can't be sent to the lake that it's at or bound for, and keeps the earlier choice" {
   flight = Flight { from: :coast(:coorong), to: :lake(:frome), left: 0, errand: :chasing_rain }
-  pair = each(nesting_at_frome(), watching_frome(100, 1), grown_pair(0, :flying(flight)))
+  pair = each(
+    nesting_at_frome(),
+    watching_frome(100, 1),
+    a_pair(activity: :flying(flight), mg: most_fat),
+  )
   expect sent(pair, :frome).sent_to is none
   expect sent(sent(pair, :woods), :frome).sent_to == Lake.woods
 }
 
 test "a pair that's sent elsewhere while it flies to Frome nests there, and goes home first" {
   flight = Flight { from: :coast(:coorong), to: :lake(:frome), left: 0, errand: :chasing_rain }
-  var pair = sent(grown_pair(0, :flying(flight)), :woods)
+  var pair = sent(a_pair(activity: :flying(flight), mg: most_fat), :woods)
   expect visit_frome(edit pair, 900) is [(128, :laid(_)), (1328, :raised(_))]
   expect (pair.activity, pair.sent_to) == (:resting(:coorong), Lake.woods)
 }
@@ -342,7 +315,7 @@ test "a pair that moves on and can't yet go to its lake makes for the coast, and
 }
 
 test "a pair at 95% that was sent to a lake finds it too brief, and then chooses its own again" {
-  var pair = sent(Pair { ..three_year_old(:resting(:coorong), 112_000), optimism: 95 }, :frome)
+  var pair = sent(a_pair(mg: 112_000, optimism: 95), :frome)
   news = [News { ..frome_flooded, sent: -90 }, News { ..woods_flooded, lake: :gairdner }]
 
   // It lands in hour 56, and looks again in hour 128.
@@ -357,5 +330,3 @@ test "a pair at 95% that was sent to a lake finds it too brief, and then chooses
   expect pair.pass_hour(128, sight, news) == some(:passed_over(:frome, :water_too_brief))
   expect (pair.activity.place(), pair.sent_to) == (:lake(:gairdner), none)
 }
-
-pub fn with_fat(pair: Pair, mg: Size) -> Pair { Pair { ..pair, reserve: Reserve.of(mg) } }

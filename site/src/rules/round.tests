@@ -1,14 +1,12 @@
 import ./activity { Flight }
-import ./pair { grown_pair, sent }
-import ./world { World, rain }
+import ./fixtures { a_pair, rain, sent }
+import ./world { World }
 
 fn ids(round: Round) -> List<Int> { round.sendings.map(sending => sending.id) }
 
 fn round_of(sent_in_turn: [Size]) -> Round {
   var round = Round()
-  for id in sent_in_turn {
-    round.note_choice(grown_pair(id, :resting(:coorong)), :woods)
-  }
+  for id in sent_in_turn { round.note_choice(a_pair(id: id), :woods) }
 
   round
 }
@@ -22,14 +20,14 @@ test "the round goes from the pair that was sent last to the one before, and so 
 
 test "a pair that dies leaves the round" {
   var round = round_of([4, 5])
-  round.drop_finished([sent(grown_pair(4, :resting(:coorong)), :woods)])
+  round.drop_finished([sent(a_pair(id: 4), :woods)])
   expect ids(round) == [4]
 }
 
 test "a pair that's bound for its lake leaves the round if a further choice is taken back" {
   var round = round_of([4, 5])
   flight = Flight { from: :coast(:coorong), to: :lake(:woods), left: 0, errand: :chasing_rain }
-  on_its_way = grown_pair(4, :flying(flight))
+  on_its_way = a_pair(id: 4, activity: :flying(flight))
 
   // Neither of these changes the pair.
   round.note_choice(on_its_way, :woods)

@@ -1,60 +1,23 @@
-import ./activity { Activity, Flight, Nest, Visit }
+import ./activity { Flight, Nest, Visit }
 import ./calendar { Month, hours_per_day }
 import ./census { Census }
 import ./colony { Colony }
 import ./creeks
 import ./fat
+import ./fixtures {
+  a_flock, a_pair, after_rain_on_kumpupintil, after_the_opening_storm, pass_days, pass_days_under,
+  rain, two_days_after_two_floods, woods_with_three_nests, world_of_young_pairs,
+}
 import ./judgment { Reason }
-import ./pair { three_year_old }
 import ./weather { Weather }
 
-pub fn rain(edit world: World, lake: Lake, hours: Int) {
-  for _ in 0..hours {
-    world.pass_hour([Storm { id: 0, at: lake.spot(), strength: 100 }])
-  }
-}
+// These three are for fixtures.tests, which can't set a world's fields.
+pub fn set_flock(edit world: World, take flock: Flock) { world.flock = flock }
 
-pub fn pass_days(edit world: World, days: Int) {
-  for _ in 0..days * hours_per_day { world.pass_hour([]) }
-}
+pub fn set_shore(edit world: World, take shore: Shore) { world.shores[Int(shore.lake)] = shore }
 
-// Woods, this many days after it was filled. Its one colony has 49 gold places, and its first three
-// are in use by nests that are 15 days old. These pairs will make up their minds in the next hour.
-pub fn woods_with_three_nests(days: Int, newcomers: Int) -> World {
-  var world = World { ..World(1), flock: flock.flock_doing([], 0) }, activities = List<Activity>()
-  rain(edit world, :woods, 100)
-  pass_days(edit world, days)
-  for place in 0..52 {
-    site = activity.Site { colony: 0, place }
-    nest = Nest { lake: :woods, site, laid: world.now - 15 * 24, eggs: 2, estimate: 1200 }
-    edit shore = world.shores[Int(Lake.woods)]
-    shore.add_nest(nest)
-    if place < 3 { activities.push(:nesting(nest)) } else { shore.end_nest(nest, :raised(0)) }
-  }
-
-  // They've seen the water fall so little that they expect it to last.
-  depth_seen = world.wetland(:woods).basin.depth + 1000
-  visit = Visit { lake: :woods, arrived: world.now - 71, looked: world.now - 71, depth_seen }
-  activities.extend(List.filled(newcomers, Activity.judging(visit)))
-  world.flock = flock.flock_doing(activities, world.now)
-  world
-}
-
-// Lets the world run on under this sky.
-pub fn pass_days_under(edit world: World, edit sky: Weather, days: Int) {
-  for _ in 0..days * hours_per_day {
-    sky.pass_hour()
-    world.pass_hour(sky.storms())
-  }
-}
-
-// A new world, this many days after the start of its only rain, which is 30 hours on Kumpupintil.
-pub fn after_rain_on_kumpupintil(days: Int) -> World {
-  var world = World(1), sky = Weather(1)
-  sky.is_wild = false
-  sky.pour(Lake.kumpupintil.spot(), 30)
-  pass_days_under(edit world, edit sky, days)
-  world
+pub fn flood(edit world: World, lake: Lake, cm: Size) {
+  wetland.raise_to(edit world.wetlands[Int(lake)], cm)
 }
 
 // Kati Thanda's colonies, once a storm of this many hours has come and gone.
@@ -312,21 +275,6 @@ test "with no pair sent, three years of wild storms go hour for hour as they alw
   expect (world.tally.young_raised, world.tally.nests_abandoned, mark) == (3167, 418, 907_899_130)
 }
 
-fn flood(edit world: World, lake: Lake, cm: Size) {
-  wetland.raise_to(edit world.wetlands[Int(lake)], cm)
-}
-
-// It's 9 in the morning, two days after Frome and Kati Thanda rose to 60 cm. Pair 0 rests at the
-// Coorong with 112 g.
-pub fn two_days_after_two_floods() -> World {
-  var world = World { ..World(1), flock: flock.flock_doing([], 0) }
-  for _ in 0..8 { world.pass_hour([]) }
-  for lake in [Lake.frome, Lake.kati_thanda] { flood(edit world, lake, 60) }
-  for _ in 0..49 { world.pass_hour([]) }
-  world.flock = flock.flock_led_by([three_year_old(:resting(:coorong), 112_000, now: 57)], 57)
-  world
-}
-
 // The flights that pair 0 begins in this many hours, each with the fat that it's then left with.
 fn flights_in(edit world: World, hours: Int) -> List<(Flight, Size)> {
   var flights = List<(Flight, Size)>()
@@ -384,7 +332,7 @@ test "a year after a choice was taken back, the world is as if it had never been
 }
 
 test "a pair that's crowded out of Frome goes straight to the lake that it was sent to" {
-  var world = World { ..World(1), flock: flock.flock_doing([], 0) }
+  var world = world_of_young_pairs()
   flood(edit world, :frome, 120)
   pass_days(edit world, 15)
   flood(edit world, :kati_thanda, 120)
@@ -395,15 +343,15 @@ test "a pair that's crowded out of Frome goes straight to the lake that it was s
 
   // Sixty other pairs fill the shore.
   visit = Visit { lake: :frome, arrived: looked, looked, depth_seen }
-  var pairs = [three_year_old(:judging(visit), 120_000, now: world.now)].list()
+  var pairs = [a_pair(activity: :judging(visit), mg: 120_000)].list()
   for place in 0..60 {
     site = activity.Site { colony: 0, place }
     nest = Nest { lake: :frome, site, laid: world.now, eggs: 2, estimate: 1200 }
     world.shores[Int(Lake.frome)].add_nest(nest)
-    pairs.push(pair.grown_pair(place + 1, :nesting(nest)))
+    pairs.push(a_pair(id: place + 1, activity: :nesting(nest), mg: fat.most_fat))
   }
 
-  world.flock = flock.flock_led_by(pairs, world.now)
+  world.flock = a_flock(pairs, world.now)
   var unsent = copy world
   expect flights_in(edit unsent, 48) is [(own, _)] and own.to == :lake(:kati_thanda)
 
@@ -422,15 +370,15 @@ test "a pair that's crowded out of Frome goes straight to the lake that it was s
 }
 
 test "a pair that's sent from its nest raises its young, goes home, and leaves an hour later" {
-  var world = World { ..World(1), flock: flock.flock_doing([], 0) }
+  var world = world_of_young_pairs()
   flood(edit world, :frome, 120)
   pass_days(edit world, 15)
   nest = Nest { lake: :frome, site: activity.first_site, laid: 360, eggs: 4, estimate: 1200 }
   world.shores[Int(Lake.frome)].add_nest(nest)
 
   // With this seed, two of the chicks live to join the flock.
-  parents = three_year_old(:nesting(nest), 60_000, now: 360)
-  world.flock = flock.flock_led_by([parents], 360, seed: 2)
+  parents = a_pair(activity: :nesting(nest), mg: 60_000)
+  world.flock = a_flock([parents], 360, seed: 2)
   world.send_pair(0, :kati_thanda)
 
   // The chicks fly in hour 1560, and their parents land 56 hours later.
@@ -445,8 +393,8 @@ test "a pair that's sent from its nest raises its young, goes home, and leaves a
   expect pairs.size == 241 and pairs[240].fledged == 1560 and pairs[240].sent_to is none
 
   // They had this lake's shrimp to themselves, and a crowd would have left them with less.
-  pairs[0] = pair.with_fat(pairs[0], 130_000)
-  world.flock = flock.flock_led_by(pairs[..1], world.now)
+  pair.restage(edit pairs[0], :resting(:coorong), 130_000)
+  world.flock = a_flock(pairs[..1], world.now)
   expect flights_in(edit world, 1) == [(from_the_coorong(:kati_thanda, 1617), 130_000 - 27_100)]
 }
 
@@ -480,15 +428,6 @@ test "whoever is sent wherever, each pair's next lake is the last one chosen for
       }
     }
   }
-}
-
-// The page's world, with wild storms off, this many days after it and its opening storm began.
-pub fn after_the_opening_storm(days: Int) -> (World, Weather) {
-  var world = World(1), sky = Weather(1)
-  sky.is_wild = false
-  sky.pour(atlas.Spot { x: Lake.kati_thanda.x - 20, y: Lake.kati_thanda.y - 30 }, 56)
-  pass_days_under(edit world, edit sky, days)
-  (world, sky)
 }
 
 test "no pair nests or moves on under a storm held over the turn of a month, and then 96 nest" {

@@ -1,8 +1,8 @@
 import ../game { Pace }
 import ../rules/activity { Errand, Flight }
 import ../rules/atlas { Coast, Lake, Place }
+import ../rules/fixtures { two_days_after_two_floods, woods_with_three_nests }
 import ../rules/storm { Storm }
-import ../rules/world { two_days_after_two_floods, woods_with_three_nests }
 
 // Floods Kati Thanda, and calls `check` with the troupe before and after each hour.
 fn watch(days: Int, check: fn(World, Troupe, Troupe)) {
