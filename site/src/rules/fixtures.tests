@@ -93,12 +93,14 @@ pub fn pass_days(edit world: World, days: Int) {
   for _ in 0..days * hours_per_day { world.pass_hour([]) }
 }
 
-// Lets the world run on under this sky.
+// Lets the world run on under this sky, as the page does.
+pub fn pass_hour_under(edit world: World, edit sky: Weather) {
+  sky.pass_hour()
+  world.pass_hour(sky.storms())
+}
+
 pub fn pass_days_under(edit world: World, edit sky: Weather, days: Int) {
-  for _ in 0..days * hours_per_day {
-    sky.pass_hour()
-    world.pass_hour(sky.storms())
-  }
+  for _ in 0..days * hours_per_day { pass_hour_under(edit world, edit sky) }
 }
 
 // ---- Worlds ----

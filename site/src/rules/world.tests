@@ -6,7 +6,7 @@ import ./creeks
 import ./fat
 import ./fixtures {
   a_flock, a_pair, after_rain_on_kumpupintil, after_the_opening_storm, pass_days, pass_days_under,
-  rain, two_days_after_two_floods, woods_with_three_nests, world_of_young_pairs,
+  pass_hour_under, rain, two_days_after_two_floods, woods_with_three_nests, world_of_young_pairs,
 }
 import ./judgment { Reason }
 import ./weather { Weather }
@@ -19,6 +19,8 @@ pub fn set_shore(edit world: World, take shore: Shore) { world.shores[Int(shore.
 pub fn flood(edit world: World, lake: Lake, cm: Size) {
   wetland.raise_to(edit world.wetlands[Int(lake)], cm)
 }
+
+// ---- What a flood leads to ----
 
 // Kati Thanda's colonies, once a storm of this many hours has come and gone.
 fn colonies_after_storm(hours: Int) -> List<Colony> {
@@ -47,6 +49,12 @@ test "a deep flood fills the shore with nests, and they all raise young" {
   expect colony.nests_raised() == 96 and colony.nests_abandoned() == 0
 }
 
+test "with only the opening storm, Kati Thanda has 96 nests and raises 306 young" {
+  (world, _) = after_the_opening_storm(120)
+  [colony] = world.shore(:kati_thanda).colonies else panic("there should be one colony")
+  expect (colony.scrapes.size, colony.young_raised()) == (96, 306)
+}
+
 test "young can be raised at every lake" {
   lake = each(Lake.all)
   var world = World(1)
@@ -65,6 +73,47 @@ test "a second storm saves a colony that was going to fail" {
   expect gamblers > 10 and world.tally.nests_abandoned == 0
   expect world.tally.young_raised >= 2 * gamblers and world.flock.pairs.size > flock.founding_pairs
 }
+
+test "pairs that have flown further lay fewer eggs" {
+  var world = World(1)
+  rain(edit world, :kati_thanda, 80)
+  pass_days(edit world, 25)
+  var from_near = List<Int>(), from_far = List<Int>()
+  for pair in world.flock.pairs {
+    nest = pair.activity.nest() else continue
+    if pair.home == :coorong { from_near.push(nest.eggs) }
+    if pair.home == :esperance { from_far.push(nest.eggs) }
+  }
+
+  expect from_near.sum() * from_far.size > from_far.sum() * from_near.size
+}
+
+data Shower { lake: Lake, hours: u8, dry_days: Int where 0 <= it <= 40 }
+
+test "whatever the rain, the books agree with the birds" (showers: [Shower; 3]) {
+  set_time_limit(2m)
+  var world = World(2)
+  for shower in showers {
+    rain(edit world, shower.lake, shower.hours)
+    pass_days(edit world, shower.dry_days)
+    for shore in world.shores {
+      sites = world.flock.pairs
+        .filter_map(pair => pair.activity.nest())
+        .filter(nest => nest.lake == shore.lake)
+        .map(nest => nest.site)
+      expect sites.size == Set.of(sites).size == shore.nests_in_use
+      expect sites.all(site => shore.colonies[site.colony].scrapes[site.place].fate is :in_use)
+    }
+  }
+
+  colonies = world.shores.flat_map(shore => shore.colonies)
+  eggs = colonies.sum(colony => colony.scrapes.sum(scrape => scrape.eggs))
+  expect world.flock.pairs.sum(pair => pair.reserve.on_eggs) == eggs * fat.mg_per_egg
+  expect world.tally.young_raised == colonies.sum(colony => colony.young_raised())
+  expect world.tally.nests_abandoned == colonies.sum(colony => colony.nests_abandoned())
+}
+
+// ---- News, and setting out ----
 
 test "birds know nothing of water that's still in the creeks" {
   var dry = World(1), wet = World(1)
@@ -132,11 +181,27 @@ test "a lake that's topped up every 15 days for two years never goes 45 days wit
   rain(edit world, :woods, 56)
   for hour in 1..=720 * hours_per_day {
     if hour % (15 * hours_per_day) == 0 { sky.pour(Lake.woods.spot(), 20) }
-    sky.pass_hour()
-    world.pass_hour(sky.storms())
+    pass_hour_under(edit world, edit sky)
     if world.flock.pairs.any(pair => pair.activity.nest()?.lake == Lake.woods) { last_nest = hour }
     expect hour - last_nest < 45 * hours_per_day
   }
+}
+
+// ---- Waiting, room and moving on ----
+
+test "no pair nests or moves on under a storm held over the turn of a month, and then 96 nest" {
+  set_time_limit(2m)
+  month = each(Month.july, :august, :september, :october, :november, :december)
+  var (world, sky) = after_the_opening_storm(Int(month) * 30 + 10)
+  sky.hold(Lake.kati_thanda.spot())
+  pass_days_under(edit world, edit sky, 26)
+  expect world.shore(:kati_thanda).nests_in_use == 0
+  expect world.departures.recent.is_empty()
+  expect world.flock.pairs.count(pair => pair.activity is :judging(_)) > 96
+
+  sky.let_go()
+  pass_days_under(edit world, edit sky, 30)
+  expect world.shore(:kati_thanda).nests_in_use == 96
 }
 
 test "with 3 of 52 nests in use, 49 pairs nest in a second ring, and the fiftieth is crowded out" {
@@ -154,126 +219,7 @@ test "30 days after a short rain, 156 have moved on from Kumpupintil, and at 60 
   expect Reason.all.map(reason => world.departures.count(:kumpupintil, reason)) == counts
 }
 
-test "four years of rain on three lakes make the flock bold, and kill no pair under 180 days old" {
-  set_time_limit(4m)
-  var world = World(1), sky = Weather(1), months = [Census.of(world.flock.pairs, 0)].list()
-  sky.is_wild = false
-  var deaths = 0, most_pairs = 0
-  for hour in 0..4 * 360 * hours_per_day {
-    if hour % 720 == 0 {
-      for lake in [Lake.kati_thanda, Lake.amadeus, Lake.ballard] {
-        sky.pour(lake.spot(), if hour == 0 { 56 } else { 20 })
-      }
-    }
-
-    before = world.flock.pairs.map(pair => (pair.id, pair.fledged))
-    sky.pass_hour()
-    world.pass_hour(sky.storms())
-    if world.now % 720 == 0 { months.push(Census.of(world.flock.pairs, world.now)) }
-    most_pairs = max(most_pairs, world.flock.pairs.size)
-
-    // Pairs keep their order, so those that don't turn up in it have died.
-    var at = 0
-    for (id, fledged) in before {
-      if world.flock.pairs.get(at)?.id == id {
-        at += 1
-      } else {
-        expect world.now - fledged >= 180 * hours_per_day
-        deaths += 1
-      }
-    }
-  }
-
-  expect deaths > 200 and most_pairs > 540
-  expect world.almanac.months == months and months.size == 49
-  expect (months[0].wary, months[0].steady, months[0].bold) == (76, 83, 81)
-  expect months[0].average_optimism().round() == 103.0 and months[48].average_optimism() > 115.0
-}
-
-test "a long drought thins the flock" {
-  set_time_limit(2m)
-  var world = World(1)
-  pass_days(edit world, 4 * 360)
-  expect world.flock.pairs.size == flock.fewest_pairs
-}
-
-data Shower { lake: Lake, hours: u8, dry_days: Int where 0 <= it <= 40 }
-
-test "whatever the rain, the books agree with the birds" (showers: [Shower; 3]) {
-  set_time_limit(2m)
-  var world = World(2)
-  for shower in showers {
-    rain(edit world, shower.lake, shower.hours)
-    pass_days(edit world, shower.dry_days)
-    for shore in world.shores {
-      sites = world.flock.pairs
-        .filter_map(pair => pair.activity.nest())
-        .filter(nest => nest.lake == shore.lake)
-        .map(nest => nest.site)
-      expect sites.size == Set.of(sites).size == shore.nests_in_use
-      expect sites.all(site => shore.colonies[site.colony].scrapes[site.place].fate is :in_use)
-    }
-  }
-
-  colonies = world.shores.flat_map(shore => shore.colonies)
-  eggs = colonies.sum(colony => colony.scrapes.sum(scrape => scrape.eggs))
-  expect world.flock.pairs.sum(pair => pair.reserve.on_eggs) == eggs * fat.mg_per_egg
-  expect world.tally.young_raised == colonies.sum(colony => colony.young_raised())
-  expect world.tally.nests_abandoned == colonies.sum(colony => colony.nests_abandoned())
-}
-
-test "pairs that have flown further lay fewer eggs" {
-  var world = World(1)
-  rain(edit world, :kati_thanda, 80)
-  pass_days(edit world, 25)
-  var from_near = List<Int>(), from_far = List<Int>()
-  for pair in world.flock.pairs {
-    nest = pair.activity.nest() else continue
-    if pair.home == :coorong { from_near.push(nest.eggs) }
-    if pair.home == :esperance { from_far.push(nest.eggs) }
-  }
-
-  expect from_near.sum() * from_far.size > from_far.sum() * from_near.size
-}
-
-test "left to wild storms for five years, some colonies thrive and some fail" {
-  set_time_limit(4m)
-  seed = each(1, 2, 3)
-  var world = World(seed), sky = Weather(seed)
-  for _ in 0..5 * 360 * hours_per_day {
-    sky.pass_hour()
-    world.pass_hour(sky.storms())
-  }
-
-  expect world.tally.young_raised > 1500 and world.tally.nests_abandoned > 300
-  expect flock.founding_pairs < world.flock.pairs.size <= flock.most_pairs + 100
-}
-
-// A number that depends on where every pair is in this hour, and on its fat.
-fn fingerprint(world: World, so_far: Int) -> Int {
-  var mark = so_far
-  for pair in world.flock.pairs {
-    spot = pair.activity.place().spot()
-    for part in [pair.id, spot.x, spot.y, pair.reserve.left, pair.optimism] {
-      mark = (mark * 31 + part) % 1_000_000_007
-    }
-  }
-
-  mark
-}
-
-// These figures were taken before a pair could be sent anywhere.
-test "with no pair sent, three years of wild storms go hour for hour as they always have" {
-  set_time_limit(4m)
-  var world = World(1), sky = Weather(1), mark = 0
-  for _ in 0..3 * 360 * hours_per_day {
-    sky.pass_hour()
-    world.pass_hour(sky.storms())
-    mark = fingerprint(world, mark)
-  }
-
-  expect (world.tally.young_raised, world.tally.nests_abandoned, mark) == (3167, 418, 907_899_130)
-}
+// ---- Sent pairs ----
 
 // The flights that pair 0 begins in this many hours, each with the fat that it's then left with.
 fn flights_in(edit world: World, hours: Int) -> List<(Flight, Size)> {
@@ -398,6 +344,18 @@ test "a pair that's sent from its nest raises its young, goes home, and leaves a
   expect flights_in(edit world, 1) == [(from_the_coorong(:kati_thanda, 1617), 130_000 - 27_100)]
 }
 
+test "with every pair sent to Frome as it fills, 60 nests raise young there and 95 at Kati Thanda" {
+  var (world, sky) = after_the_opening_storm(0)
+  sky.pour(Lake.frome.spot(), 56)
+  for id in 0..240 { world.send_pair(id, :frome) }
+  pass_days_under(edit world, edit sky, 120)
+  expect world.flock.pairs.size == 295
+  expect world.tally == Tally { young_raised: 488, nests_abandoned: 0 }
+  expect [Lake.frome, Lake.kati_thanda].map(
+    lake => world.shore(lake).colonies.sum(colony => colony.nests_raised())
+  ) == [60, 95]
+}
+
 data Sending { id: u8, lake: Lake?, hours: u8 }
 
 test "whoever is sent wherever, each pair's next lake is the last one chosen for it" (
@@ -430,35 +388,80 @@ test "whoever is sent wherever, each pair's next lake is the last one chosen for
   }
 }
 
-test "no pair nests or moves on under a storm held over the turn of a month, and then 96 nest" {
+// ---- The flock over the years ----
+
+test "a long drought thins the flock" {
   set_time_limit(2m)
-  month = each(Month.july, :august, :september, :october, :november, :december)
-  var (world, sky) = after_the_opening_storm(Int(month) * 30 + 10)
-  sky.hold(Lake.kati_thanda.spot())
-  pass_days_under(edit world, edit sky, 26)
-  expect world.shore(:kati_thanda).nests_in_use == 0
-  expect world.departures.recent.is_empty()
-  expect world.flock.pairs.count(pair => pair.activity is :judging(_)) > 96
-
-  sky.let_go()
-  pass_days_under(edit world, edit sky, 30)
-  expect world.shore(:kati_thanda).nests_in_use == 96
+  var world = World(1)
+  pass_days(edit world, 4 * 360)
+  expect world.flock.pairs.size == flock.fewest_pairs
 }
 
-test "with only the opening storm, Kati Thanda has 96 nests and raises 306 young" {
-  (world, _) = after_the_opening_storm(120)
-  [colony] = world.shore(:kati_thanda).colonies else panic("there should be one colony")
-  expect (colony.scrapes.size, colony.young_raised()) == (96, 306)
+test "four years of rain on three lakes make the flock bold, and kill no pair under 180 days old" {
+  set_time_limit(4m)
+  var world = World(1), sky = Weather(1), months = [Census.of(world.flock.pairs, 0)].list()
+  sky.is_wild = false
+  var deaths = 0, most_pairs = 0
+  for hour in 0..4 * 360 * hours_per_day {
+    if hour % 720 == 0 {
+      for lake in [Lake.kati_thanda, Lake.amadeus, Lake.ballard] {
+        sky.pour(lake.spot(), if hour == 0 { 56 } else { 20 })
+      }
+    }
+
+    before = world.flock.pairs.map(pair => (pair.id, pair.fledged))
+    pass_hour_under(edit world, edit sky)
+    if world.now % 720 == 0 { months.push(Census.of(world.flock.pairs, world.now)) }
+    most_pairs = max(most_pairs, world.flock.pairs.size)
+
+    // Pairs keep their order, so those that don't turn up in it have died.
+    var at = 0
+    for (id, fledged) in before {
+      if world.flock.pairs.get(at)?.id == id {
+        at += 1
+      } else {
+        expect world.now - fledged >= 180 * hours_per_day
+        deaths += 1
+      }
+    }
+  }
+
+  expect deaths > 200 and most_pairs > 540
+  expect world.almanac.months == months and months.size == 49
+  expect (months[0].wary, months[0].steady, months[0].bold) == (76, 83, 81)
+  expect months[0].average_optimism().round() == 103.0 and months[48].average_optimism() > 115.0
 }
 
-test "with every pair sent to Frome as it fills, 60 nests raise young there and 95 at Kati Thanda" {
-  var (world, sky) = after_the_opening_storm(0)
-  sky.pour(Lake.frome.spot(), 56)
-  for id in 0..240 { world.send_pair(id, :frome) }
-  pass_days_under(edit world, edit sky, 120)
-  expect world.flock.pairs.size == 295
-  expect world.tally == Tally { young_raised: 488, nests_abandoned: 0 }
-  expect [Lake.frome, Lake.kati_thanda].map(
-    lake => world.shore(lake).colonies.sum(colony => colony.nests_raised())
-  ) == [60, 95]
+test "left to wild storms for five years, some colonies thrive and some fail" {
+  set_time_limit(4m)
+  seed = each(1, 2, 3)
+  var world = World(seed), sky = Weather(seed)
+  pass_days_under(edit world, edit sky, 5 * 360)
+  expect world.tally.young_raised > 1500 and world.tally.nests_abandoned > 300
+  expect flock.founding_pairs < world.flock.pairs.size <= flock.most_pairs + 100
+}
+
+// A number that depends on where every pair is in this hour, and on its fat and its optimism.
+fn fingerprint(world: World, so_far: Int) -> Int {
+  var mark = so_far
+  for pair in world.flock.pairs {
+    spot = pair.activity.place().spot()
+    for part in [pair.id, spot.x, spot.y, pair.reserve.left, pair.optimism] {
+      mark = (mark * 31 + part) % 1_000_000_007
+    }
+  }
+
+  mark
+}
+
+// The figures are recorded from a run, so a change to any rule or number is likely to change them.
+test "three years of wild storms give each pair a fixed place, fat and optimism in every hour" {
+  set_time_limit(4m)
+  var world = World(1), sky = Weather(1), mark = 0
+  for _ in 0..3 * 360 * hours_per_day {
+    pass_hour_under(edit world, edit sky)
+    mark = fingerprint(world, mark)
+  }
+
+  expect (world.tally.young_raised, world.tally.nests_abandoned, mark) == (3167, 418, 907_899_130)
 }
