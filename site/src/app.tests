@@ -1,6 +1,6 @@
 // Looks in the picture for each kind of thing that the viewer watches.
 import shading { Vec2, vec2 }
-import test_tabs { BrowserTab, TestColor, css, wait }
+import test_tabs { BrowserTab, TestColor, becomes_true, css, wait }
 import ./rules/activity { Site }
 import ./rules/atlas { Lake }
 import ./rules/creeks
@@ -12,6 +12,19 @@ import ./tabs {
 }
 
 with test_tabs
+
+test "the steps in README.md raise a first colony, however soon they're begun" {
+  set_time_limit(8m)
+  tab = open_world()
+  wait(each(2s, 20s))
+  press_rain_here(tab, [:woods], times: 3)
+  tab.click("Fast")
+  expect becomes_true(8s, () => tab.is_visible("The first eggs are laid at Woods."))
+  expect fact(tab, "Eggs") != "0" and tab.count(css(".guess")) > 0
+  expect becomes_true(30s, () => tab.has_text(css(".toasts"), "have flown from Woods"))
+  tab.click("The colonies")
+  expect tab.texts(css("tbody td")).has("Woods")
+}
 
 test "an ocher continent with white pans lies in a dark blue sea" {
   set_time_limit(8m)

@@ -49,6 +49,17 @@ test "a notice that's showing moves when a phone is turned" {
   }
 }
 
+test "a notice times out while the tab is hidden" {
+  set_time_limit(8m)
+  tab = open_world()
+  tab.press("3")
+  expect becomes_true(5s, () => tab.count(css(".toast")) == 1)
+  tab.hide()
+  wait(7s)
+  tab.show()
+  expect tab.count(css(".toast")) == 0
+}
+
 test "five colonies that begin together each have a notice for three seconds" {
   set_time_limit(8m)
   pause = each(0ms, 200ms, 400ms)
